@@ -1,0 +1,132 @@
+// The nodes and the links between them. This module knows nothing of what a node stands for.
+//
+// Both live in flat lists and refer to each other by index. Each link is threaded on two doubly
+// linked lists, its owner's and its target's, so adding or removing one takes constant time.
+
+// How much something is wanted, from 1 to 255. Higher is more urgent.
+pub type Priority = u8 where it >= 1
+
+pub const top_priority: Priority = 255
+
+pub type NodeIndex = u32
+pub type LinkIndex = u32
+
+// Stands for the outside world. It's always wanted, and nothing links to it.
+pub const root: NodeIndex = 0
+
+// The link at index 0 is never used, so that its index can end a list.
+pub const no_link: LinkIndex = 0
+
+// A slot that reaches this generation is never used again, since starting over at 0 would revive
+// its old handles.
+const last_generation: u32 = 0xffff_ffff
+
+pub data Node {
+  // This is 0 in a vacant slot.
+  priority: u8 = 0,
+  // Some link in the ring of those that lead here.
+  sponsor: LinkIndex = no_link,
+  first_out: LinkIndex = no_link,
+  // Counts the nodes that have been freed from this slot.
+  generation: u32 = 0,
+}
+
+pub data Edge {
+  owner: NodeIndex = root,
+  target: NodeIndex = root,
+  // This is 0 in a vacant slot.
+  cap: u8 = 0,
+  // The target's links form a ring, and the owner's form a list that ends with no_link.
+  next_in: LinkIndex = no_link,
+  previous_in: LinkIndex = no_link,
+  next_out: LinkIndex = no_link,
+  previous_out: LinkIndex = no_link,
+  generation: u32 = 0,
+}
+
+pub type Graph {
+  pub readonly nodes: List<Node> = [Node { priority: top_priority }],
+  pub readonly links: List<Edge> = [Edge {}],
+  vacant_nodes: List<NodeIndex> = [],
+  vacant_links: List<LinkIndex> = [],
+}
+
+pub fn Graph.new() -> Graph { Graph {} }
+
+pub fn Graph.has_node(self, node: NodeIndex, generation: u32) -> Bool {
+  found = @nodes.get(node) else return false
+  node != root and found.generation == generation and found.priority > 0
+}
+
+pub fn Graph.has_link(self, link: LinkIndex, generation: u32) -> Bool {
+  found = @links.get(link) else return false
+  found.generation == generation and found.cap > 0
+}
+
+// Adds a node, and returns the link that its owner holds it by.
+pub fn Graph.add_node(edit self, owner: NodeIndex, cap: Priority) -> LinkIndex {
+  node = @vacant_nodes.pop() else { push_slot(edit @nodes, Node {}) }
+  @nodes[node].priority = min(@nodes[owner].priority, cap)
+  @add_link(owner, node, cap)
+}
+
+pub fn Graph.add_link(edit self, owner: NodeIndex, target: NodeIndex, cap: Priority) -> LinkIndex {
+  link = @vacant_links.pop() else { push_slot(edit @links, Edge {}) }
+  @links[link] = Edge { owner, target, cap, generation: @links[link].generation }
+  @join_owner(link)
+  @join_target(link)
+  link
+}
+
+pub fn Graph.remove_link(edit self, link: LinkIndex) {
+  @leave_owner(link)
+  @leave_target(link)
+  edit edge = @links[link]
+  edge.cap = 0
+  edge.generation += 1
+  if edge.generation < last_generation { @vacant_links.push(link) }
+}
+
+fn push_slot<T>(edit slots: List<T>, take slot: T) -> u32 {
+  index = u32.of(slots.size) else panic("a collector has room for 2^32 nodes and 2^32 links")
+  slots.push(slot)
+  index
+}
+
+fn Graph.join_owner(edit self, link: LinkIndex) {
+  next = replace(edit @nodes[@links[link].owner].first_out, link)
+  @links[link].next_out = next
+  if next != no_link { @links[next].previous_out = link }
+}
+
+fn Graph.leave_owner(edit self, link: LinkIndex) {
+  Edge { owner, next_out, previous_out, .. } = @links[link]
+  if next_out != no_link { @links[next_out].previous_out = previous_out }
+  if previous_out == no_link {
+    @nodes[owner].first_out = next_out
+  } else {
+    @links[previous_out].next_out = next_out
+  }
+}
+
+fn Graph.join_target(edit self, link: LinkIndex) {
+  edit target = @nodes[@links[link].target]
+  if target.sponsor == no_link {
+    target.sponsor = link
+    @links[link].next_in = link
+  }
+
+  next = replace(edit @links[target.sponsor].next_in, link)
+  @links[link].next_in = next
+  @links[link].previous_in = target.sponsor
+  @links[next].previous_in = link
+}
+
+fn Graph.leave_target(edit self, link: LinkIndex) {
+  Edge { target, next_in, previous_in, .. } = @links[link]
+  @links[next_in].previous_in = previous_in
+  @links[previous_in].next_in = next_in
+  if @nodes[target].sponsor == link {
+    @nodes[target].sponsor = if next_in == link { no_link } else { next_in }
+  }
+}
