@@ -2,6 +2,11 @@
 //
 // Both live in flat lists and refer to each other by index. Each link is threaded on two doubly
 // linked lists, its owner's and its target's, so adding or removing one takes constant time.
+// A change only notes what it has put in doubt. trace.stet brings the priorities up to date.
+
+part trace
+
+import ./buckets { Buckets }
 
 // How much something is wanted, from 1 to 255. Higher is more urgent.
 pub type Priority = u8 where it >= 1
@@ -22,9 +27,10 @@ pub const no_link: LinkIndex = 0
 const last_generation: u32 = 0xffff_ffff
 
 pub data Node {
-  // This is 0 in a vacant slot.
+  // The node's mark. It's 0 in a vacant slot, and while a trace has the node unmarked.
   priority: u8 = 0,
-  // Some link in the ring of those that lead here.
+  // The link that delivered the mark. It's also the way into the ring of links that lead here, so
+  // if it's removed, the next in the ring stands in until the trace.
   sponsor: LinkIndex = no_link,
   first_out: LinkIndex = no_link,
   // Counts the nodes that have been freed from this slot.
@@ -49,6 +55,13 @@ pub type Graph {
   pub readonly links: List<Edge> = [Edge {}],
   vacant_nodes: List<NodeIndex> = [],
   vacant_links: List<LinkIndex> = [],
+  // Nodes whose sponsors may no longer deliver their marks.
+  suspects: List<NodeIndex> = [],
+  // Links that may deliver more than their targets' marks.
+  offers: List<LinkIndex> = [],
+  // These two are empty between traces, and are kept so that a trace seldom allocates.
+  unmarked: List<NodeIndex> = [],
+  to_scan: Buckets = Buckets.new(),
 }
 
 pub fn Graph.new() -> Graph { Graph {} }
@@ -75,10 +88,44 @@ pub fn Graph.add_link(edit self, owner: NodeIndex, target: NodeIndex, cap: Prior
   @links[link] = Edge { owner, target, cap, generation: @links[link].generation }
   @join_owner(link)
   @join_target(link)
+  @note_offer(link)
   link
 }
 
+pub fn Graph.set_cap(edit self, link: LinkIndex, cap: Priority) {
+  if cap < @links[link].cap { @note_loss(link) }
+  @links[link].cap = cap
+  @note_offer(link)
+}
+
 pub fn Graph.remove_link(edit self, link: LinkIndex) {
+  @note_loss(link)
+  @free_link(link)
+}
+
+// The priority that a link passes to its target.
+fn Graph.delivered(self, link: LinkIndex) -> u8 {
+  edge = @links[link]
+  min(@nodes[edge.owner].priority, edge.cap)
+}
+
+fn Graph.note_offer(edit self, link: LinkIndex) {
+  if @delivered(link) > @nodes[@links[link].target].priority { @offers.push(link) }
+}
+
+// Only the loss of its sponsor can lower a node.
+fn Graph.note_loss(edit self, link: LinkIndex) {
+  target = @links[link].target
+  if @nodes[target].sponsor == link { @suspects.push(target) }
+}
+
+fn Graph.free_node(edit self, node: NodeIndex) {
+  while @nodes[node].first_out != no_link { @free_link(@nodes[node].first_out) }
+  @nodes[node].generation += 1
+  if @nodes[node].generation < last_generation { @vacant_nodes.push(node) }
+}
+
+fn Graph.free_link(edit self, link: LinkIndex) {
   @leave_owner(link)
   @leave_target(link)
   edit edge = @links[link]

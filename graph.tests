@@ -1,3 +1,6 @@
+import random
+import ./plain { PlainLink, plain_priorities }
+
 fn Graph.links_from(self, owner: NodeIndex) -> List<LinkIndex> {
   var found = List<LinkIndex>(), link = @nodes[owner].first_out
   while link != no_link {
@@ -63,4 +66,95 @@ test "a link's slot is retired before its generation can wrap around" {
   graph.links[link].generation = last_generation - 1
   graph.remove_link(link)
   expect graph.add_node(root, 9) != link
+}
+
+fn Graph.add_child(edit self, owner: NodeIndex, cap: Priority) -> NodeIndex {
+  link = @add_node(owner, cap)
+  @links[link].target
+}
+
+fn Graph.traced(edit self) -> List<(NodeIndex, Priority?)> {
+  var changes = List<(NodeIndex, Priority?)>()
+  @trace((node, priority) => changes.push((node, priority)))
+  changes
+}
+
+test "marking goes from the highest priority downward, and marks a node once" {
+  var graph = Graph.new()
+  top_link = graph.add_node(root, 1)
+  top = graph.links[top_link].target
+  shared = graph.add_child(top, 20)
+  detour = graph.add_child(top, 150)
+  low = graph.add_child(top, 10)
+  _ = graph.add_link(detour, shared, 90)
+  graph.set_cap(top_link, 200)
+  expect graph.traced() == [(top, 200), (detour, 150), (shared, 90), (low, 10)]
+}
+
+test "a cycle doesn't keep itself marked" {
+  var graph = Graph.new()
+  entry = graph.add_node(root, 200)
+  first = graph.links[entry].target
+  second = graph.add_child(first, 255)
+  _ = graph.add_link(second, first, 255)
+  side_entry = graph.add_link(root, second, 5)
+  graph.remove_link(entry)
+  expect graph.traced() == [(second, 5), (first, 5)]
+  graph.remove_link(side_entry)
+  expect graph.traced().sorted_by(change => change.0) == [(first, none), (second, none)]
+}
+
+test "a node's slot is retired before its generation can wrap around" {
+  var graph = Graph.new()
+  link = graph.add_node(root, 9)
+  node = graph.links[link].target
+  graph.nodes[node].generation = last_generation - 1
+  graph.remove_link(link)
+  expect graph.traced() == [(node, none)]
+  expect graph.add_child(root, 9) != node
+}
+
+// Traces, and compares the marks, what was reported and what was freed with the plain version.
+fn Graph.expect_plain_trace(edit self) {
+  links = @links.filter(edge => edge.cap > 0).map(edge => {
+    PlainLink { owner: edge.owner, target: edge.target, cap: edge.cap }
+  })
+
+  expected = plain_priorities(@nodes.size, links)
+  var reported = @nodes.map(node => Int(node.priority))
+  changes = @traced()
+  for (node, priority) in changes {
+    reported[node] = if priority is some(it) { it } else { 0 }
+  }
+
+  expect @nodes.map(node => Int(node.priority)) == expected and reported == expected
+  expect Set.of(changes.map(change => change.0)).size == changes.size
+  expect @vacant_nodes.size == expected.count(priority => priority == 0)
+  expect @links.count(edge => edge.cap > 0) == links.count(link => expected[link.owner] > 0)
+}
+
+// With so few caps, ties are common.
+const caps: [Priority; 5] = [1, 70, 200, 255, 255]
+
+fn Graph.change_at_random(edit self, edit rng: random.Rng) {
+  nodes = List.filled_by(@nodes.size, i => u32(i)).filter(node => @nodes[node].priority > 0)
+  links = List.filled_by(@links.size, i => u32(i)).filter(link => @links[link].cap > 0)
+  owner = nodes[rng.below(nodes.size)]
+  cap = caps[rng.below(caps.size)]
+  match (rng.below(10), rng.choice(nodes[1..]), rng.choice(links)) {
+    (0..=3, some(target), _) if links.size < 30 => _ = @add_link(owner, target, cap)
+    (0..=6, _, some(link)) => @remove_link(link)
+    (7, _, some(link)) => @set_cap(link, cap)
+    else => _ = @add_node(owner, cap)
+  }
+}
+
+test "a trace agrees with the plain version, whatever changed since the last" (seed: u32) {
+  var graph = Graph.new(), rng = random.new(seed)
+  for _ in 0..60 {
+    for _ in 0..rng.between(1, 6) { graph.change_at_random(edit rng) }
+    graph.expect_plain_trace()
+  }
+
+  graph.expect_sound_lists()
 }
