@@ -29,6 +29,8 @@ const last_generation: u32 = 0xffff_ffff
 pub data Node {
   // The node's mark. It's 0 in a vacant slot, and while a trace has the node unmarked.
   priority: u8 = 0,
+  // How many links from the root the node was when it was marked. See Graph.can_sponsor.
+  depth: Int = 0,
   // The link that delivered the mark. It's also the way into the ring of links that lead here, so
   // if it's removed, the next in the ring stands in until the trace.
   sponsor: LinkIndex = no_link,
@@ -53,6 +55,8 @@ pub data Edge {
 pub type Graph {
   pub readonly nodes: List<Node> = [Node { priority: top_priority }],
   pub readonly links: List<Edge> = [Edge {}],
+  // How many times traces have looked at a link, which is a measure of all their work.
+  pub readonly links_visited: Int = 0,
   vacant_nodes: List<NodeIndex> = [],
   vacant_links: List<LinkIndex> = [],
   // Nodes whose sponsors may no longer deliver their marks.
@@ -80,6 +84,7 @@ pub fn Graph.has_link(self, link: LinkIndex, generation: u32) -> Bool {
 pub fn Graph.add_node(edit self, owner: NodeIndex, cap: Priority) -> LinkIndex {
   node = @vacant_nodes.pop() else { push_slot(edit @nodes, Node {}) }
   @nodes[node].priority = min(@nodes[owner].priority, cap)
+  @nodes[node].depth = @nodes[owner].depth + 1
   @add_link(owner, node, cap)
 }
 
@@ -156,6 +161,8 @@ fn Graph.leave_owner(edit self, link: LinkIndex) {
   }
 }
 
+// The link goes just after the sponsor, so it's the first that is asked to take over. The newest
+// link tends to last the longest.
 fn Graph.join_target(edit self, link: LinkIndex) {
   edit target = @nodes[@links[link].target]
   if target.sponsor == no_link {

@@ -131,6 +131,9 @@ fn Graph.expect_plain_trace(edit self) {
   expect Set.of(changes.map(change => change.0)).size == changes.size
   expect @vacant_nodes.size == expected.count(priority => priority == 0)
   expect @links.count(edge => edge.cap > 0) == links.count(link => expected[link.owner] > 0)
+
+  // The next trace relies on this.
+  expect @nodes[1..].all(node => node.priority == 0 or @can_sponsor(node.sponsor))
 }
 
 // With so few caps, ties are common.
@@ -157,4 +160,56 @@ test "a trace agrees with the plain version, whatever changed since the last" (s
   }
 
   graph.expect_sound_lists()
+}
+
+fn Graph.cost_of_trace(edit self) -> Int {
+  visited_before = @links_visited
+  _ = @traced()
+  @links_visited - visited_before
+}
+
+fn Graph.add_chain(edit self, owner: NodeIndex, size: Size) -> List<NodeIndex> {
+  var chain = List<NodeIndex>()
+  for _ in 0..size { chain.push(@add_child(chain.last() else owner, 255)) }
+  chain
+}
+
+test "a trace doesn't enter a shared part that keeps its priority" {
+  var graph = Graph.new()
+  entries = List.filled_by(100, _ => graph.add_node(root, 9))
+  searches = entries.map(link => graph.links[link].target)
+  shared = graph.add_chain(searches[0], 1000)
+  for search in searches[1..] { _ = graph.add_link(search, shared[0], 255) }
+  for entry in if each(true, false) { entries[..99].reversed() } else { copy entries[..99] } {
+    graph.remove_link(entry)
+    expect graph.cost_of_trace() <= 3
+  }
+
+  expect shared.all(node => graph.nodes[node].priority == 9)
+}
+
+test "moving along a list doesn't trace the rest of it" {
+  var graph = Graph.new()
+  var entry = graph.add_node(root, 9)
+  for next in graph.add_chain(graph.links[entry].target, 1000) {
+    graph.remove_link(replace(edit entry, graph.add_link(root, next, 9)))
+    expect graph.cost_of_trace() <= 3
+  }
+}
+
+test "a node that loses one sponsor after another doesn't make a trace quadratic" {
+  var graph = Graph.new(), rng = random.new(1)
+  entry = graph.add_node(root, 9)
+  var chain = graph.add_chain(graph.links[entry].target, 1000)
+  popular = graph.add_child(chain[0], 5)
+  match each(0..3) {
+    0 => chain.reverse()
+    1 => rng.shuffle(edit chain)
+    else => {}
+  }
+
+  for owner in chain { _ = graph.add_link(owner, popular, 5) }
+  graph.remove_link(entry)
+  expect graph.cost_of_trace() <= 5 * graph.links.size
+  expect graph.nodes[1..].all(node => node.priority == 0)
 }

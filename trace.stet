@@ -30,18 +30,48 @@ pub fn Graph.trace(edit self, changed: fn(NodeIndex, Priority?)) {
   }
 }
 
-// Unmarks the suspects, and the nodes that got their marks through them.
+// Unmarks each suspect that can't find a sponsor, and then suspects the nodes that it sponsored.
 fn Graph.unmark_unsponsored(edit self) {
   while @suspects.pop() is some(node) {
-    if @nodes[node].priority == 0 { continue }
+    if @nodes[node].priority == 0 or @find_sponsor(node) { continue }
     @nodes[node].priority = 0
     @unmarked.push(node)
     var link = @nodes[node].first_out
     while link != no_link {
+      @links_visited += 1
       @note_loss(link)
       link = @links[link].next_out
     }
   }
+}
+
+// Looks for a link that lets a node keep its mark, so that nothing beyond it has to be traced.
+//
+// A new sponsor may itself be unmarked later, and the node is then a suspect again. Each search
+// carries on around the ring from where the last one stopped, so all of a node's searches in one
+// trace go around at most twice.
+fn Graph.find_sponsor(edit self, node: NodeIndex) -> Bool {
+  first = @nodes[node].sponsor
+  if first == no_link { return false }
+  var link = first
+  loop {
+    @links_visited += 1
+    if @can_sponsor(link) { break }
+    link = @links[link].next_in
+    if link == first { return false }
+  }
+
+  @nodes[node].sponsor = link
+  true
+}
+
+// A sponsor's owner has to outrank its target, by priority or else by depth. Without that, the
+// nodes of a cycle could sponsor each other after the last link to them had gone.
+fn Graph.can_sponsor(self, link: LinkIndex) -> Bool {
+  owner = @nodes[@links[link].owner]
+  target = @nodes[@links[link].target]
+  @delivered(link) >= target.priority
+    and (owner.priority > target.priority or owner.depth < target.depth)
 }
 
 fn Graph.offer_best_link(edit self, node: NodeIndex) {
@@ -49,6 +79,7 @@ fn Graph.offer_best_link(edit self, node: NodeIndex) {
   if first == no_link { return }
   var best = first, link = @links[first].next_in
   while link != first {
+    @links_visited += 1
     if @delivered(link) > @delivered(best) { best = link }
     link = @links[link].next_in
   }
@@ -66,11 +97,12 @@ fn Graph.scan(edit self, node: NodeIndex) {
 
 // Makes a link its target's sponsor, if it delivers more than the target has.
 fn Graph.offer(edit self, link: LinkIndex) {
+  @links_visited += 1
   priority = @delivered(link)
-  edge = @links[link]
-  edit target = @nodes[edge.target]
-  if priority <= target.priority { return }
-  target.priority = priority
-  target.sponsor = link
-  @to_scan.push(edge.target, priority)
+  Edge { owner, target, .. } = @links[link]
+  if priority <= @nodes[target].priority { return }
+  @nodes[target].priority = priority
+  @nodes[target].depth = @nodes[owner].depth + 1
+  @nodes[target].sponsor = link
+  @to_scan.push(target, priority)
 }
