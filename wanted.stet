@@ -1,4 +1,216 @@
 // A collector for speculative tasks. It slows work that matters less, and cancels work whose result
 // nobody can read.
+//
+// Customers' searches, objects and tasks are joined by links, and each link has a cap. A chain of
+// links delivers the lowest of its caps and its customer's priority, and everything gets the
+// highest priority that any chain delivers to it. What no chain reaches is reclaimed.
+//
+// Changing a link takes constant time. Priorities catch up, and tasks are canceled, at the next
+// `collect`, so links can be rearranged in any order until then.
 
 pub module
+
+import ./graph { Graph, LinkIndex, NodeIndex, top_priority }
+import ./scheduler { Scheduler }
+
+// How much something is wanted, from 1 to 255. Higher is more urgent.
+pub type Priority = graph.Priority
+
+// Names a search, an object or a task. A task's Id is also the promise of its result.
+//
+// Holding an Id keeps nothing alive, since only links do that. Once what it names is reclaimed, it
+// never finds anything again. Use it only with the collector that it came from.
+pub type Id { index: NodeIndex, generation: u32 }
+
+// Names a link, which lasts until it's unlinked or its owner is reclaimed.
+pub type Link { pub readonly target: Id, index: LinkIndex, generation: u32 }
+
+// Somebody who is waiting. Link what they want to their `search`.
+pub type Customer { pub readonly search: Id, link: Link }
+
+pub Id is Equal
+pub Link is Equal
+pub Customer is Equal
+
+// Totals since the collector was made. `reclaimed` counts searches, objects and tasks, whether or
+// not they were canceled, and `links_visited` measures the work of all the traces.
+pub data Counts { created: Int, canceled: Int, reclaimed: Int, links_visited: Int }
+
+type Content<Work: Owned, Value: Owned> = nothing | value(Value) | runnable(Work)
+
+// Work is the state of an unfinished task, and Value is what an object or a finished task holds.
+// The type is unique because a copy would run every cleanup a second time.
+pub unique type Collector<Work: Owned, Value: Owned> {
+  graph: Graph = Graph.new(),
+  scheduler: Scheduler = Scheduler.new(),
+  // This is indexed like the graph's nodes, and is kept apart so that marking reads less memory.
+  contents: List<Content<Work, Value>>,
+  // The canceled tasks whose cleanups haven't run yet.
+  to_clean_up: Deque<Work>,
+  created: Int = 0,
+  canceled: Int = 0,
+  reclaimed: Int = 0,
+}
+
+// The root is nobody's to name, so this link and its target never find anything.
+const dead_link = Link {
+  target: Id { index: graph.root, generation: 0 },
+  index: graph.no_link,
+  generation: 0,
+}
+
+pub fn Collector.new() -> Collector<Work, Value> {
+  Collector { contents: [:nothing], to_clean_up: Deque() }
+}
+
+// Adds a waiting customer, with an empty search.
+pub fn Collector.add_customer(edit self, priority: Priority) -> Customer {
+  link = @add_node(graph.root, priority, :nothing)
+  Customer { search: link.target, link }
+}
+
+// Returns false if the customer has left.
+pub fn Collector.set_priority(edit self, customer: Customer, priority: Priority) -> ignorable Bool {
+  @set_cap(customer.link, priority)
+}
+
+// The customer stops waiting. Returns false if they had already.
+pub fn Collector.abandon(edit self, customer: Customer) -> ignorable Bool { @unlink(customer.link) }
+
+// Every customer stops waiting. Call this and then `collect` before you drop a collector, or its
+// unfinished tasks are never canceled and their cleanups never run.
+pub fn Collector.abandon_all(edit self) {
+  while @graph.nodes[graph.root].first_out != graph.no_link {
+    @graph.remove_link(@graph.nodes[graph.root].first_out)
+  }
+}
+
+// Starts a task, and returns the owner's link to it. If the owner has been reclaimed, nobody could
+// read the result, so the task is canceled at once and the next `collect` runs its cleanup.
+pub fn Collector.spawn(
+  edit self,
+  owner: Id,
+  take work: Work,
+  cap: Priority = top_priority,
+) -> ignorable Link {
+  if not @has(owner) {
+    @to_clean_up.push_back(work)
+    @canceled += 1
+    return @discard_newborn()
+  }
+
+  link = @add_node(owner.index, cap, :runnable(work))
+  @schedule(link.target.index)
+  link
+}
+
+// Adds an object, and returns the owner's link to it. If the owner has been reclaimed, then so is
+// the object, at once.
+pub fn Collector.add_object(
+  edit self,
+  owner: Id,
+  take value: Value,
+  cap: Priority = top_priority,
+) -> Link {
+  if @has(owner) { @add_node(owner.index, cap, :value(value)) } else { @discard_newborn() }
+}
+
+// Adds a link that passes on the owner's priority, up to the cap. Returns none if either end has
+// been reclaimed. Links may form cycles, and several may join the same pair.
+pub fn Collector.link(edit self, owner: Id, target: Id, cap: Priority = top_priority) -> Link? {
+  if not @has(owner) or not @has(target) { return none }
+  @link_at(@graph.add_link(owner.index, target.index, cap))
+}
+
+// Returns false if the link is gone.
+pub fn Collector.set_cap(edit self, link: Link, cap: Priority) -> ignorable Bool {
+  if not @has_link(link) { return false }
+  @graph.set_cap(link.index, cap)
+  true
+}
+
+// Removes a link. Returns false if it was gone already.
+pub fn Collector.unlink(edit self, link: Link) -> ignorable Bool {
+  if not @has_link(link) { return false }
+  @graph.remove_link(link.index)
+  true
+}
+
+// Brings every priority up to date, reclaims what no waiting customer can reach, and passes each
+// unfinished task among that to `clean_up`, in no particular order.
+//
+// If a cleanup fails, it isn't tried again, and the next call runs those that are left.
+pub fn Collector.collect<Work: Owned, Value: Owned, E>(edit self, clean_up: fn(take Work) fails E)
+    fails E {
+  @graph.trace((node, mark) => {
+    if mark is some(priority) {
+      if @contents[node] is :runnable(_) { @scheduler.schedule(node, priority) }
+      return
+    }
+
+    @reclaimed += 1
+    if replace(edit @contents[node], :nothing) is :runnable(work) {
+      @scheduler.remove(node)
+      @to_clean_up.push_back(work)
+      @canceled += 1
+    }
+  })
+
+  while @to_clean_up.pop_front() is some(work) { clean_up(work) }
+}
+
+// Whether what the Id names hasn't been reclaimed.
+pub fn Collector.has(self, id: Id) -> Bool { @graph.has_node(id.index, id.generation) }
+
+pub fn Collector.has_link(self, link: Link) -> Bool { @graph.has_link(link.index, link.generation) }
+
+// The priority as of the last `collect`. Something newer has what its owner passed to it.
+pub fn Collector.priority(self, id: Id) -> Priority? {
+  if @has(id) { Priority(@graph.nodes[id.index].priority) } else { none }
+}
+
+// Returns an object's value or a finished task's result, which can be changed in place.
+pub fn Collector.value(self, id: Id) -> edit Value? {
+  if @has(id) and edit @contents[id.index] is :value(value) { value } else { none }
+}
+
+pub fn Collector.counts(self) -> Counts {
+  Counts {
+    created: @created,
+    canceled: @canceled,
+    reclaimed: @reclaimed,
+    links_visited: @graph.links_visited,
+  }
+}
+
+fn Collector.add_node(
+  edit self,
+  owner: NodeIndex,
+  cap: Priority,
+  take content: Content<Work, Value>,
+) -> Link {
+  link = @link_at(@graph.add_node(owner, cap))
+  node = link.target.index
+  if node == @contents.size { @contents.push(content) } else { @contents[node] = content }
+  @created += 1
+  link
+}
+
+fn Collector.discard_newborn(edit self) -> Link {
+  @created += 1
+  @reclaimed += 1
+  dead_link
+}
+
+fn Collector.schedule(edit self, task: NodeIndex) {
+  @scheduler.schedule(task, Priority(@graph.nodes[task].priority))
+}
+
+fn Collector.id_at(self, index: NodeIndex) -> Id {
+  Id { index, generation: @graph.nodes[index].generation }
+}
+
+fn Collector.link_at(self, index: LinkIndex) -> Link {
+  edge = @graph.links[index]
+  Link { target: @id_at(edge.target), index, generation: edge.generation }
+}

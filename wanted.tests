@@ -1,0 +1,112 @@
+// In these tests a task's state is its name.
+type Named = Collector<Text, Int>
+
+// Collects, and returns the names of the tasks that were cleaned up.
+fn cleaned_up(edit collector: Named) -> List<Text> {
+  var names = List<Text>()
+  collector.collect(name => names.push(name))
+  names.sorted()
+}
+
+test "a task gets the best chain's priority, and a chain is as good as its lowest cap" {
+  var collector = Named.new()
+  ann = collector.add_customer(200)
+  bo = collector.add_customer(60)
+  route = collector.add_object(ann.search, 0, cap: 40)
+  fares = collector.spawn(route.target, "fares", cap: 100).target
+  expect collector.priority(fares) == 40
+
+  _ = collector.link(bo.search, fares)
+  expect cleaned_up(edit collector) == [] and collector.priority(fares) == 60
+  collector.set_cap(route, 255)
+  expect cleaned_up(edit collector) == [] and collector.priority(fares) == 100
+  collector.set_priority(ann, 10)
+  expect cleaned_up(edit collector) == [] and collector.priority(fares) == 60
+}
+
+test "a shared task lasts while either search wants it, and is cleaned up once" {
+  var collector = Named.new()
+  ann = collector.add_customer(200)
+  bo = collector.add_customer(60)
+  fares = collector.spawn(ann.search, "fares").target
+  _ = collector.link(bo.search, fares)
+  (first, last, priority_left) = each((ann, bo, 60), (bo, ann, 200))
+
+  expect collector.abandon(first)
+  expect cleaned_up(edit collector) == [] and collector.priority(fares) == Priority(priority_left)
+  expect collector.abandon(last)
+  expect cleaned_up(edit collector) == ["fares"] and not collector.has(fares)
+  expect not collector.abandon(last) and cleaned_up(edit collector) == []
+}
+
+test "runnable tasks that only hold each other are canceled" {
+  var collector = Named.new()
+  ann = collector.add_customer(200)
+  outbound = collector.spawn(ann.search, "outbound")
+  inbound = collector.spawn(outbound.target, "inbound")
+  _ = collector.link(inbound.target, outbound.target)
+  collector.unlink(outbound)
+  expect cleaned_up(edit collector) == ["inbound", "outbound"] and collector.has(ann.search)
+}
+
+test "a task can be let go and picked up again before the next collection" {
+  var collector = Named.new()
+  ann = collector.add_customer(200)
+  fares = collector.spawn(ann.search, "fares").target
+  collector.abandon(ann)
+  _ = collector.link(collector.add_customer(7).search, fares)
+  expect cleaned_up(edit collector) == [] and collector.priority(fares) == 7
+}
+
+test "old handles don't reach what has taken their slots" {
+  var collector = Named.new()
+  ann = collector.add_customer(200)
+  old_link = collector.add_object(ann.search, 1)
+  collector.abandon(ann)
+  _ = cleaned_up(edit collector)
+  bo = collector.add_customer(60)
+  new_link = collector.add_object(bo.search, 2)
+  expect collector.graph.nodes.size == 3
+
+  expect not collector.abandon(ann) and not collector.set_priority(ann, 1)
+  expect not collector.unlink(old_link) and not collector.set_cap(old_link, 1)
+  expect collector.link(bo.search, old_link.target) is none
+  expect collector.link(ann.search, new_link.target) is none
+  expect collector.value(old_link.target) is none and collector.priority(old_link.target) is none
+  _ = cleaned_up(edit collector)
+  expect collector.value(new_link.target) == 2 and collector.priority(new_link.target) == 60
+}
+
+test "a task that's started for a reclaimed owner is still cleaned up" {
+  var collector = Named.new()
+  ann = collector.add_customer(200)
+  collector.abandon(ann)
+  _ = cleaned_up(edit collector)
+  for link in [collector.spawn(ann.search, "late"), collector.add_object(ann.search, 1)] {
+    expect not collector.has(link.target) and not collector.unlink(link)
+  }
+
+  expect cleaned_up(edit collector) == ["late"]
+  expect collector.counts() is Counts { created: 3, canceled: 1, reclaimed: 3, .. }
+}
+
+test "an object's value can be changed in place" {
+  var collector = Named.new()
+  seats = collector.add_object(collector.add_customer(1).search, 4).target
+  if edit collector.value(seats) is some(count) { count -= 1 }
+  expect collector.value(seats) == 3
+}
+
+data Jammed {}
+
+test "a cleanup that fails isn't repeated, and the others aren't lost" {
+  var collector = Named.new(), tried = List<Text>()
+  for name in ["a", "b", "c"] { collector.spawn(collector.add_customer(9).search, name) }
+  collector.abandon_all()
+  expect collector.collect(name => {
+    tried.push(name)
+    if tried.size == 2 { fail Jammed {} }
+  }) fails Jammed {}
+
+  expect (tried + cleaned_up(edit collector)).sorted() == ["a", "b", "c"]
+}
