@@ -44,6 +44,8 @@ pub data Edge {
   target: NodeIndex = root,
   // This is 0 in a vacant slot.
   cap: u8 = 0,
+  // Lets the owner pick out some of its links. A trace ignores it.
+  is_flagged: Bool = false,
   // The target's links form a ring, and the owner's form a list that ends with no_link.
   next_in: LinkIndex = no_link,
   previous_in: LinkIndex = no_link,
@@ -106,6 +108,20 @@ pub fn Graph.set_cap(edit self, link: LinkIndex, cap: Priority) {
 pub fn Graph.remove_link(edit self, link: LinkIndex) {
   @note_loss(link)
   @free_link(link)
+}
+
+pub fn Graph.set_flag(edit self, link: LinkIndex, is_flagged: Bool) {
+  @links[link].is_flagged = is_flagged
+}
+
+// Removes an owner's links, apart from the flagged ones, which lose their flags.
+pub fn Graph.remove_unflagged_links(edit self, owner: NodeIndex) {
+  var link = @nodes[owner].first_out
+  while link != no_link {
+    next = @links[link].next_out
+    if not replace(edit @links[link].is_flagged, false) { @remove_link(link) }
+    link = next
+  }
 }
 
 // The priority that a link passes to its target.

@@ -6,9 +6,11 @@
 // highest priority that any chain delivers to it. What no chain reaches is reclaimed.
 //
 // Changing a link takes constant time. Priorities catch up, and tasks are canceled, at the next
-// `collect`, so links can be rearranged in any order until then.
+// `collect`, which `run` calls between steps, so links can be rearranged in any order until then.
 
 pub module
+
+part steps
 
 import ./graph { Graph, LinkIndex, NodeIndex, top_priority }
 import ./scheduler { Scheduler }
@@ -34,8 +36,9 @@ pub Customer is Equal
 
 // Totals since the collector was made. `reclaimed` counts searches, objects and tasks, whether or
 // not they were canceled, and `links_visited` measures the work of all the traces.
-pub data Counts { created: Int, canceled: Int, reclaimed: Int, links_visited: Int }
+pub data Counts { created: Int, finished: Int, canceled: Int, reclaimed: Int, links_visited: Int }
 
+// A search holds nothing, and so does a task while its step has its state.
 type Content<Work: Owned, Value: Owned> = nothing | value(Value) | runnable(Work)
 
 // Work is the state of an unfinished task, and Value is what an object or a finished task holds.
@@ -47,7 +50,9 @@ pub unique type Collector<Work: Owned, Value: Owned> {
   contents: List<Content<Work, Value>>,
   // The canceled tasks whose cleanups haven't run yet.
   to_clean_up: Deque<Work>,
+  is_in_step: Bool = false,
   created: Int = 0,
+  finished: Int = 0,
   canceled: Int = 0,
   reclaimed: Int = 0,
 }
@@ -79,11 +84,7 @@ pub fn Collector.abandon(edit self, customer: Customer) -> ignorable Bool { @unl
 
 // Every customer stops waiting. Call this and then `collect` before you drop a collector, or its
 // unfinished tasks are never canceled and their cleanups never run.
-pub fn Collector.abandon_all(edit self) {
-  while @graph.nodes[graph.root].first_out != graph.no_link {
-    @graph.remove_link(@graph.nodes[graph.root].first_out)
-  }
-}
+pub fn Collector.abandon_all(edit self) { @graph.remove_unflagged_links(graph.root) }
 
 // Starts a task, and returns the owner's link to it. If the owner has been reclaimed, nobody could
 // read the result, so the task is canceled at once and the next `collect` runs its cleanup.
@@ -142,6 +143,8 @@ pub fn Collector.unlink(edit self, link: Link) -> ignorable Bool {
 // If a cleanup fails, it isn't tried again, and the next call runs those that are left.
 pub fn Collector.collect<Work: Owned, Value: Owned, E>(edit self, clean_up: fn(take Work) fails E)
     fails E {
+  require not @is_in_step, "a step can't call collect or run"
+
   @graph.trace((node, mark) => {
     if mark is some(priority) {
       if @contents[node] is :runnable(_) { @scheduler.schedule(node, priority) }
@@ -177,6 +180,7 @@ pub fn Collector.value(self, id: Id) -> edit Value? {
 pub fn Collector.counts(self) -> Counts {
   Counts {
     created: @created,
+    finished: @finished,
     canceled: @canceled,
     reclaimed: @reclaimed,
     links_visited: @graph.links_visited,

@@ -1,3 +1,6 @@
+import sim
+import tasks
+
 // In these tests a task's state is its name.
 type Named = Collector<Text, Int>
 
@@ -109,4 +112,107 @@ test "a cleanup that fails isn't repeated, and the others aren't lost" {
   }) fails Jammed {}
 
   expect (tried + cleaned_up(edit collector)).sorted() == ["a", "b", "c"]
+}
+
+// Logs the steps and cleanups by the tasks' names.
+data Diary { steps: List<Text> = [], cleanups: List<Text> = [] }
+
+fn Diary.run<E>(
+  edit self,
+  edit collector: Named,
+  max_steps: Size,
+  step: fn(edit Named, Id, edit Text) -> Outcome<Int> fails E,
+) -> ignorable Size fails E {
+  collector.run(
+    max_steps,
+    edit self,
+    (edit diary, edit inner, task, edit name) => {
+      diary.steps.push(name)
+      step(edit inner, task, edit name)
+    },
+    (edit diary, name) => diary.cleanups.push(name),
+  )
+}
+
+fn Diary.steps_of(self, name: Str) -> Int { @steps.count(step => step == name) }
+
+test "work that matters less is slowed, and speeds up when somebody wants it more" {
+  var collector = Named.new(), diary = Diary {}
+  ann = collector.add_customer(200)
+  collector.spawn(ann.search, "direct")
+  detour = collector.spawn(ann.search, "detour", cap: 1).target
+  expect diary.run(edit collector, 402, (_, _, _) => :again) == 402
+  expect diary.steps_of("direct") == 400 and diary.steps_of("detour") == 2
+
+  _ = collector.link(collector.add_customer(100).search, detour)
+  diary.run(edit collector, 300, (_, _, _) => :again)
+  expect diary.steps_of("direct") == 600 and diary.steps_of("detour") == 102
+}
+
+test "a task that abandons its own search gets no further step, and nor does the rest of it" {
+  var collector = Named.new(), diary = Diary {}
+  ann = collector.add_customer(200)
+  collector.spawn(ann.search, "quitter")
+  collector.spawn(ann.search, "sibling")
+  is_finishing = each(false, true)
+  steps_run = diary.run(edit collector, 9, (edit inner, task, edit name) => {
+    inner.abandon(ann)
+    inner.spawn(task, "child")
+    name.add(" who ran")
+    if is_finishing { :done(1) } else { :again }
+  })
+
+  expected = if is_finishing { "child, sibling" } else { "child, quitter who ran, sibling" }
+  expect steps_run == 1 and diary.cleanups.sorted().join(", ") == expected
+}
+
+test "a finished task holds only the links that its result needs, and is never cleaned up" {
+  var collector = Named.new(), diary = Diary {}
+  ann = collector.add_customer(200)
+  plan = collector.spawn(ann.search, "plan").target
+  kept = collector.spawn(plan, "seat map", cap: 1)
+  collector.spawn(plan, "detour", cap: 1)
+  diary.run(edit collector, 1, (_, _, _) => :done_keeping(7, [kept, kept]))
+  expect collector.value(plan) == 7 and diary.cleanups == ["detour"]
+  expect collector.priority(kept.target) == 1
+
+  collector.abandon(ann)
+  expect cleaned_up(edit collector) == ["seat map"] and collector.value(plan) is none
+  expect collector.counts() is Counts { created: 4, finished: 1, canceled: 2, reclaimed: 4, .. }
+}
+
+test "a step that fails leaves its task runnable, with its cleanup still to come" {
+  var collector = Named.new(), diary = Diary {}
+  ann = collector.add_customer(200)
+  collector.spawn(ann.search, "fares")
+  for _ in 0..2 {
+    expect diary.run(edit collector, 9, (_, _, edit name) => {
+      name.add("!")
+      fail Jammed {}
+    }) fails Jammed {}
+  }
+
+  collector.abandon(ann)
+  expect cleaned_up(edit collector) == ["fares!!"]
+}
+
+test "a step can't collect, since that could reclaim the task that's running" {
+  sim.allow_panics(1)
+  expect tasks.isolated(() => {
+    var collector = Named.new(), diary = Diary {}
+    collector.spawn(collector.add_customer(1).search, "fares")
+    diary.run(edit collector, 1, (edit inner, _, _) => {
+      inner.collect(_ => {})
+      :again
+    })
+  }) fails tasks.StopReport { .. }
+}
+
+test "a result can't keep another's link" {
+  sim.allow_panics(1)
+  expect tasks.isolated(() => {
+    var collector = Named.new(), diary = Diary {}
+    link = collector.spawn(collector.add_customer(1).search, "fares")
+    diary.run(edit collector, 1, (_, _, _) => :done_keeping(0, [link]))
+  }) fails tasks.StopReport { .. }
 }

@@ -1,0 +1,75 @@
+// Runs the tasks, one simulated step at a time.
+
+part of wanted
+
+// What a task does after a step. The links in a list have to be the task's own, or gone.
+pub type Outcome<Value: Owned> =
+  // It has more to do.
+  | again
+  // It has its result, and lets go of all its links.
+  | done(Value)
+  // It has its result, which refers to these links' targets. It lets go of its other links.
+  | done_keeping(Value, List<Link>)
+
+// Runs up to max_steps steps, and returns how many it ran. That's fewer only if no task is
+// runnable. Runnable tasks share the steps in proportion to their priorities.
+//
+// It collects before the first step and after each one, so a task that nobody wants never gets a
+// step. `step` is given the collector, the task's Id and its state, and may call anything on the
+// collector but `collect` and `run`. If it fails, its changes stay and its task is still runnable.
+//
+// `world` is whatever both the steps and the cleanups change, such as the seats that tasks hold.
+pub fn Collector.run<Work: Owned, Value: Owned, World: Any, E>(
+  edit self,
+  max_steps: Size,
+  edit world: World,
+  step: fn(edit World, edit Collector<Work, Value>, Id, edit Work) -> Outcome<Value> fails E,
+  clean_up: fn(edit World, take Work) fails E,
+) -> ignorable Size fails E {
+  @collect(canceled => clean_up(edit world, canceled))
+  for steps_run in 0..max_steps {
+    task = @scheduler.pop() else return steps_run
+    :runnable(taken) =
+      replace(edit @contents[task], :nothing) else panic("only runnable tasks are scheduled")
+    var work = take taken
+    @is_in_step = true
+    outcome = step(edit world, edit self, @id_at(task), edit work) catch problem {
+      @end_step(task, work, :again)
+      fail problem
+    }
+
+    @end_step(task, work, outcome)
+    @collect(canceled => clean_up(edit world, canceled))
+  }
+
+  max_steps
+}
+
+fn Collector.end_step(edit self, task: NodeIndex, take work: Work, take outcome: Outcome<Value>) {
+  @is_in_step = false
+  match take outcome {
+    :again => @make_runnable(task, work)
+    :done(result) => @finish(task, result, [])
+    :done_keeping(result, links) => @finish(task, result, links)
+  }
+}
+
+fn Collector.make_runnable(edit self, task: NodeIndex, take work: Work) {
+  @contents[task] = :runnable(work)
+  @schedule(task)
+}
+
+fn Collector.finish(edit self, task: NodeIndex, take result: Value, kept: [Link]) {
+  @contents[task] = :value(result)
+  @finished += 1
+  @set_flags(task, kept, true)
+  @graph.remove_unflagged_links(task)
+}
+
+fn Collector.set_flags(edit self, task: NodeIndex, links: [Link], is_flagged: Bool) {
+  for link in links {
+    if not @has_link(link) { continue }
+    if @graph.links[link.index].owner != task { panic("a step returned a link that isn't its own") }
+    @graph.set_flag(link.index, is_flagged)
+  }
+}
