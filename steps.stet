@@ -6,6 +6,9 @@ part of wanted
 pub type Outcome<Value: Owned> =
   // It has more to do.
   | again
+  // It sleeps until one of these links is gone, or leads to anything but an unfinished task. If
+  // that's so already, or the list is empty, it stays runnable. Waiting changes no priorities.
+  | wait_for_any(List<Link>)
   // It has its result, and lets go of all its links.
   | done(Value)
   // It has its result, which refers to these links' targets. It lets go of its other links.
@@ -49,6 +52,7 @@ fn Collector.end_step(edit self, task: NodeIndex, take work: Work, take outcome:
   @is_in_step = false
   match take outcome {
     :again => @make_runnable(task, work)
+    :wait_for_any(links) => @wait(task, work, links)
     :done(result) => @finish(task, result, [])
     :done_keeping(result, links) => @finish(task, result, links)
   }
@@ -59,11 +63,40 @@ fn Collector.make_runnable(edit self, task: NodeIndex, take work: Work) {
   @schedule(task)
 }
 
+// A waiting task's links are flagged, so that a task that finishes can tell which owners to wake.
+fn Collector.wait(edit self, task: NodeIndex, take work: Work, take links: List<Link>) {
+  must_sleep = not links.is_empty() and links.all(link => @is_pending(task, link))
+  @set_flags(task, links, must_sleep)
+  if must_sleep { @contents[task] = :waiting(work, links) } else { @make_runnable(task, work) }
+}
+
+fn Collector.is_pending(self, waiter: NodeIndex, link: Link) -> Bool {
+  target = link.target.index
+  @has_link(link) and (target == waiter or @contents[target] is :runnable(_) | :waiting(_, _))
+}
+
+fn Collector.wake_if_awaited(edit self, link: LinkIndex) {
+  Edge { owner, is_flagged, .. } = @graph.links[link]
+  if not is_flagged { return }
+  :waiting(work, links) =
+    replace(edit @contents[owner], :nothing) else panic("only a waiting task has flagged links")
+  @set_flags(owner, links, false)
+  @make_runnable(owner, work)
+}
+
 fn Collector.finish(edit self, task: NodeIndex, take result: Value, kept: [Link]) {
   @contents[task] = :value(result)
   @finished += 1
   @set_flags(task, kept, true)
   @graph.remove_unflagged_links(task)
+  first = @graph.nodes[task].sponsor
+  if first == graph.no_link { return }
+  var link = first
+  loop {
+    @wake_if_awaited(link)
+    link = @graph.links[link].next_in
+    if link == first { return }
+  }
 }
 
 fn Collector.set_flags(edit self, task: NodeIndex, links: [Link], is_flagged: Bool) {

@@ -12,7 +12,7 @@ pub module
 
 part steps
 
-import ./graph { Graph, LinkIndex, NodeIndex, top_priority }
+import ./graph { Edge, Graph, LinkIndex, NodeIndex, top_priority }
 import ./scheduler { Scheduler }
 
 // How much something is wanted, from 1 to 255. Higher is more urgent.
@@ -39,7 +39,11 @@ pub Customer is Equal
 pub data Counts { created: Int, finished: Int, canceled: Int, reclaimed: Int, links_visited: Int }
 
 // A search holds nothing, and so does a task while its step has its state.
-type Content<Work: Owned, Value: Owned> = nothing | value(Value) | runnable(Work)
+type Content<Work: Owned, Value: Owned> =
+  | nothing
+  | value(Value)
+  | runnable(Work)
+  | waiting(Work, List<Link>)
 
 // Work is the state of an unfinished task, and Value is what an object or a finished task holds.
 // The type is unique because a copy would run every cleanup a second time.
@@ -133,6 +137,7 @@ pub fn Collector.set_cap(edit self, link: Link, cap: Priority) -> ignorable Bool
 // Removes a link. Returns false if it was gone already.
 pub fn Collector.unlink(edit self, link: Link) -> ignorable Bool {
   if not @has_link(link) { return false }
+  @wake_if_awaited(link.index)
   @graph.remove_link(link.index)
   true
 }
@@ -152,7 +157,7 @@ pub fn Collector.collect<Work: Owned, Value: Owned, E>(edit self, clean_up: fn(t
     }
 
     @reclaimed += 1
-    if replace(edit @contents[node], :nothing) is :runnable(work) {
+    if replace(edit @contents[node], :nothing) is :runnable(work) | :waiting(work, _) {
       @scheduler.remove(node)
       @to_clean_up.push_back(work)
       @canceled += 1

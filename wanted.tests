@@ -216,3 +216,49 @@ test "a result can't keep another's link" {
     diary.run(edit collector, 1, (_, _, _) => :done_keeping(0, [link]))
   }) fails tasks.StopReport { .. }
 }
+
+test "a task sleeps until the first of its rivals finishes, and the loser is canceled" {
+  var collector = Named.new(), diary = Diary {}
+  race = collector.spawn(collector.add_customer(255).search, "race").target
+  rivals: List<Link> = [collector.spawn(race, "slow", 1), collector.spawn(race, "fast", 2)]
+  collector.spawn(race, "unawaited", 3)
+  diary.run(edit collector, 99, (edit inner, task, _) => {
+    if task != race { return :done(5) }
+    if inner.value(rivals[1].target) is some(fare) { :done(fare) } else { :wait_for_any(rivals) }
+  })
+
+  expect diary.steps == ["race", "unawaited", "fast", "race"] and diary.cleanups == ["slow"]
+  expect collector.value(race) == 5
+}
+
+test "a task doesn't sleep for a result that has come, or never can" {
+  var collector = Named.new(), diary = Diary {}
+  ann = collector.add_customer(9)
+  task = collector.spawn(ann.search, "waiter").target
+  to_itself = try collector.link(task, task)
+  to_search = try collector.link(task, ann.search)
+  to_value = collector.add_object(task, 1)
+  removed = collector.spawn(task, "dropped")
+  collector.unlink(removed)
+  other = each(to_search, to_value, removed)
+  expect diary.run(edit collector, 3, (_, _, _) => :wait_for_any([to_itself, other])) == 3
+  expect diary.run(edit collector, 3, (_, _, _) => :wait_for_any([])) == 3
+  expect diary.run(edit collector, 3, (_, _, _) => :wait_for_any([to_itself])) == 1
+}
+
+test "deadlocked tasks wake if a link is cut, and are canceled when nobody waits" {
+  var collector = Named.new(), diary = Diary {}
+  ann = collector.add_customer(9)
+  a = collector.spawn(ann.search, "a").target
+  a_to_b = collector.spawn(a, "b")
+  b_to_a = try collector.link(a_to_b.target, a)
+  expect diary.run(edit collector, 9, (_, task, _) => {
+    :wait_for_any([if task == a { a_to_b } else { b_to_a }])
+  }) == 2
+
+  collector.unlink(b_to_a)
+  diary.run(edit collector, 1, (_, _, _) => :again)
+  expect diary.steps == ["a", "b", "b"]
+  collector.abandon(ann)
+  expect cleaned_up(edit collector) == ["a", "b"]
+}
