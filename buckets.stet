@@ -30,3 +30,9 @@ pub fn Buckets.pop(edit self) -> (u32, u8)? {
 
   (node, priority)
 }
+
+// The nodes of one priority, in the order that they'll come out.
+pub fn Buckets.upcoming(self, priority: u8) -> [u32] {
+  bucket = @buckets[priority]
+  bucket.nodes[bucket.taken..]
+}

@@ -8,6 +8,7 @@ test "the highest priority comes out first, and the oldest among equals" (steps:
         buckets.push(u32(node), priority)
         model.push((u32(node), priority))
         model.sort_by(entry => -Int(entry.1))
+        expect buckets.upcoming(priority) == model.filter(e => e.1 == priority).map(e => e.0)
       }
       :pop => expect buckets.pop() == if model.is_empty() { none } else { some(model.remove(0)) }
     }

@@ -213,3 +213,19 @@ test "a node that loses one sponsor after another doesn't make a trace quadratic
   expect graph.cost_of_trace() <= 5 * graph.links.size
   expect graph.nodes[1..].all(node => node.priority == 0)
 }
+
+test "a trace of many batches agrees with the plain version" (seed: u32) {
+  var graph = Graph.new(), rng = random.new(seed)
+  for size in 1..200 {
+    _ = graph.add_node(u32(rng.below(size)), caps[rng.below(caps.size)])
+  }
+
+  for _ in 0..200 {
+    _ = graph.add_link(u32(rng.below(200)), u32(rng.between(1, 199)), caps[rng.below(caps.size)])
+  }
+
+  for link in graph.links_from(root) {
+    graph.remove_link(link)
+    graph.expect_plain_trace()
+  }
+}

@@ -11,28 +11,53 @@ part of graph
 // Calls `changed` with each node that it marks, and with none for each that it frees.
 pub fn Graph.trace(edit self, changed: fn(NodeIndex, Priority?)) {
   @unmark_unsponsored()
-  for at in 0..@unmarked.size { @offer_best_link(@unmarked[at]) }
+  for at in 0..@unmarked.size {
+    if at % batch_size == 0 { @prefetch_links_to(@unmarked[at..]) }
+    @offer_best_link(@unmarked[at])
+  }
 
   // If a link was removed since it was noted, its slot delivers 0 or holds another real link.
   while @offers.pop() is some(link) { @offer(link) }
 
+  @mark(changed)
+  @sweep(changed)
+}
+
+fn Graph.mark(edit self, changed: fn(NodeIndex, Priority?)) {
+  var popped = 0
   while @to_scan.pop() is some((node, priority)) {
+    popped += 1
+    if popped % batch_size == 0 { @prefetch_links_from(@to_scan.upcoming(priority)) }
+
     // A node that was raised again has been scanned already, from a higher bucket.
     if @nodes[node].priority != priority { continue }
     @scan(node)
     changed(node, Priority(priority))
   }
+}
 
-  while @unmarked.pop() is some(node) {
-    if @nodes[node].priority > 0 { continue }
+fn Graph.sweep(edit self, changed: fn(NodeIndex, Priority?)) {
+  @unmarked.retain(node => @nodes[node].priority == 0)
+  for at in 0..@unmarked.size {
+    if at % batch_size == 0 { @prefetch_links_from(@unmarked[at..], with_neighbors: true) }
+    node = @unmarked[at]
     @free_node(node)
     changed(node, none)
   }
+
+  @unmarked.clear()
 }
 
 // Unmarks each suspect that can't find a sponsor, and then suspects the nodes that it sponsored.
 fn Graph.unmark_unsponsored(edit self) {
-  while @suspects.pop() is some(node) {
+  var at = 0
+  while @suspects.get(at) is some(node) {
+    at += 1
+    if at % batch_size == 0 {
+      @prefetch_links_to(@suspects[at..])
+      @prefetch_links_from(@suspects[at..])
+    }
+
     if @nodes[node].priority == 0 or @find_sponsor(node) { continue }
     @nodes[node].priority = 0
     @unmarked.push(node)
@@ -43,6 +68,8 @@ fn Graph.unmark_unsponsored(edit self) {
       link = @links[link].next_out
     }
   }
+
+  @suspects.clear()
 }
 
 // Looks for a link that lets a node keep its mark, so that nothing beyond it has to be traced.
@@ -105,4 +132,40 @@ fn Graph.offer(edit self, link: LinkIndex) {
   @nodes[target].depth = @nodes[owner].depth + 1
   @nodes[target].sponsor = link
   @to_scan.push(target, priority)
+}
+
+// Walking one node's links misses the cache at every step, one miss after another. So every so
+// often a pass walks the first few links of its next batch of nodes side by side, and those misses
+// overlap. The link at no_link leads to itself, so a list that has ended needs no test.
+const batch_size = 32
+const links_ahead = 5
+
+fn Graph.prefetch_links_from(self, upcoming: [NodeIndex], with_neighbors: Bool = false) {
+  batch = upcoming.first_items(batch_size)
+  var cursors = [no_link; batch_size]
+  for at, node in batch { cursors[at] = @nodes[node].first_out }
+  for _ in 0..links_ahead {
+    for edit link in cursors[..batch.size] {
+      edge = @links[link]
+      @nodes.prefetch(edge.target)
+      if with_neighbors {
+        @links.prefetch(edge.next_in)
+        @links.prefetch(edge.previous_in)
+      }
+
+      link = edge.next_out
+    }
+  }
+}
+
+fn Graph.prefetch_links_to(self, upcoming: [NodeIndex]) {
+  batch = upcoming.first_items(batch_size)
+  var cursors = [no_link; batch_size]
+  for at, node in batch { cursors[at] = @nodes[node].sponsor }
+  for _ in 0..links_ahead {
+    for edit link in cursors[..batch.size] {
+      @nodes.prefetch(@links[link].owner)
+      link = @links[link].next_in
+    }
+  }
 }
