@@ -11,4 +11,13 @@
 3. Work that nobody can read is canceled and reclaimed before it gets another step. Being runnable doesn't keep it alive, and nor does a cycle.
 4. A canceled task's cleanup runs exactly once, and a finished task's never runs.
 5. Work that matters less is slowed, but never starved.
-6. Abandoning a search costs about as much as what it changes, and never more than a few passes over everything.
+6. Abandoning a search only traces what that search could reach, and never takes more than a few passes over it and the links that lead into it.
+
+## Other rules
+- A round is 255 ticks, and a task of priority p is due on p of them, evenly spaced. Tasks that are due on the same tick run in the order that they were queued, so the same calls always give the same run.
+- A new or woken task waits for the next tick that its priority earns, and doesn't jump the queue.
+- A queued task that's raised may move earlier. One that's lowered keeps the step that it was due, and is slowed from then on.
+- Something that's linked again before the next collection is kept, even if nothing reached it for a while.
+- If another search links to a customer's search, that search outlives the customer, like any object.
+- A task that finishes in the same step that makes it unwanted counts as finished, and gets no cleanup.
+- Cleanups run in no particular order, after their tasks have been reclaimed, and can't use the collector.

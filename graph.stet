@@ -140,6 +140,8 @@ fn Graph.note_loss(edit self, link: LinkIndex) {
   if @nodes[target].sponsor == link { @suspects.push(target) }
 }
 
+// An unreached node sponsors nothing, and the links to it go when their owners, which are unreached
+// too, are freed in the same sweep.
 fn Graph.free_node(edit self, node: NodeIndex) {
   while @nodes[node].first_out != no_link { @free_link(@nodes[node].first_out) }
   @nodes[node].generation += 1
