@@ -262,3 +262,67 @@ test "deadlocked tasks wake if a link is cut, and are canceled when nobody waits
   collector.abandon(ann)
   expect cleaned_up(edit collector) == ["a", "b"]
 }
+
+// Ann and Bo have one task each. `link` leads from Bo's search to his.
+type Rivals { collector: Named, bo: Customer, link: Link, diary: Diary = Diary {} }
+
+fn Rivals.new(ann: Priority, bo: Priority) -> Rivals {
+  var collector = Named.new()
+  collector.spawn(collector.add_customer(ann).search, "ann")
+  customer = collector.add_customer(bo)
+  link = collector.spawn(customer.search, "bo")
+  Rivals { collector, bo: customer, link }
+}
+
+fn Rivals.run(edit self, steps: Size) { @diary.run(edit @collector, steps, (_, _, _) => :again) }
+
+// Counts from the start of the run, whose first step is number 1.
+fn Rivals.number_of_bos_next_step(edit self) -> Int {
+  @run(1)
+  while @diary.steps.last() != "bo" { @run(1) }
+  @diary.steps.size
+}
+
+test "a customer whose priority keeps changing gains no steps by it" {
+  var rivals = Rivals.new(ann: 128, bo: 128)
+  for turn in 0..10_000 {
+    rivals.collector.set_priority(rivals.bo, if turn % 2 == 0 { 127 } else { 128 })
+    rivals.run(1)
+  }
+
+  expect 4975 <= rivals.diary.steps_of("bo") <= 5001
+}
+
+test "a task that keeps changing its own cap gains no steps by it, even if it sleeps" {
+  Rivals { collector: taken, link, .. } = Rivals.new(ann: 128, bo: 128)
+  var collector = take taken, diary = Diary {}, cap: Priority = 128, awaited = List<Link>()
+  is_sleeper = each(false, true)
+  for _ in 0..10_000 {
+    if awaited.pop() is some(to_itself) { collector.unlink(to_itself) }
+    diary.run(edit collector, 1, (edit inner, task, _) => {
+      if task != link.target { return :again }
+      cap = if cap == 128 { 127 } else { 128 }
+      inner.set_cap(link, cap)
+      if not is_sleeper { return :again }
+      awaited.push(inner.link(task, task) else panic("a running task is alive"))
+      :wait_for_any(awaited)
+    })
+  }
+
+  expect diary.steps_of("bo") <= 5001
+  expect is_sleeper or diary.steps_of("bo") >= 4975
+}
+
+test "a task that's lowered keeps the step that it was due" {
+  var rivals = Rivals.new(ann: 255, bo: 3)
+  rivals.run(100)
+  rivals.collector.set_priority(rivals.bo, Priority(each(3, 2)))
+  expect rivals.number_of_bos_next_step() == 171
+}
+
+test "a task that's raised speeds up at once" {
+  var rivals = Rivals.new(ann: 255, bo: 1)
+  rivals.run(10)
+  rivals.collector.set_priority(rivals.bo, 255)
+  expect rivals.number_of_bos_next_step() == 12
+}
