@@ -1,0 +1,164 @@
+// Checks how steps are shared while priorities change, in every way that a caller can change them.
+// It only looks at who ran and at what priority, and knows nothing of ticks.
+
+import ./wanted { Collector, Customer, Id, Link, Outcome, Priority }
+
+// Tasks 0 and 1 are the movers. The other three stay runnable, one at each of a run's levels.
+const task_count = 5
+type Mover = Int where 0 <= it < 2
+type Level = Int where 0 <= it < 3
+type Levels = [Priority; 3]
+
+// How a priority is changed: by the task's own customer, by the cap of their link to it, or by a
+// new customer who links to it and takes the place of the last one who did.
+type Way = customer | cap | link
+
+// A task that's told to sleep does so after its next step.
+type Change = move(Mover, Way, Level) | sleep(Mover) | wake(Mover)
+type Action = between_runs(Change) | in_a_step(Change) | step
+type Script = List<Action> where it.size <= 12
+
+// A task's state is its number.
+type Subject = Collector<Int, Int>
+
+type Task {
+  customer: Customer,
+  link: Link,
+  sharer: Customer? = none,
+  is_sleepy: Bool = false,
+  sleeps_on: Link? = none,
+}
+
+type World { levels: Levels, tasks: List<Task> = [], steps: List<Int> = [] }
+
+fn World.change(edit self, edit subject: Subject, change: Change) {
+  match change {
+    :move(task, :customer, level) => subject.set_priority(@tasks[task].customer, @levels[level])
+    :move(task, :cap, level) => subject.set_cap(@tasks[task].link, @levels[level])
+    :move(task, :link, level) => {
+      sharer = subject.add_customer(@levels[level])
+      _ = subject.link(sharer.search, @tasks[task].link.target)
+      if replace(edit @tasks[task].sharer, sharer) is some(last) { subject.abandon(last) }
+    }
+    :sleep(task) => @tasks[task].is_sleepy = true
+    :wake(task) => if @tasks[task].sleeps_on.take() is some(link) { subject.unlink(link) }
+  }
+}
+
+fn World.end_step(edit self, edit subject: Subject, id: Id, task: Int) -> Outcome<Int> {
+  @steps.push(task)
+  if not replace(edit @tasks[task].is_sleepy, false) { return :again }
+  to_itself = subject.link(id, id) else panic("a running task is alive")
+  @tasks[task].sleeps_on = to_itself
+  :wait_for_any([to_itself])
+}
+
+type Trial { subject: Subject, world: World }
+
+fn Trial.new(levels: Levels) -> Trial {
+  var subject = Subject.new(), world = World { levels }
+  for task in 0..task_count {
+    customer = subject.add_customer(levels[task % levels.size])
+    world.tasks.push(Task { customer, link: subject.spawn(customer.search, task) })
+  }
+
+  Trial { subject, world }
+}
+
+// Returns the task that ran, if one did.
+fn Trial.act(edit self, action: Action) -> ignorable Int? {
+  if action is :between_runs(change) {
+    @world.change(edit @subject, change)
+    @subject.collect(_ => {})
+    return none
+  }
+
+  expect @subject.run(
+    1,
+    edit @world,
+    (edit world, edit subject, id, edit task) => {
+      if action is :in_a_step(change) { world.change(edit subject, change) }
+      world.end_step(edit subject, id, task)
+    },
+    (_, _) => {},
+  ) == 1
+
+  @world.steps.last()
+}
+
+fn Trial.priority(self, task: Int) -> Priority {
+  @subject.priority(@world.tasks[task].link.target) else panic("every task is wanted")
+}
+
+// `lead` is the most steps that `lesser` has gained on `greater`, over any stretch that ends now in
+// which the first was never above the level, and the second was runnable and never below it.
+type Race { lesser: Int, greater: Int, level: Priority, lead: Int = 0 }
+
+fn Race.is_on(self, trial: Trial) -> Bool {
+  trial.priority(@lesser) <= @level <= trial.priority(@greater)
+    and trial.world.tasks[@greater].sleeps_on is none
+}
+
+// The script is repeated, so that a small gain adds up.
+fn expect_fair_shares(levels: Levels, script: [Action]) {
+  var trial = Trial.new(levels), races = List<Race>()
+  for lesser in 0..task_count {
+    for greater in 0..task_count {
+      if lesser == greater { continue }
+      for level in levels { races.push(Race { lesser, greater, level }) }
+    }
+  }
+
+  while trial.world.steps.size < 500 {
+    for action in script + [:step] {
+      for edit race in races {
+        if not race.is_on(trial) { race.lead = 0 }
+      }
+
+      were_on = races.map(race => race.is_on(trial))
+      ran = trial.act(action) else continue
+      for at, edit race in races {
+        if were_on[at] and ran == race.lesser { race.lead += 1 }
+        if ran == race.greater and race.lead > 0 { race.lead -= 1 }
+        expect race.lead <= 3
+      }
+    }
+  }
+}
+
+test "work that matters less never gains more than three steps" (levels: Levels, script: Script) {
+  expect_fair_shares(levels, script)
+}
+
+// Runs the script, and then wakes task 0 after a pause. Returns the priority that the script left
+// it with, and how many steps it then took to get one.
+fn wait_after(levels: Levels, script: [Action], pause: Int) -> (Priority, Int) {
+  var trial = Trial.new(levels), waited = 0
+  for action in script { trial.act(action) }
+  priority = trial.priority(0)
+  loop {
+    if waited == pause { trial.act(:between_runs(:wake(0))) }
+    if trial.act(:step) == 0 { return (priority, waited) }
+    waited += 1
+    expect waited <= pause + 256 * task_count
+  }
+}
+
+test "lowering a task never brings its next step sooner" (
+  levels: Levels,
+  script: Script,
+  pause: u8,
+) {
+  past = script.flat_map(action => [action, :step, :step])
+  (priority, wait) = wait_after(levels, past + [:step], pause)
+  for way in Way.all {
+    for level in 0..levels.size {
+      change: Change = :move(0, way, level)
+      endings: List<List<Action>> = [[:in_a_step(change)], [:step, :between_runs(change)]]
+      for ending in endings {
+        (new_priority, new_wait) = wait_after(levels, past + ending, pause)
+        if new_priority < priority { expect new_wait >= wait }
+      }
+    }
+  }
+}
