@@ -1,7 +1,8 @@
 // Decides which runnable task gets the next step. Every call takes constant time.
 //
-// Time passes in ticks, and a round is 255 of them. A task of priority p is due on p ticks of each
-// round, evenly spaced. It waits on a wheel, in the ring for the next of those ticks.
+// Time passes in ticks, and a round is 255 of them. On each tick a task earns its priority in
+// credit, and a step costs 255. So a task that stays at priority p is due on p ticks of each round,
+// evenly spaced. It waits on a wheel, in the ring for the next of those ticks.
 //
 // A trace never looks here, so being runnable keeps nothing alive.
 
@@ -16,8 +17,22 @@ const no_task: NodeIndex = graph.root
 // A tick's place in its round.
 type Phase = Int where 0 <= it < round
 
-// A task that isn't queued has no_task for its neighbors.
-type Entry { next: NodeIndex = no_task, previous: NodeIndex = no_task, spoke: u8 = 0 }
+// What a task has earned toward its next step.
+type Credit = u8 where it < round
+
+// Gives a task's credit at any tick, so that nothing has to be done to it while it waits or sleeps.
+// The offset is 0 until its priority changes, so tasks of one steady priority share their ticks.
+type Pace { priority: Priority, offset: Credit = 0 }
+
+// A task that isn't queued has no_task for `next`.
+type Entry {
+  next: NodeIndex = no_task,
+  previous: NodeIndex = no_task,
+  spoke: u8 = 0,
+  pace: Pace = Pace { priority: 1 },
+  // The task was lowered and kept its place, so it won't have earned the step that it's due.
+  is_early: Bool = false,
+}
 
 // The wheel has one spoke more than the longest wait, so nothing joins the ring that's being
 // served.
@@ -31,15 +46,28 @@ pub type Scheduler {
 
 pub fn Scheduler.new() -> Scheduler { Scheduler {} }
 
-// Queues a task for the next tick that its priority earns. If it's queued already, it's only ever
-// moved earlier, or a task whose priority kept changing might never get a step.
+// Queues a new task, which inherits nothing from the last one that had its index.
+pub fn Scheduler.add(edit self, task: NodeIndex, priority: Priority) {
+  @entries.grow_to(Int(task) + 1, Entry {})
+  @entries[task] = Entry { pace: Pace { priority } }
+  @schedule(task, priority)
+}
+
+// Queues a task that was added before, for the tick when it will have earned a step. A new priority
+// changes how fast it earns, and not what it has earned so far. If it's queued already, it's only
+// ever moved earlier.
 pub fn Scheduler.schedule(edit self, task: NodeIndex, priority: Priority) {
   require task != no_task
 
-  @entries.grow_to(Int(task) + 1, Entry {})
-  wait = ticks_to_wait(@phase, priority)
-  if @entries[task].next != no_task {
-    if @entries[task].spoke -% @spoke <= wait { return }
+  edit entry = @entries[task]
+  if priority != entry.pace.priority { entry.pace.change(priority, @phase) }
+  wait = entry.pace.ticks_to_wait(@phase)
+  if entry.next != no_task {
+    ticks_left = entry.spoke -% @spoke
+
+    // A task that's due now has earned its step or not, and `wait` is for the one after.
+    if ticks_left > 0 { entry.is_early = ticks_left < wait }
+    if ticks_left <= wait { return }
     @remove(task)
   }
 
@@ -48,11 +76,12 @@ pub fn Scheduler.schedule(edit self, task: NodeIndex, priority: Priority) {
 
 // Takes a task off the wheel, if it's there.
 pub fn Scheduler.remove(edit self, task: NodeIndex) {
-  Entry { next, previous, spoke } = @entries[task]
+  Entry { next, previous, spoke, .. } = @entries[task]
   if next == no_task { return }
   @entries[previous].next = next
   @entries[next].previous = previous
-  @entries[task] = Entry {}
+  @entries[task].next = no_task
+  @entries[task].is_early = false
   if next == task {
     @first_at[spoke] = no_task
     @occupied.remove(spoke)
@@ -67,31 +96,58 @@ pub fn Scheduler.pop(edit self) -> NodeIndex? {
   @phase = (@phase + Int(spoke -% @spoke)) % round
   @spoke = spoke
   task = @first_at[spoke]
+
+  // A step that comes early uses up all the credit that there is, and leaves no debt.
+  edit entry = @entries[task]
+  if entry.is_early {
+    entry.pace = Pace.starting_from(0, @phase, entry.pace.priority)
+  }
+
   @remove(task)
   task
 }
 
 fn Scheduler.join_ring(edit self, task: NodeIndex, spoke: u8) {
   first = @first_at[spoke]
+  @entries[task].spoke = spoke
   if first == no_task {
-    @entries[task] = Entry { next: task, previous: task, spoke }
+    @entries[task].next = task
+    @entries[task].previous = task
     @first_at[spoke] = task
     @occupied.add(spoke)
   } else {
     last = replace(edit @entries[first].previous, task)
     @entries[last].next = task
-    @entries[task] = Entry { next: first, previous: last, spoke }
+    @entries[task].next = first
+    @entries[task].previous = last
   }
 }
 
-// By tick t of a round, a task has earned t * priority / round steps. This is how long it is until
-// it earns another.
-fn ticks_to_wait(phase: Phase, priority: Priority) -> u8 {
-  claim result >= 1
-  claim steps_earned(phase + result, priority) == steps_earned(phase, priority) + 1
-  claim steps_earned(phase + result - 1, priority) == steps_earned(phase, priority)
-
-  u8((round - phase * Int(priority) % round).ceil_div(Int(priority)))
+fn Pace.starting_from(credit: Credit, phase: Phase, priority: Priority) -> Pace {
+  Pace { priority, offset: Credit((Int(credit) - phase * Int(priority)).floor_mod(round)) }
 }
 
-spec fn steps_earned(ticks: Int, priority: Int) -> Int { ticks * priority / 255 }
+// Only the rate changes. A task that took up the new priority's own ticks could gain most of a step
+// with each change.
+fn Pace.change(edit self, priority: Priority, phase: Phase) {
+  claim @priority == priority and @credit_at(phase) == (old self).credit_at(phase)
+  claim if priority <= old @priority { @ticks_to_wait(phase) >= (old self).ticks_to_wait(phase) }
+
+  self = Pace.starting_from(@credit_at(phase), phase, priority)
+}
+
+// Whole steps are left out, since the task has either had them or slept through them.
+fn Pace.credit_at(self, phase: Phase) -> Credit {
+  Credit((phase * Int(@priority) + Int(@offset)) % round)
+}
+
+// How long it is until the task earns another step.
+fn Pace.ticks_to_wait(self, phase: Phase) -> u8 {
+  claim result >= 1
+  claim @steps_earned(phase + result) == @steps_earned(phase) + 1
+  claim @steps_earned(phase + result - 1) == @steps_earned(phase)
+
+  u8((round - Int(@credit_at(phase))).ceil_div(Int(@priority)))
+}
+
+spec fn Pace.steps_earned(self, ticks: Int) -> Int { (ticks * @priority + @offset) / 255 }

@@ -2,7 +2,7 @@ fn Scheduler.next_task(edit self) -> NodeIndex { @pop() else panic("a task is qu
 
 test "each round gives every task as many steps as its priority" {
   var scheduler = Scheduler.new(), steps = List.filled(256, 0)
-  for task in 1..256 { scheduler.schedule(u32(task), Priority(task)) }
+  for task in 1..256 { scheduler.add(u32(task), Priority(task)) }
   for rounds in 1..=2 {
     for _ in 0..255 * 256 / 2 {
       task = scheduler.next_task()
@@ -16,15 +16,16 @@ test "each round gives every task as many steps as its priority" {
 
 test "a task that's raised doesn't sit out its old wait" {
   var scheduler = Scheduler.new()
-  scheduler.schedule(1, 1)
-  scheduler.schedule(2, 100)
+  scheduler.add(1, 1)
+  scheduler.add(2, 100)
   scheduler.schedule(1, 255)
   expect scheduler.pop() == 1 and scheduler.pop() == 2 and scheduler.pop() is none
 }
 
 test "a task whose priority keeps changing still gets steps" {
   var scheduler = Scheduler.new(), steps = 0
-  for task in 1..=10 { scheduler.schedule(u32(task), 255) }
+  for task in 1..=10 { scheduler.add(u32(task), 255) }
+  scheduler.add(11, 1)
   for turn in 0..2550 {
     scheduler.schedule(11, if turn % 2 == 0 { 1 } else { 255 })
     task = scheduler.next_task()
@@ -34,38 +35,86 @@ test "a task whose priority keeps changing still gets steps" {
   expect steps >= 100
 }
 
+test "a task that gives up an early step isn't charged for it" {
+  var scheduler = Scheduler.new()
+  scheduler.add(1, 2)
+  scheduler.add(2, 1)
+  scheduler.schedule(1, 1)
+  scheduler.remove(1)
+  scheduler.schedule(1, 30)
+  expect scheduler.pop() == 1
+
+  // It has 15 left over after 9 ticks, so it's due on tick 249, and the other on tick 255.
+  scheduler.schedule(1, 1)
+  expect scheduler.pop() == 1
+}
+
 type Few = u32 where 1 <= it <= 4
-type Step = schedule(Few, Priority) | remove(Few) | pop
+type Step = replace(Few, Priority) | schedule(Few, Priority) | remove(Few) | pop
 data Due { task: NodeIndex, tick: Int }
+data Account { priority: Int = 1, credit: Int = 0 }
+
+// Keeps a list that's sorted by tick, and every task's credit as a running total.
+type Model { queue: List<Due> = [], accounts: [Account; 5] = [Account {}; 5], now: Int = 0 }
+
+fn Model.add(edit self, task: NodeIndex, priority: Int) {
+  @accounts[task].credit = @now * priority % 255
+  @schedule(task, priority)
+}
+
+fn Model.schedule(edit self, task: NodeIndex, priority: Int) {
+  @accounts[task].priority = priority
+  var tick = @now
+  while @accounts[task].credit + (tick - @now) * priority < 255 { tick += 1 }
+  @queue.retain(due => due.task != task or due.tick <= tick)
+  if not @queue.any(due => due.task == task) { @queue.push(Due { task, tick }) }
+  @queue.sort_by(due => due.tick)
+}
+
+fn Model.remove(edit self, task: NodeIndex) {
+  @queue.retain(due => due.task != task)
+  @accounts[task].credit %= 255
+}
+
+fn Model.pop(edit self) -> NodeIndex? {
+  Due { task, tick } = try @queue.first()
+  for at, edit account in @accounts {
+    account.credit += (tick - @now) * account.priority
+    if not @queue.any(due => due.task == at) { account.credit %= 255 }
+  }
+
+  @now = tick
+  @accounts[task].credit = max(@accounts[task].credit - 255, 0)
+  @queue.remove(0).task
+}
 
 test "it agrees with a list that's sorted by tick" (steps: List<Step>) {
-  var scheduler = Scheduler.new(), model = List<Due>(), now = 0
+  var scheduler = Scheduler.new(), model = Model {}
   for task in 1..=4 {
-    scheduler.schedule(u32(task), 1)
-    model.push(Due { task: u32(task), tick: 255 })
+    scheduler.add(u32(task), 1)
+    model.add(u32(task), 1)
   }
 
   for step in steps {
     match step {
+      :replace(task, priority) => {
+        scheduler.remove(task)
+        scheduler.add(task, priority)
+        model.remove(task)
+        model.add(task, priority)
+      }
       :schedule(task, priority) => {
         scheduler.schedule(task, priority)
-        var tick = now
-        while tick * priority / 255 == now * priority / 255 { tick += 1 }
-        model.retain(due => due.task != task or due.tick <= tick)
-        if not model.any(due => due.task == task) { model.push(Due { task, tick }) }
-        model.sort_by(due => due.tick)
+        model.schedule(task, priority)
       }
       :remove(task) => {
         scheduler.remove(task)
-        model.retain(due => due.task != task)
+        model.remove(task)
       }
-      :pop => {
-        expect scheduler.pop() == model.first()?.task
-        if not model.is_empty() { now = model.remove(0).tick }
-      }
+      :pop => expect scheduler.pop() == model.pop()
     }
   }
 
-  for due in model { expect scheduler.pop() == due.task }
+  for due in model.queue { expect scheduler.pop() == due.task }
   expect scheduler.pop() is none
 }

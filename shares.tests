@@ -162,3 +162,26 @@ test "lowering a task never brings its next step sooner" (
     }
   }
 }
+
+// The bound above says nothing of these two, since no one level lies between them for long.
+test "a task that's always just below another keeps behind it as they rise and fall" {
+  var collector = Subject.new(), steps = [0, 0]
+  ann = collector.add_customer(255)
+  links = [collector.spawn(ann.search, 0), collector.spawn(ann.search, 1)]
+  caps: [Priority; 3] = [255, 5, 10]
+  for turn in 0..4000 {
+    collector.set_cap(links[0], caps[turn % caps.size] - 1)
+    collector.set_cap(links[1], caps[turn % caps.size])
+    collector.run(
+      1,
+      edit steps,
+      (edit counts, _, _, edit task) => {
+        counts[task] += 1
+        :again
+      },
+      (_, _) => {},
+    )
+
+    expect steps[0] <= steps[1] + 3
+  }
+}

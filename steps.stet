@@ -60,7 +60,7 @@ fn Collector.end_step(edit self, task: NodeIndex, take work: Work, take outcome:
 
 fn Collector.make_runnable(edit self, task: NodeIndex, take work: Work) {
   @contents[task] = :runnable(work)
-  @schedule(task)
+  @scheduler.schedule(task, @priority_at(task))
 }
 
 // A waiting task's links are flagged, so that a task that finishes can tell which owners to wake.

@@ -105,7 +105,7 @@ pub fn Collector.spawn(
   }
 
   link = @add_node(owner.index, cap, :runnable(work))
-  @schedule(link.target.index)
+  @scheduler.add(link.target.index, @priority_at(link.target.index))
   link
 }
 
@@ -174,7 +174,7 @@ pub fn Collector.has_link(self, link: Link) -> Bool { @graph.has_link(link.index
 
 // The priority as of the last `collect`. Something newer has what its owner passed to it.
 pub fn Collector.priority(self, id: Id) -> Priority? {
-  if @has(id) { Priority(@graph.nodes[id.index].priority) } else { none }
+  if @has(id) { @priority_at(id.index) } else { none }
 }
 
 // Returns an object's value or a finished task's result, which can be changed in place.
@@ -211,8 +211,8 @@ fn Collector.discard_newborn(edit self) -> Link {
   dead_link
 }
 
-fn Collector.schedule(edit self, task: NodeIndex) {
-  @scheduler.schedule(task, Priority(@graph.nodes[task].priority))
+fn Collector.priority_at(self, index: NodeIndex) -> Priority {
+  Priority(@graph.nodes[index].priority)
 }
 
 fn Collector.id_at(self, index: NodeIndex) -> Id {
