@@ -163,25 +163,40 @@ test "lowering a task never brings its next step sooner" (
   }
 }
 
-// The bound above says nothing of these two, since no one level lies between them for long.
-test "a task that's always just below another keeps behind it as they rise and fall" {
-  var collector = Subject.new(), steps = [0, 0]
-  ann = collector.add_customer(255)
-  links = [collector.spawn(ann.search, 0), collector.spawn(ann.search, 1)]
-  caps: [Priority; 3] = [255, 5, 10]
-  for turn in 0..4000 {
-    collector.set_cap(links[0], caps[turn % caps.size] - 1)
-    collector.set_cap(links[1], caps[turn % caps.size])
-    collector.run(
-      1,
-      edit steps,
-      (edit counts, _, _, edit task) => {
-        counts[task] += 1
-        :again
-      },
-      (_, _) => {},
-    )
+// Before a step, task 0 is capped at `cap` and task 1 just above it. Task 0 may also be woken, and
+// may be told to sleep.
+type Turn { cap: Priority, wakes: Bool = false, sleeps: Bool = false } where cap < 255
 
-    expect steps[0] <= steps[1] + 3
+// No one level need lie between the two for long, so the races above wouldn't notice a gain.
+fn expect_to_stay_behind(turns: [Turn]) {
+  var trial = Trial.new([255, 255, 255]), lead = 0
+  for _ in 0..100 {
+    for turn in turns {
+      trial.subject.set_cap(trial.world.tasks[0].link, turn.cap)
+      trial.subject.set_cap(trial.world.tasks[1].link, turn.cap + 1)
+      if turn.wakes { trial.act(:between_runs(:wake(0))) }
+      trial.world.tasks[0].is_sleepy = turn.sleeps
+      ran = trial.act(:step)
+      if ran == 0 { lead += 1 }
+      if ran == 1 and lead > 0 { lead -= 1 }
+      expect lead <= 3
+    }
   }
+}
+
+test "a task that's always below another stays behind as they rise and fall" (turns: List<Turn>) {
+  expect_to_stay_behind(turns.first_items(12))
+}
+
+test "a task gains nothing by the step that it keeps when it's lowered" {
+  expect_to_stay_behind([Turn { cap: 254 }, Turn { cap: 4 }, Turn { cap: 9 }])
+}
+
+test "a task gains nothing by sleeping through the time that it's lowered" {
+  expect_to_stay_behind([
+    Turn { cap: 247, wakes: true },
+    Turn { cap: 226, sleeps: true },
+    Turn { cap: 69 },
+    Turn { cap: 154 },
+  ])
 }
