@@ -30,8 +30,9 @@ type Entry {
   previous: NodeIndex = no_task,
   spoke: u8 = 0,
   pace: Pace = Pace { priority: 1 },
-  // The task was lowered and kept its place, so it won't have earned the step that it's due.
-  is_early: Bool = false,
+  // A task that was lowered may have to start again from no credit. If it's queued, that's at the
+  // step that it kept but won't have earned. If it's asleep, that's when it wakes.
+  must_start_over: Bool = false,
 }
 
 // The wheel has one spoke more than the longest wait, so nothing joins the ring that's being
@@ -60,18 +61,26 @@ pub fn Scheduler.schedule(edit self, task: NodeIndex, priority: Priority) {
   require task != no_task
 
   edit entry = @entries[task]
+  if entry.next == no_task { entry.start_over_if_needed(@phase) }
   if priority != entry.pace.priority { entry.pace.change(priority, @phase) }
   wait = entry.pace.ticks_to_wait(@phase)
   if entry.next != no_task {
     ticks_left = entry.spoke -% @spoke
 
     // A task that's due now has earned its step or not, and `wait` is for the one after.
-    if ticks_left > 0 { entry.is_early = ticks_left < wait }
+    if ticks_left > 0 { entry.must_start_over = ticks_left < wait }
     if ticks_left <= wait { return }
     @remove(task)
   }
 
   @join_ring(task, @spoke +% wait)
+}
+
+// A sleeping task that's lowered loses its credit. At its old rate it would gain on work that now
+// matters more. At the new one it might wake just short of a step that it would have slept through,
+// and so run sooner for being lowered.
+pub fn Scheduler.note_sleeper(edit self, task: NodeIndex, priority: Priority) {
+  if priority < @entries[task].pace.priority { @entries[task].must_start_over = true }
 }
 
 // Takes a task off the wheel, if it's there.
@@ -81,7 +90,7 @@ pub fn Scheduler.remove(edit self, task: NodeIndex) {
   @entries[previous].next = next
   @entries[next].previous = previous
   @entries[task].next = no_task
-  @entries[task].is_early = false
+  @entries[task].must_start_over = false
   if next == task {
     @first_at[spoke] = no_task
     @occupied.remove(spoke)
@@ -96,12 +105,7 @@ pub fn Scheduler.pop(edit self) -> NodeIndex? {
   @phase = (@phase + Int(spoke -% @spoke)) % round
   @spoke = spoke
   task = @first_at[spoke]
-
-  // A step that comes early uses up all the credit that there is, and leaves no debt.
-  edit entry = @entries[task]
-  if entry.is_early {
-    entry.pace = Pace.starting_from(0, @phase, entry.pace.priority)
-  }
+  @entries[task].start_over_if_needed(@phase)
 
   @remove(task)
   task
@@ -121,6 +125,12 @@ fn Scheduler.join_ring(edit self, task: NodeIndex, spoke: u8) {
     @entries[task].next = first
     @entries[task].previous = last
   }
+}
+
+fn Entry.start_over_if_needed(edit self, phase: Phase) {
+  if not @must_start_over { return }
+  @must_start_over = false
+  @pace = Pace.starting_from(0, phase, @pace.priority)
 }
 
 fn Pace.starting_from(credit: Credit, phase: Phase, priority: Priority) -> Pace {

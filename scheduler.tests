@@ -50,7 +50,14 @@ test "a task that gives up an early step isn't charged for it" {
 }
 
 type Few = u32 where 1 <= it <= 4
-type Step = replace(Few, Priority) | schedule(Few, Priority) | remove(Few) | pop
+
+type Step =
+  | replace(Few, Priority)
+  | schedule(Few, Priority)
+  | sleep_at(Few, Priority)
+  | remove(Few)
+  | pop
+
 data Due { task: NodeIndex, tick: Int }
 data Account { priority: Int = 1, credit: Int = 0 }
 
@@ -69,6 +76,10 @@ fn Model.schedule(edit self, task: NodeIndex, priority: Int) {
   @queue.retain(due => due.task != task or due.tick <= tick)
   if not @queue.any(due => due.task == task) { @queue.push(Due { task, tick }) }
   @queue.sort_by(due => due.tick)
+}
+
+fn Model.note_sleeper(edit self, task: NodeIndex, priority: Int) {
+  if priority < @accounts[task].priority { @accounts[task] = Account { priority: 0, credit: 0 } }
 }
 
 fn Model.remove(edit self, task: NodeIndex) {
@@ -106,6 +117,12 @@ test "it agrees with a list that's sorted by tick" (steps: List<Step>) {
       :schedule(task, priority) => {
         scheduler.schedule(task, priority)
         model.schedule(task, priority)
+      }
+      :sleep_at(task, priority) => {
+        scheduler.remove(task)
+        scheduler.note_sleeper(task, priority)
+        model.remove(task)
+        model.note_sleeper(task, priority)
       }
       :remove(task) => {
         scheduler.remove(task)

@@ -152,7 +152,12 @@ pub fn Collector.collect<Work: Owned, Value: Owned, E>(edit self, clean_up: fn(t
 
   @graph.trace((node, mark) => {
     if mark is some(priority) {
-      if @contents[node] is :runnable(_) { @scheduler.schedule(node, priority) }
+      match @contents[node] {
+        :runnable(_) => @scheduler.schedule(node, priority)
+        :waiting(_, _) => @scheduler.note_sleeper(node, priority)
+        :nothing | :value(_) => {}
+      }
+
       return
     }
 

@@ -326,3 +326,18 @@ test "a task that's raised speeds up at once" {
   rivals.collector.set_priority(rivals.bo, 255)
   expect rivals.number_of_bos_next_step() == 12
 }
+
+test "a task that's lowered in its sleep waits a whole interval from when it wakes" {
+  var rivals = Rivals.new(ann: 255, bo: 85)
+  to_itself = try rivals.collector.link(rivals.link.target, rivals.link.target)
+  rivals.diary.run(edit rivals.collector, 6, (_, task, _) => {
+    if task == rivals.link.target { :wait_for_any([to_itself]) } else { :again }
+  })
+
+  // Ann has had five ticks. At 85 Bo is due on every third, and at 51 he needs five.
+  (priority, next_step) = each((85, 8), (51, 11))
+  rivals.collector.set_priority(rivals.bo, Priority(priority))
+  rivals.run(0)
+  rivals.collector.unlink(to_itself)
+  expect rivals.number_of_bos_next_step() == next_step
+}
