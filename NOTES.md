@@ -1,22 +1,25 @@
 # Notes
 
 ## Open questions about the spec
-- **May a trace keep the marks of the last one?** The spec says that it traces from the waiting customers, and that it must be cheap enough to repeat whenever a search is abandoned. We took the second as leave to mark again only what a change affected. The answers have to be those of a trace from scratch.
-- **How much is work slowed?** The spec doesn't say. Tasks get steps in proportion to their priorities, so less important work is slowed and never stopped.
-- **What is a priority?** The spec gives no range. It's a whole number from 1 to 255, and so is a cap. There's no priority 0 for a task that is kept but never run.
+- **What is "sooner", when one change slows or cancels several tasks?** We took rule 7 to be about a task's own lowering. Its next step is never due on an earlier tick, but fewer steps may come before that tick if other work was lowered or canceled with it.
 
 ## Rules that must always hold
-1. Each task gets the highest priority that any chain of links from a waiting customer can deliver to it, and no more.
+1. Each task gets the highest priority that any chain of links from a waiting customer can deliver to it, and no more. A trace may keep the last one's marks, if its answers are those of a trace from scratch.
 2. Work that somebody can still read is never canceled. A task that two searches share continues while either wants it.
 3. Work that nobody can read is canceled and reclaimed before it gets another step. Being runnable doesn't keep it alive, and nor does a cycle.
 4. A canceled task's cleanup runs exactly once, and a finished task's never runs.
-5. Work that matters less is slowed, but never starved.
+5. Work that matters less never outruns work that matters more, and is never starved. Over any stretch of a run, however priorities change:
+   - A task that's never above some level gets at most three steps more than one that stays runnable at that level, even if it sleeps and wakes.
+   - A task that stays runnable and is never below some level gets at most three steps fewer than one that stays runnable at that level.
 6. Abandoning a search only traces what that search could reach, and never takes more than a few passes over it and the links that lead into it.
+7. Lowering a task's priority never brings its next step sooner.
 
 ## Other rules
-- A round is 255 ticks, and a task of priority p is due on p of them, evenly spaced. Tasks that are due on the same tick run in the order that they were queued, so the same calls always give the same run.
+- A round is 255 ticks, and a task that stays at priority p is due on p of them, evenly spaced. Tasks that are due on the same tick run in the order that they were queued, so the same calls always give the same run.
 - A new or woken task waits for the next tick that its priority earns, and doesn't jump the queue.
-- A queued task that's raised may move earlier. One that's lowered keeps the step that it was due, and is slowed from then on.
+- A change of priority alters how fast a task earns its next step, and not what it has earned so far.
+- A queued task that's raised may move earlier. One that's lowered keeps the step that it was due, and is slowed from then on. If it hadn't earned that step, it earns the next from nothing.
+- A sleeping task that's lowered, even for a while, earns its next step from nothing when it wakes. One that's raised only earns faster once it wakes.
 - Something that's linked again before the next collection is kept, even if nothing reached it for a while.
 - If another search links to a customer's search, that search outlives the customer, like any object.
 - A task that finishes in the same step that makes it unwanted counts as finished, and gets no cleanup.
