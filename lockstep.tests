@@ -1,0 +1,152 @@
+// Makes the same random calls on the collector and on its plain version, from outside and from
+// inside steps. They have to agree on everything, down to the order of steps and of cleanups.
+
+import random
+import ./plain_collector { PlainCollector }
+import ./wanted { Collector, Customer, Id, Link, Outcome, Priority }
+
+// A task's state is its number in the plain version, and so is every value.
+type Subject = Collector<Int, Int>
+
+// A link, by its handle and by its number in the plain version.
+data Tie { link: Link, number: Int }
+
+// `ids` and `ties` are indexed by the plain version's numbers, and have each thing's own links.
+type Pair {
+  rng: random.Rng,
+  // How many steps in a hundred do more than ask for another.
+  busyness: Int,
+  plain: PlainCollector = PlainCollector.new(),
+  ids: List<Id?> = [none],
+  ties: List<List<Tie>> = [[]],
+  customers: List<(Customer, Int)> = [],
+}
+
+// With so few caps, ties are common.
+const caps: [Priority; 6] = [1, 70, 128, 200, 255, 255]
+
+fn Pair.any_cap(edit self) -> Priority {
+  if @rng.chance(0.2) { Priority(@rng.between(1, 255)) } else { caps[@rng.below(caps.size)] }
+}
+
+fn Pair.id(self, thing: Int) -> Id { @ids[thing] else panic("thing 0 is never picked") }
+
+// Favors the newest things, so that many links lead to each of them.
+fn Pair.any_thing(edit self) -> Int? {
+  for _ in 0..10 {
+    reach = if @rng.chance(0.5) { min(@ids.size - 1, 6) } else { @ids.size - 1 }
+    thing = @ids.size - 1 - @rng.below(reach)
+    if @plain.priority(thing) > 0 { return thing }
+  }
+
+  none
+}
+
+fn Pair.note_thing(edit self, id: Id) {
+  @ids.push(id)
+  @ties.push([])
+}
+
+fn Pair.add_customer(edit self, edit subject: Subject) {
+  priority = @any_cap()
+  customer = subject.add_customer(priority)
+  @customers.push((customer, @plain.add(0, priority, :search)))
+  @note_thing(customer.search)
+}
+
+fn Pair.add(edit self, edit subject: Subject, owner: Int, is_task: Bool) {
+  cap = @any_cap()
+  link = if is_task {
+    subject.spawn(@id(owner), @ids.size, cap)
+  } else {
+    subject.add_object(@id(owner), @ids.size, cap)
+  }
+
+  number = @plain.add(owner, cap, if is_task { :runnable } else { :value })
+  @ties[owner].push(Tie { link, number })
+  @note_thing(link.target)
+}
+
+fn Pair.change(edit self, edit subject: Subject, owner: Int) {
+  cap = @any_cap()
+  (customer, customers_link) = @customers[@rng.below(@customers.size)]
+  match (@rng.below(20), @rng.choice(@ties[owner]), @any_thing()) {
+    (0, _, _) => @add_customer(edit subject)
+    (1, _, _) => expect subject.abandon(customer) == @plain.unlink(customers_link)
+    (2, _, _) => expect subject.set_priority(customer, cap) == @plain.set_cap(customers_link, cap)
+    (3 | 4, some(tie), _) => expect subject.unlink(tie.link) == @plain.unlink(tie.number)
+    (5, some(tie), _) => expect subject.set_cap(tie.link, cap) == @plain.set_cap(tie.number, cap)
+    (6, _, _) => @add(edit subject, owner, is_task: false)
+    (7..=13, _, some(target)) => {
+      link = subject.link(@id(owner), @id(target), cap) else panic("both ends are alive")
+      @ties[owner].push(Tie { link, number: @plain.link(owner, target, cap) })
+    }
+    else => @add(edit subject, owner, is_task: true)
+  }
+}
+
+fn Pair.step(edit self, edit subject: Subject, id: Id, edit task: Int) -> Outcome<Int> {
+  expect @plain.next_task() == task and @id(task) == id
+  outcome = @act(edit subject, task)
+  @plain.collect()
+  outcome
+}
+
+fn Pair.act(edit self, edit subject: Subject, task: Int) -> Outcome<Int> {
+  if @rng.below(100) >= @busyness {
+    @plain.make_runnable(task)
+    return :again
+  }
+
+  for _ in 0..@rng.below(4) { @change(edit subject, task) }
+  chosen = @ties[task].filter(_ => @rng.chance(0.7))
+  if @rng.chance(0.6) {
+    @plain.wait(task, chosen.map(tie => tie.number))
+    :wait_for_any(chosen.map(tie => tie.link))
+  } else {
+    @plain.finish(task, chosen.map(tie => tie.number))
+    if chosen.is_empty() { :done(task) } else { :done_keeping(task, chosen.map(tie => tie.link)) }
+  }
+}
+
+fn Pair.clean_up(edit self, take task: Int) { expect @plain.next_cleanup() == task }
+
+fn Pair.expect_agreement(edit self, subject: Subject) {
+  expect @plain.next_cleanup() is none
+  expect subject.counts().links_visited == @plain.links_visited
+  for thing in 1..@ids.size {
+    expect (subject.priority(@id(thing)).map(Int) else 0) == @plain.priority(thing)
+    expect subject.value(@id(thing)) == if @plain.has_value(thing) { thing } else { none }
+    expect @ties[thing].all(tie => subject.has_link(tie.link) == @plain.has_link(tie.number))
+  }
+}
+
+// Each round starts about `crowd` tasks, makes a few changes, and runs up to `most_steps` steps.
+fn expect_the_same_run(seed: u32, busyness: Int, rounds: Int, crowd: Int, most_steps: Int) {
+  var subject = Subject.new(), pair = Pair { rng: random.new(seed), busyness }
+  for _ in 0..rounds {
+    pair.add_customer(edit subject)
+    for _ in 0..crowd {
+      if pair.any_thing() is some(owner) { pair.add(edit subject, owner, is_task: true) }
+    }
+
+    for _ in 0..pair.rng.below(8) {
+      if pair.any_thing() is some(owner) { pair.change(edit subject, owner) }
+    }
+
+    pair.plain.collect()
+    max_steps = pair.rng.below(most_steps)
+    steps_run = subject.run(max_steps, edit pair, Pair.step, Pair.clean_up)
+    expect steps_run == max_steps or pair.plain.next_task() is none
+    pair.expect_agreement(subject)
+  }
+}
+
+test "a few busy tasks run as in the plain version" (seed: u32) {
+  expect_the_same_run(seed, busyness: 70, rounds: 20, crowd: 2, most_steps: 20)
+}
+
+test "hundreds of tasks on each tick run as in the plain version" (seed: u32) {
+  set_time_limit(120s)
+  expect_the_same_run(seed, busyness: 15, rounds: 4, crowd: 400, most_steps: 1500)
+}

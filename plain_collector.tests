@@ -1,0 +1,235 @@
+// The collector as it was before it was tuned, in plain lists. It does everything at once and in
+// order, so it shows which of several tasks has to be queued, run or cleaned up first. Things and
+// links are numbered as they're added, and thing 0 is the outside world.
+
+pub type State = search | value | runnable | waiting(List<Int>) | gone
+
+type Thing {
+  state: State,
+  priority: Int,
+  depth: Int,
+  // The sponsor is first.
+  links_in: List<Int> = [],
+  // The newest is first.
+  links_out: List<Int> = [],
+  // Its credit on a tick is (tick * rate + offset) % 255.
+  rate: Int,
+  offset: Int = 0,
+  must_start_over: Bool = false,
+  due: Int? = none,
+}
+
+// The cap is 0 once the link is gone.
+type Link { owner: Int, target: Int, cap: Int }
+
+pub type PlainCollector {
+  things: List<Thing> = [Thing { state: :search, priority: 255, depth: 0, rate: 1 }],
+  links: List<Link> = [],
+  suspects: List<Int> = [],
+  offers: List<Int> = [],
+  // The links that were removed since the last trace, and whose slots haven't been taken.
+  removed: List<Int> = [],
+  // These are sorted by the tick when they're due.
+  queue: List<Int> = [],
+  now: Int = 0,
+  cleanups: Deque<Int> = Deque(),
+  pub readonly links_visited: Int = 0,
+}
+
+pub fn PlainCollector.new() -> PlainCollector { PlainCollector {} }
+
+pub fn PlainCollector.priority(self, thing: Int) -> Int { @things[thing].priority }
+
+pub fn PlainCollector.has_value(self, thing: Int) -> Bool { @things[thing].state == :value }
+
+pub fn PlainCollector.has_link(self, link: Int) -> Bool { @links[link].cap > 0 }
+
+pub fn PlainCollector.next_cleanup(edit self) -> Int? { @cleanups.pop_front() }
+
+// Returns the owner's link to the new thing.
+pub fn PlainCollector.add(edit self, owner: Int, cap: Int, take state: State) -> Int {
+  priority = min(@priority(owner), cap)
+  thing = @things.size
+  @things.push(Thing { state, priority, depth: @things[owner].depth + 1, rate: priority })
+  if @things[thing].state == :runnable { @schedule(thing) }
+  @link(owner, thing, cap)
+}
+
+pub fn PlainCollector.link(edit self, owner: Int, target: Int, cap: Int) -> Int {
+  link = @links.size
+  @links.push(Link { owner, target, cap })
+  @things[owner].links_out.insert(0, link)
+  @things[target].links_in.insert(min(@things[target].links_in.size, 1), link)
+
+  // A link that takes the slot of a removed one is offered in its place too.
+  if @removed.pop() is some(last) {
+    @offers = @offers.map(it => if it == last { link } else { it })
+  }
+
+  @note_offer(link)
+  link
+}
+
+pub fn PlainCollector.set_cap(edit self, link: Int, cap: Int) -> Bool {
+  if not @has_link(link) { return false }
+  if cap < @links[link].cap { @note_loss(link) }
+  @links[link].cap = cap
+  @note_offer(link)
+  true
+}
+
+pub fn PlainCollector.unlink(edit self, link: Int) -> ignorable Bool {
+  if not @has_link(link) { return false }
+  @wake_if_awaited(link)
+  @note_loss(link)
+  @drop_link(link)
+  @removed.push(link)
+  true
+}
+
+fn PlainCollector.drop_link(edit self, link: Int) {
+  @things[@links[link].owner].links_out.retain(other => other != link)
+  @things[@links[link].target].links_in.retain(other => other != link)
+  @links[link].cap = 0
+}
+
+fn PlainCollector.delivered(self, link: Int) -> Int {
+  min(@priority(@links[link].owner), @links[link].cap)
+}
+
+fn PlainCollector.note_offer(edit self, link: Int) {
+  if @delivered(link) > @priority(@links[link].target) { @offers.push(link) }
+}
+
+fn PlainCollector.note_loss(edit self, link: Int) {
+  target = @links[link].target
+  if @things[target].links_in[0] == link { @suspects.push(target) }
+}
+
+pub fn PlainCollector.collect(edit self) {
+  unmarked = @unmark()
+  var to_scan = List<(Int, Int)>()
+  for thing in unmarked {
+    best = @things[thing].links_in.min_by(link => -@delivered(link)) else continue
+    @links_visited += @things[thing].links_in.size - 1
+    @offer(best, edit to_scan)
+  }
+
+  while @offers.pop() is some(link) { @offer(link, edit to_scan) }
+  while to_scan.find_min_by(entry => -entry.1) is some(at) {
+    (thing, priority) = to_scan.remove(at)
+    if @priority(thing) != priority { continue }
+    for link in copy @things[thing].links_out { @offer(link, edit to_scan) }
+    if @things[thing].state == :runnable { @schedule(thing) }
+    if @things[thing].state is :waiting(_) and priority < @things[thing].rate {
+      @things[thing].must_start_over = true
+    }
+  }
+
+  for thing in unmarked.filter(it => @priority(it) == 0) {
+    for link in copy @things[thing].links_out { @drop_link(link) }
+    if @is_unfinished(thing) { @cleanups.push_back(thing) }
+    @things[thing].state = :gone
+  }
+
+  if not unmarked.is_empty() { @queue.retain(task => @things[task].state != :gone) }
+  @removed.clear()
+}
+
+fn PlainCollector.unmark(edit self) -> List<Int> {
+  var unmarked = List<Int>()
+  while not @suspects.is_empty() {
+    thing = @suspects.remove(0)
+    if @priority(thing) == 0 { continue }
+    found = @things[thing].links_in.find_where(link => @can_sponsor(link))
+    @links_visited += found.map(at => at + 1) else @things[thing].links_in.size
+    if found is some(at) {
+      @things[thing].links_in.rotate_left(at)
+      continue
+    }
+
+    @things[thing].priority = 0
+    unmarked.push(thing)
+    @links_visited += @things[thing].links_out.size
+    for link in copy @things[thing].links_out { @note_loss(link) }
+  }
+
+  unmarked
+}
+
+fn PlainCollector.can_sponsor(self, link: Int) -> Bool {
+  Link { owner, target, .. } = @links[link]
+  @delivered(link) >= @priority(target)
+    and (@priority(owner) > @priority(target) or @things[owner].depth < @things[target].depth)
+}
+
+fn PlainCollector.offer(edit self, link: Int, edit to_scan: List<(Int, Int)>) {
+  @links_visited += 1
+  Link { owner, target, .. } = @links[link]
+  priority = @delivered(link)
+  if priority <= @priority(target) { return }
+  @things[target].priority = priority
+  @things[target].depth = @things[owner].depth + 1
+  edit ring = @things[target].links_in
+  ring.rotate_left(ring.find(link) else panic("a link is among its target's"))
+  to_scan.push((target, priority))
+}
+
+fn PlainCollector.is_unfinished(self, thing: Int) -> Bool {
+  @things[thing].state is :runnable | :waiting(_)
+}
+
+pub fn PlainCollector.next_task(edit self) -> Int? {
+  if @queue.is_empty() { return none }
+  task = @queue.remove(0)
+  @now = @things[task].due.take() else panic("a queued task is due")
+  @things[task].start_over_if_needed(@now)
+  task
+}
+
+pub fn PlainCollector.make_runnable(edit self, task: Int) {
+  @things[task].state = :runnable
+  @schedule(task)
+}
+
+pub fn PlainCollector.wait(edit self, task: Int, take links: List<Int>) {
+  is_pending = links.all(link => @has_link(link) and @is_unfinished(@links[link].target))
+  if is_pending and not links.is_empty() {
+    @things[task].state = :waiting(links)
+  } else {
+    @make_runnable(task)
+  }
+}
+
+pub fn PlainCollector.finish(edit self, task: Int, kept: [Int]) {
+  @things[task].state = :value
+  for link in @things[task].links_out.filter(it => not kept.has(it)) { @unlink(link) }
+  for link in copy @things[task].links_in { @wake_if_awaited(link) }
+}
+
+fn PlainCollector.wake_if_awaited(edit self, link: Int) {
+  owner = @links[link].owner
+  if @things[owner].state is :waiting(links) and links.has(link) { @make_runnable(owner) }
+}
+
+fn PlainCollector.schedule(edit self, task: Int) {
+  edit thing = @things[task]
+  if thing.due is none { thing.start_over_if_needed(@now) }
+  credit = (@now * thing.rate + thing.offset) % 255
+  thing.rate = thing.priority
+  thing.offset = (credit - @now * thing.rate).floor_mod(255)
+  tick = @now + (255 - credit).ceil_div(thing.rate)
+  if thing.due is some(due) {
+    if due > @now { thing.must_start_over = due < tick }
+    if due <= tick { return }
+    @queue.retain(other => other != task)
+  }
+
+  thing.due = tick
+  place = @queue.partition_point(other => (@things[other].due else 0) <= tick)
+  @queue.insert(place, task)
+}
+
+fn Thing.start_over_if_needed(edit self, now: Int) {
+  if replace(edit @must_start_over, false) { @offset = (-now * @rate).floor_mod(255) }
+}
