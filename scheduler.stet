@@ -1,18 +1,15 @@
-// Decides which runnable task gets the next step. Every call takes constant time.
+// Decides which runnable task gets the next step. Every call takes constant time, on average.
 //
 // Time passes in ticks, and a round is 255 of them. On each tick a task earns its priority in
 // credit, and a step costs 255. So a task that stays at priority p is due on p ticks of each round,
-// evenly spaced. It waits on a wheel, in the ring for the next of those ticks.
+// evenly spaced. It waits on a wheel, in the queue for the next of those ticks.
 //
 // A trace never looks here, so being runnable keeps nothing alive.
 
-import ./byte_set { ByteSet }
 import ./graph { NodeIndex, Priority }
+import ./wheel { Place, Wheel, nowhere }
 
 const round = 255
-
-// The root is never a task, so its index can stand for an empty ring.
-const no_task: NodeIndex = graph.root
 
 // A tick's place in its round.
 type Phase = Int where 0 <= it < round
@@ -24,26 +21,17 @@ type Credit = u8 where it < round
 // The offset is 0 until its priority changes, so tasks of one steady priority share their ticks.
 type Pace { priority: Priority, offset: Credit = 0 }
 
-// A task that isn't queued has no_task for `next`.
 type Entry {
-  next: NodeIndex = no_task,
-  previous: NodeIndex = no_task,
-  spoke: u8 = 0,
+  place: Place = nowhere,
   pace: Pace = Pace { priority: 1 },
   // A task that was lowered may have to start again from no credit. If it's queued, that's at the
   // step that it kept but won't have earned. If it's asleep, that's when it wakes.
   must_start_over: Bool = false,
 }
 
-// The wheel has one spoke more than the longest wait, so nothing joins the ring that's being
+// The wheel has one spoke more than the longest wait, so nothing joins the queue that's being
 // served.
-pub type Scheduler {
-  entries: List<Entry> = [],
-  first_at: List<NodeIndex> = List.filled(256, no_task),
-  occupied: ByteSet = ByteSet.new(),
-  spoke: u8 = 0,
-  phase: Phase = 0,
-}
+pub type Scheduler { entries: List<Entry> = [], wheel: Wheel = Wheel.new(), phase: Phase = 0 }
 
 pub fn Scheduler.new() -> Scheduler { Scheduler {} }
 
@@ -58,22 +46,20 @@ pub fn Scheduler.add(edit self, task: NodeIndex, priority: Priority) {
 // changes how fast it earns, and not what it has earned so far. If it's queued already, it's only
 // ever moved earlier.
 pub fn Scheduler.schedule(edit self, task: NodeIndex, priority: Priority) {
-  require task != no_task
-
   edit entry = @entries[task]
-  if entry.next == no_task { entry.start_over_if_needed(@phase) }
+  if entry.place == nowhere { entry.start_over_if_needed(@phase) }
   if priority != entry.pace.priority { entry.pace.change(priority, @phase) }
   wait = entry.pace.ticks_to_wait(@phase)
-  if entry.next != no_task {
-    ticks_left = entry.spoke -% @spoke
+  if entry.place != nowhere {
+    ticks_left = @wheel.spoke_at(entry.place) -% @wheel.spoke
 
     // A task that's due now has earned its step or not, and `wait` is for the one after.
     if ticks_left > 0 { entry.must_start_over = ticks_left < wait }
     if ticks_left <= wait { return }
-    @remove(task)
+    @wheel.remove(entry.place)
   }
 
-  @join_ring(task, @spoke +% wait)
+  entry.place = @wheel.push(task, @wheel.spoke +% wait)
 }
 
 // A sleeping task that's lowered loses its credit. At its old rate it would gain on work that now
@@ -85,46 +71,33 @@ pub fn Scheduler.note_sleeper(edit self, task: NodeIndex, priority: Priority) {
 
 // Takes a task off the wheel, if it's there.
 pub fn Scheduler.remove(edit self, task: NodeIndex) {
-  Entry { next, previous, spoke, .. } = @entries[task]
-  if next == no_task { return }
-  @entries[previous].next = next
-  @entries[next].previous = previous
-  @entries[task].next = no_task
-  @entries[task].must_start_over = false
-  if next == task {
-    @first_at[spoke] = no_task
-    @occupied.remove(spoke)
-  } else if @first_at[spoke] == task {
-    @first_at[spoke] = next
-  }
+  edit entry = @entries[task]
+  if entry.place == nowhere { return }
+  @wheel.remove(replace(edit entry.place, nowhere))
+  entry.must_start_over = false
 }
+
+// Frees the room that removed tasks have left, if there's much of it.
+pub fn Scheduler.tidy(edit self) { @wheel.tidy((task, place) => @entries[task].place = place) }
 
 // Takes the task that's due next off the wheel.
 pub fn Scheduler.pop(edit self) -> NodeIndex? {
-  spoke = try @occupied.first_around_from(@spoke)
-  @phase = (@phase + Int(spoke -% @spoke)) % round
-  @spoke = spoke
-  task = @first_at[spoke]
-  @entries[task].start_over_if_needed(@phase)
+  loop {
+    if @wheel.pop() is some(task) {
+      @entries[task].place = nowhere
+      @entries[task].start_over_if_needed(@phase)
+      return task
+    }
 
-  @remove(task)
-  task
+    @phase = (@phase + Int(try @wheel.advance())) % round
+  }
 }
 
-fn Scheduler.join_ring(edit self, task: NodeIndex, spoke: u8) {
-  first = @first_at[spoke]
-  @entries[task].spoke = spoke
-  if first == no_task {
-    @entries[task].next = task
-    @entries[task].previous = task
-    @first_at[spoke] = task
-    @occupied.add(spoke)
-  } else {
-    last = replace(edit @entries[first].previous, task)
-    @entries[last].next = task
-    @entries[task].next = first
-    @entries[task].previous = last
-  }
+// Prefetches the entry of a task that will probably run soon, and returns the task.
+pub fn Scheduler.look_ahead(self) -> NodeIndex {
+  task = @wheel.upcoming(32)
+  @entries.prefetch(task)
+  task
 }
 
 fn Entry.start_over_if_needed(edit self, phase: Phase) {

@@ -32,6 +32,9 @@ pub fn Collector.run<Work: Owned, Value: Owned, World: Any, E>(
   @collect(canceled => clean_up(edit world, canceled))
   for steps_run in 0..max_steps {
     task = @scheduler.pop() else return steps_run
+    upcoming = @scheduler.look_ahead()
+    @contents.prefetch(upcoming)
+    @graph.nodes.prefetch(upcoming)
     :runnable(taken) =
       replace(edit @contents[task], :nothing) else panic("only runnable tasks are scheduled")
     var work = take taken

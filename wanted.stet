@@ -169,6 +169,7 @@ pub fn Collector.collect<Work: Owned, Value: Owned, E>(edit self, clean_up: fn(t
     }
   })
 
+  @scheduler.tidy()
   while @to_clean_up.pop_front() is some(work) { clean_up(work) }
 }
 

@@ -1,0 +1,64 @@
+import random
+
+fn Wheel.next_task(edit self) -> NodeIndex? {
+  loop {
+    if @pop() is some(task) { return task }
+    _ = try @advance()
+  }
+}
+
+data Queued { task: NodeIndex, tick: Int }
+
+test "it agrees with a list that's sorted by tick, over many blocks" (seed: u32) {
+  var wheel = Wheel.new(), rng = random.new(seed)
+  var model = List<Queued>(), places: List<Place> = [nowhere], now = 0
+  for _ in 0..12 {
+    longest_wait = if rng.chance(0.7) { 2 } else { 255 }
+    for _ in 0..rng.below(700) {
+      queued = Queued { task: u32(places.size), tick: now + rng.between(1, longest_wait) }
+      places.push(wheel.push(queued.task, u8.wrap(queued.tick)))
+      model.push(queued)
+    }
+
+    model.sort_by(queued => queued.tick)
+    share_removed = rng.float() * 1.2
+    model.retain(queued => {
+      expect wheel.spoke_at(places[queued.task]) == u8.wrap(queued.tick)
+      is_removed = rng.float() < share_removed
+      if is_removed { wheel.remove(places[queued.task]) }
+      not is_removed
+    })
+
+    wheel.tidy((task, place) => places[task] = place)
+    for _ in 0..rng.below(300) {
+      expected = if model.is_empty() { none } else { some(model.remove(0)) }
+      expect wheel.next_task() == expected?.task
+      now = expected?.tick else now
+      expect wheel.spoke == u8.wrap(now)
+    }
+  }
+}
+
+test "gaps don't pile up in a wheel that never turns" {
+  var wheel = Wheel.new()
+  _ = wheel.push(1, 9)
+  for _ in 0..10_000 {
+    wheel.remove(wheel.push(2, 9))
+    wheel.tidy((_, _) => {})
+  }
+
+  expect wheel.blocks.size <= 6
+  expect wheel.next_task() == 1 and wheel.next_task() is none
+}
+
+test "it knows the upcoming tasks of a long queue" {
+  var wheel = Wheel.new()
+  for task in 1..=1000 {
+    _ = wheel.push(u32(task), 1)
+    _ = wheel.push(u32(task + 1000), 2)
+  }
+
+  for task in 1..900 {
+    expect wheel.next_task() == u32(task) and wheel.upcoming(100) == task + 101
+  }
+}
