@@ -26,6 +26,13 @@ pub const no_link: LinkIndex = 0
 // its old handles.
 const last_generation: u32 = 0xffff_ffff
 
+// A link is flagged while its stamp is its owner's, so a new stamp clears all of an owner's flags.
+// No owner ever has the blank one.
+type Stamp = u16
+
+const blank: Stamp = 0
+const last_stamp: Stamp = 0xffff
+
 pub data Node {
   // The node's mark. It's 0 in a vacant slot, and while a trace has the node unmarked.
   priority: u8 = 0,
@@ -37,6 +44,7 @@ pub data Node {
   first_out: LinkIndex = no_link,
   // Counts the nodes that have been freed from this slot.
   generation: u32 = 0,
+  stamp: Stamp = blank + 1,
 }
 
 pub data Edge {
@@ -44,8 +52,7 @@ pub data Edge {
   target: NodeIndex = root,
   // This is 0 in a vacant slot.
   cap: u8 = 0,
-  // Lets the owner pick out some of its links. A trace ignores it.
-  is_flagged: Bool = false,
+  stamp: Stamp = blank,
   // The target's links form a ring, and the owner's form a list that ends with no_link.
   next_in: LinkIndex = no_link,
   previous_in: LinkIndex = no_link,
@@ -110,8 +117,29 @@ pub fn Graph.remove_link(edit self, link: LinkIndex) {
   @free_link(link)
 }
 
-pub fn Graph.set_flag(edit self, link: LinkIndex, is_flagged: Bool) {
-  @links[link].is_flagged = is_flagged
+// A flag lets an owner pick out some of its links. A trace ignores it.
+pub fn Graph.flag(edit self, link: LinkIndex) {
+  @links[link].stamp = @nodes[@links[link].owner].stamp
+}
+
+pub fn Graph.is_flagged(self, link: LinkIndex) -> Bool {
+  Edge { owner, stamp, .. } = @links[link]
+  stamp != blank and stamp == @nodes[owner].stamp
+}
+
+pub fn Graph.clear_flags(edit self, owner: NodeIndex) {
+  if @nodes[owner].stamp == last_stamp { @erase_stamps(owner) }
+  @nodes[owner].stamp += 1
+}
+
+// Lets an owner use its stamps again, without reviving old flags.
+fn Graph.erase_stamps(edit self, owner: NodeIndex) {
+  @nodes[owner].stamp = blank
+  var link = @nodes[owner].first_out
+  while link != no_link {
+    @links[link].stamp = blank
+    link = @links[link].next_out
+  }
 }
 
 // Removes an owner's links, apart from the flagged ones, which lose their flags.
@@ -119,9 +147,11 @@ pub fn Graph.remove_unflagged_links(edit self, owner: NodeIndex) {
   var link = @nodes[owner].first_out
   while link != no_link {
     next = @links[link].next_out
-    if not replace(edit @links[link].is_flagged, false) { @remove_link(link) }
+    if not @is_flagged(link) { @remove_link(link) }
     link = next
   }
+
+  @clear_flags(owner)
 }
 
 // The priority that a link passes to its target.

@@ -68,6 +68,19 @@ test "a link's slot is retired before its generation can wrap around" {
   expect graph.add_node(root, 9) != link
 }
 
+test "a flag that was cleared doesn't come back when its owner runs out of stamps" {
+  var graph = Graph.new()
+  (cleared, untouched) = (graph.add_node(root, 9), graph.add_node(root, 9))
+  graph.flag(cleared)
+  for _ in 0..2 * Int(last_stamp) {
+    graph.clear_flags(root)
+    expect not graph.is_flagged(cleared) and not graph.is_flagged(untouched)
+  }
+
+  graph.flag(cleared)
+  expect graph.is_flagged(cleared)
+}
+
 fn Graph.add_child(edit self, owner: NodeIndex, cap: Priority) -> NodeIndex {
   link = @add_node(owner, cap)
   @links[link].target

@@ -69,6 +69,10 @@ pub fn Scheduler.note_sleeper(edit self, task: NodeIndex, priority: Priority) {
   if priority < @entries[task].pace.priority { @entries[task].must_start_over = true }
 }
 
+pub fn Scheduler.is_queued(self, task: NodeIndex) -> Bool {
+  task < @entries.size and @entries[task].place != nowhere
+}
+
 // Takes a task off the wheel, if it's there.
 pub fn Scheduler.remove(edit self, task: NodeIndex) {
   edit entry = @entries[task]

@@ -35,7 +35,7 @@ pub fn Collector.run<Work: Owned, Value: Owned, World: Any, E>(
     upcoming = @scheduler.look_ahead()
     @contents.prefetch(upcoming)
     @graph.nodes.prefetch(upcoming)
-    :runnable(taken) =
+    :work(taken) =
       replace(edit @contents[task], :nothing) else panic("only runnable tasks are scheduled")
     var work = take taken
     @is_in_step = true
@@ -54,43 +54,46 @@ pub fn Collector.run<Work: Owned, Value: Owned, World: Any, E>(
 fn Collector.end_step(edit self, task: NodeIndex, take work: Work, take outcome: Outcome<Value>) {
   @is_in_step = false
   match take outcome {
-    :again => @make_runnable(task, work)
-    :wait_for_any(links) => @wait(task, work, links)
+    :again => {
+      @contents[task] = :work(work)
+      @make_runnable(task)
+    }
+    :wait_for_any(links) => {
+      @contents[task] = :work(work)
+      @wait(task, links)
+    }
     :done(result) => @finish(task, result, [])
     :done_keeping(result, links) => @finish(task, result, links)
   }
 }
 
-fn Collector.make_runnable(edit self, task: NodeIndex, take work: Work) {
-  @contents[task] = :runnable(work)
+fn Collector.make_runnable(edit self, task: NodeIndex) {
   @scheduler.schedule(task, @priority_at(task))
 }
 
-// A waiting task's links are flagged, so that a task that finishes can tell which owners to wake.
-fn Collector.wait(edit self, task: NodeIndex, take work: Work, take links: List<Link>) {
-  must_sleep = not links.is_empty() and links.all(link => @is_pending(task, link))
-  @set_flags(task, links, must_sleep)
-  if must_sleep { @contents[task] = :waiting(work, links) } else { @make_runnable(task, work) }
+// A sleeping task's links are flagged, so that a task that finishes can tell which owners to wake.
+fn Collector.wait(edit self, task: NodeIndex, links: [Link]) {
+  @flag(task, links)
+  if links.is_empty() or not links.all(link => @is_pending(link)) { @wake(task) }
 }
 
-fn Collector.is_pending(self, waiter: NodeIndex, link: Link) -> Bool {
-  target = link.target.index
-  @has_link(link) and (target == waiter or @contents[target] is :runnable(_) | :waiting(_, _))
+fn Collector.is_pending(self, link: Link) -> Bool {
+  @has_link(link) and @contents[link.target.index] is :work(_)
 }
 
 fn Collector.wake_if_awaited(edit self, link: LinkIndex) {
-  Edge { owner, is_flagged, .. } = @graph.links[link]
-  if not is_flagged { return }
-  :waiting(work, links) =
-    replace(edit @contents[owner], :nothing) else panic("only a waiting task has flagged links")
-  @set_flags(owner, links, false)
-  @make_runnable(owner, work)
+  if @graph.is_flagged(link) { @wake(@graph.links[link].owner) }
+}
+
+fn Collector.wake(edit self, task: NodeIndex) {
+  @graph.clear_flags(task)
+  @make_runnable(task)
 }
 
 fn Collector.finish(edit self, task: NodeIndex, take result: Value, kept: [Link]) {
   @contents[task] = :value(result)
   @finished += 1
-  @set_flags(task, kept, true)
+  @flag(task, kept)
   @graph.remove_unflagged_links(task)
   first = @graph.nodes[task].sponsor
   if first == graph.no_link { return }
@@ -102,10 +105,10 @@ fn Collector.finish(edit self, task: NodeIndex, take result: Value, kept: [Link]
   }
 }
 
-fn Collector.set_flags(edit self, task: NodeIndex, links: [Link], is_flagged: Bool) {
+fn Collector.flag(edit self, task: NodeIndex, links: [Link]) {
   for link in links {
     if not @has_link(link) { continue }
     if @graph.links[link.index].owner != task { panic("a step returned a link that isn't its own") }
-    @graph.set_flag(link.index, is_flagged)
+    @graph.flag(link.index)
   }
 }

@@ -12,7 +12,7 @@ pub module
 
 part steps
 
-import ./graph { Edge, Graph, LinkIndex, NodeIndex, top_priority }
+import ./graph { Graph, LinkIndex, NodeIndex, top_priority }
 import ./scheduler { Scheduler }
 
 // How much something is wanted, from 1 to 255. Higher is more urgent.
@@ -38,12 +38,9 @@ pub Customer is Equal
 // not they were canceled, and `links_visited` measures the work of all the traces.
 pub data Counts { created: Int, finished: Int, canceled: Int, reclaimed: Int, links_visited: Int }
 
-// A search holds nothing, and so does a task while its step has its state.
-type Content<Work: Owned, Value: Owned> =
-  | nothing
-  | value(Value)
-  | runnable(Work)
-  | waiting(Work, List<Link>)
+// A search holds nothing, and so does a task while its step has its state. An unfinished task is
+// runnable if it's queued, and otherwise asleep.
+type Content<Work: Owned, Value: Owned> = nothing | value(Value) | work(Work)
 
 // Work is the state of an unfinished task, and Value is what an object or a finished task holds.
 // The type is unique because a copy would run every cleanup a second time.
@@ -104,7 +101,7 @@ pub fn Collector.spawn(
     return @discard_newborn()
   }
 
-  link = @add_node(owner.index, cap, :runnable(work))
+  link = @add_node(owner.index, cap, :work(work))
   @scheduler.add(link.target.index, @priority_at(link.target.index))
   link
 }
@@ -152,17 +149,17 @@ pub fn Collector.collect<Work: Owned, Value: Owned, E>(edit self, clean_up: fn(t
 
   @graph.trace((node, mark) => {
     if mark is some(priority) {
-      match @contents[node] {
-        :runnable(_) => @scheduler.schedule(node, priority)
-        :waiting(_, _) => @scheduler.note_sleeper(node, priority)
-        :nothing | :value(_) => {}
+      if @scheduler.is_queued(node) {
+        @scheduler.schedule(node, priority)
+      } else if @contents[node] is :work(_) {
+        @scheduler.note_sleeper(node, priority)
       }
 
       return
     }
 
     @reclaimed += 1
-    if replace(edit @contents[node], :nothing) is :runnable(work) | :waiting(work, _) {
+    if replace(edit @contents[node], :nothing) is :work(work) {
       @scheduler.remove(node)
       @to_clean_up.push_back(work)
       @canceled += 1
