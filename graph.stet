@@ -1,4 +1,5 @@
-// The nodes and the links between them. This module knows nothing of what a node stands for.
+// The nodes and the links between them. Each node carries an item, which this module knows
+// nothing of.
 //
 // Both live in flat lists and refer to each other by index. Each link is threaded on two doubly
 // linked lists, its owner's and its target's, so adding or removing one takes constant time.
@@ -33,7 +34,10 @@ type Stamp = u16
 const blank: Stamp = 0
 const last_stamp: Stamp = 0xffff
 
-pub data Node {
+// The item is kept in the node, since whatever wants one usually wants the other, and a cache miss
+// costs more than the rest of a step. A collector's node is one cache line if its task's state fits
+// in 32 bytes, and there's only one byte to spare.
+pub data Node<Item: Owned> {
   // The node's mark. It's 0 in a vacant slot, and while a trace has the node unmarked.
   priority: u8 = 0,
   // How many links from the root the node was when it was marked. See Graph.can_sponsor.
@@ -45,6 +49,7 @@ pub data Node {
   // Counts the nodes that have been freed from this slot.
   generation: u32 = 0,
   stamp: Stamp = blank + 1,
+  item: Item,
 }
 
 pub data Edge {
@@ -61,8 +66,8 @@ pub data Edge {
   generation: u32 = 0,
 }
 
-pub type Graph {
-  pub readonly nodes: List<Node> = [Node { priority: top_priority }],
+pub type Graph<Item: Owned> {
+  pub readonly nodes: List<Node<Item>>,
   pub readonly links: List<Edge> = [Edge {}],
   // How many times traces have looked at a link, which is a measure of all their work.
   pub readonly links_visited: Int = 0,
@@ -77,7 +82,11 @@ pub type Graph {
   to_scan: Buckets = Buckets.new(),
 }
 
-pub fn Graph.new() -> Graph { Graph {} }
+pub fn Graph.new(take roots_item: Item) -> Graph<Item> {
+  Graph { nodes: [Node { priority: top_priority, item: roots_item }] }
+}
+
+pub fn Graph.item(self, node: NodeIndex) -> edit Item { @nodes[node].item }
 
 pub fn Graph.has_node(self, node: NodeIndex, generation: u32) -> Bool {
   found = @nodes.get(node) else return false
@@ -90,11 +99,22 @@ pub fn Graph.has_link(self, link: LinkIndex, generation: u32) -> Bool {
 }
 
 // Adds a node, and returns the link that its owner holds it by.
-pub fn Graph.add_node(edit self, owner: NodeIndex, cap: Priority) -> LinkIndex {
-  node = @vacant_nodes.pop() else { push_slot(edit @nodes, Node {}) }
-  @nodes[node].priority = min(@nodes[owner].priority, cap)
-  @nodes[node].depth = @nodes[owner].depth + 1
-  @add_link(owner, node, cap)
+pub fn Graph.add_node(edit self, owner: NodeIndex, cap: Priority, take item: Item) -> LinkIndex {
+  priority = min(@nodes[owner].priority, cap)
+  depth = @nodes[owner].depth + 1
+  link = @vacant_links.pop() else { push_slot(edit @links, Edge {}) }
+  target = if @vacant_nodes.pop() is some(vacant) {
+    generation = @nodes[vacant].generation
+    @nodes[vacant] = Node { priority, depth, sponsor: link, generation, item }
+    vacant
+  } else {
+    push_slot(edit @nodes, Node { priority, depth, sponsor: link, item })
+  }
+
+  generation = @links[link].generation
+  @links[link] = Edge { owner, target, cap, next_in: link, previous_in: link, generation }
+  @join_owner(link)
+  link
 }
 
 pub fn Graph.add_link(edit self, owner: NodeIndex, target: NodeIndex, cap: Priority) -> LinkIndex {

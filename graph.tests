@@ -36,8 +36,8 @@ type Few = u32 where 1 <= it <= 3
 type ListChange = add(Few, Few) | remove(u8)
 
 test "links can be added and removed in any order" (changes: List<ListChange>) {
-  var graph = Graph.new()
-  var links = List.filled_by(3, _ => graph.add_node(root, 9))
+  var graph = Graph.new(0)
+  var links = List.filled_by(3, _ => graph.add_node(root, 9, 0))
   for change in changes {
     match change {
       :add(owner, target) => links.push(graph.add_link(owner, target, 9))
@@ -51,26 +51,26 @@ test "links can be added and removed in any order" (changes: List<ListChange>) {
 }
 
 test "a removed link isn't mistaken for the one that takes its slot" {
-  var graph = Graph.new()
-  link = graph.add_node(root, 9)
+  var graph = Graph.new(0)
+  link = graph.add_node(root, 9, 0)
   graph.remove_link(link)
   expect not graph.has_link(link, 0) and not graph.has_link(link, 1)
-  expect graph.add_node(root, 9) == link
+  expect graph.add_node(root, 9, 0) == link
   expect not graph.has_link(link, 0) and graph.has_link(link, 1)
 }
 
 // No generated test would get this far, so it starts just short of the limit.
 test "a link's slot is retired before its generation can wrap around" {
-  var graph = Graph.new()
-  link = graph.add_node(root, 9)
+  var graph = Graph.new(0)
+  link = graph.add_node(root, 9, 0)
   graph.links[link].generation = last_generation - 1
   graph.remove_link(link)
-  expect graph.add_node(root, 9) != link
+  expect graph.add_node(root, 9, 0) != link
 }
 
 test "a flag that was cleared doesn't come back when its owner runs out of stamps" {
-  var graph = Graph.new()
-  (cleared, untouched) = (graph.add_node(root, 9), graph.add_node(root, 9))
+  var graph = Graph.new(0)
+  (cleared, untouched) = (graph.add_node(root, 9, 0), graph.add_node(root, 9, 0))
   graph.flag(cleared)
   for _ in 0..2 * Int(last_stamp) {
     graph.clear_flags(root)
@@ -81,34 +81,34 @@ test "a flag that was cleared doesn't come back when its owner runs out of stamp
   expect graph.is_flagged(cleared)
 }
 
-fn Graph.add_child(edit self, owner: NodeIndex, cap: Priority) -> NodeIndex {
-  link = @add_node(owner, cap)
-  @links[link].target
+fn add_child(edit graph: Graph<Int>, owner: NodeIndex, cap: Priority) -> NodeIndex {
+  link = graph.add_node(owner, cap, 0)
+  graph.links[link].target
 }
 
 fn Graph.traced(edit self) -> List<(NodeIndex, Priority?)> {
   var changes = List<(NodeIndex, Priority?)>()
-  @trace((node, priority) => changes.push((node, priority)))
+  @trace((node, priority, _) => changes.push((node, priority)))
   changes
 }
 
 test "marking goes from the highest priority downward, and marks a node once" {
-  var graph = Graph.new()
-  top_link = graph.add_node(root, 1)
+  var graph = Graph.new(0)
+  top_link = graph.add_node(root, 1, 0)
   top = graph.links[top_link].target
-  shared = graph.add_child(top, 20)
-  detour = graph.add_child(top, 150)
-  low = graph.add_child(top, 10)
+  shared = add_child(edit graph, top, 20)
+  detour = add_child(edit graph, top, 150)
+  low = add_child(edit graph, top, 10)
   _ = graph.add_link(detour, shared, 90)
   graph.set_cap(top_link, 200)
   expect graph.traced() == [(top, 200), (detour, 150), (shared, 90), (low, 10)]
 }
 
 test "a cycle doesn't keep itself marked" {
-  var graph = Graph.new()
-  entry = graph.add_node(root, 200)
+  var graph = Graph.new(0)
+  entry = graph.add_node(root, 200, 0)
   first = graph.links[entry].target
-  second = graph.add_child(first, 255)
+  second = add_child(edit graph, first, 255)
   _ = graph.add_link(second, first, 255)
   side_entry = graph.add_link(root, second, 5)
   graph.remove_link(entry)
@@ -118,13 +118,13 @@ test "a cycle doesn't keep itself marked" {
 }
 
 test "a node's slot is retired before its generation can wrap around" {
-  var graph = Graph.new()
-  link = graph.add_node(root, 9)
+  var graph = Graph.new(0)
+  link = graph.add_node(root, 9, 0)
   node = graph.links[link].target
   graph.nodes[node].generation = last_generation - 1
   graph.remove_link(link)
   expect graph.traced() == [(node, none)]
-  expect graph.add_child(root, 9) != node
+  expect add_child(edit graph, root, 9) != node
 }
 
 // Traces, and compares the marks, what was reported and what was freed with the plain version.
@@ -152,23 +152,24 @@ fn Graph.expect_plain_trace(edit self) {
 // With so few caps, ties are common.
 const caps: [Priority; 5] = [1, 70, 200, 255, 255]
 
-fn Graph.change_at_random(edit self, edit rng: random.Rng) {
-  nodes = List.filled_by(@nodes.size, i => u32(i)).filter(node => @nodes[node].priority > 0)
-  links = List.filled_by(@links.size, i => u32(i)).filter(link => @links[link].cap > 0)
+fn change_at_random(edit graph: Graph<Int>, edit rng: random.Rng) {
+  nodes =
+    List.filled_by(graph.nodes.size, i => u32(i)).filter(node => graph.nodes[node].priority > 0)
+  links = List.filled_by(graph.links.size, i => u32(i)).filter(link => graph.links[link].cap > 0)
   owner = nodes[rng.below(nodes.size)]
   cap = caps[rng.below(caps.size)]
   match (rng.below(10), rng.choice(nodes[1..]), rng.choice(links)) {
-    (0..=3, some(target), _) if links.size < 30 => _ = @add_link(owner, target, cap)
-    (0..=6, _, some(link)) => @remove_link(link)
-    (7, _, some(link)) => @set_cap(link, cap)
-    else => _ = @add_node(owner, cap)
+    (0..=3, some(target), _) if links.size < 30 => _ = graph.add_link(owner, target, cap)
+    (0..=6, _, some(link)) => graph.remove_link(link)
+    (7, _, some(link)) => graph.set_cap(link, cap)
+    else => _ = graph.add_node(owner, cap, 0)
   }
 }
 
 test "a trace agrees with the plain version, whatever changed since the last" (seed: u32) {
-  var graph = Graph.new(), rng = random.new(seed)
+  var graph = Graph.new(0), rng = random.new(seed)
   for _ in 0..60 {
-    for _ in 0..rng.between(1, 6) { graph.change_at_random(edit rng) }
+    for _ in 0..rng.between(1, 6) { change_at_random(edit graph, edit rng) }
     graph.expect_plain_trace()
   }
 
@@ -181,17 +182,20 @@ fn Graph.cost_of_trace(edit self) -> Int {
   @links_visited - visited_before
 }
 
-fn Graph.add_chain(edit self, owner: NodeIndex, size: Size) -> List<NodeIndex> {
+fn add_chain(edit graph: Graph<Int>, owner: NodeIndex, size: Size) -> List<NodeIndex> {
   var chain = List<NodeIndex>()
-  for _ in 0..size { chain.push(@add_child(chain.last() else owner, 255)) }
+  for _ in 0..size {
+    chain.push(add_child(edit graph, chain.last() else owner, 255))
+  }
+
   chain
 }
 
 test "a trace doesn't enter a shared part that keeps its priority" {
-  var graph = Graph.new()
-  entries = List.filled_by(100, _ => graph.add_node(root, 9))
+  var graph = Graph.new(0)
+  entries = List.filled_by(100, _ => graph.add_node(root, 9, 0))
   searches = entries.map(link => graph.links[link].target)
-  shared = graph.add_chain(searches[0], 1000)
+  shared = add_chain(edit graph, searches[0], 1000)
   for search in searches[1..] { _ = graph.add_link(search, shared[0], 255) }
   for entry in if each(true, false) { entries[..99].reversed() } else { copy entries[..99] } {
     graph.remove_link(entry)
@@ -202,19 +206,19 @@ test "a trace doesn't enter a shared part that keeps its priority" {
 }
 
 test "moving along a list doesn't trace the rest of it" {
-  var graph = Graph.new()
-  var entry = graph.add_node(root, 9)
-  for next in graph.add_chain(graph.links[entry].target, 1000) {
+  var graph = Graph.new(0)
+  var entry = graph.add_node(root, 9, 0)
+  for next in add_chain(edit graph, graph.links[entry].target, 1000) {
     graph.remove_link(replace(edit entry, graph.add_link(root, next, 9)))
     expect graph.cost_of_trace() <= 3
   }
 }
 
 test "a node that loses one sponsor after another doesn't make a trace quadratic" {
-  var graph = Graph.new(), rng = random.new(1)
-  entry = graph.add_node(root, 9)
-  var chain = graph.add_chain(graph.links[entry].target, 1000)
-  popular = graph.add_child(chain[0], 5)
+  var graph = Graph.new(0), rng = random.new(1)
+  entry = graph.add_node(root, 9, 0)
+  var chain = add_chain(edit graph, graph.links[entry].target, 1000)
+  popular = add_child(edit graph, chain[0], 5)
   match each(0..3) {
     0 => chain.reverse()
     1 => rng.shuffle(edit chain)
@@ -228,9 +232,9 @@ test "a node that loses one sponsor after another doesn't make a trace quadratic
 }
 
 test "a trace of many batches agrees with the plain version" (seed: u32) {
-  var graph = Graph.new(), rng = random.new(seed)
+  var graph = Graph.new(0), rng = random.new(seed)
   for size in 1..200 {
-    _ = graph.add_node(u32(rng.below(size)), caps[rng.below(caps.size)])
+    _ = graph.add_node(u32(rng.below(size)), caps[rng.below(caps.size)], 0)
   }
 
   for _ in 0..200 {

@@ -7,7 +7,7 @@
 // A trace never looks here, so being runnable keeps nothing alive.
 
 import ./graph { NodeIndex, Priority }
-import ./wheel { Place, Wheel, nowhere }
+import ./wheel { Place, Wheel, block_size, nowhere }
 
 const round = 255
 
@@ -21,8 +21,11 @@ type Credit = u8 where it < round
 // The offset is 0 until its priority changes, so tasks of one steady priority share their ticks.
 type Pace { priority: Priority, offset: Credit = 0 }
 
-type Entry {
-  place: Place = nowhere,
+// What the scheduler knows of one task. The caller keeps it, beside the task's state.
+pub type Turn {
+  // The task's place on the wheel, in two parts so that a Turn takes eight bytes.
+  block: u32 = 0,
+  offset: u8 = 0,
   pace: Pace = Pace { priority: 1 },
   // A task that was lowered may have to start again from no credit. If it's queued, that's at the
   // step that it kept but won't have earned. If it's asleep, that's when it wakes.
@@ -31,80 +34,80 @@ type Entry {
 
 // The wheel has one spoke more than the longest wait, so nothing joins the queue that's being
 // served.
-pub type Scheduler { entries: List<Entry> = [], wheel: Wheel = Wheel.new(), phase: Phase = 0 }
+pub type Scheduler { wheel: Wheel = Wheel.new(), phase: Phase = 0 }
 
 pub fn Scheduler.new() -> Scheduler { Scheduler {} }
 
-// Queues a new task, which inherits nothing from the last one that had its index.
-pub fn Scheduler.add(edit self, task: NodeIndex, priority: Priority) {
-  @entries.grow_to(Int(task) + 1, Entry {})
-  @entries[task] = Entry { pace: Pace { priority } }
-  @schedule(task, priority)
+// The turn of a new task, which isn't queued yet.
+pub fn Turn.new(priority: Priority) -> Turn { Turn { pace: Pace { priority } } }
+
+pub fn Turn.is_queued(self) -> Bool { @block != 0 }
+
+// Queues a task for the tick when it will have earned a step. A new priority changes how fast it
+// earns, and not what it has earned so far.
+pub fn Scheduler.enqueue(edit self, task: NodeIndex, edit turn: Turn, priority: Priority) {
+  turn.start_over_if_needed(@phase)
+  if priority != turn.pace.priority { turn.pace.change(priority, @phase) }
+  turn.move_to(@wheel.push(task, @wheel.spoke +% turn.pace.ticks_to_wait(@phase)))
 }
 
-// Queues a task that was added before, for the tick when it will have earned a step. A new priority
-// changes how fast it earns, and not what it has earned so far. If it's queued already, it's only
-// ever moved earlier.
-pub fn Scheduler.schedule(edit self, task: NodeIndex, priority: Priority) {
-  edit entry = @entries[task]
-  if entry.place == nowhere { entry.start_over_if_needed(@phase) }
-  if priority != entry.pace.priority { entry.pace.change(priority, @phase) }
-  wait = entry.pace.ticks_to_wait(@phase)
-  if entry.place != nowhere {
-    ticks_left = @wheel.spoke_at(entry.place) -% @wheel.spoke
+// Changes the priority of a task that's queued, which only ever moves it earlier.
+pub fn Scheduler.requeue(edit self, task: NodeIndex, edit turn: Turn, priority: Priority) {
+  if priority != turn.pace.priority { turn.pace.change(priority, @phase) }
+  wait = turn.pace.ticks_to_wait(@phase)
+  ticks_left = @wheel.spoke_at(turn.place()) -% @wheel.spoke
 
-    // A task that's due now has earned its step or not, and `wait` is for the one after.
-    if ticks_left > 0 { entry.must_start_over = ticks_left < wait }
-    if ticks_left <= wait { return }
-    @wheel.remove(entry.place)
-  }
-
-  entry.place = @wheel.push(task, @wheel.spoke +% wait)
+  // A task that's due now has earned its step or not, and `wait` is for the one after.
+  if ticks_left > 0 { turn.must_start_over = ticks_left < wait }
+  if ticks_left <= wait { return }
+  @wheel.remove(turn.place())
+  turn.move_to(@wheel.push(task, @wheel.spoke +% wait))
 }
 
 // A sleeping task that's lowered loses its credit. At its old rate it would gain on work that now
 // matters more. At the new one it might wake just short of a step that it would have slept through,
 // and so run sooner for being lowered.
-pub fn Scheduler.note_sleeper(edit self, task: NodeIndex, priority: Priority) {
-  if priority < @entries[task].pace.priority { @entries[task].must_start_over = true }
-}
-
-pub fn Scheduler.is_queued(self, task: NodeIndex) -> Bool {
-  task < @entries.size and @entries[task].place != nowhere
+pub fn Turn.note_sleeper(edit self, priority: Priority) {
+  if priority < @pace.priority { @must_start_over = true }
 }
 
 // Takes a task off the wheel, if it's there.
-pub fn Scheduler.remove(edit self, task: NodeIndex) {
-  edit entry = @entries[task]
-  if entry.place == nowhere { return }
-  @wheel.remove(replace(edit entry.place, nowhere))
-  entry.must_start_over = false
+pub fn Scheduler.remove(edit self, edit turn: Turn) {
+  if not turn.is_queued() { return }
+  @wheel.remove(turn.place())
+  turn.move_to(nowhere)
+  turn.must_start_over = false
 }
 
-// Frees the room that removed tasks have left, if there's much of it.
-pub fn Scheduler.tidy(edit self) { @wheel.tidy((task, place) => @entries[task].place = place) }
+// Frees the room that removed tasks have left, if there's much of it. `moved` has to pass each
+// place to that task's `move_to`.
+pub fn Scheduler.tidy(edit self, moved: fn(NodeIndex, Place)) { @wheel.tidy(moved) }
 
-// Takes the task that's due next off the wheel.
+// Takes the task that's due next off the wheel. Pass its turn to `begin`.
 pub fn Scheduler.pop(edit self) -> NodeIndex? {
   loop {
-    if @wheel.pop() is some(task) {
-      @entries[task].place = nowhere
-      @entries[task].start_over_if_needed(@phase)
-      return task
-    }
-
+    if @wheel.pop() is some(task) { return task }
     @phase = (@phase + Int(try @wheel.advance())) % round
   }
 }
 
-// Prefetches the entry of a task that will probably run soon, and returns the task.
-pub fn Scheduler.look_ahead(self) -> NodeIndex {
-  task = @wheel.upcoming(32)
-  @entries.prefetch(task)
-  task
+pub fn Scheduler.begin(self, edit turn: Turn) {
+  turn.move_to(nowhere)
+  turn.start_over_if_needed(@phase)
 }
 
-fn Entry.start_over_if_needed(edit self, phase: Phase) {
+// A guess at the task that will run so many steps after the next, which is only good for
+// prefetching.
+pub fn Scheduler.upcoming(self, distance: u8) -> NodeIndex { @wheel.upcoming(distance) }
+
+pub fn Turn.move_to(edit self, place: Place) {
+  @block = u32(place / block_size)
+  @offset = u8(place % block_size)
+}
+
+fn Turn.place(self) -> Place { Int(@block) * block_size + @offset }
+
+fn Turn.start_over_if_needed(edit self, phase: Phase) {
   if not @must_start_over { return }
   @must_start_over = false
   @pace = Pace.starting_from(0, phase, @pace.priority)

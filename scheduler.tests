@@ -1,7 +1,37 @@
-fn Scheduler.next_task(edit self) -> NodeIndex { @pop() else panic("a task is queued") }
+// A scheduler and its tasks' turns, which a collector would keep in its graph.
+type Tasks { scheduler: Scheduler = Scheduler.new(), turns: [Turn; 256] = [Turn.new(1); 256] }
+
+fn Tasks.add(edit self, task: NodeIndex, priority: Priority) {
+  @turns[task] = Turn.new(priority)
+  @schedule(task, priority)
+}
+
+fn Tasks.schedule(edit self, task: NodeIndex, priority: Priority) {
+  if @turns[task].is_queued() {
+    @scheduler.requeue(task, edit @turns[task], priority)
+  } else {
+    @scheduler.enqueue(task, edit @turns[task], priority)
+  }
+
+  @scheduler.tidy((moved, place) => @turns[moved].move_to(place))
+}
+
+fn Tasks.note_sleeper(edit self, task: NodeIndex, priority: Priority) {
+  @turns[task].note_sleeper(priority)
+}
+
+fn Tasks.remove(edit self, task: NodeIndex) { @scheduler.remove(edit @turns[task]) }
+
+fn Tasks.pop(edit self) -> NodeIndex? {
+  task = try @scheduler.pop()
+  @scheduler.begin(edit @turns[task])
+  task
+}
+
+fn Tasks.next_task(edit self) -> NodeIndex { @pop() else panic("a task is queued") }
 
 test "each round gives every task as many steps as its priority" {
-  var scheduler = Scheduler.new(), steps = List.filled(256, 0)
+  var scheduler = Tasks {}, steps = List.filled(256, 0)
   for task in 1..256 { scheduler.add(u32(task), Priority(task)) }
   for rounds in 1..=2 {
     for _ in 0..255 * 256 / 2 {
@@ -15,7 +45,7 @@ test "each round gives every task as many steps as its priority" {
 }
 
 test "a task that's raised doesn't sit out its old wait" {
-  var scheduler = Scheduler.new()
+  var scheduler = Tasks {}
   scheduler.add(1, 1)
   scheduler.add(2, 100)
   scheduler.schedule(1, 255)
@@ -23,7 +53,7 @@ test "a task that's raised doesn't sit out its old wait" {
 }
 
 test "a task whose priority keeps changing still gets steps" {
-  var scheduler = Scheduler.new(), steps = 0
+  var scheduler = Tasks {}, steps = 0
   for task in 1..=10 { scheduler.add(u32(task), 255) }
   scheduler.add(11, 1)
   for turn in 0..2550 {
@@ -36,7 +66,7 @@ test "a task whose priority keeps changing still gets steps" {
 }
 
 test "a task that gives up an early step isn't charged for it" {
-  var scheduler = Scheduler.new()
+  var scheduler = Tasks {}
   scheduler.add(1, 2)
   scheduler.add(2, 1)
   scheduler.schedule(1, 1)
@@ -100,7 +130,7 @@ fn Model.pop(edit self) -> NodeIndex? {
 }
 
 test "it agrees with a list that's sorted by tick" (steps: List<Step>) {
-  var scheduler = Scheduler.new(), model = Model {}
+  var scheduler = Tasks {}, model = Model {}
   for task in 1..=4 {
     scheduler.add(u32(task), 1)
     model.add(u32(task), 1)

@@ -32,11 +32,10 @@ pub fn Collector.run<Work: Owned, Value: Owned, World: Any, E>(
   @collect(canceled => clean_up(edit world, canceled))
   for steps_run in 0..max_steps {
     task = @scheduler.pop() else return steps_run
-    upcoming = @scheduler.look_ahead()
-    @contents.prefetch(upcoming)
-    @graph.nodes.prefetch(upcoming)
-    :work(taken) =
-      replace(edit @contents[task], :nothing) else panic("only runnable tasks are scheduled")
+    @graph.nodes.prefetch(@scheduler.upcoming(32))
+    @scheduler.begin(edit @graph.item(task).turn)
+    :work(taken) = replace(edit @graph.item(task).content, :nothing)
+      else panic("only runnable tasks are scheduled")
     var work = take taken
     @is_in_step = true
     outcome = step(edit world, edit self, @id_at(task), edit work) catch problem {
@@ -55,11 +54,11 @@ fn Collector.end_step(edit self, task: NodeIndex, take work: Work, take outcome:
   @is_in_step = false
   match take outcome {
     :again => {
-      @contents[task] = :work(work)
+      @graph.item(task).content = :work(work)
       @make_runnable(task)
     }
     :wait_for_any(links) => {
-      @contents[task] = :work(work)
+      @graph.item(task).content = :work(work)
       @wait(task, links)
     }
     :done(result) => @finish(task, result, [])
@@ -68,7 +67,8 @@ fn Collector.end_step(edit self, task: NodeIndex, take work: Work, take outcome:
 }
 
 fn Collector.make_runnable(edit self, task: NodeIndex) {
-  @scheduler.schedule(task, @priority_at(task))
+  priority = @priority_at(task)
+  @scheduler.enqueue(task, edit @graph.item(task).turn, priority)
 }
 
 // A sleeping task's links are flagged, so that a task that finishes can tell which owners to wake.
@@ -78,7 +78,7 @@ fn Collector.wait(edit self, task: NodeIndex, links: [Link]) {
 }
 
 fn Collector.is_pending(self, link: Link) -> Bool {
-  @has_link(link) and @contents[link.target.index] is :work(_)
+  @has_link(link) and @graph.item(link.target.index).content is :work(_)
 }
 
 fn Collector.wake_if_awaited(edit self, link: LinkIndex) {
@@ -91,7 +91,7 @@ fn Collector.wake(edit self, task: NodeIndex) {
 }
 
 fn Collector.finish(edit self, task: NodeIndex, take result: Value, kept: [Link]) {
-  @contents[task] = :value(result)
+  @graph.item(task).content = :value(result)
   @finished += 1
   @flag(task, kept)
   @graph.remove_unflagged_links(task)

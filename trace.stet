@@ -9,7 +9,7 @@
 part of graph
 
 // Calls `changed` with each node that it marks, and with none for each that it frees.
-pub fn Graph.trace(edit self, changed: fn(NodeIndex, Priority?)) {
+pub fn Graph.trace(edit self, changed: fn(NodeIndex, Priority?, edit Item)) {
   @unmark_unsponsored()
   for at in 0..@unmarked.size {
     if at % batch_size == 0 { @prefetch_links_to(@unmarked[at..]) }
@@ -23,7 +23,7 @@ pub fn Graph.trace(edit self, changed: fn(NodeIndex, Priority?)) {
   @sweep(changed)
 }
 
-fn Graph.mark(edit self, changed: fn(NodeIndex, Priority?)) {
+fn Graph.mark(edit self, changed: fn(NodeIndex, Priority?, edit Item)) {
   var popped = 0
   while @to_scan.pop() is some((node, priority)) {
     popped += 1
@@ -32,17 +32,17 @@ fn Graph.mark(edit self, changed: fn(NodeIndex, Priority?)) {
     // A node that was raised again has been scanned already, from a higher bucket.
     if @nodes[node].priority != priority { continue }
     @scan(node)
-    changed(node, Priority(priority))
+    changed(node, Priority(priority), edit @nodes[node].item)
   }
 }
 
-fn Graph.sweep(edit self, changed: fn(NodeIndex, Priority?)) {
+fn Graph.sweep(edit self, changed: fn(NodeIndex, Priority?, edit Item)) {
   @unmarked.retain(node => @nodes[node].priority == 0)
   for at in 0..@unmarked.size {
     if at % batch_size == 0 { @prefetch_links_from(@unmarked[at..], with_neighbors: true) }
     node = @unmarked[at]
     @free_node(node)
-    changed(node, none)
+    changed(node, none, edit @nodes[node].item)
   }
 
   @unmarked.clear()

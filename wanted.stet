@@ -13,7 +13,7 @@ pub module
 part steps
 
 import ./graph { Graph, LinkIndex, NodeIndex, top_priority }
-import ./scheduler { Scheduler }
+import ./scheduler { Scheduler, Turn }
 
 // How much something is wanted, from 1 to 255. Higher is more urgent.
 pub type Priority = graph.Priority
@@ -42,13 +42,14 @@ pub data Counts { created: Int, finished: Int, canceled: Int, reclaimed: Int, li
 // runnable if it's queued, and otherwise asleep.
 type Content<Work: Owned, Value: Owned> = nothing | value(Value) | work(Work)
 
+// What the graph carries for each search, object or task. Only a task uses its turn.
+type Item<Work: Owned, Value: Owned> { turn: Turn = Turn.new(1), content: Content<Work, Value> }
+
 // Work is the state of an unfinished task, and Value is what an object or a finished task holds.
 // The type is unique because a copy would run every cleanup a second time.
 pub unique type Collector<Work: Owned, Value: Owned> {
-  graph: Graph = Graph.new(),
+  graph: Graph<Item<Work, Value>>,
   scheduler: Scheduler = Scheduler.new(),
-  // This is indexed like the graph's nodes, and is kept apart so that marking reads less memory.
-  contents: List<Content<Work, Value>>,
   // The canceled tasks whose cleanups haven't run yet.
   to_clean_up: Deque<Work>,
   is_in_step: Bool = false,
@@ -66,7 +67,7 @@ const dead_link = Link {
 }
 
 pub fn Collector.new() -> Collector<Work, Value> {
-  Collector { contents: [:nothing], to_clean_up: Deque() }
+  Collector { graph: Graph.new(Item { content: :nothing }), to_clean_up: Deque() }
 }
 
 // Adds a waiting customer, with an empty search.
@@ -102,7 +103,8 @@ pub fn Collector.spawn(
   }
 
   link = @add_node(owner.index, cap, :work(work))
-  @scheduler.add(link.target.index, @priority_at(link.target.index))
+  @graph.item(link.target.index).turn = Turn.new(@priority_at(link.target.index))
+  @make_runnable(link.target.index)
   link
 }
 
@@ -147,26 +149,26 @@ pub fn Collector.collect<Work: Owned, Value: Owned, E>(edit self, clean_up: fn(t
     fails E {
   require not @is_in_step, "a step can't call collect or run"
 
-  @graph.trace((node, mark) => {
+  @graph.trace((node, mark, edit item) => {
     if mark is some(priority) {
-      if @scheduler.is_queued(node) {
-        @scheduler.schedule(node, priority)
-      } else if @contents[node] is :work(_) {
-        @scheduler.note_sleeper(node, priority)
+      if item.turn.is_queued() {
+        @scheduler.requeue(node, edit item.turn, priority)
+      } else {
+        item.turn.note_sleeper(priority)
       }
 
       return
     }
 
     @reclaimed += 1
-    if replace(edit @contents[node], :nothing) is :work(work) {
-      @scheduler.remove(node)
+    if replace(edit item.content, :nothing) is :work(work) {
+      @scheduler.remove(edit item.turn)
       @to_clean_up.push_back(work)
       @canceled += 1
     }
   })
 
-  @scheduler.tidy()
+  @scheduler.tidy((task, place) => @graph.item(task).turn.move_to(place))
   while @to_clean_up.pop_front() is some(work) { clean_up(work) }
 }
 
@@ -182,7 +184,7 @@ pub fn Collector.priority(self, id: Id) -> Priority? {
 
 // Returns an object's value or a finished task's result, which can be changed in place.
 pub fn Collector.value(self, id: Id) -> edit Value? {
-  if @has(id) and edit @contents[id.index] is :value(value) { value } else { none }
+  if @has(id) and edit @graph.item(id.index).content is :value(value) { value } else { none }
 }
 
 pub fn Collector.counts(self) -> Counts {
@@ -201,11 +203,8 @@ fn Collector.add_node(
   cap: Priority,
   take content: Content<Work, Value>,
 ) -> Link {
-  link = @link_at(@graph.add_node(owner, cap))
-  node = link.target.index
-  if node == @contents.size { @contents.push(content) } else { @contents[node] = content }
   @created += 1
-  link
+  @link_at(@graph.add_node(owner, cap, Item { content }))
 }
 
 fn Collector.discard_newborn(edit self) -> Link {
