@@ -36,7 +36,7 @@ const last_stamp: Stamp = 0xffff
 
 // The item is kept in the node, since whatever wants one usually wants the other, and a cache miss
 // costs more than the rest of a step. A collector's node is one cache line if its task's state fits
-// in 32 bytes, and there's only one byte to spare.
+// in 32 bytes, with no byte to spare.
 pub data Node<Item: Owned> {
   // The node's mark. It's 0 in a vacant slot, and while a trace has the node unmarked.
   priority: u8 = 0,
@@ -49,6 +49,8 @@ pub data Node<Item: Owned> {
   // Counts the nodes that have been freed from this slot.
   generation: u32 = 0,
   stamp: Stamp = blank + 1,
+  // Only guides prefetching.
+  will_read_links: Bool = false,
   item: Item,
 }
 
@@ -87,6 +89,10 @@ pub fn Graph.new(take roots_item: Item) -> Graph<Item> {
 }
 
 pub fn Graph.item(self, node: NodeIndex) -> edit Item { @nodes[node].item }
+
+pub fn Graph.expect_reads(edit self, node: NodeIndex, will_read_links: Bool) {
+  @nodes[node].will_read_links = will_read_links
+}
 
 pub fn Graph.has_node(self, node: NodeIndex, generation: u32) -> Bool {
   found = @nodes.get(node) else return false

@@ -83,12 +83,15 @@ pub fn Scheduler.remove(edit self, edit turn: Turn) {
 // place to that task's `move_to`.
 pub fn Scheduler.tidy(edit self, moved: fn(NodeIndex, Place)) { @wheel.tidy(moved) }
 
-// Takes the task that's due next off the wheel. Pass its turn to `begin`.
-pub fn Scheduler.pop(edit self) -> NodeIndex? {
-  loop {
-    if @wheel.pop() is some(task) { return task }
-    @phase = (@phase + Int(try @wheel.advance())) % round
-  }
+// Takes the task that's due next off the wheel. Pass its turn to `begin`. Tasks come in batches,
+// and if this one is over, call `advance`.
+pub fn Scheduler.pop(edit self) -> NodeIndex? { @wheel.pop() }
+
+// Starts the next batch. Returns false if no task is queued.
+pub fn Scheduler.advance(edit self) -> Bool {
+  ticks = @wheel.advance() else return false
+  if ticks > 0 { @phase = (@phase + Int(ticks)) % round }
+  true
 }
 
 pub fn Scheduler.begin(self, edit turn: Turn) {
@@ -96,9 +99,8 @@ pub fn Scheduler.begin(self, edit turn: Turn) {
   turn.start_over_if_needed(@phase)
 }
 
-// A guess at the task that will run so many steps after the next, which is only good for
-// prefetching.
-pub fn Scheduler.upcoming(self, distance: u8) -> NodeIndex { @wheel.upcoming(distance) }
+// A guess at a later batch, which is only good for prefetching.
+pub fn Scheduler.upcoming(self, batches: Int) -> [NodeIndex] { @wheel.upcoming(batches) }
 
 pub fn Turn.move_to(edit self, place: Place) {
   @block = u32(place / block_size)

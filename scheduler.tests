@@ -23,9 +23,14 @@ fn Tasks.note_sleeper(edit self, task: NodeIndex, priority: Priority) {
 fn Tasks.remove(edit self, task: NodeIndex) { @scheduler.remove(edit @turns[task]) }
 
 fn Tasks.pop(edit self) -> NodeIndex? {
-  task = try @scheduler.pop()
-  @scheduler.begin(edit @turns[task])
-  task
+  loop {
+    if @scheduler.pop() is some(task) {
+      @scheduler.begin(edit @turns[task])
+      return task
+    }
+
+    if not @scheduler.advance() { return none }
+  }
 }
 
 fn Tasks.next_task(edit self) -> NodeIndex { @pop() else panic("a task is queued") }

@@ -2,6 +2,8 @@
 
 part of wanted
 
+import hint
+
 // What a task does after a step. The links in a list have to be the task's own, or gone.
 pub type Outcome<Value: Owned> =
   // It has more to do.
@@ -31,8 +33,8 @@ pub fn Collector.run<Work: Owned, Value: Owned, World: Any, E>(
 ) -> ignorable Size fails E {
   @collect(canceled => clean_up(edit world, canceled))
   for steps_run in 0..max_steps {
-    task = @scheduler.pop() else return steps_run
-    @graph.nodes.prefetch(@scheduler.upcoming(32))
+    task = @next_task() else return steps_run
+    @graph.expect_reads(task, false)
     @scheduler.begin(edit @graph.item(task).turn)
     :work(taken) = replace(edit @graph.item(task).content, :nothing)
       else panic("only runnable tasks are scheduled")
@@ -48,6 +50,23 @@ pub fn Collector.run<Work: Owned, Value: Owned, World: Any, E>(
   }
 
   max_steps
+}
+
+fn Collector.next_task(edit self) -> NodeIndex? {
+  loop {
+    if @scheduler.pop() is some(task) { return task }
+    if not @start_batch() { return none }
+  }
+}
+
+// Fetches what later batches will need: first their tasks, and when those have arrived, the links
+// of the ones that were waiting for results.
+fn Collector.start_batch(edit self) -> Bool {
+  hint.no_inline()
+  if not @scheduler.advance() { return false }
+  @scouts.move_on(@graph, @scheduler.upcoming(scouts.reach + 2))
+  for task in @scheduler.upcoming(scouts.reach + 6) { @graph.nodes.prefetch(task) }
+  true
 }
 
 fn Collector.end_step(edit self, task: NodeIndex, take work: Work, take outcome: Outcome<Value>) {
@@ -87,6 +106,7 @@ fn Collector.wake_if_awaited(edit self, link: LinkIndex) {
 
 fn Collector.wake(edit self, task: NodeIndex) {
   @graph.clear_flags(task)
+  @graph.expect_reads(task, true)
   @make_runnable(task)
 }
 

@@ -14,6 +14,7 @@ part steps
 
 import ./graph { Graph, LinkIndex, NodeIndex, top_priority }
 import ./scheduler { Scheduler, Turn }
+import ./scouts { Scouts }
 
 // How much something is wanted, from 1 to 255. Higher is more urgent.
 pub type Priority = graph.Priority
@@ -50,6 +51,7 @@ type Item<Work: Owned, Value: Owned> { turn: Turn = Turn.new(1), content: Conten
 pub unique type Collector<Work: Owned, Value: Owned> {
   graph: Graph<Item<Work, Value>>,
   scheduler: Scheduler = Scheduler.new(),
+  scouts: Scouts = Scouts.new(),
   // The canceled tasks whose cleanups haven't run yet.
   to_clean_up: Deque<Work>,
   is_in_step: Bool = false,

@@ -9,6 +9,9 @@ import ./graph { NodeIndex }
 
 pub const block_size = 256
 
+// A block is served so many places at a time.
+pub const batch_size = 8
+
 // Where a task is queued, counting through all the blocks.
 pub type Place = Int where 0 <= it < block_size << 32
 
@@ -31,12 +34,14 @@ pub type Wheel {
   occupied: ByteSet = ByteSet.new(),
   gap_count: Int = 0,
   pub readonly spoke: u8 = 0,
-  // The block that's being served has left its queue. Its tasks are from `head` up to `stop`.
+  // The block that's being served has left its queue. Its tasks are from `head` up to `block_end`,
+  // and those of the present batch end at `batch_end`.
   serving: u32 = no_block,
   head: Place = nowhere,
-  stop: Place = nowhere,
-  // How far it is from the end of that block to the start of the queue's next.
-  jump: Int = 0,
+  batch_end: Place = nowhere,
+  block_end: Place = nowhere,
+  // The start of the same queue's next block, if it has one.
+  next_start: Place = nowhere,
 }
 
 pub fn Wheel.new() -> Wheel { Wheel {} }
@@ -57,9 +62,9 @@ pub fn Wheel.remove(edit self, place: Place) {
 
 pub fn Wheel.spoke_at(self, place: Place) -> u8 { @blocks[place / block_size].spoke }
 
-// Takes the next task from the block that's being served. If there's none, call `advance`.
+// Takes the next task of the present batch. If there's none, call `advance`.
 pub fn Wheel.pop(edit self) -> NodeIndex? {
-  while @head < @stop {
+  while @head < @batch_end {
     task = @slots[@head]
     @head += 1
     if task != gap { return task }
@@ -69,26 +74,26 @@ pub fn Wheel.pop(edit self) -> NodeIndex? {
   none
 }
 
-// Goes on to the next block that has a task, and returns by how many spokes that turned the wheel.
-// If there's none, the wheel doesn't turn.
+// Starts the next batch, and returns by how many spokes that turned the wheel. It only turns to a
+// spoke that has a task, and returns none if no spoke has.
 pub fn Wheel.advance(edit self) -> u8? {
-  loop {
-    spoke = try @occupied.first_around_from(@spoke)
-    @serve_first_block(spoke)
-    while @head < @stop and @slots[@head] == gap {
-      @head += 1
-      @gap_count -= 1
-    }
-
-    if @head < @stop { return spoke -% replace(edit @spoke, spoke) }
-  }
+  turned = if @head < @block_end { 0 } else { try @serve_next_block() }
+  @batch_end = min(@head + batch_size, @block_end)
+  turned
 }
 
-// A guess at the task that's so many places after the next. It's only good for prefetching, since
-// past the end of a queue it may be the root, or any task that was ever queued.
-pub fn Wheel.upcoming(self, distance: u8) -> NodeIndex {
-  place = @head + distance
-  @slots[place + Int(place >= start_of(@serving) + block_size) * @jump]
+// The batch that's so many after the present one, in the same queue. It's only good for
+// prefetching, since it has the root for each gap, and may run on into tasks that have left.
+pub fn Wheel.upcoming(self, batches: Int) -> [NodeIndex] {
+  require 0 <= batches < block_size / batch_size
+
+  var start = @head + batches * batch_size
+  if start >= @block_end {
+    if @next_start == nowhere { return [] }
+    start += @next_start - @block_end
+  }
+
+  @slots[start..start + batch_size]
 }
 
 // Closes the gaps if they take up half of the wheel, and calls `moved` with each task's new place.
@@ -119,20 +124,33 @@ fn Wheel.close_gaps(edit self, moved: fn(NodeIndex, Place)) {
   }
 }
 
+fn Wheel.serve_next_block(edit self) -> u8? {
+  loop {
+    spoke = try @occupied.first_around_from(@spoke)
+    @serve_first_block(spoke)
+    if @slots[@head..@block_end].any(task => task != gap) {
+      return spoke -% replace(edit @spoke, spoke)
+    }
+
+    @gap_count -= @block_end - @head
+    @head = @block_end
+    @batch_end = @block_end
+  }
+}
+
 fn Wheel.serve_first_block(edit self, spoke: u8) {
   if @serving != no_block { @vacant_blocks.push(@serving) }
   @serving = @first_blocks[spoke]
   next = @blocks[@serving].next
   @first_blocks[spoke] = next
   @head = start_of(@serving)
+  @next_start = start_of(next)
   if next == no_block {
-    @stop = replace(edit @ends[spoke], nowhere)
+    @block_end = replace(edit @ends[spoke], nowhere)
     @occupied.remove(spoke)
-    @jump = -block_size
   } else {
-    @stop = @head + block_size
-    @jump = start_of(next) - @stop
-    for offset in 0..block_size by 16 { @slots.prefetch(start_of(next) + offset) }
+    @block_end = @head + block_size
+    for offset in 0..block_size by 16 { @slots.prefetch(@next_start + offset) }
   }
 }
 

@@ -58,7 +58,9 @@ test "it knows the upcoming tasks of a long queue" {
     _ = wheel.push(u32(task + 1000), 2)
   }
 
-  for task in 1..900 {
-    expect wheel.next_task() == u32(task) and wheel.upcoming(100) == task + 101
+  for first in 1..900 by batch_size {
+    _ = wheel.advance()
+    expect wheel.upcoming(10) == List.filled_by(batch_size, at => u32(first + 10 * batch_size + at))
+    for task in first..first + batch_size { expect wheel.pop() == u32(task) }
   }
 }
