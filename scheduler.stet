@@ -45,7 +45,7 @@ pub fn Turn.is_queued(self) -> Bool { @block != 0 }
 
 // Queues a task for the tick when it will have earned a step. A new priority changes how fast it
 // earns, and not what it has earned so far.
-pub fn Scheduler.enqueue(edit self, task: NodeIndex, edit turn: Turn, priority: Priority) {
+pub inline fn Scheduler.enqueue(edit self, task: NodeIndex, edit turn: Turn, priority: Priority) {
   turn.start_over_if_needed(@phase)
   if priority != turn.pace.priority { turn.pace.change(priority, @phase) }
   turn.move_to(@wheel.push(task, @wheel.spoke +% turn.pace.ticks_to_wait(@phase)))

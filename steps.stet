@@ -85,7 +85,7 @@ fn Collector.end_step(edit self, task: NodeIndex, take work: Work, take outcome:
   }
 }
 
-fn Collector.make_runnable(edit self, task: NodeIndex) {
+inline fn Collector.make_runnable(edit self, task: NodeIndex) {
   priority = @priority_at(task)
   @scheduler.enqueue(task, edit @graph.item(task).turn, priority)
 }

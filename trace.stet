@@ -8,6 +8,8 @@
 
 part of graph
 
+pub fn Graph.needs_trace(self) -> Bool { (@suspects.size | @offers.size) != 0 }
+
 // Calls `changed` with each node that it marks, and with none for each that it frees.
 pub fn Graph.trace(edit self, changed: fn(NodeIndex, Priority?, edit Item)) {
   @unmark_unsponsored()

@@ -151,6 +151,12 @@ pub fn Collector.collect<Work: Owned, Value: Owned, E>(edit self, clean_up: fn(t
     fails E {
   require not @is_in_step, "a step can't call collect or run"
 
+  if @graph.needs_trace() { @trace() }
+  while @to_clean_up.pop_front() is some(work) { clean_up(work) }
+}
+
+fn Collector.trace(edit self) {
+  hint.no_inline()
   @graph.trace((node, mark, edit item) => {
     if mark is some(priority) {
       if item.turn.is_queued() {
@@ -171,7 +177,6 @@ pub fn Collector.collect<Work: Owned, Value: Owned, E>(edit self, clean_up: fn(t
   })
 
   @scheduler.tidy((task, place) => @graph.item(task).turn.move_to(place))
-  while @to_clean_up.pop_front() is some(work) { clean_up(work) }
 }
 
 // Whether what the Id names hasn't been reclaimed.
