@@ -5,7 +5,7 @@
 // linked lists, its owner's and its target's, so adding or removing one takes constant time.
 // A change only notes what it has put in doubt. trace.stet brings the priorities up to date.
 
-part trace
+part prefetch, trace
 
 import ./buckets { Buckets }
 
@@ -60,7 +60,8 @@ pub data Edge {
   // This is 0 in a vacant slot.
   cap: u8 = 0,
   stamp: Stamp = blank,
-  // The target's links form a ring, and the owner's form a list that ends with no_link.
+  // The target's links form a ring. The owner's form a list that ends with no_link, and the first
+  // has the last as its previous.
   next_in: LinkIndex = no_link,
   previous_in: LinkIndex = no_link,
   next_out: LinkIndex = no_link,
@@ -140,6 +141,7 @@ pub fn Graph.set_cap(edit self, link: LinkIndex, cap: Priority) {
 
 pub fn Graph.remove_link(edit self, link: LinkIndex) {
   @note_loss(link)
+  @leave_owner(link)
   @free_link(link)
 }
 
@@ -199,13 +201,18 @@ fn Graph.note_loss(edit self, link: LinkIndex) {
 // An unreached node sponsors nothing, and the links to it go when their owners, which are unreached
 // too, are freed in the same sweep.
 fn Graph.free_node(edit self, node: NodeIndex) {
-  while @nodes[node].first_out != no_link { @free_link(@nodes[node].first_out) }
+  var link = replace(edit @nodes[node].first_out, no_link)
+  while link != no_link {
+    @free_link(link)
+    link = @links[link].next_out
+  }
+
   @nodes[node].generation += 1
   if @nodes[node].generation < last_generation { @vacant_nodes.push(node) }
 }
 
-fn Graph.free_link(edit self, link: LinkIndex) {
-  @leave_owner(link)
+// Leaves the link's place in its owner's list as it was.
+inline fn Graph.free_link(edit self, link: LinkIndex) {
   @leave_target(link)
   edit edge = @links[link]
   edge.cap = 0
@@ -221,14 +228,16 @@ fn push_slot<T>(edit slots: List<T>, take slot: T) -> u32 {
 
 fn Graph.join_owner(edit self, link: LinkIndex) {
   next = replace(edit @nodes[@links[link].owner].first_out, link)
+  last = if next == no_link { link } else { replace(edit @links[next].previous_out, link) }
   @links[link].next_out = next
-  if next != no_link { @links[next].previous_out = link }
+  @links[link].previous_out = last
 }
 
 fn Graph.leave_owner(edit self, link: LinkIndex) {
   Edge { owner, next_out, previous_out, .. } = @links[link]
-  if next_out != no_link { @links[next_out].previous_out = previous_out }
-  if previous_out == no_link {
+  first = @nodes[owner].first_out
+  @links[if next_out == no_link { first } else { next_out }].previous_out = previous_out
+  if link == first {
     @nodes[owner].first_out = next_out
   } else {
     @links[previous_out].next_out = next_out

@@ -4,9 +4,12 @@ import ./plain { PlainLink, plain_priorities }
 fn Graph.links_from(self, owner: NodeIndex) -> List<LinkIndex> {
   var found = List<LinkIndex>(), link = @nodes[owner].first_out
   while link != no_link {
-    expect @links[link].previous_out == (found.last() else no_link)
     found.push(link)
     link = @links[link].next_out
+  }
+
+  for at, listed in found {
+    expect @links[listed].previous_out == found[(at - 1).floor_mod(found.size)]
   }
 
   found.sorted()

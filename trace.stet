@@ -8,13 +8,17 @@
 
 part of graph
 
+// Up to so many nodes, what one pass has read is still in the cache for the next.
+const nodes_in_cache = 2000
+
 pub fn Graph.needs_trace(self) -> Bool { (@suspects.size | @offers.size) != 0 }
 
 // Calls `changed` with each node that it marks, and with none for each that it frees.
 pub fn Graph.trace(edit self, changed: fn(NodeIndex, Priority?, edit Item)) {
   @unmark_unsponsored()
+  is_large = @unmarked.size > nodes_in_cache
   for at in 0..@unmarked.size {
-    if at % batch_size == 0 { @prefetch_links_to(@unmarked[at..]) }
+    if is_large and at % batch_size == 0 { @prefetch(@unmarked[at..], true) }
     @offer_best_link(@unmarked[at])
   }
 
@@ -29,7 +33,7 @@ fn Graph.mark(edit self, changed: fn(NodeIndex, Priority?, edit Item)) {
   var popped = 0
   while @to_scan.pop() is some((node, priority)) {
     popped += 1
-    if popped % batch_size == 0 { @prefetch_links_from(@to_scan.upcoming(priority)) }
+    if popped % batch_size == 0 { @prefetch(@to_scan.upcoming(priority), false) }
 
     // A node that was raised again has been scanned already, from a higher bucket.
     if @nodes[node].priority != priority { continue }
@@ -39,9 +43,10 @@ fn Graph.mark(edit self, changed: fn(NodeIndex, Priority?, edit Item)) {
 }
 
 fn Graph.sweep(edit self, changed: fn(NodeIndex, Priority?, edit Item)) {
+  is_large = @unmarked.size > nodes_in_cache
   @unmarked.retain(node => @nodes[node].priority == 0)
   for at in 0..@unmarked.size {
-    if at % batch_size == 0 { @prefetch_links_from(@unmarked[at..], with_neighbors: true) }
+    if is_large and at % batch_size == 0 { @prefetch(@unmarked[at..], false) }
     node = @unmarked[at]
     @free_node(node)
     changed(node, none, edit @nodes[node].item)
@@ -52,14 +57,14 @@ fn Graph.sweep(edit self, changed: fn(NodeIndex, Priority?, edit Item)) {
 
 // Unmarks each suspect that can't find a sponsor, and then suspects the nodes that it sponsored.
 fn Graph.unmark_unsponsored(edit self) {
-  var at = 0
+  var at = 0, fetched = 0
   while @suspects.get(at) is some(node) {
-    at += 1
-    if at % batch_size == 0 {
-      @prefetch_links_to(@suspects[at..])
-      @prefetch_links_from(@suspects[at..])
+    if at == fetched {
+      fetched = min(at + batch_size, @suspects.size)
+      @prefetch(@suspects[at..], true)
     }
 
+    at += 1
     if @nodes[node].priority == 0 or @find_sponsor(node) { continue }
     @nodes[node].priority = 0
     @unmarked.push(node)
@@ -134,40 +139,4 @@ fn Graph.offer(edit self, link: LinkIndex) {
   @nodes[target].depth = @nodes[owner].depth + 1
   @nodes[target].sponsor = link
   @to_scan.push(target, priority)
-}
-
-// Walking one node's links misses the cache at every step, one miss after another. So every so
-// often a pass walks the first few links of its next batch of nodes side by side, and those misses
-// overlap. The link at no_link leads to itself, so a list that has ended needs no test.
-const batch_size = 32
-const links_ahead = 5
-
-fn Graph.prefetch_links_from(self, upcoming: [NodeIndex], with_neighbors: Bool = false) {
-  batch = upcoming.first_items(batch_size)
-  var cursors = [no_link; batch_size]
-  for at, node in batch { cursors[at] = @nodes[node].first_out }
-  for _ in 0..links_ahead {
-    for edit link in cursors[..batch.size] {
-      edge = @links[link]
-      @nodes.prefetch(edge.target)
-      if with_neighbors {
-        @links.prefetch(edge.next_in)
-        @links.prefetch(edge.previous_in)
-      }
-
-      link = edge.next_out
-    }
-  }
-}
-
-fn Graph.prefetch_links_to(self, upcoming: [NodeIndex]) {
-  batch = upcoming.first_items(batch_size)
-  var cursors = [no_link; batch_size]
-  for at, node in batch { cursors[at] = @nodes[node].sponsor }
-  for _ in 0..links_ahead {
-    for edit link in cursors[..batch.size] {
-      @nodes.prefetch(@links[link].owner)
-      link = @links[link].next_in
-    }
-  }
 }
