@@ -51,16 +51,43 @@ fn Graph.prefetch(self, upcoming: [NodeIndex], with_rings: Bool) {
       @links.prefetch(previous)
     }
 
-    for at in 0..replace(edit ring_count, 0) {
-      Span { front, back } = rings[at]
-      next = @links[front].next_in
-      previous = @links[back].previous_in
-      rings[ring_count] = Span { front: next, back: previous }
-      ring_count += Int((front != back) & (next != back))
-      @nodes.prefetch(@links[front].owner)
-      @nodes.prefetch(@links[back].owner)
-      @links.prefetch(next)
-      @links.prefetch(previous)
+    ring_count = @step_around(edit rings[..ring_count])
+  }
+}
+
+// Fetches the owners of the links in some rings, given one link of each, which has been fetched.
+pub fn Graph.prefetch_rings(self, firsts: [LinkIndex]) {
+  for batch in firsts.chunks(batch_size) {
+    var rings = [Span {}; batch_size], count = 0
+    for first in batch {
+      Edge { owner, next_in, previous_in, .. } = @links[first]
+      @nodes.prefetch(owner)
+      rings[count] = Span { front: next_in, back: previous_in }
+      count += Int(next_in != first)
+    }
+
+    for _ in 0..most_steps {
+      if count == 0 { break }
+      count = @step_around(edit rings[..count])
     }
   }
+}
+
+// Goes one link further from each end of the spans. Those that aren't over are moved to the start,
+// and it returns how many they are.
+inline fn Graph.step_around(self, edit rings: [Span]) -> Int {
+  var count = 0
+  for at in 0..rings.size {
+    Span { front, back } = rings[at]
+    next = @links[front].next_in
+    previous = @links[back].previous_in
+    rings[count] = Span { front: next, back: previous }
+    count += Int((front != back) & (next != back))
+    @nodes.prefetch(@links[front].owner)
+    @nodes.prefetch(@links[back].owner)
+    @links.prefetch(next)
+    @links.prefetch(previous)
+  }
+
+  count
 }

@@ -51,17 +51,18 @@ pub inline fn Scheduler.enqueue(edit self, task: NodeIndex, edit turn: Turn, pri
   turn.move_to(@wheel.push(task, @wheel.spoke +% turn.pace.ticks_to_wait(@phase)))
 }
 
-// Changes the priority of a task that's queued, which only ever moves it earlier.
-pub fn Scheduler.requeue(edit self, task: NodeIndex, edit turn: Turn, priority: Priority) {
+// Changes the priority of a task that's queued, which only ever moves it earlier. If it does, this
+// takes it off the wheel and returns true, and it has to be queued again on the same tick.
+pub fn Scheduler.change_priority(edit self, edit turn: Turn, priority: Priority) -> Bool {
   if priority != turn.pace.priority { turn.pace.change(priority, @phase) }
   wait = turn.pace.ticks_to_wait(@phase)
   ticks_left = @wheel.spoke_at(turn.place()) -% @wheel.spoke
 
   // A task that's due now has earned its step or not, and `wait` is for the one after.
   if ticks_left > 0 { turn.must_start_over = ticks_left < wait }
-  if ticks_left <= wait { return }
-  @wheel.remove(turn.place())
-  turn.move_to(@wheel.push(task, @wheel.spoke +% wait))
+  if ticks_left <= wait { return false }
+  @remove(edit turn)
+  true
 }
 
 // A sleeping task that's lowered loses its credit. At its old rate it would gain on work that now
@@ -86,6 +87,9 @@ pub fn Scheduler.tidy(edit self, moved: fn(NodeIndex, Place)) { @wheel.tidy(move
 // Takes the task that's due next off the wheel. Pass its turn to `begin`. Tasks come in batches,
 // and if this one is over, call `advance`.
 pub fn Scheduler.pop(edit self) -> NodeIndex? { @wheel.pop() }
+
+// Whether the next batch may be on a later tick. This is true at least once in every block.
+pub fn Scheduler.may_turn(self) -> Bool { @wheel.is_block_over() }
 
 // Starts the next batch. Returns false if no task is queued.
 pub fn Scheduler.advance(edit self) -> Bool {

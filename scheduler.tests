@@ -7,9 +7,7 @@ fn Tasks.add(edit self, task: NodeIndex, priority: Priority) {
 }
 
 fn Tasks.schedule(edit self, task: NodeIndex, priority: Priority) {
-  if @turns[task].is_queued() {
-    @scheduler.requeue(task, edit @turns[task], priority)
-  } else {
+  if not @turns[task].is_queued() or @scheduler.change_priority(edit @turns[task], priority) {
     @scheduler.enqueue(task, edit @turns[task], priority)
   }
 

@@ -63,6 +63,7 @@ fn Collector.next_task(edit self) -> NodeIndex? {
 // of the ones that were waiting for results.
 fn Collector.start_batch(edit self) -> Bool {
   hint.no_inline()
+  if @scheduler.may_turn() { @catch_up() }
   if not @scheduler.advance() { return false }
   @scouts.move_on(@graph, @scheduler.upcoming(scouts.reach + 2))
   for task in @scheduler.upcoming(scouts.reach + 6) { @graph.nodes.prefetch(task) }
@@ -74,7 +75,7 @@ fn Collector.end_step(edit self, task: NodeIndex, take work: Work, take outcome:
   match take outcome {
     :again => {
       @graph.item(task).content = :work(work)
-      @make_runnable(task)
+      @queue_later(task)
     }
     :wait_for_any(links) => {
       @graph.item(task).content = :work(work)
@@ -85,44 +86,35 @@ fn Collector.end_step(edit self, task: NodeIndex, take work: Work, take outcome:
   }
 }
 
-inline fn Collector.make_runnable(edit self, task: NodeIndex) {
-  priority = @priority_at(task)
-  @scheduler.enqueue(task, edit @graph.item(task).turn, priority)
-}
-
 // A sleeping task's links are flagged, so that a task that finishes can tell which owners to wake.
 fn Collector.wait(edit self, task: NodeIndex, links: [Link]) {
   @flag(task, links)
-  if links.is_empty() or not links.all(link => @is_pending(link)) { @wake(task) }
+  if not links.is_empty() and links.all(link => @is_pending(link)) { return }
+  @end_wait(task)
+  @queue_later(task)
 }
 
 fn Collector.is_pending(self, link: Link) -> Bool {
   @has_link(link) and @graph.item(link.target.index).content is :work(_)
 }
 
-fn Collector.wake_if_awaited(edit self, link: LinkIndex) {
-  if @graph.is_flagged(link) { @wake(@graph.links[link].owner) }
-}
-
-fn Collector.wake(edit self, task: NodeIndex) {
+fn Collector.end_wait(edit self, task: NodeIndex) {
   @graph.clear_flags(task)
   @graph.expect_reads(task, true)
-  @make_runnable(task)
 }
 
 fn Collector.finish(edit self, task: NodeIndex, take result: Value, kept: [Link]) {
+  if @graph.nodes[task].first_out != graph.no_link or not kept.is_empty() { @let_go(task, kept) }
   @graph.item(task).content = :value(result)
   @finished += 1
+  @wake_waiters_later(task)
+}
+
+fn Collector.let_go(edit self, task: NodeIndex, kept: [Link]) {
+  hint.no_inline()
+  @catch_up()
   @flag(task, kept)
   @graph.remove_unflagged_links(task)
-  first = @graph.nodes[task].sponsor
-  if first == graph.no_link { return }
-  var link = first
-  loop {
-    @wake_if_awaited(link)
-    link = @graph.links[link].next_in
-    if link == first { return }
-  }
 }
 
 fn Collector.flag(edit self, task: NodeIndex, links: [Link]) {

@@ -13,6 +13,15 @@ const nodes_in_cache = 2000
 
 pub fn Graph.needs_trace(self) -> Bool { (@suspects.size | @offers.size) != 0 }
 
+// Whether the next trace will free nothing, and only mark nodes that have no links of their own and
+// whose items pass a test.
+pub fn Graph.only_raises_leaves(self, passes: fn(Item) -> Bool) -> Bool {
+  @suspects.is_empty() and @offers.all(link => {
+    target = @nodes[@links[link].target]
+    target.first_out == no_link and passes(target.item)
+  })
+}
+
 // Calls `changed` with each node that it marks, and with none for each that it frees.
 pub fn Graph.trace(edit self, changed: fn(NodeIndex, Priority?, edit Item)) {
   @unmark_unsponsored()

@@ -10,7 +10,7 @@
 
 pub module
 
-part steps
+part backlog, steps
 
 import ./graph { Graph, LinkIndex, NodeIndex, top_priority }
 import ./scheduler { Scheduler, Turn }
@@ -51,6 +51,7 @@ type Item<Work: Owned, Value: Owned> { turn: Turn = Turn.new(1), content: Conten
 pub unique type Collector<Work: Owned, Value: Owned> {
   graph: Graph<Item<Work, Value>>,
   scheduler: Scheduler = Scheduler.new(),
+  backlog: Backlog = Backlog {},
   scouts: Scouts = Scouts.new(),
   // The canceled tasks whose cleanups haven't run yet.
   to_clean_up: Deque<Work>,
@@ -88,7 +89,7 @@ pub fn Collector.abandon(edit self, customer: Customer) -> ignorable Bool { @unl
 
 // Every customer stops waiting. Call this and then `collect` before you drop a collector, or its
 // unfinished tasks are never canceled and their cleanups never run.
-pub fn Collector.abandon_all(edit self) { @graph.remove_unflagged_links(graph.root) }
+pub fn Collector.abandon_all(edit self) { @let_go(graph.root, []) }
 
 // Starts a task, and returns the owner's link to it. If the owner has been reclaimed, nobody could
 // read the result, so the task is canceled at once and the next `collect` runs its cleanup.
@@ -106,7 +107,8 @@ pub fn Collector.spawn(
 
   link = @add_node(owner.index, cap, :work(work))
   @graph.item(link.target.index).turn = Turn.new(@priority_at(link.target.index))
-  @make_runnable(link.target.index)
+  @queue_later(link.target.index)
+  if @backlog.tasks.size > backlog_limit { @catch_up() }
   link
 }
 
@@ -138,6 +140,7 @@ pub fn Collector.set_cap(edit self, link: Link, cap: Priority) -> ignorable Bool
 // Removes a link. Returns false if it was gone already.
 pub fn Collector.unlink(edit self, link: Link) -> ignorable Bool {
   if not @has_link(link) { return false }
+  @catch_up()
   @wake_if_awaited(link.index)
   @graph.remove_link(link.index)
   true
@@ -157,12 +160,17 @@ pub fn Collector.collect<Work: Owned, Value: Owned, E>(edit self, clean_up: fn(t
 
 fn Collector.trace(edit self) {
   hint.no_inline()
+  @catch_up_for_trace()
   @graph.trace((node, mark, edit item) => {
     if mark is some(priority) {
-      if item.turn.is_queued() {
-        @scheduler.requeue(node, edit item.turn, priority)
-      } else {
+      if not item.turn.is_queued() {
         item.turn.note_sleeper(priority)
+      } else if @scheduler.change_priority(edit item.turn, priority) {
+        if @backlog.tasks.is_empty() {
+          @scheduler.enqueue(node, edit item.turn, priority)
+        } else {
+          @backlog.tasks.push(node)
+        }
       }
 
       return

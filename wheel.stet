@@ -74,10 +74,12 @@ pub fn Wheel.pop(edit self) -> NodeIndex? {
   none
 }
 
+pub fn Wheel.is_block_over(self) -> Bool { @head == @block_end }
+
 // Starts the next batch, and returns by how many spokes that turned the wheel. It only turns to a
 // spoke that has a task, and returns none if no spoke has.
 pub fn Wheel.advance(edit self) -> u8? {
-  turned = if @head < @block_end { 0 } else { try @serve_next_block() }
+  turned = if @is_block_over() { try @serve_next_block() } else { 0 }
   @batch_end = min(@head + batch_size, @block_end)
   turned
 }
