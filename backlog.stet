@@ -33,6 +33,7 @@ fn Collector.wake_waiters_later(edit self, task: NodeIndex) {
 
 fn Collector.catch_up(edit self) {
   hint.no_inline()
+  if not @backlog.rings.is_empty() { @graph.close_rings() }
   @graph.prefetch_rings(@backlog.rings)
   var woken = 0
   for at in 0..@backlog.tasks.size {

@@ -7,6 +7,7 @@
 
 part prefetch, trace
 
+import hint
 import ./buckets { Buckets }
 
 // How much something is wanted, from 1 to 255. Higher is more urgent.
@@ -26,6 +27,8 @@ pub const no_link: LinkIndex = 0
 // A slot that reaches this generation is never used again, since starting over at 0 would revive
 // its old handles.
 const last_generation: u32 = 0xffff_ffff
+
+const most_unjoined = 64
 
 // A link is flagged while its stamp is its owner's, so a new stamp clears all of an owner's flags.
 // No owner ever has the blank one.
@@ -80,6 +83,8 @@ pub type Graph<Item: Owned> {
   suspects: List<NodeIndex> = [],
   // Links that may deliver more than their targets' marks.
   offers: List<LinkIndex> = [],
+  // New links that aren't in their targets' rings yet, oldest first. See Graph.join_target.
+  unjoined: List<LinkIndex> = [],
   // These two are empty between traces, and are kept so that a trace seldom allocates.
   unmarked: List<NodeIndex> = [],
   to_scan: Buckets = Buckets.new(),
@@ -140,6 +145,7 @@ pub fn Graph.set_cap(edit self, link: LinkIndex, cap: Priority) {
 }
 
 pub fn Graph.remove_link(edit self, link: LinkIndex) {
+  @close_rings()
   @note_loss(link)
   @leave_owner(link)
   @free_link(link)
@@ -246,6 +252,9 @@ fn Graph.leave_owner(edit self, link: LinkIndex) {
 
 // The link goes just after the sponsor, so it's the first that is asked to take over. The newest
 // link tends to last the longest.
+//
+// Reaching its two neighbors takes two cache misses in a row, so that's left for `close_rings` to
+// do in a batch. Until then the link only knows the one before it.
 fn Graph.join_target(edit self, link: LinkIndex) {
   edit target = @nodes[@links[link].target]
   if target.sponsor == no_link {
@@ -253,10 +262,27 @@ fn Graph.join_target(edit self, link: LinkIndex) {
     @links[link].next_in = link
   }
 
-  next = replace(edit @links[target.sponsor].next_in, link)
-  @links[link].next_in = next
   @links[link].previous_in = target.sponsor
-  @links[next].previous_in = link
+  @links.prefetch(target.sponsor)
+  @unjoined.push(link)
+  if @unjoined.size == most_unjoined { @close_rings() }
+}
+
+// Call this before you follow or change a ring.
+pub fn Graph.close_rings(edit self) {
+  if not @unjoined.is_empty() { @join_rings() }
+}
+
+fn Graph.join_rings(edit self) {
+  hint.no_inline()
+  for link in @unjoined { @links.prefetch(@links[@links[link].previous_in].next_in) }
+  for link in @unjoined {
+    next = replace(edit @links[@links[link].previous_in].next_in, link)
+    @links[link].next_in = next
+    @links[next].previous_in = link
+  }
+
+  @unjoined.clear()
 }
 
 fn Graph.leave_target(edit self, link: LinkIndex) {

@@ -27,7 +27,8 @@ fn Graph.links_to(self, target: NodeIndex) -> List<LinkIndex> {
 }
 
 // Both of a node's lists have exactly the links that name it.
-fn Graph.expect_sound_lists(self) {
+fn Graph.expect_sound_lists(edit self) {
+  @close_rings()
   in_use = List.filled_by(@links.size, i => u32(i)).filter(link => @links[link].cap > 0)
   for node in 0..@nodes.size {
     expect @links_from(u32(node)) == in_use.filter(link => @links[link].owner == node)

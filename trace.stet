@@ -24,6 +24,7 @@ pub fn Graph.only_raises_leaves(self, passes: fn(Item) -> Bool) -> Bool {
 
 // Calls `changed` with each node that it marks, and with none for each that it frees.
 pub fn Graph.trace(edit self, changed: fn(NodeIndex, Priority?, edit Item)) {
+  if not @suspects.is_empty() { @close_rings() }
   @unmark_unsponsored()
   is_large = @unmarked.size > nodes_in_cache
   for at in 0..@unmarked.size {
