@@ -30,6 +30,9 @@ const last_generation: u32 = 0xffff_ffff
 
 const most_unjoined = 64
 
+// A vacant slot is prefetched when it's this near the top of its stack.
+const slots_ahead = 12
+
 // A link is flagged while its stamp is its owner's, so a new stamp clears all of an owner's flags.
 // No owner ever has the blank one.
 type Stamp = u16
@@ -114,8 +117,9 @@ pub fn Graph.has_link(self, link: LinkIndex, generation: u32) -> Bool {
 pub fn Graph.add_node(edit self, owner: NodeIndex, cap: Priority, take item: Item) -> LinkIndex {
   priority = min(@nodes[owner].priority, cap)
   depth = @nodes[owner].depth + 1
-  link = @vacant_links.pop() else { push_slot(edit @links, Edge {}) }
+  link = @take_link_slot()
   target = if @vacant_nodes.pop() is some(vacant) {
+    if @vacant_nodes.get(@vacant_nodes.size - slots_ahead) is some(later) { @nodes.prefetch(later) }
     generation = @nodes[vacant].generation
     @nodes[vacant] = Node { priority, depth, sponsor: link, generation, item }
     vacant
@@ -130,7 +134,7 @@ pub fn Graph.add_node(edit self, owner: NodeIndex, cap: Priority, take item: Ite
 }
 
 pub fn Graph.add_link(edit self, owner: NodeIndex, target: NodeIndex, cap: Priority) -> LinkIndex {
-  link = @vacant_links.pop() else { push_slot(edit @links, Edge {}) }
+  link = @take_link_slot()
   @links[link] = Edge { owner, target, cap, generation: @links[link].generation }
   @join_owner(link)
   @join_target(link)
@@ -224,6 +228,12 @@ inline fn Graph.free_link(edit self, link: LinkIndex) {
   edge.cap = 0
   edge.generation += 1
   if edge.generation < last_generation { @vacant_links.push(link) }
+}
+
+inline fn Graph.take_link_slot(edit self) -> LinkIndex {
+  link = @vacant_links.pop() else return push_slot(edit @links, Edge {})
+  if @vacant_links.get(@vacant_links.size - slots_ahead) is some(later) { @links.prefetch(later) }
+  link
 }
 
 fn push_slot<T>(edit slots: List<T>, take slot: T) -> u32 {

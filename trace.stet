@@ -97,10 +97,14 @@ fn Graph.unmark_unsponsored(edit self) {
 fn Graph.find_sponsor(edit self, node: NodeIndex) -> Bool {
   first = @nodes[node].sponsor
   if first == no_link { return false }
-  var link = first
+  var link = first, from_the_back = first
   loop {
     @links_visited += 1
     if @can_sponsor(link) { break }
+
+    // This only fetches the far half of a long ring, while the search waits for the near half.
+    from_the_back = @links[from_the_back].previous_in
+    @nodes.prefetch(@links[from_the_back].owner)
     link = @links[link].next_in
     if link == first { return false }
   }
