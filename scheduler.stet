@@ -85,8 +85,8 @@ pub fn Scheduler.remove(edit self, edit turn: Turn) {
 pub fn Scheduler.tidy(edit self, moved: fn(NodeIndex, Place)) { @wheel.tidy(moved) }
 
 // Takes the task that's due next off the wheel. Pass its turn to `begin`. Tasks come in batches,
-// and if this one is over, call `advance`.
-pub fn Scheduler.pop(edit self) -> NodeIndex? { @wheel.pop() }
+// and if this one is over, call `advance`. `fetch` is told of tasks that will probably run soon.
+pub inline fn Scheduler.pop(edit self, fetch: fn(NodeIndex)) -> NodeIndex? { @wheel.pop(fetch) }
 
 // Whether the next batch may be on a later tick. This is true at least once in every block.
 pub fn Scheduler.may_turn(self) -> Bool { @wheel.is_block_over() }
@@ -134,7 +134,7 @@ fn Pace.change(edit self, priority: Priority, phase: Phase) {
 
 // Whole steps are left out, since the task has either had them or slept through them.
 fn Pace.credit_at(self, phase: Phase) -> Credit {
-  Credit((phase * Int(@priority) + Int(@offset)) % round)
+  Credit((u32(phase) * u32(@priority) + u32(@offset)) % round)
 }
 
 // How long it is until the task earns another step.
@@ -143,7 +143,7 @@ fn Pace.ticks_to_wait(self, phase: Phase) -> u8 {
   claim @steps_earned(phase + result) == @steps_earned(phase) + 1
   claim @steps_earned(phase + result - 1) == @steps_earned(phase)
 
-  u8((round - Int(@credit_at(phase))).ceil_div(Int(@priority)))
+  u8(u32(round - 1 - @credit_at(phase)) / u32(@priority) + 1)
 }
 
 spec fn Pace.steps_earned(self, ticks: Int) -> Int { (ticks * @priority + @offset) / 255 }

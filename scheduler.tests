@@ -22,7 +22,7 @@ fn Tasks.remove(edit self, task: NodeIndex) { @scheduler.remove(edit @turns[task
 
 fn Tasks.pop(edit self) -> NodeIndex? {
   loop {
-    if @scheduler.pop() is some(task) {
+    if @scheduler.pop(_ => {}) is some(task) {
       @scheduler.begin(edit @turns[task])
       return task
     }

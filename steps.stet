@@ -46,7 +46,9 @@ pub fn Collector.run<Work: Owned, Value: Owned, World: Any, E>(
     }
 
     @end_step(task, work, outcome)
-    @collect(canceled => clean_up(edit world, canceled))
+    if @graph.needs_trace() or not @to_clean_up.is_empty() {
+      @collect(canceled => clean_up(edit world, canceled))
+    }
   }
 
   max_steps
@@ -54,19 +56,17 @@ pub fn Collector.run<Work: Owned, Value: Owned, World: Any, E>(
 
 fn Collector.next_task(edit self) -> NodeIndex? {
   loop {
-    if @scheduler.pop() is some(task) { return task }
+    if @scheduler.pop(later => @graph.nodes.prefetch(later)) is some(task) { return task }
     if not @start_batch() { return none }
   }
 }
 
-// Fetches what later batches will need: first their tasks, and when those have arrived, the links
-// of the ones that were waiting for results.
+// The scouts start on tasks that were fetched two batches ago, and finish before those run.
 fn Collector.start_batch(edit self) -> Bool {
   hint.no_inline()
   if @scheduler.may_turn() { @catch_up() }
   if not @scheduler.advance() { return false }
-  @scouts.move_on(@graph, @scheduler.upcoming(scouts.reach + 2))
-  for task in @scheduler.upcoming(scouts.reach + 6) { @graph.nodes.prefetch(task) }
+  @scouts.move_on(@graph, @scheduler.upcoming(wheel.fetch_distance - 2))
   true
 }
 
@@ -88,14 +88,15 @@ fn Collector.end_step(edit self, task: NodeIndex, take work: Work, take outcome:
 
 // A sleeping task's links are flagged, so that a task that finishes can tell which owners to wake.
 fn Collector.wait(edit self, task: NodeIndex, links: [Link]) {
-  @flag(task, links)
-  if not links.is_empty() and links.all(link => @is_pending(link)) { return }
+  var must_sleep = not links.is_empty()
+  for link in links {
+    is_flagged = @flag(task, link)
+    must_sleep &= is_flagged and @graph.item(link.target.index).content is :work(_)
+  }
+
+  if must_sleep { return }
   @end_wait(task)
   @queue_later(task)
-}
-
-fn Collector.is_pending(self, link: Link) -> Bool {
-  @has_link(link) and @graph.item(link.target.index).content is :work(_)
 }
 
 fn Collector.end_wait(edit self, task: NodeIndex) {
@@ -113,14 +114,14 @@ fn Collector.finish(edit self, task: NodeIndex, take result: Value, kept: [Link]
 fn Collector.let_go(edit self, task: NodeIndex, kept: [Link]) {
   hint.no_inline()
   @catch_up()
-  @flag(task, kept)
+  for link in kept { _ = @flag(task, link) }
   @graph.remove_unflagged_links(task)
 }
 
-fn Collector.flag(edit self, task: NodeIndex, links: [Link]) {
-  for link in links {
-    if not @has_link(link) { continue }
-    if @graph.links[link.index].owner != task { panic("a step returned a link that isn't its own") }
-    @graph.flag(link.index)
-  }
+// Returns false if the link is gone.
+inline fn Collector.flag(edit self, task: NodeIndex, link: Link) -> Bool {
+  if not @has_link(link) { return false }
+  if @graph.links[link.index].owner != task { panic("a step returned a link that isn't its own") }
+  @graph.flag(link.index)
+  true
 }

@@ -15,6 +15,7 @@ part backlog, steps
 import ./graph { Graph, LinkIndex, NodeIndex, top_priority }
 import ./scheduler { Scheduler, Turn }
 import ./scouts { Scouts }
+import ./wheel
 
 // How much something is wanted, from 1 to 255. Higher is more urgent.
 pub type Priority = graph.Priority

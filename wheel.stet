@@ -10,7 +10,10 @@ import ./graph { NodeIndex }
 pub const block_size = 256
 
 // A block is served so many places at a time.
-pub const batch_size = 8
+pub const batch_size = 16
+
+// How many batches ahead `pop` names a task to fetch.
+pub const fetch_distance = 9
 
 // Where a task is queued, counting through all the blocks.
 pub type Place = Int where 0 <= it < block_size << 32
@@ -42,6 +45,8 @@ pub type Wheel {
   block_end: Place = nowhere,
   // The start of the same queue's next block, if it has one.
   next_start: Place = nowhere,
+  // How far it is from the present batch to the one that's being fetched.
+  to_fetch: Int = 0,
 }
 
 pub fn Wheel.new() -> Wheel { Wheel {} }
@@ -63,8 +68,12 @@ pub fn Wheel.remove(edit self, place: Place) {
 pub fn Wheel.spoke_at(self, place: Place) -> u8 { @blocks[place / block_size].spoke }
 
 // Takes the next task of the present batch. If there's none, call `advance`.
-pub fn Wheel.pop(edit self) -> NodeIndex? {
-  while @head < @batch_end {
+//
+// For each place that it passes, it calls `fetch` with a guess at a later task, like `upcoming`'s.
+// That spreads the fetches out, where a batch of them at once would have to wait for each other.
+pub inline fn Wheel.pop(edit self, fetch: fn(NodeIndex)) -> NodeIndex? {
+  while @head != @batch_end {
+    fetch(@slots[@head + @to_fetch])
     task = @slots[@head]
     @head += 1
     if task != gap { return task }
@@ -81,21 +90,23 @@ pub fn Wheel.is_block_over(self) -> Bool { @head == @block_end }
 pub fn Wheel.advance(edit self) -> u8? {
   turned = if @is_block_over() { try @serve_next_block() } else { 0 }
   @batch_end = min(@head + batch_size, @block_end)
+  @to_fetch = (@start_of_batch(fetch_distance) else @head) - @head
   turned
 }
 
 // The batch that's so many after the present one, in the same queue. It's only good for
 // prefetching, since it has the root for each gap, and may run on into tasks that have left.
 pub fn Wheel.upcoming(self, batches: Int) -> [NodeIndex] {
+  start = @start_of_batch(batches) else return []
+  @slots[start..start + batch_size]
+}
+
+fn Wheel.start_of_batch(self, batches: Int) -> Int? {
   require 0 <= batches < block_size / batch_size
 
-  var start = @head + batches * batch_size
-  if start >= @block_end {
-    if @next_start == nowhere { return [] }
-    start += @next_start - @block_end
-  }
-
-  @slots[start..start + batch_size]
+  start = @head + batches * batch_size
+  if start < @block_end { return start }
+  if @next_start == nowhere { none } else { @next_start + start - @block_end }
 }
 
 // Closes the gaps if they take up half of the wheel, and calls `moved` with each task's new place.

@@ -2,7 +2,7 @@ import random
 
 fn Wheel.next_task(edit self) -> NodeIndex? {
   loop {
-    if @pop() is some(task) { return task }
+    if @pop(_ => {}) is some(task) { return task }
     _ = try @advance()
   }
 }
@@ -58,9 +58,13 @@ test "it knows the upcoming tasks of a long queue" {
     _ = wheel.push(u32(task + 1000), 2)
   }
 
-  for first in 1..900 by batch_size {
+  for first in 1..800 by batch_size {
     _ = wheel.advance()
     expect wheel.upcoming(10) == List.filled_by(batch_size, at => u32(first + 10 * batch_size + at))
-    for task in first..first + batch_size { expect wheel.pop() == u32(task) }
+    for task in first..first + batch_size {
+      var fetched = List<NodeIndex>()
+      expect wheel.pop(later => fetched.push(later)) == u32(task)
+      expect fetched == [u32(task + fetch_distance * batch_size)]
+    }
   }
 }
