@@ -9,6 +9,7 @@ part prefetch, trace
 
 import hint
 import ./buckets { Buckets }
+import ./vacancies { Vacancies }
 
 // How much something is wanted, from 1 to 255. Higher is more urgent.
 pub type Priority = u8 where it >= 1
@@ -29,9 +30,6 @@ pub const no_link: LinkIndex = 0
 const last_generation: u32 = 0xffff_ffff
 
 const most_unjoined = 64
-
-// A vacant slot is prefetched when it's this near the top of its stack.
-const slots_ahead = 12
 
 // A link is flagged while its stamp is its owner's, so a new stamp clears all of an owner's flags.
 // No owner ever has the blank one.
@@ -80,8 +78,9 @@ pub type Graph<Item: Owned> {
   pub readonly links: List<Edge> = [Edge {}],
   // How many times traces have looked at a link, which is a measure of all their work.
   pub readonly links_visited: Int = 0,
-  vacant_nodes: List<NodeIndex> = [],
-  vacant_links: List<LinkIndex> = [],
+  // These keep their indexes in a vacant node's `depth`, and in a vacant link's `previous_out`.
+  vacant_nodes: Vacancies = Vacancies.new(),
+  vacant_links: Vacancies = Vacancies.new(),
   // Nodes whose sponsors may no longer deliver their marks.
   suspects: List<NodeIndex> = [],
   // Links that may deliver more than their targets' marks.
@@ -118,8 +117,7 @@ pub fn Graph.add_node(edit self, owner: NodeIndex, cap: Priority, take item: Ite
   priority = min(@nodes[owner].priority, cap)
   depth = @nodes[owner].depth + 1
   link = @take_link_slot()
-  target = if @vacant_nodes.pop() is some(vacant) {
-    if @vacant_nodes.get(@vacant_nodes.size - slots_ahead) is some(later) { @nodes.prefetch(later) }
+  target = if @take_vacant_node() is some(vacant) {
     generation = @nodes[vacant].generation
     @nodes[vacant] = Node { priority, depth, sponsor: link, generation, item }
     vacant
@@ -218,22 +216,34 @@ fn Graph.free_node(edit self, node: NodeIndex) {
   }
 
   @nodes[node].generation += 1
-  if @nodes[node].generation < last_generation { @vacant_nodes.push(node) }
+  if @nodes[node].generation < last_generation { @nodes[node].depth = @vacant_nodes.push(node) }
 }
 
-// Leaves the link's place in its owner's list as it was.
+// This doesn't take the link off its owner's list, and leaves its `next_out` as it was.
 inline fn Graph.free_link(edit self, link: LinkIndex) {
   @leave_target(link)
   edit edge = @links[link]
   edge.cap = 0
   edge.generation += 1
-  if edge.generation < last_generation { @vacant_links.push(link) }
+  if edge.generation < last_generation { edge.previous_out = @vacant_links.push(link) }
+}
+
+inline fn Graph.take_vacant_node(edit self) -> NodeIndex? {
+  @vacant_nodes.pop(node => {
+    later = u32(@nodes[node].depth)
+    @nodes.prefetch(later)
+    later
+  })
 }
 
 inline fn Graph.take_link_slot(edit self) -> LinkIndex {
-  link = @vacant_links.pop() else return push_slot(edit @links, Edge {})
-  if @vacant_links.get(@vacant_links.size - slots_ahead) is some(later) { @links.prefetch(later) }
-  link
+  vacant = @vacant_links.pop(link => {
+    later = @links[link].previous_out
+    @links.prefetch(later)
+    later
+  })
+
+  vacant else push_slot(edit @links, Edge {})
 }
 
 fn push_slot<T>(edit slots: List<T>, take slot: T) -> u32 {
