@@ -17,7 +17,8 @@ const next_waiters: NodeIndex = graph.root
 
 type Backlog {
   tasks: List<NodeIndex> = [],
-  // For each task that has finished, the link that was its sponsor at the time.
+  // The tasks that have finished, and for each the link that was its sponsor at the time.
+  finished: List<NodeIndex> = [],
   rings: List<LinkIndex> = [],
 }
 
@@ -28,13 +29,17 @@ fn Collector.wake_waiters_later(edit self, task: NodeIndex) {
   if first == graph.no_link { return }
   @graph.links.prefetch(first)
   @backlog.tasks.push(next_waiters)
+  @backlog.finished.push(task)
   @backlog.rings.push(first)
 }
 
 fn Collector.catch_up(edit self) {
   hint.no_inline()
-  if not @backlog.rings.is_empty() { @graph.close_rings() }
-  @graph.prefetch_rings(@backlog.rings)
+  for at in 0..@backlog.finished.size by graph.batch_size {
+    @graph.close_rings()
+    @graph.prefetch_rings(@backlog.finished[at..])
+  }
+
   var woken = 0
   for at in 0..@backlog.tasks.size {
     task = @backlog.tasks[at]
@@ -47,6 +52,7 @@ fn Collector.catch_up(edit self) {
   }
 
   @backlog.tasks.clear()
+  @backlog.finished.clear()
   @backlog.rings.clear()
 }
 

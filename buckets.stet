@@ -2,15 +2,15 @@
 
 import ./byte_set { ByteSet }
 
+// The buckets are made at the first push, since many small collectors never need them.
 pub type Buckets { buckets: List<Bucket>, occupied: ByteSet }
 
 type Bucket { nodes: List<u32> = [], taken: Size = 0 }
 
-pub fn Buckets.new() -> Buckets {
-  Buckets { buckets: List.filled(256, Bucket {}), occupied: ByteSet.new() }
-}
+pub fn Buckets.new() -> Buckets { Buckets { buckets: [], occupied: ByteSet.new() } }
 
 pub fn Buckets.push(edit self, node: u32, priority: u8) {
+  if @buckets.is_empty() { @buckets.grow_to(256, Bucket {}) }
   @buckets[priority].nodes.push(node)
   @occupied.add(priority)
 }

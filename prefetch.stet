@@ -1,93 +1,91 @@
-// Fetches from memory what a trace is about to read. Nothing here changes an answer.
+// Fetches from memory the links that are about to be followed. Nothing here changes an answer.
 //
 // Walking one node's links misses the cache at every step, one miss after another. So a batch of
 // nodes' lists are walked side by side, and each from both ends, which lets the misses overlap.
+// Which walks carry on is hard to predict, so they're counted without a branch.
 
 part of graph
 
-const batch_size = 32
+pub const batch_size = 32
 
-// A trace may need only the first link of a long list, so a walk gives up after this many steps.
+// Only the first link of a long list may be needed, so a walk gives up after this many steps.
 const most_steps = 12
+
+// So many nodes and their links stay in the cache once they've been read.
+const nodes_in_cache = 2000
 
 // The part of a list that's still to be fetched.
 type Span { front: LinkIndex = no_link, back: LinkIndex = no_link }
 
-// Fetches the links that lead from the first few nodes, with their targets and their neighbors in
-// the targets' rings. With `with_rings`, it also fetches the links that lead to those nodes, and
-// their owners. Which walks carry on is hard to predict, so there are no branches for that.
-fn Graph.prefetch(self, upcoming: [NodeIndex], with_rings: Bool) {
-  var lists = [Span {}; batch_size], rings = [Span {}; batch_size]
-  var list_count = 0, ring_count = 0
-  for index in upcoming.first_items(batch_size) {
-    Node { first_out, sponsor, .. } = @nodes[index]
-    lists[list_count].front = first_out
-    @links.prefetch(first_out)
-    list_count += Int(first_out != no_link)
-    if with_rings {
-      Edge { next_in, previous_in, .. } = @links[sponsor]
-      rings[ring_count] = Span { front: next_in, back: previous_in }
-      ring_count += Int(next_in != sponsor)
-    }
+// A small trace fetches here all that its later passes need. Along a chain there's only one link to
+// ask for at a time, so nothing could overlap.
+fn Graph.prefetch_suspects(self, suspects: [NodeIndex]) {
+  if suspects.size > 1 { @prefetch_rings(suspects) }
+  if suspects.size > 1 or @links[@nodes[suspects[0]].first_out].next_out != no_link {
+    @prefetch_lists(suspects, with_neighbors: @unmarked.size <= nodes_in_cache)
+  }
+}
+
+// Fetches the links that lead from the first batch of some nodes, and their targets. A link's
+// neighbors in its target's ring are needed to free it.
+fn Graph.prefetch_lists(self, owners: [NodeIndex], with_neighbors: Bool = false) {
+  if @nodes.size <= nodes_in_cache { return }
+  var spans = [Span {}; batch_size], count = 0
+  for owner in owners.first_items(batch_size) {
+    spans[count].front = @nodes[owner].first_out
+    @links.prefetch(spans[count].front)
+    count += Int(spans[count].front != no_link)
   }
 
-  for edit span in lists[..list_count] { span.back = @links[span.front].previous_out }
-  for _ in 0..most_steps {
-    if list_count + ring_count == 0 { return }
-    for at in 0..replace(edit list_count, 0) {
-      Span { front, back } = lists[at]
-      next = @links[front].next_out
-      previous = @links[back].previous_out
-      lists[list_count] = Span { front: next, back: previous }
-      list_count += Int((front != back) & (next != back))
-      for link in [front, back] {
-        edge = @links[link]
-        @nodes.prefetch(edge.target)
-        @links.prefetch(edge.next_in)
-        @links.prefetch(edge.previous_in)
-      }
+  for edit span in spans[..count] { span.back = @links[span.front].previous_out }
+  @walk_inward(edit spans[..count], link => {
+    edge = @links[link]
+    @nodes.prefetch(edge.target)
+    if with_neighbors {
+      @links.prefetch(edge.next_in)
+      @links.prefetch(edge.previous_in)
+    }
 
+    (edge.next_out, edge.previous_out)
+  })
+}
+
+// Fetches the links that lead to the first batch of some nodes, and their owners.
+pub fn Graph.prefetch_rings(self, targets: [NodeIndex]) {
+  if @nodes.size <= nodes_in_cache { return }
+  var spans = [Span {}; batch_size], count = 0
+  for target in targets.first_items(batch_size) {
+    sponsor = @nodes[target].sponsor
+    Edge { owner, next_in, previous_in, .. } = @links[sponsor]
+    @nodes.prefetch(owner)
+    spans[count] = Span { front: next_in, back: previous_in }
+    count += Int(next_in != sponsor)
+  }
+
+  @walk_inward(edit spans[..count], link => {
+    edge = @links[link]
+    @nodes.prefetch(edge.owner)
+    (edge.next_in, edge.previous_in)
+  })
+}
+
+// `visit` returns the links after and before the one that it's given.
+inline fn Graph.walk_inward(
+  self,
+  edit spans: [Span],
+  visit: fn(LinkIndex) -> (LinkIndex, LinkIndex),
+) {
+  var count = spans.size
+  for _ in 0..most_steps {
+    if count == 0 { return }
+    for at in 0..replace(edit count, 0) {
+      Span { front, back } = spans[at]
+      (next, _) = visit(front)
+      (_, previous) = visit(back)
       @links.prefetch(next)
       @links.prefetch(previous)
-    }
-
-    ring_count = @step_around(edit rings[..ring_count])
-  }
-}
-
-// Fetches the owners of the links in some rings, given one link of each, which has been fetched.
-pub fn Graph.prefetch_rings(self, firsts: [LinkIndex]) {
-  for batch in firsts.chunks(batch_size) {
-    var rings = [Span {}; batch_size], count = 0
-    for first in batch {
-      Edge { owner, next_in, previous_in, .. } = @links[first]
-      @nodes.prefetch(owner)
-      rings[count] = Span { front: next_in, back: previous_in }
-      count += Int(next_in != first)
-    }
-
-    for _ in 0..most_steps {
-      if count == 0 { break }
-      count = @step_around(edit rings[..count])
+      spans[count] = Span { front: next, back: previous }
+      count += Int((front != back) & (next != back))
     }
   }
-}
-
-// Goes one link further from each end of the spans. Those that aren't over are moved to the start,
-// and it returns how many they are.
-inline fn Graph.step_around(self, edit rings: [Span]) -> Int {
-  var count = 0
-  for at in 0..rings.size {
-    Span { front, back } = rings[at]
-    next = @links[front].next_in
-    previous = @links[back].previous_in
-    rings[count] = Span { front: next, back: previous }
-    count += Int((front != back) & (next != back))
-    @nodes.prefetch(@links[front].owner)
-    @nodes.prefetch(@links[back].owner)
-    @links.prefetch(next)
-    @links.prefetch(previous)
-  }
-
-  count
 }

@@ -8,9 +8,6 @@
 
 part of graph
 
-// Up to so many nodes, what one pass has read is still in the cache for the next.
-const nodes_in_cache = 2000
-
 pub fn Graph.needs_trace(self) -> Bool { (@suspects.size | @offers.size) != 0 }
 
 // Whether the next trace will free nothing, and only mark nodes that have no links of their own and
@@ -28,7 +25,7 @@ pub fn Graph.trace(edit self, changed: fn(NodeIndex, Priority?, edit Item)) {
   @unmark_unsponsored()
   is_large = @unmarked.size > nodes_in_cache
   for at in 0..@unmarked.size {
-    if is_large and at % batch_size == 0 { @prefetch(@unmarked[at..], true) }
+    if is_large and at % batch_size == 0 { @prefetch_rings(@unmarked[at..]) }
     @offer_best_link(@unmarked[at])
   }
 
@@ -43,7 +40,7 @@ fn Graph.mark(edit self, changed: fn(NodeIndex, Priority?, edit Item)) {
   var popped = 0
   while @to_scan.pop() is some((node, priority)) {
     popped += 1
-    if popped % batch_size == 0 { @prefetch(@to_scan.upcoming(priority), false) }
+    if popped % batch_size == 0 { @prefetch_lists(@to_scan.upcoming(priority)) }
 
     // A node that was raised again has been scanned already, from a higher bucket.
     if @nodes[node].priority != priority { continue }
@@ -56,7 +53,7 @@ fn Graph.sweep(edit self, changed: fn(NodeIndex, Priority?, edit Item)) {
   is_large = @unmarked.size > nodes_in_cache
   @unmarked.retain(node => @nodes[node].priority == 0)
   for at in 0..@unmarked.size {
-    if is_large and at % batch_size == 0 { @prefetch(@unmarked[at..], false) }
+    if is_large and at % batch_size == 0 { @prefetch_lists(@unmarked[at..], with_neighbors: true) }
     node = @unmarked[at]
     @free_node(node)
     changed(node, none, edit @nodes[node].item)
@@ -71,7 +68,7 @@ fn Graph.unmark_unsponsored(edit self) {
   while @suspects.get(at) is some(node) {
     if at == fetched {
       fetched = min(at + batch_size, @suspects.size)
-      @prefetch(@suspects[at..], true)
+      @prefetch_suspects(@suspects[at..fetched])
     }
 
     at += 1
