@@ -9,7 +9,8 @@
 
 part of wanted
 
-// What's in the backlog is still in the cache, if there's no more than this.
+// So many tasks are still in the cache when they're queued. Steps add no more than a block's worth
+// before the wheel may turn, so only spawning has to watch the limit.
 const backlog_limit = 256
 
 // The root is never a task, so it can mark where a finished task's waiters come in the order.
@@ -34,11 +35,8 @@ fn Collector.wake_waiters_later(edit self, task: NodeIndex) {
 }
 
 fn Collector.catch_up(edit self) {
-  hint.no_inline()
-  for at in 0..@backlog.finished.size by graph.batch_size {
-    @graph.close_rings()
-    @graph.prefetch_rings(@backlog.finished[at..])
-  }
+  if not @backlog.finished.is_empty() { @graph.close_rings() }
+  for batch in @backlog.finished.chunks(graph.batch_size) { @graph.prefetch_rings(batch) }
 
   var woken = 0
   for at in 0..@backlog.tasks.size {

@@ -7,7 +7,6 @@
 
 part prefetch, trace
 
-import hint
 import ./buckets { Buckets }
 import ./vacancies { Vacancies }
 
@@ -29,6 +28,7 @@ pub const no_link: LinkIndex = 0
 // its old handles.
 const last_generation: u32 = 0xffff_ffff
 
+// How many new links may wait to join their rings.
 const most_unjoined = 64
 
 // A link is flagged while its stamp is its owner's, so a new stamp clears all of an owner's flags.
@@ -98,6 +98,7 @@ pub fn Graph.new(take roots_item: Item) -> Graph<Item> {
 
 pub fn Graph.item(self, node: NodeIndex) -> edit Item { @nodes[node].item }
 
+// Says whether it's worth fetching a node's links before its next step.
 pub fn Graph.expect_reads(edit self, node: NodeIndex, will_read_links: Bool) {
   @nodes[node].will_read_links = will_read_links
 }
@@ -294,7 +295,6 @@ pub fn Graph.close_rings(edit self) {
 }
 
 fn Graph.join_rings(edit self) {
-  hint.no_inline()
   for link in @unjoined { @links.prefetch(@links[@links[link].previous_in].next_in) }
   for link in @unjoined {
     next = replace(edit @links[@links[link].previous_in].next_in, link)

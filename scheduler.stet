@@ -98,6 +98,7 @@ pub fn Scheduler.advance(edit self) -> Bool {
   true
 }
 
+// Call this when a task has been popped, before its step.
 pub fn Scheduler.begin(self, edit turn: Turn) {
   turn.move_to(nowhere)
   turn.start_over_if_needed(@phase)

@@ -2,8 +2,6 @@
 
 part of wanted
 
-import hint
-
 // What a task does after a step. The links in a list have to be the task's own, or gone.
 pub type Outcome<Value: Owned> =
   // It has more to do.
@@ -63,7 +61,6 @@ fn Collector.next_task(edit self) -> NodeIndex? {
 
 // The scouts start on tasks that were fetched two batches ago, and finish before those run.
 fn Collector.start_batch(edit self) -> Bool {
-  hint.no_inline()
   if @scheduler.may_turn() { @catch_up() }
   if not @scheduler.advance() { return false }
   @scouts.move_on(@graph, @scheduler.upcoming(wheel.fetch_distance - 2))
@@ -112,7 +109,6 @@ fn Collector.finish(edit self, task: NodeIndex, take result: Value, kept: [Link]
 }
 
 fn Collector.let_go(edit self, task: NodeIndex, kept: [Link]) {
-  hint.no_inline()
   @catch_up()
   for link in kept { _ = @flag(task, link) }
   @graph.remove_unflagged_links(task)

@@ -5,8 +5,9 @@
 // links delivers the lowest of its caps and its customer's priority, and everything gets the
 // highest priority that any chain delivers to it. What no chain reaches is reclaimed.
 //
-// Changing a link takes constant time. Priorities catch up, and tasks are canceled, at the next
-// `collect`, which `run` calls between steps, so links can be rearranged in any order until then.
+// Changing a link takes constant time, on average. Priorities catch up, and tasks are canceled, at
+// the next `collect`, which `run` calls between steps, so links can be rearranged in any order
+// until then.
 
 pub module
 
@@ -160,13 +161,13 @@ pub fn Collector.collect<Work: Owned, Value: Owned, E>(edit self, clean_up: fn(t
 }
 
 fn Collector.trace(edit self) {
-  hint.no_inline()
   @catch_up_for_trace()
   @graph.trace((node, mark, edit item) => {
     if mark is some(priority) {
       if not item.turn.is_queued() {
         item.turn.note_sleeper(priority)
       } else if @scheduler.change_priority(edit item.turn, priority) {
+        // It has to be queued after whatever is still in the backlog.
         if @backlog.tasks.is_empty() {
           @scheduler.enqueue(node, edit item.turn, priority)
         } else {

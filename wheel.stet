@@ -3,7 +3,6 @@
 // A queue is a chain of blocks, so the tasks that are about to run can be read without touching
 // them, and fetched from memory before their turn. A task that's removed leaves a gap.
 
-import hint
 import ./byte_set { ByteSet }
 import ./graph { NodeIndex }
 
@@ -115,7 +114,6 @@ pub fn Wheel.tidy(edit self, moved: fn(NodeIndex, Place)) {
 }
 
 fn Wheel.close_gaps(edit self, moved: fn(NodeIndex, Place)) {
-  hint.no_inline()
   for spoke in 0..256 {
     var block = replace(edit @first_blocks[spoke], no_block)
     end = replace(edit @ends[spoke], nowhere)
@@ -169,7 +167,6 @@ fn Wheel.serve_first_block(edit self, spoke: u8) {
 
 // Returns the block's first place.
 fn Wheel.add_block(edit self, spoke: u8) -> Place {
-  hint.no_inline()
   block = @vacant_blocks.pop() else {
     @slots.grow_by(block_size, gap)
     @blocks.push(Block {})
