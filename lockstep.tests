@@ -121,6 +121,13 @@ fn Pair.expect_agreement(edit self, subject: Subject) {
   }
 }
 
+fn Pair.run(edit self, edit subject: Subject, max_steps: Size) {
+  @plain.collect()
+  steps_run = subject.run(max_steps, edit self, Pair.step, Pair.clean_up)
+  expect steps_run == max_steps or @plain.next_task() is none
+  @expect_agreement(subject)
+}
+
 // Each round starts about `crowd` tasks, makes a few changes, and runs up to `most_steps` steps.
 fn expect_the_same_run(seed: u32, busyness: Int, rounds: Int, crowd: Int, most_steps: Int) {
   var subject = Subject.new(), pair = Pair { rng: random.new(seed), busyness }
@@ -134,11 +141,7 @@ fn expect_the_same_run(seed: u32, busyness: Int, rounds: Int, crowd: Int, most_s
       if pair.any_thing() is some(owner) { pair.change(edit subject, owner) }
     }
 
-    pair.plain.collect()
-    max_steps = pair.rng.below(most_steps)
-    steps_run = subject.run(max_steps, edit pair, Pair.step, Pair.clean_up)
-    expect steps_run == max_steps or pair.plain.next_task() is none
-    pair.expect_agreement(subject)
+    pair.run(edit subject, pair.rng.below(most_steps))
   }
 }
 
@@ -149,4 +152,30 @@ test "a few busy tasks run as in the plain version" (seed: u32) {
 test "hundreds of tasks on each tick run as in the plain version" (seed: u32) {
   set_time_limit(120s)
   expect_the_same_run(seed, busyness: 15, rounds: 4, crowd: 400, most_steps: 1500)
+}
+
+// This is large enough for a trace to prefetch, and for the wheel to close its gaps.
+test "a search of thousands changes and goes as in the plain version" (seed: u32) {
+  set_time_limit(120s)
+  var subject = Subject.new(), pair = Pair { rng: random.new(seed), busyness: 2 }
+  pair.add_customer(edit subject)
+  (large, its_link) = pair.customers[0]
+  for _ in 0..3000 {
+    if pair.any_thing() is some(owner) { pair.add(edit subject, owner, is_task: true) }
+  }
+
+  pair.add_customer(edit subject)
+  small = pair.ids.size - 1
+  for _ in 0..200 { pair.add(edit subject, small, is_task: true) }
+  for priority in [Priority(255), Priority(2)] {
+    expect subject.set_priority(large, priority) == pair.plain.set_cap(its_link, priority)
+    pair.run(edit subject, 300)
+  }
+
+  expect subject.abandon(large) == pair.plain.unlink(its_link)
+  pair.run(edit subject, 100)
+  for _ in 0..20 {
+    if pair.any_thing() is some(owner) { pair.change(edit subject, owner) }
+    pair.run(edit subject, 20)
+  }
 }
