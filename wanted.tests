@@ -231,6 +231,29 @@ test "a task sleeps until the first of its rivals finishes, and the loser is can
   expect collector.value(race) == 5
 }
 
+test "sleepers wake in the same order if their result is raised just after it comes" {
+  var collector = Named.new(), diary = Diary {}
+  search = collector.add_customer(255).search
+  a = collector.spawn(search, "a").target
+  b = collector.spawn(search, "b").target
+  from_a = collector.spawn(a, "fares", 254)
+  fares = from_a.target
+  from_b = try collector.link(b, fares, 254)
+  latecomer = collector.spawn(search, "latecomer").target
+  is_raised = each(false, true)
+  diary.run(edit collector, 7, (edit inner, task, _) => {
+    if task == fares { return :done(1) }
+    if task != latecomer {
+      return :wait_for_any([if task == a { from_a } else { from_b }])
+    }
+
+    if is_raised and inner.value(fares) is not none { _ = inner.link(task, fares) }
+    :again
+  })
+
+  expect diary.steps == ["a", "b", "latecomer", "fares", "latecomer", "a", "b"]
+}
+
 test "a task doesn't sleep for a result that has come, or never can" {
   var collector = Named.new(), diary = Diary {}
   ann = collector.add_customer(9)
