@@ -111,6 +111,7 @@ pub fn Collector.spawn(
   @graph.item(link.target.index).turn = Turn.new(@priority_at(link.target.index))
   @queue_later(link.target.index)
   if @backlog.tasks.size > backlog_limit { @catch_up() }
+  @tidy_wheel()
   link
 }
 
@@ -162,11 +163,14 @@ pub fn Collector.collect<Work: Owned, Value: Owned, E>(edit self, clean_up: fn(t
 
 fn Collector.trace(edit self) {
   @catch_up_for_trace()
+  var has_moved_a_task = false
   @graph.trace((node, mark, edit item) => {
     if mark is some(priority) {
       if not item.turn.is_queued() {
         item.turn.note_sleeper(priority)
       } else if @scheduler.change_priority(edit item.turn, priority) {
+        has_moved_a_task = true
+
         // It has to be queued after whatever is still in the backlog.
         if @backlog.tasks.is_empty() {
           @scheduler.enqueue(node, edit item.turn, priority)
@@ -186,6 +190,12 @@ fn Collector.trace(edit self) {
     }
   })
 
+  if has_moved_a_task { @tidy_wheel() }
+}
+
+// Only new and raised tasks make the wheel grow, so those are what pay for this. It can take as
+// long as there are tasks, which abandoning one search mustn't.
+fn Collector.tidy_wheel(edit self) {
   @scheduler.tidy((task, place) => @graph.item(task).turn.move_to(place))
 }
 

@@ -149,6 +149,23 @@ test "work that matters less is slowed, and speeds up when somebody wants it mor
   expect diary.steps_of("direct") == 600 and diary.steps_of("detour") == 102
 }
 
+test "the room that canceled tasks leave in the queues is freed by a spawn, and not by an abandon" {
+  var collector = Named.new(), diary = Diary {}
+  ann = collector.add_customer(9)
+  bo = collector.add_customer(9)
+  for _ in 0..2000 { collector.spawn(ann.search, "ann") }
+  first = collector.spawn(bo.search, "first").target.index
+  collector.catch_up()
+  turn = collector.graph.item(first).turn
+  collector.abandon(ann)
+  expect cleaned_up(edit collector).size == 2000 and collector.graph.item(first).turn == turn
+
+  collector.spawn(bo.search, "second")
+  expect collector.graph.item(first).turn != turn
+  diary.run(edit collector, 4, (_, _, _) => :again)
+  expect diary.steps == ["first", "second", "first", "second"]
+}
+
 test "a task that abandons its own search gets no further step, and nor does the rest of it" {
   var collector = Named.new(), diary = Diary {}
   ann = collector.add_customer(200)
