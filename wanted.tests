@@ -166,6 +166,57 @@ test "the room that canceled tasks leave in the queues is freed by a spawn, and 
   expect diary.steps == ["first", "second", "first", "second"]
 }
 
+test "the room that raised tasks leave in the queues is used again" {
+  var collector = Named.new()
+  ann = collector.add_customer(1)
+  for _ in 0..2000 { collector.spawn(ann.search, "ann") }
+
+  // Thirty of these shorten the wait, and so move every task.
+  for priority in 2..=255 {
+    collector.set_priority(ann, Priority(priority))
+    expect cleaned_up(edit collector) == [] and scheduler.room_of(collector.scheduler) <= 4 * 2000
+  }
+}
+
+test "a long run takes no more room than a short one" {
+  var collector = Named.new(), diary = Diary {}, rooms = List<(Size, Size, Size)>()
+  for _ in 0..40 {
+    ann = collector.add_customer(255)
+    for _ in 0..300 { collector.spawn(ann.search, "ann") }
+    diary.run(edit collector, 900, (_, _, _) => :again)
+    collector.abandon(ann)
+    diary.run(edit collector, 1, (_, _, _) => :again)
+    rooms.push(
+      (
+        scheduler.room_of(collector.scheduler),
+        collector.graph.nodes.size,
+        collector.graph.links.size,
+      )
+    )
+  }
+
+  expect rooms.last() == rooms[1]
+}
+
+test "a task that a step starts for a reclaimed owner is cleaned up before the next step" {
+  var collector = Named.new(), events = List<Text>()
+  ann = collector.add_customer(9)
+  collector.abandon(ann)
+  collector.spawn(collector.add_customer(9).search, "parent")
+  collector.run(
+    2,
+    edit events,
+    (edit log, edit inner, _, _) => {
+      log.push("step")
+      inner.spawn(ann.search, "orphan")
+      :again
+    },
+    (edit log, name) => log.push(name),
+  )
+
+  expect events == ["step", "orphan", "step", "orphan"]
+}
+
 test "a task that abandons its own search gets no further step, and nor does the rest of it" {
   var collector = Named.new(), diary = Diary {}
   ann = collector.add_customer(200)
