@@ -90,6 +90,11 @@ pub type Graph<Item: Owned> {
   // These two are empty between traces, and are kept so that a trace seldom allocates.
   unmarked: List<NodeIndex> = [],
   to_scan: Buckets = Buckets.new(),
+  // How many nodes this trace has taken from `to_scan`, and how many of `unmarked` it has freed.
+  popped: Int = 0,
+  swept: Size = 0,
+  // Whether this trace has unmarked more nodes than stay in the cache.
+  is_large: Bool = false,
 }
 
 pub fn Graph.new(take roots_item: Item) -> Graph<Item> {
@@ -150,7 +155,6 @@ pub fn Graph.set_cap(edit self, link: LinkIndex, cap: Priority) {
 pub fn Graph.remove_link(edit self, link: LinkIndex) {
   @close_rings()
   @note_loss(link)
-  @leave_owner(link)
   @free_link(link)
 }
 
@@ -210,18 +214,13 @@ fn Graph.note_loss(edit self, link: LinkIndex) {
 // An unreached node sponsors nothing, and the links to it go when their owners, which are unreached
 // too, are freed in the same sweep.
 fn Graph.free_node(edit self, node: NodeIndex) {
-  var link = replace(edit @nodes[node].first_out, no_link)
-  while link != no_link {
-    @free_link(link)
-    link = @links[link].next_out
-  }
-
+  while @nodes[node].first_out != no_link { @free_link(@nodes[node].first_out) }
   @nodes[node].generation += 1
   if @nodes[node].generation < last_generation { @nodes[node].depth = @vacant_nodes.push(node) }
 }
 
-// This doesn't take the link off its owner's list, and leaves its `next_out` as it was.
 inline fn Graph.free_link(edit self, link: LinkIndex) {
+  @leave_owner(link)
   @leave_target(link)
   edit edge = @links[link]
   edge.cap = 0
@@ -230,21 +229,19 @@ inline fn Graph.free_link(edit self, link: LinkIndex) {
 }
 
 inline fn Graph.take_vacant_node(edit self) -> NodeIndex? {
-  @vacant_nodes.pop(node => {
-    later = u32(@nodes[node].depth)
-    @nodes.prefetch(later)
-    later
-  })
+  node = try @vacant_nodes.top()
+  later = u32(@nodes[node].depth)
+  @nodes.prefetch(later)
+  @vacant_nodes.pop(later)
+  node
 }
 
 inline fn Graph.take_link_slot(edit self) -> LinkIndex {
-  vacant = @vacant_links.pop(link => {
-    later = @links[link].previous_out
-    @links.prefetch(later)
-    later
-  })
-
-  vacant else push_slot(edit @links, Edge {})
+  link = @vacant_links.top() else return push_slot(edit @links, Edge {})
+  later = @links[link].previous_out
+  @links.prefetch(later)
+  @vacant_links.pop(later)
+  link
 }
 
 fn push_slot<T>(edit slots: List<T>, take slot: T) -> u32 {
@@ -260,7 +257,7 @@ fn Graph.join_owner(edit self, link: LinkIndex) {
   @links[link].previous_out = last
 }
 
-fn Graph.leave_owner(edit self, link: LinkIndex) {
+inline fn Graph.leave_owner(edit self, link: LinkIndex) {
   Edge { owner, next_out, previous_out, .. } = @links[link]
   first = @nodes[owner].first_out
   @links[if next_out == no_link { first } else { next_out }].previous_out = previous_out
@@ -281,6 +278,8 @@ fn Graph.join_target(edit self, link: LinkIndex) {
   if target.sponsor == no_link {
     target.sponsor = link
     @links[link].next_in = link
+    @links[link].previous_in = link
+    return
   }
 
   @links[link].previous_in = target.sponsor

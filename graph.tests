@@ -92,7 +92,10 @@ fn add_child(edit graph: Graph<Int>, owner: NodeIndex, cap: Priority) -> NodeInd
 
 fn Graph.traced(edit self) -> List<(NodeIndex, Priority?)> {
   var changes = List<(NodeIndex, Priority?)>()
-  @trace((node, priority, _) => changes.push((node, priority)))
+  @start_trace()
+  while @mark_next() is some((node, priority)) { changes.push((node, priority)) }
+  @start_sweep()
+  while @free_next() is some(node) { changes.push((node, none)) }
   changes
 }
 

@@ -5,6 +5,9 @@
 // the root, along a chain that delivers its mark. While that chain stands, the mark can't be too
 // high, so a trace only unmarks the nodes whose chains were cut. It then marks from the highest
 // priority downward, starting at the links that lead to them from nodes that are still marked.
+//
+// To trace, call `start_trace`, then `mark_next` until it returns none, and then `start_sweep` and
+// `free_next` in the same way.
 
 part of graph
 
@@ -19,47 +22,52 @@ pub fn Graph.only_raises_leaves(self, passes: fn(Item) -> Bool) -> Bool {
   })
 }
 
-// Calls `changed` with each node that it marks, and with none for each that it frees.
-pub fn Graph.trace(edit self, changed: fn(NodeIndex, Priority?, edit Item)) {
+pub fn Graph.start_trace(edit self) {
   if not @suspects.is_empty() { @close_rings() }
   @unmark_unsponsored()
-  is_large = @unmarked.size > nodes_in_cache
+  @is_large = @unmarked.size > nodes_in_cache
   for at in 0..@unmarked.size {
-    if is_large and at % batch_size == 0 { @prefetch_rings(@unmarked[at..]) }
+    if @is_large and at % batch_size == 0 { @prefetch_rings(@unmarked[at..]) }
     @offer_best_link(@unmarked[at])
   }
 
   // If a link was removed since it was noted, its slot delivers 0 or holds another real link.
   while @offers.pop() is some(link) { @offer(link) }
-
-  @mark(changed)
-  @sweep(changed)
+  @popped = 0
 }
 
-fn Graph.mark(edit self, changed: fn(NodeIndex, Priority?, edit Item)) {
-  var popped = 0
+// Returns a node that this trace has marked, and its priority, or none if there are no more.
+pub inline fn Graph.mark_next(edit self) -> (NodeIndex, Priority)? {
   while @to_scan.pop() is some((node, priority)) {
-    popped += 1
-    if popped % batch_size == 0 { @prefetch_lists(@to_scan.upcoming(priority)) }
+    @popped += 1
+    if @popped % batch_size == 0 { @prefetch_lists(@to_scan.upcoming(priority)) }
 
     // A node that was raised again has been scanned already, from a higher bucket.
     if @nodes[node].priority != priority { continue }
     @scan(node)
-    changed(node, Priority(priority), edit @nodes[node].item)
+    return (node, Priority(priority))
   }
+
+  none
 }
 
-fn Graph.sweep(edit self, changed: fn(NodeIndex, Priority?, edit Item)) {
-  is_large = @unmarked.size > nodes_in_cache
-  @unmarked.retain(node => @nodes[node].priority == 0)
-  for at in 0..@unmarked.size {
-    if is_large and at % batch_size == 0 { @prefetch_lists(@unmarked[at..], with_neighbors: true) }
-    node = @unmarked[at]
-    @free_node(node)
-    changed(node, none, edit @nodes[node].item)
+pub fn Graph.start_sweep(edit self) { @unmarked.retain(node => @nodes[node].priority == 0) }
+
+// Frees a node that's unreached, and returns it with its item untouched. None ends the trace.
+pub inline fn Graph.free_next(edit self) -> NodeIndex? {
+  node = @unmarked.get(@swept) else {
+    @unmarked.clear()
+    @swept = 0
+    return none
   }
 
-  @unmarked.clear()
+  if @is_large and @swept % batch_size == 0 {
+    @prefetch_lists(@unmarked[@swept..], with_neighbors: true)
+  }
+
+  @swept += 1
+  @free_node(node)
+  node
 }
 
 // Unmarks each suspect that can't find a sponsor, and then suspects the nodes that it sponsored.

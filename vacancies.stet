@@ -16,11 +16,13 @@ pub fn Vacancies.push(edit self, slot: u32) -> u32 {
   below
 }
 
-// Takes the slot that was pushed last. `held_by` has to return what a slot holds.
-pub inline fn Vacancies.pop(edit self, held_by: fn(u32) -> u32) -> u32? {
-  if @size == 0 { return none }
+// The slot that was pushed last.
+pub fn Vacancies.top(self) -> u32? {
+  if @size == 0 { none } else { @tops[(@size - 1) % lanes] }
+}
+
+// Takes the top slot, given what it holds.
+pub inline fn Vacancies.pop(edit self, held: u32) {
   @size -= 1
-  slot = @tops[@size % lanes]
-  @tops[@size % lanes] = held_by(slot)
-  slot
+  @tops[@size % lanes] = held
 }

@@ -6,7 +6,11 @@ test "it agrees with a list" (bursts: List<(u8, u8)>) {
       slots.push(vacancies.push(u32(slots.size)))
     }
 
-    for _ in 0..pops { expect vacancies.pop(slot => slots[slot]) == model.pop() }
+    for _ in 0..pops {
+      expect vacancies.top() == model.pop()
+      if vacancies.top() is some(slot) { vacancies.pop(slots[slot]) }
+    }
+
     expect vacancies.size == model.size
   }
 }

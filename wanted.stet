@@ -164,31 +164,33 @@ pub fn Collector.collect<Work: Owned, Value: Owned, E>(edit self, clean_up: fn(t
 fn Collector.trace(edit self) {
   @catch_up_for_trace()
   var has_moved_a_task = false
-  @graph.trace((node, mark, edit item) => {
-    if mark is some(priority) {
-      if not item.turn.is_queued() {
-        item.turn.note_sleeper(priority)
-      } else if @scheduler.change_priority(edit item.turn, priority) {
-        has_moved_a_task = true
+  @graph.start_trace()
+  while @graph.mark_next() is some((node, priority)) {
+    edit turn = @graph.item(node).turn
+    if not turn.is_queued() {
+      turn.note_sleeper(priority)
+    } else if @scheduler.change_priority(edit turn, priority) {
+      has_moved_a_task = true
 
-        // It has to be queued after whatever is still in the backlog.
-        if @backlog.tasks.is_empty() {
-          @scheduler.enqueue(node, edit item.turn, priority)
-        } else {
-          @backlog.tasks.push(node)
-        }
+      // It has to be queued after whatever is still in the backlog.
+      if @backlog.tasks.is_empty() {
+        @scheduler.enqueue(node, edit turn, priority)
+      } else {
+        @backlog.tasks.push(node)
       }
-
-      return
     }
+  }
 
+  @graph.start_sweep()
+  while @graph.free_next() is some(node) {
     @reclaimed += 1
+    edit item = @graph.item(node)
     if replace(edit item.content, :nothing) is :work(work) {
       @scheduler.remove(edit item.turn)
       @to_clean_up.push_back(work)
       @canceled += 1
     }
-  })
+  }
 
   if has_moved_a_task { @tidy_wheel() }
 }
