@@ -23,9 +23,24 @@ type Backlog {
   rings: List<LinkIndex> = [],
 }
 
-fn Collector.queue_later(edit self, task: NodeIndex) { @backlog.tasks.push(task) }
+// Nothing that a backlog names has been freed, and it has a ring for each `next_waiters`.
+spec fn Backlog.fits<T: Owned>(self, in_graph: Graph<T>) -> Bool {
+  (every task in @tasks { in_graph.is_in_use(task) })
+    and (every task in @finished { task < in_graph.nodes.size })
+    and (every link in @rings { in_graph.is_live(link) })
+    and @rings.size == @tasks.count(task => task == next_waiters)
+    and @rings.size == @finished.size
+}
+
+fn Collector.queue_later(edit self, task: NodeIndex) {
+  proved require @graph.is_marked(task) and task != graph.root
+
+  @backlog.tasks.push(task)
+}
 
 fn Collector.wake_waiters_later(edit self, task: NodeIndex) {
+  proved require @graph.is_marked(task)
+
   first = @graph.nodes[task].sponsor
   if first == graph.no_link { return }
   @graph.links.prefetch(first)
@@ -35,11 +50,17 @@ fn Collector.wake_waiters_later(edit self, task: NodeIndex) {
 }
 
 fn Collector.catch_up(edit self) {
+  claim @is_like(old self) and @backlog.tasks.is_empty()
+
   if not @backlog.finished.is_empty() { @graph.close_rings() }
   for batch in @backlog.finished.chunks(graph.batch_size) { @graph.prefetch_rings(batch) }
 
   var woken = 0
   for at in 0..@backlog.tasks.size {
+    invariant @is_like(old self)
+      and woken == @backlog.tasks[..at].count(task => task == next_waiters)
+    invariant @backlog.rings.is_empty() or @graph.has_closed_rings()
+
     task = @backlog.tasks[at]
     if task == next_waiters {
       @wake_waiters(@backlog.rings[woken])
@@ -57,19 +78,33 @@ fn Collector.catch_up(edit self) {
 // Most traces only raise a shared task that has no links. It isn't asleep, since a sleeper has a
 // link to wait on, so the backlog can wait unless the task is in it.
 fn Collector.catch_up_for_trace(edit self) {
+  claim @is_like(old self)
+  claim @backlog.tasks.is_empty() or not @graph.may_free()
+
   can_wait =
     @graph.only_raises_leaves(item => item.turn.is_queued() or item.content is not :work(_))
   if not can_wait { @catch_up() }
 }
 
 inline fn Collector.queue(edit self, task: NodeIndex) {
+  proved require @graph.is_marked(task)
+  claim @is_like(old self) and @graph.has_rings_of(old @graph)
+
   priority = @priority_at(task)
   @scheduler.enqueue(task, edit @graph.item(task).turn, priority)
 }
 
 fn Collector.wake_waiters(edit self, first: LinkIndex) {
+  proved require @graph.is_live(first) and @graph.has_closed_rings()
+  claim @is_like(old self)
+
   var link = first
   loop {
+    invariant @is_like(old self) and @graph.has_rings_of(old @graph) and @graph.has_closed_rings()
+    invariant @graph.leads_to(link, @graph.links[first].target)
+    decreases @graph.ring_left(link, first)
+
+    proof @graph.can_go_around(link, first)
     @wake_if_awaited(link)
     link = @graph.links[link].next_in
     if link == first { return }
@@ -78,6 +113,9 @@ fn Collector.wake_waiters(edit self, first: LinkIndex) {
 
 // This queues the owner at once, so nothing in the backlog can come before it.
 fn Collector.wake_if_awaited(edit self, link: LinkIndex) {
+  proved require @graph.is_live(link)
+  claim @is_like(old self) and @graph.has_rings_of(old @graph)
+
   if not @graph.is_flagged(link) { return }
   owner = @graph.links[link].owner
   @end_wait(owner)

@@ -5,9 +5,10 @@
 // linked lists, its owner's and its target's, so adding or removing one takes constant time.
 // A change only notes what it has put in doubt. trace.stet brings the priorities up to date.
 
-part prefetch, trace
+part chains, marks, prefetch, soundness, trace
 
 import ./buckets { Buckets }
+import ./ranks { Ranks }
 import ./vacancies { Vacancies }
 
 // How much something is wanted, from 1 to 255. Higher is more urgent.
@@ -95,9 +96,14 @@ pub type Graph<Item: Owned> {
   swept: Size = 0,
   // Whether this trace has unmarked more nodes than stay in the cache.
   is_large: Bool = false,
+  list_ranks: ProofOnly<Ranks> = proof_only(Ranks.new()),
+  ring_ranks: ProofOnly<Ranks> = proof_only(Ranks.new()),
 }
 
 pub fn Graph.new(take roots_item: Item) -> Graph<Item> {
+  claim result.is_ready() and result.nodes.size == 1 and result.links.size == 1
+  claim identical(result.nodes[root].item, old roots_item)
+
   Graph { nodes: [Node { priority: top_priority, item: roots_item }] }
 }
 
@@ -105,6 +111,9 @@ pub fn Graph.item(self, node: NodeIndex) -> edit Item { @nodes[node].item }
 
 // Says whether it's worth fetching a node's links before its next step.
 pub fn Graph.expect_reads(edit self, node: NodeIndex, will_read_links: Bool) {
+  proved require @is_ready()
+  claim @is_ready() and @has_all_but_flags_of(old self)
+
   @nodes[node].will_read_links = will_read_links
 }
 
@@ -120,6 +129,12 @@ pub fn Graph.has_link(self, link: LinkIndex, generation: u32) -> Bool {
 
 // Adds a node, and returns the link that its owner holds it by.
 pub fn Graph.add_node(edit self, owner: NodeIndex, cap: Priority, take item: Item) -> LinkIndex {
+  proved require @is_ready() and @is_marked(owner)
+  claim @is_ready() and @has_links_but(result, old self)
+  claim not (old self).is_live(result) and @leads_from(result, owner) and @links[result].cap == cap
+  claim @has_new_node(@links[result].target, old self)
+  claim identical(@nodes[@links[result].target].item, old item)
+
   priority = min(@nodes[owner].priority, cap)
   depth = @nodes[owner].depth + 1
   link = @take_link_slot()
@@ -138,21 +153,42 @@ pub fn Graph.add_node(edit self, owner: NodeIndex, cap: Priority, take item: Ite
 }
 
 pub fn Graph.add_link(edit self, owner: NodeIndex, target: NodeIndex, cap: Priority) -> LinkIndex {
+  proved require @is_ready() and @is_marked(owner) and @is_marked(target) and target != root
+  claim @is_ready() and @has_marks_of(old self) and @has_links_but(result, old self)
+  claim not (old self).is_live(result) and @leads_from(result, owner) and @leads_to(result, target)
+  claim @links[result].cap == cap
+
   link = @take_link_slot()
   @links[link] = Edge { owner, target, cap, generation: @links[link].generation }
   @join_owner(link)
   @join_target(link)
+  prove @has_links_but(link, old self) and @has_marks_of(old self)
+  prove @is_in_range()
+  prove @has_sound_lists()
+  prove @has_sound_rings()
+  prove @can_join_from(0)
+  prove @has_sound_vacant_links()
   @note_offer(link)
+  prove @is_ready()
+  if @unjoined.size == most_unjoined { @close_rings() }
   link
 }
 
 pub fn Graph.set_cap(edit self, link: LinkIndex, cap: Priority) {
+  proved require @is_ready() and @is_live(link)
+  claim @is_ready() and @has_marks_of(old self) and @has_links_but(link, old self)
+  claim @links[link].is_like(Edge { ..(old @links)[link], cap })
+
   if cap < @links[link].cap { @note_loss(link) }
   @links[link].cap = cap
   @note_offer(link)
 }
 
 pub fn Graph.remove_link(edit self, link: LinkIndex) {
+  proved require @is_ready() and @is_live(link)
+  claim @is_ready() and @has_marks_of(old self) and @has_links_but(link, old self)
+  claim not @is_live(link) and @links.size == old @links.size
+
   @close_rings()
   @note_loss(link)
   @free_link(link)
@@ -160,6 +196,9 @@ pub fn Graph.remove_link(edit self, link: LinkIndex) {
 
 // A flag lets an owner pick out some of its links. A trace ignores it.
 pub fn Graph.flag(edit self, link: LinkIndex) {
+  proved require @is_ready() and @is_live(link)
+  claim @is_ready() and @has_all_but_flags_of(old self)
+
   @links[link].stamp = @nodes[@links[link].owner].stamp
 }
 
@@ -169,15 +208,25 @@ pub fn Graph.is_flagged(self, link: LinkIndex) -> Bool {
 }
 
 pub fn Graph.clear_flags(edit self, owner: NodeIndex) {
+  proved require @is_ready() and owner < @nodes.size
+  claim @is_ready() and @has_all_but_flags_of(old self)
+
   if @nodes[owner].stamp == last_stamp { @erase_stamps(owner) }
   @nodes[owner].stamp += 1
 }
 
 // Lets an owner use its stamps again, without reviving old flags.
 fn Graph.erase_stamps(edit self, owner: NodeIndex) {
+  proved require @is_ready() and owner < @nodes.size
+  claim @is_ready() and @has_all_but_flags_of(old self)
+
   @nodes[owner].stamp = blank
   var link = @nodes[owner].first_out
   while link != no_link {
+    invariant @is_ready() and @has_all_but_flags_of(old self)
+    invariant link == no_link or @leads_from(link, owner)
+    decreases @links_left(link)
+
     @links[link].stamp = blank
     link = @links[link].next_out
   }
@@ -185,8 +234,15 @@ fn Graph.erase_stamps(edit self, owner: NodeIndex) {
 
 // Removes an owner's links, apart from the flagged ones, which lose their flags.
 pub fn Graph.remove_unflagged_links(edit self, owner: NodeIndex) {
+  proved require @is_ready() and owner < @nodes.size
+  claim @is_ready() and @has_marks_of(old self) and @has_lost_only_links_from(owner, old self)
+
   var link = @nodes[owner].first_out
   while link != no_link {
+    invariant @is_ready() and @has_marks_of(old self) and @has_lost_only_links_from(owner, old self)
+    invariant link == no_link or @leads_from(link, owner)
+    decreases @links_left(link)
+
     next = @links[link].next_out
     if not @is_flagged(link) { @remove_link(link) }
     link = next
@@ -214,14 +270,48 @@ fn Graph.note_loss(edit self, link: LinkIndex) {
 // An unreached node sponsors nothing, and the links to it go when their owners, which are unreached
 // too, are freed in the same sweep.
 fn Graph.free_node(edit self, node: NodeIndex) {
-  while @nodes[node].first_out != no_link { @free_link(@nodes[node].first_out) }
+  proved require @is_sound() and @is_settled() and @unjoined.is_empty()
+  proved require node < @nodes.size and not @is_marked(node)
+  claim @is_sound() and @is_settled() and @has_items_of(old self)
+  claim @has_lost_only_links_from(node, old self)
+  claim every link in 0..@links.size { not @leads_from(link, node) }
+
+  while @nodes[node].first_out != no_link {
+    invariant @is_sound() and @has_marks_of(old self) and @has_lost_only_links_from(node, old self)
+    invariant @is_settled()
+    decreases @links_left(@nodes[node].first_out)
+
+    @free_link(@nodes[node].first_out)
+  }
+
   @nodes[node].generation += 1
   if @nodes[node].generation < last_generation { @nodes[node].depth = @vacant_nodes.push(node) }
 }
 
 inline fn Graph.free_link(edit self, link: LinkIndex) {
+  proved require @is_sound() and @unjoined.is_empty() and @is_live(link)
+  claim @is_sound() and not @is_live(link) and @links.size == old @links.size
+  claim @has_links_but(link, old self) and @has_marks_of(old self)
+  claim every at, node in @nodes {
+    (old @nodes)[at].sponsor == link or node.sponsor == (old @nodes)[at].sponsor
+  }
+
   @leave_owner(link)
+  spec unlisted = self
+  proof @keeps_sound_rings(old self)
   @leave_target(link)
+  spec detached = self
+  @vacate(link)
+  proof @keeps_sound_lists(unlisted.without(link))
+  proof @keeps_sound_rings(detached.without(link))
+}
+
+inline fn Graph.vacate(edit self, link: LinkIndex) {
+  proved require @is_in_range() and @has_sound_vacant_links() and @is_live(link)
+  claim @is_in_range() and @has_sound_vacant_links() and @links.size == old @links.size
+  claim not @is_live(link)
+  claim every at, edge in @links { at == link or edge == (old @links)[at] }
+
   edit edge = @links[link]
   edge.cap = 0
   edge.generation += 1
@@ -255,9 +345,17 @@ fn Graph.join_owner(edit self, link: LinkIndex) {
   last = if next == no_link { link } else { replace(edit @links[next].previous_out, link) }
   @links[link].next_out = next
   @links[link].previous_out = last
+  @list_ranks = proof_only(@list_ranks.with_move(link, next))
 }
 
 inline fn Graph.leave_owner(edit self, link: LinkIndex) {
+  proved require @is_in_range()
+    and @has_sound_lists()
+    and @has_sound_vacant_links()
+    and @is_live(link)
+  claim @is_in_range() and @without(link).has_sound_lists() and @has_sound_vacant_links()
+  claim @has_links_of(old self) and @has_marks_of(old self) and @has_rings_of(old self)
+
   Edge { owner, next_out, previous_out, .. } = @links[link]
   first = @nodes[owner].first_out
   @links[if next_out == no_link { first } else { next_out }].previous_out = previous_out
@@ -285,17 +383,31 @@ fn Graph.join_target(edit self, link: LinkIndex) {
   @links[link].previous_in = target.sponsor
   @links.prefetch(target.sponsor)
   @unjoined.push(link)
-  if @unjoined.size == most_unjoined { @close_rings() }
 }
 
 // Call this before you follow or change a ring.
 pub fn Graph.close_rings(edit self) {
+  proved require @is_sound()
+  claim @is_sound() and @unjoined.is_empty() and @has_links_of(old self)
+  claim if (old self).is_ready() { @is_ready() }
+
   if not @unjoined.is_empty() { @join_rings() }
 }
 
 fn Graph.join_rings(edit self) {
+  proved require @is_sound()
+  claim @is_sound() and @unjoined.is_empty() and @has_links_of(old self)
+  claim terminates
+
   for link in @unjoined { @links.prefetch(@links[@links[link].previous_in].next_in) }
-  for link in @unjoined {
+  for at, link in @unjoined {
+    invariant @is_in_range()
+      and @has_sound_lists()
+      and @has_sound_rings()
+      and @has_sound_vacant_links()
+    invariant @can_join_from(at) and @has_links_of(old self)
+
+    @ring_ranks = proof_only(@ring_ranks.with_move(link, @links[link].previous_in))
     next = replace(edit @links[@links[link].previous_in].next_in, link)
     @links[link].next_in = next
     @links[next].previous_in = link
@@ -305,6 +417,18 @@ fn Graph.join_rings(edit self) {
 }
 
 fn Graph.leave_target(edit self, link: LinkIndex) {
+  proved require @is_in_range()
+    and @has_sound_rings()
+    and @has_sound_vacant_links()
+    and @is_live(link)
+  proved require every other in 0..@links.size { @is_live(other) == @is_joined(other) }
+  claim @is_in_range() and @without(link).has_sound_rings() and @has_sound_vacant_links()
+  claim @has_links_of(old self) and @has_marks_of(old self) and @has_lists_of(old self)
+  claim every other in 0..@links.size { @is_live(other) == @is_joined(other) }
+  claim every at, node in @nodes {
+    (old @nodes)[at].sponsor == link or node.sponsor == (old @nodes)[at].sponsor
+  }
+
   Edge { target, next_in, previous_in, .. } = @links[link]
   @links[next_in].previous_in = previous_in
   @links[previous_in].next_in = next_in

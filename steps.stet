@@ -31,13 +31,10 @@ pub fn Collector.run<Work: Owned, Value: Owned, World: Any, E>(
 ) -> ignorable Size fails E {
   @collect(canceled => clean_up(edit world, canceled))
   for steps_run in 0..max_steps {
+    invariant @running == graph.root and @to_clean_up.is_empty() and not @graph.needs_trace()
+
     task = @next_task() else return steps_run
-    @graph.expect_reads(task, false)
-    @scheduler.begin(edit @graph.item(task).turn)
-    :work(taken) = replace(edit @graph.item(task).content, :nothing)
-      else panic("only runnable tasks are scheduled")
-    var work = take taken
-    @is_in_step = true
+    var work = @begin_step(task)
     outcome = step(edit world, edit self, @id_at(task), edit work) catch problem {
       @end_step(task, work, :again)
       fail problem
@@ -53,6 +50,8 @@ pub fn Collector.run<Work: Owned, Value: Owned, World: Any, E>(
 }
 
 fn Collector.next_task(edit self) -> NodeIndex? {
+  claim @is_like(old self)
+
   loop {
     if @scheduler.pop(later => @graph.nodes.prefetch(later)) is some(task) { return task }
     if not @start_batch() { return none }
@@ -61,21 +60,46 @@ fn Collector.next_task(edit self) -> NodeIndex? {
 
 // The scouts start on tasks that were fetched two batches ago, and finish before those run.
 fn Collector.start_batch(edit self) -> Bool {
+  claim @is_like(old self)
+
   if @scheduler.may_turn() { @catch_up() }
   if not @scheduler.advance() { return false }
   @scouts.move_on(@graph, @scheduler.upcoming(wheel.fetch_distance - 2))
   true
 }
 
+inline fn Collector.begin_step(edit self, task: NodeIndex) -> Work {
+  // A step only begins once every canceled task has been cleaned up.
+  proved require @running == graph.root and @to_clean_up.is_empty() and not @graph.needs_trace()
+  claim @running == task and task != graph.root
+
+  // Its task is wanted, and every priority is up to date.
+  claim @is_wanted_at(@id_at(task), 1) and @has_priorities_from(self)
+
+  @graph.expect_reads(task, false)
+  @scheduler.begin(edit @graph.item(task).turn)
+  :work(work) = replace(edit @graph.item(task).content, :nothing)
+    else panic("only runnable tasks are scheduled")
+  @running = task
+  proof @graph.needs_no_trace()
+  work
+}
+
 fn Collector.end_step(edit self, task: NodeIndex, take work: Work, take outcome: Outcome<Value>) {
-  @is_in_step = false
+  proved require task != graph.root
+  claim @running == graph.root
+
+  if @running != task {
+    panic("a step can't put another collector in place of its own")
+  }
+
   match take outcome {
     :again => {
-      @graph.item(task).content = :work(work)
+      @put_back(task, work)
       @queue_later(task)
     }
     :wait_for_any(links) => {
-      @graph.item(task).content = :work(work)
+      @put_back(task, work)
       @wait(task, links)
     }
     :done(result) => @finish(task, result, [])
@@ -83,10 +107,23 @@ fn Collector.end_step(edit self, task: NodeIndex, take work: Work, take outcome:
   }
 }
 
+inline fn Collector.put_back(edit self, task: NodeIndex, take work: Work) {
+  proved require @running == task and task != graph.root
+  claim @running == graph.root and @graph.is_marked(task)
+
+  @graph.item(task).content = :work(work)
+  @running = graph.root
+}
+
 // A sleeping task's links are flagged, so that a task that finishes can tell which owners to wake.
 fn Collector.wait(edit self, task: NodeIndex, links: [Link]) {
+  proved require @graph.is_marked(task) and task != graph.root
+  claim @is_like(old self)
+
   var must_sleep = not links.is_empty()
   for link in links {
+    invariant @is_like(old self)
+
     is_flagged = @flag(task, link)
     must_sleep &= is_flagged and @graph.item(link.target.index).content is :work(_)
   }
@@ -97,25 +134,42 @@ fn Collector.wait(edit self, task: NodeIndex, links: [Link]) {
 }
 
 fn Collector.end_wait(edit self, task: NodeIndex) {
+  proved require @graph.is_marked(task)
+  claim @is_like(old self) and @graph.has_rings_of(old @graph)
+
   @graph.clear_flags(task)
   @graph.expect_reads(task, true)
 }
 
 fn Collector.finish(edit self, task: NodeIndex, take result: Value, kept: [Link]) {
+  proved require @running == task and task != graph.root
+  claim @running == graph.root
+
   if @graph.nodes[task].first_out != graph.no_link or not kept.is_empty() { @let_go(task, kept) }
   @graph.item(task).content = :value(result)
+  @running = graph.root
   @finished += 1
   @wake_waiters_later(task)
 }
 
 fn Collector.let_go(edit self, task: NodeIndex, kept: [Link]) {
+  proved require @graph.is_marked(task)
+  claim @has_things_of(old self) and @graph.has_lost_only_links_from(task, old @graph)
+
   @catch_up()
-  for link in kept { _ = @flag(task, link) }
+  for link in kept {
+    invariant @is_like(old self)
+
+    _ = @flag(task, link)
+  }
+
   @graph.remove_unflagged_links(task)
 }
 
 // Returns false if the link is gone.
 inline fn Collector.flag(edit self, task: NodeIndex, link: Link) -> Bool {
+  claim @is_like(old self) and result == @has_link(link)
+
   if not @has_link(link) { return false }
   if @graph.links[link.index].owner != task { panic("a step returned a link that isn't its own") }
   @graph.flag(link.index)

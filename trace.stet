@@ -16,6 +16,9 @@ pub fn Graph.needs_trace(self) -> Bool { (@suspects.size | @offers.size) != 0 }
 // Whether the next trace will free nothing, and only mark nodes that have no links of their own and
 // whose items pass a test.
 pub fn Graph.only_raises_leaves(self, passes: fn(Item) -> Bool) -> Bool {
+  proved require @is_ready()
+  claim if result { not @may_free() }
+
   @suspects.is_empty() and @offers.all(link => {
     target = @nodes[@links[link].target]
     target.first_out == no_link and passes(target.item)
@@ -23,22 +26,52 @@ pub fn Graph.only_raises_leaves(self, passes: fn(Item) -> Bool) -> Bool {
 }
 
 pub fn Graph.start_trace(edit self) {
+  proved require @is_ready()
+  claim @is_marking() and @is_retracing(old self)
+  claim if @may_free() { (old self).may_free() }
+
   if not @suspects.is_empty() { @close_rings() }
   @unmark_unsponsored()
   @is_large = @unmarked.size > nodes_in_cache
   for at in 0..@unmarked.size {
+    invariant @is_whole() and @is_upheld(0) and @is_covered(at) and @is_retracing(old self)
+
     if @is_large and at % batch_size == 0 { @prefetch_rings(@unmarked[at..]) }
     @offer_best_link(@unmarked[at])
   }
 
   // If a link was removed since it was noted, its slot delivers 0 or holds another real link.
-  while @offers.pop() is some(link) { @offer(link) }
+  while @offers.pop() is some(link) {
+    invariant @is_whole()
+      and @is_upheld(0)
+      and @is_covered(@unmarked.size)
+      and @is_retracing(old self)
+
+    @offer(link)
+  }
+
   @popped = 0
 }
 
 // Returns a node that this trace has marked, and its priority, or none if there are no more.
 pub inline fn Graph.mark_next(edit self) -> (NodeIndex, Priority)? {
+  proved require @is_marking()
+  claim @is_marking() and @is_retracing(old self)
+  claim if result is some((node, priority)) {
+    node != root
+      and @is_marked(node)
+      and @nodes[node].priority == priority
+      and @marking_left() < (old self).marking_left()
+  } else {
+    @has_nothing_to_scan()
+  }
+
   while @to_scan.pop() is some((node, priority)) {
+    invariant @is_marking()
+      and @is_retracing(old self)
+      and @marking_left() <= (old self).marking_left()
+    decreases @marking_left()
+
     @popped += 1
     if @popped % batch_size == 0 { @prefetch_lists(@to_scan.upcoming(priority)) }
 
@@ -51,10 +84,38 @@ pub inline fn Graph.mark_next(edit self) -> (NodeIndex, Priority)? {
   none
 }
 
-pub fn Graph.start_sweep(edit self) { @unmarked.retain(node => @nodes[node].priority == 0) }
+pub fn Graph.start_sweep(edit self) {
+  proved require @is_marking() and @has_nothing_to_scan()
+  claim @is_sweeping() and @is_retracing(old self) and @is_settled()
+  claim if @may_free() { (old self).may_free() }
+
+  @unmarked.retain(node => @nodes[node].priority == 0)
+}
 
 // Frees a node that's unreached, and returns it with its item untouched. None ends the trace.
 pub inline fn Graph.free_next(edit self) -> NodeIndex? {
+  proved require @is_sweeping()
+  claim @has_items_of(old self)
+  claim every at, node in @nodes { node.priority == (old @nodes)[at].priority }
+  claim if result is some(node) {
+    @is_sweeping()
+      and (old self).may_free()
+      and @has_lost_only_links_from(node, old self)
+      and (old self).is_in_use(node)
+      and not @is_marked(node)
+      and @sweeping_left() < (old self).sweeping_left()
+      and every other in 0..@nodes.size {
+        @is_in_use(other) == (other != node and (old self).is_in_use(other))
+          and (other == node or @nodes[other].generation == (old @nodes)[other].generation)
+      }
+  } else {
+    @is_ready()
+      and not @needs_trace()
+      and @has_links_of(old self)
+      and @has_marks_of(old self)
+      and every node in 0..@nodes.size { (old self).is_in_use(node) == @is_marked(node) }
+  }
+
   node = @unmarked.get(@swept) else {
     @unmarked.clear()
     @swept = 0
@@ -72,8 +133,20 @@ pub inline fn Graph.free_next(edit self) -> NodeIndex? {
 
 // Unmarks each suspect that can't find a sponsor, and then suspects the nodes that it sponsored.
 fn Graph.unmark_unsponsored(edit self) {
+  proved require @is_ready() and (@suspects.is_empty() or @unjoined.is_empty())
+  claim @is_whole() and @is_upheld(0) and @is_covered(0) and @is_retracing(old self)
+  claim if @may_free() { (old self).may_free() }
+  claim @suspects.is_empty() and (@unmarked.is_empty() or @unjoined.is_empty())
+
   var at = 0, fetched = 0
   while @suspects.get(at) is some(node) {
+    invariant @is_whole() and @is_upheld(at) and @is_covered(0) and @is_retracing(old self)
+    invariant if @may_free() { (old self).may_free() }
+    invariant 0 <= at <= fetched <= @suspects.size
+    invariant @unjoined.is_empty() or @suspects.is_empty() and @unmarked.is_empty()
+    invariant every unmarked in @unmarked { not @is_marked(unmarked) }
+    decreases (@nodes.count(each => each.priority > 0), @suspects.size - at)
+
     if at == fetched {
       fetched = min(at + batch_size, @suspects.size)
       @prefetch_suspects(@suspects[at..fetched])
@@ -81,17 +154,42 @@ fn Graph.unmark_unsponsored(edit self) {
 
     at += 1
     if @nodes[node].priority == 0 or @find_sponsor(node) { continue }
-    @nodes[node].priority = 0
-    @unmarked.push(node)
-    var link = @nodes[node].first_out
-    while link != no_link {
-      @links_visited += 1
-      @note_loss(link)
-      link = @links[link].next_out
-    }
+    @unmark(node)
   }
 
   @suspects.clear()
+}
+
+inline fn Graph.unmark(edit self, node: NodeIndex) {
+  proved require @is_whole() and @is_marked(node) and node != root and not @is_unmarked(node, 0)
+  claim @is_whole() and @is_retracing(old self) and @unmarked == old @unmarked + [node]
+  claim (old @suspects).is_prefix_of(@suspects)
+  claim every link in 0..@links.size {
+    if @leads_from(link, node) and @nodes[@links[link].target].sponsor == link {
+      has_from(@suspects, old @suspects.size, @links[link].target)
+    }
+  }
+
+  @nodes[node].priority = 0
+  @unmarked.push(node)
+  var link = @nodes[node].first_out
+  while link != no_link {
+    invariant link == no_link or @leads_from(link, node)
+    invariant (old @suspects).is_prefix_of(@suspects)
+    invariant every suspect in @suspects { 0 < suspect < @nodes.size }
+    invariant every other in 0..@links.size {
+      if @leads_from(other, node) and @nodes[@links[other].target].sponsor == other {
+        @is_listed_from(link, other)
+          or has_from(@suspects, old @suspects.size, @links[other].target)
+      }
+    }
+
+    decreases @links_left(link)
+
+    @links_visited += 1
+    @note_loss(link)
+    link = @links[link].next_out
+  }
 }
 
 // Looks for a link that lets a node keep its mark, so that nothing beyond it has to be traced.
@@ -100,10 +198,18 @@ fn Graph.unmark_unsponsored(edit self) {
 // carries on around the ring from where the last one stopped, so all of a node's searches in one
 // trace go around at most twice.
 fn Graph.find_sponsor(edit self, node: NodeIndex) -> Bool {
+  proved require @is_whole() and @unjoined.is_empty() and @is_marked(node)
+  claim @is_whole() and @has_links_of(old self) and @has_marks_of(old self)
+  claim every at, other in @nodes { at == node or other.sponsor == (old @nodes)[at].sponsor }
+  claim if result { @is_sponsored(node) }
+
   first = @nodes[node].sponsor
   if first == no_link { return false }
   var link = first, from_the_back = first
   loop {
+    invariant @leads_to(link, node) and from_the_back < @links.size
+    decreases @ring_left(link, first)
+
     @links_visited += 1
     if @can_sponsor(link) { break }
 
@@ -128,10 +234,25 @@ fn Graph.can_sponsor(self, link: LinkIndex) -> Bool {
 }
 
 fn Graph.offer_best_link(edit self, node: NodeIndex) {
+  proved require @is_whole() and @is_upheld(0) and @unjoined.is_empty() and node < @nodes.size
+  claim @is_whole() and @is_upheld(0) and @has_only_raised(old self)
+  claim every link in 0..@links.size {
+    if @leads_to(link, node) { @is_offered(link) }
+  }
+
   first = @nodes[node].sponsor
   if first == no_link { return }
   var best = first, link = @links[first].next_in
   while link != first {
+    invariant @leads_to(link, node) and @leads_to(best, node)
+    invariant every other in 0..@links.size {
+      if @leads_to(other, node) and (other == first or @is_between(first, other, link)) {
+        @delivers(other) <= @delivers(best)
+      }
+    }
+
+    decreases if link == first { 0 } else { @ring_left(link, first) }
+
     @links_visited += 1
     if @delivered(link) > @delivered(best) { best = link }
     link = @links[link].next_in
@@ -141,8 +262,25 @@ fn Graph.offer_best_link(edit self, node: NodeIndex) {
 }
 
 fn Graph.scan(edit self, node: NodeIndex) {
+  proved require @is_whole() and @is_upheld(0) and node < @nodes.size
+  claim @is_whole() and @is_upheld(0) and @has_only_raised(old self)
+  claim every link in 0..@links.size {
+    if @leads_from(link, node) { @is_offered(link) }
+  }
+
+  claim @nodes[node].priority == (old @nodes)[node].priority
+
   var link = @nodes[node].first_out
   while link != no_link {
+    invariant @is_whole() and @is_upheld(0) and @has_only_raised(old self)
+    invariant @nodes[node].priority == (old @nodes)[node].priority
+    invariant link == no_link or @leads_from(link, node)
+    invariant every other in 0..@links.size {
+      if @leads_from(other, node) { @is_listed_from(link, other) or @is_offered(other) }
+    }
+
+    decreases @links_left(link)
+
     @offer(link)
     link = @links[link].next_out
   }
@@ -150,6 +288,11 @@ fn Graph.scan(edit self, node: NodeIndex) {
 
 // Makes a link its target's sponsor, if it delivers more than the target has.
 fn Graph.offer(edit self, link: LinkIndex) {
+  proved require @is_whole() and @is_upheld(0) and link < @links.size
+  claim @is_whole() and @is_upheld(0) and @has_only_raised(old self)
+  claim @nodes[@links[link].target].priority >= (old self).delivers(link)
+  claim @nodes[@links[link].owner].priority == (old @nodes)[@links[link].owner].priority
+
   @links_visited += 1
   priority = @delivered(link)
   Edge { owner, target, .. } = @links[link]

@@ -11,7 +11,7 @@
 
 pub module
 
-part backlog, steps
+part backlog, rules, steps
 
 import ./graph { Graph, LinkIndex, NodeIndex, top_priority }
 import ./scheduler { Scheduler, Turn }
@@ -57,12 +57,24 @@ pub unique type Collector<Work: Owned, Value: Owned> {
   scouts: Scouts = Scouts.new(),
   // The canceled tasks whose cleanups haven't run yet.
   to_clean_up: Deque<Work>,
-  is_in_step: Bool = false,
+  // The task whose step has its state, or else the root.
+  running: NodeIndex = graph.root,
   created: Int = 0,
   finished: Int = 0,
   canceled: Int = 0,
   reclaimed: Int = 0,
+  history: ProofOnly<History> = proof_only(History { spawned: 0, cleaned_up: 0 }),
 }
+  claim @graph.is_ready() and @backlog.fits(@graph)
+  // No task is left in a slot that has been freed.
+  claim every at, node in @graph.nodes {
+    if node.item.content is :work(_) { node.priority > 0 and at != graph.root and at != @running }
+  }
+  claim @graph.is_marked(@running)
+  // Each task that was ever spawned is unfinished, or has finished, or has been canceled.
+  claim @history.spawned == @count_unfinished() + @finished + @canceled
+  // Each canceled task has had its cleanup started, or is waiting for that, and no other task is.
+  claim @canceled == @history.cleaned_up + @to_clean_up.size
 
 // The root is nobody's to name, so this link and its target never find anything.
 const dead_link = Link {
@@ -104,6 +116,7 @@ pub fn Collector.spawn(
   if not @has(owner) {
     @to_clean_up.push_back(work)
     @canceled += 1
+    @history = proof_only(History { ..@history, spawned: @history.spawned + 1 })
     return @discard_newborn()
   }
 
@@ -155,17 +168,39 @@ pub fn Collector.unlink(edit self, link: Link) -> ignorable Bool {
 // If a cleanup fails, it isn't tried again, and the next call runs those that are left.
 pub fn Collector.collect<Work: Owned, Value: Owned, E>(edit self, clean_up: fn(take Work) fails E)
     fails E {
-  require not @is_in_step, "a step can't call collect or run"
+  require @running == graph.root, "a step can't call collect or run"
 
+  // These hold even if a cleanup fails.
+  claim @has_priorities_from(old self) and @keeps_survivors_of(old self)
+  claim not @graph.needs_trace()
+  claim if succeeds { @to_clean_up.is_empty() }
+
+  proof if not @graph.needs_trace() { @graph.needs_no_trace() }
   if @graph.needs_trace() { @trace() }
-  while @to_clean_up.pop_front() is some(work) { clean_up(work) }
+  prove @graph.has_best_marks((old @graph).links)
+  while @to_clean_up.pop_front() is some(work) {
+    invariant @canceled == @history.cleaned_up + @to_clean_up.size
+
+    @history = proof_only(History { ..@history, cleaned_up: @history.cleaned_up + 1 })
+    clean_up(work)
+  }
 }
 
 fn Collector.trace(edit self) {
+  proved require @running == graph.root
+  claim @graph.has_best_marks((old @graph).links) and not @graph.needs_trace()
+  claim @keeps_survivors_of(old self) and @will_clean_up_after(old self)
+
   @catch_up_for_trace()
+  spec caught_up = self
   var has_moved_a_task = false
   @graph.start_trace()
   while @graph.mark_next() is some((node, priority)) {
+    invariant @graph.is_marking() and @is_retracing(caught_up) and @backlog.fits(@graph)
+    invariant @backlog.tasks.is_empty() or not @graph.may_free()
+    decreases @graph.marking_left()
+
+    spec marked = @graph
     edit turn = @graph.item(node).turn
     if not turn.is_queued() {
       turn.note_sleeper(priority)
@@ -179,10 +214,32 @@ fn Collector.trace(edit self) {
         @backlog.tasks.push(node)
       }
     }
+
+    proof @graph.stays_marking(marked)
   }
 
   @graph.start_sweep()
+  proof @graph.settled_marks_are_best(old @graph)
+  spec settled = @graph
   while @graph.free_next() is some(node) {
+    invariant @graph.is_sweeping() and @backlog.fits(@graph)
+    invariant @backlog.tasks.is_empty() or not @graph.may_free()
+    invariant @keeps_survivors_of(old self) and @will_clean_up_after(old self)
+    invariant every at, each in @graph.nodes {
+      each.priority == settled.nodes[at].priority
+        and if @graph.is_in_use(at) {
+          identical(each.item.content, (old @graph).nodes[at].item.content)
+        } else {
+          each.item.content is not :work(_)
+        }
+    }
+
+    invariant @history.spawned == @count_unfinished() + @finished + @canceled
+    invariant @canceled == @history.cleaned_up + @to_clean_up.size
+    decreases @graph.sweeping_left()
+
+    spec freed = @graph
+    prove @history.spawned == count_tasks(freed.nodes) + @finished + @canceled
     @reclaimed += 1
     edit item = @graph.item(node)
     if replace(edit item.content, :nothing) is :work(work) {
@@ -190,6 +247,9 @@ fn Collector.trace(edit self) {
       @to_clean_up.push_back(work)
       @canceled += 1
     }
+
+    proof @graph.stays_sweeping(freed)
+    proof one_task_differs(@graph.nodes, freed.nodes, node)
   }
 
   if has_moved_a_task { @tidy_wheel() }
@@ -198,7 +258,13 @@ fn Collector.trace(edit self) {
 // Only new and raised tasks make the wheel grow, so those are what pay for this. It can take as
 // long as there are tasks, which abandoning one search mustn't.
 fn Collector.tidy_wheel(edit self) {
-  @scheduler.tidy((task, place) => @graph.item(task).turn.move_to(place))
+  claim @is_like(old self) and @graph.needs_trace() == (old @graph).needs_trace()
+
+  @scheduler.tidy((task, place) => {
+    invariant @graph.has_all_but_items_of(old @graph) and @has_things_of(old self)
+
+    @graph.item(task).turn.move_to(place)
+  })
 }
 
 // Whether what the Id names hasn't been reclaimed.
@@ -232,8 +298,14 @@ fn Collector.add_node(
   cap: Priority,
   take content: Content<Work, Value>,
 ) -> Link {
+  proved require @graph.is_marked(owner)
+  claim @has(result.target) and @has_things_but(result.target.index, old self)
+
   @created += 1
-  @link_at(@graph.add_node(owner, cap, Item { content }))
+  @history =
+    proof_only(History { ..@history, spawned: @history.spawned + Int(content is :work(_)) })
+  link = @graph.add_node(owner, cap, Item { content })
+  @link_at(link)
 }
 
 fn Collector.discard_newborn(edit self) -> Link {

@@ -276,6 +276,19 @@ test "a step can't collect, since that could reclaim the task that's running" {
   }) fails tasks.StopReport { .. }
 }
 
+test "a step can't swap its collector for another, which would be given the wrong task" {
+  sim.allow_panics(1)
+  expect tasks.isolated(() => {
+    var collector = Named.new(), other = Named.new(), diary = Diary {}
+    collector.spawn(collector.add_customer(1).search, "fares")
+    other.spawn(other.add_customer(1).search, "seats")
+    diary.run(edit collector, 1, (edit inner, _, _) => {
+      swap(edit inner, edit other)
+      :again
+    })
+  }) fails tasks.StopReport { .. }
+}
+
 test "a result can't keep another's link" {
   sim.allow_panics(1)
   expect tasks.isolated(() => {

@@ -1,0 +1,116 @@
+// The terms that the collector's claims use. None of this is compiled.
+
+part of wanted
+
+// How many times `spawn` has been called, and how many cleanups have been started.
+spec data History { spawned: Int, cleaned_up: Int }
+
+// Whether a chain of links from a waiting customer delivers at least some level to what an Id
+// names.
+pub spec fn Collector.is_wanted_at(self, id: Id, level: Int) -> Bool {
+  @has(id) and graph.is_wanted_at(@graph.links, id.index, level)
+}
+
+// Everything has the highest priority that a chain in `before` delivers, and is gone if none does.
+pub spec fn Collector.has_priorities_from(self, before: Collector<Work, Value>) -> Bool {
+  every id: Id {
+    every level in 1..=255 {
+      (@priority(id) is some(priority) and priority >= level) == before.is_wanted_at(id, level)
+    }
+  }
+}
+
+// What's left has the state or the value that it had, and all its links, and there are no others.
+pub spec fn Collector.keeps_survivors_of(self, before: Collector<Work, Value>) -> Bool {
+  @graph.nodes.size == before.graph.nodes.size
+    and (every at, node in @graph.nodes {
+      was = before.graph.nodes[at]
+      node.priority == 0
+        or node.generation == was.generation and identical(node.item.content, was.item.content)
+    })
+    and @graph.has_lost_only_unmarked_links(before.graph)
+}
+
+// Each task of `before` that's gone is waiting for its cleanup, after those that already were.
+spec fn Collector.will_clean_up_after(self, before: Collector<Work, Value>) -> Bool {
+  waiting = @to_clean_up.items()
+  waited = before.to_clean_up.items()
+  waiting.size >= waited.size
+    and identical(waiting[..waited.size], waited)
+    and every at, node in before.graph.nodes {
+      if node.item.content is :work(work) and not @graph.is_in_use(at) {
+        any place in waited.size..waiting.size { identical(waiting[place], work) }
+      }
+    }
+}
+
+spec fn Collector.is_retracing(self, before: Collector<Work, Value>) -> Bool {
+  @graph.has_links_of(before.graph)
+    and @graph.nodes.size == before.graph.nodes.size
+    and every at, node in @graph.nodes {
+      was = before.graph.nodes[at]
+      node.generation == was.generation
+        and identical(node.item.content, was.item.content)
+        and @graph.is_in_use(at) == (was.priority > 0)
+    }
+}
+
+spec fn Collector.count_unfinished(self) -> Int {
+  count_tasks(@graph.nodes) + Int(@running != graph.root)
+}
+
+spec fn count_tasks<Work: Owned, Value: Owned>(nodes: [graph.Node<Item<Work, Value>>]) -> Int {
+  nodes.count(node => node.item.content is :work(_))
+}
+
+proof fn same_tasks<Work: Owned, Value: Owned>(
+  a: [graph.Node<Item<Work, Value>>],
+  b: [graph.Node<Item<Work, Value>>],
+) {
+  about count_tasks(a), count_tasks(b)
+
+  decreases a.size
+
+  claim if a.size == b.size and every at, node in a {
+    (node.item.content is :work(_)) == (b[at].item.content is :work(_))
+  } {
+    count_tasks(a) == count_tasks(b)
+  }
+
+  if a.size > 0 and b.size > 0 { same_tasks(a[..a.size - 1], b[..b.size - 1]) }
+}
+
+proof fn one_task_differs<Work: Owned, Value: Owned>(
+  a: [graph.Node<Item<Work, Value>>],
+  b: [graph.Node<Item<Work, Value>>],
+  changed: Int,
+) {
+  require a.size == b.size, 0 <= changed < a.size
+  require every at, node in a {
+    at == changed or (node.item.content is :work(_)) == (b[at].item.content is :work(_))
+  }
+
+  claim count_tasks(a) - Int(a[changed].item.content is :work(_))
+    == count_tasks(b) - Int(b[changed].item.content is :work(_))
+
+  same_tasks(a, b.with_item_at(changed, a[changed]))
+}
+
+// The same things are there, with the same priorities and contents.
+pub spec fn Collector.has_things_of(self, before: Collector<Work, Value>) -> Bool {
+  @graph.nodes.size == before.graph.nodes.size and @has_things_but(-1, before)
+}
+
+pub spec fn Collector.has_things_but(self, changed: Int, before: Collector<Work, Value>) -> Bool {
+  @graph.nodes.size >= before.graph.nodes.size and every at, was in before.graph.nodes {
+    node = @graph.nodes[at]
+    node.generation == was.generation
+      and (at == changed
+        or node.priority == was.priority and identical(node.item.content, was.item.content))
+  }
+}
+
+// Nothing has changed but which tasks are queued or asleep.
+pub spec fn Collector.is_like(self, before: Collector<Work, Value>) -> Bool {
+  @has_things_of(before) and @graph.has_links_of(before.graph)
+}
