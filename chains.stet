@@ -27,7 +27,7 @@ pub spec fn Graph.has_best_marks(self, links: [Edge]) -> Bool {
   }
 }
 
-pub proof fn Graph.settled_marks_are_best(self, before: Graph<Item>) {
+internal proof fn Graph.settled_marks_are_best(self, before: Graph<Item>) {
   require @is_ready() or @is_sweeping(), @is_settled(), @has_links_of(before)
   claim @has_best_marks(before.links)
 
@@ -46,7 +46,7 @@ pub proof fn Graph.settled_marks_are_best(self, before: Graph<Item>) {
   }
 }
 
-pub proof fn Graph.needs_no_trace(self) {
+internal proof fn Graph.needs_no_trace(self) {
   require @is_ready(), not @needs_trace()
   claim @has_best_marks(@links)
 

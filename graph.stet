@@ -110,7 +110,7 @@ pub fn Graph.new(take roots_item: Item) -> Graph<Item> {
 pub fn Graph.item(self, node: NodeIndex) -> edit Item { @nodes[node].item }
 
 // Says whether it's worth fetching a node's links before its next step.
-pub fn Graph.expect_reads(edit self, node: NodeIndex, will_read_links: Bool) {
+internal fn Graph.expect_reads(edit self, node: NodeIndex, will_read_links: Bool) {
   proved require @is_ready()
   claim @is_ready() and @has_all_but_flags_of(old self)
 
@@ -128,7 +128,12 @@ pub fn Graph.has_link(self, link: LinkIndex, generation: u32) -> Bool {
 }
 
 // Adds a node, and returns the link that its owner holds it by.
-pub fn Graph.add_node(edit self, owner: NodeIndex, cap: Priority, take item: Item) -> LinkIndex {
+internal fn Graph.add_node(
+  edit self,
+  owner: NodeIndex,
+  cap: Priority,
+  take item: Item,
+) -> LinkIndex {
   proved require @is_ready() and @is_marked(owner)
   claim @is_ready() and @has_links_but(result, old self)
   claim not (old self).is_live(result) and @leads_from(result, owner) and @links[result].cap == cap
@@ -152,7 +157,12 @@ pub fn Graph.add_node(edit self, owner: NodeIndex, cap: Priority, take item: Ite
   link
 }
 
-pub fn Graph.add_link(edit self, owner: NodeIndex, target: NodeIndex, cap: Priority) -> LinkIndex {
+internal fn Graph.add_link(
+  edit self,
+  owner: NodeIndex,
+  target: NodeIndex,
+  cap: Priority,
+) -> LinkIndex {
   proved require @is_ready() and @is_marked(owner) and @is_marked(target) and target != root
   claim @is_ready() and @has_marks_of(old self) and @has_links_but(result, old self)
   claim not (old self).is_live(result) and @leads_from(result, owner) and @leads_to(result, target)
@@ -174,7 +184,7 @@ pub fn Graph.add_link(edit self, owner: NodeIndex, target: NodeIndex, cap: Prior
   link
 }
 
-pub fn Graph.set_cap(edit self, link: LinkIndex, cap: Priority) {
+internal fn Graph.set_cap(edit self, link: LinkIndex, cap: Priority) {
   proved require @is_ready() and @is_live(link)
   claim @is_ready() and @has_marks_of(old self) and @has_links_but(link, old self)
   claim @links[link].is_like(Edge { ..(old @links)[link], cap })
@@ -184,7 +194,7 @@ pub fn Graph.set_cap(edit self, link: LinkIndex, cap: Priority) {
   @note_offer(link)
 }
 
-pub fn Graph.remove_link(edit self, link: LinkIndex) {
+internal fn Graph.remove_link(edit self, link: LinkIndex) {
   proved require @is_ready() and @is_live(link)
   claim @is_ready() and @has_marks_of(old self) and @has_links_but(link, old self)
   claim not @is_live(link) and @links.size == old @links.size
@@ -195,7 +205,7 @@ pub fn Graph.remove_link(edit self, link: LinkIndex) {
 }
 
 // A flag lets an owner pick out some of its links. A trace ignores it.
-pub fn Graph.flag(edit self, link: LinkIndex) {
+internal fn Graph.flag(edit self, link: LinkIndex) {
   proved require @is_ready() and @is_live(link)
   claim @is_ready() and @has_all_but_flags_of(old self)
 
@@ -207,7 +217,7 @@ pub fn Graph.is_flagged(self, link: LinkIndex) -> Bool {
   stamp != blank and stamp == @nodes[owner].stamp
 }
 
-pub fn Graph.clear_flags(edit self, owner: NodeIndex) {
+internal fn Graph.clear_flags(edit self, owner: NodeIndex) {
   proved require @is_ready() and owner < @nodes.size
   claim @is_ready() and @has_all_but_flags_of(old self)
 
@@ -233,7 +243,7 @@ fn Graph.erase_stamps(edit self, owner: NodeIndex) {
 }
 
 // Removes an owner's links, apart from the flagged ones, which lose their flags.
-pub fn Graph.remove_unflagged_links(edit self, owner: NodeIndex) {
+internal fn Graph.remove_unflagged_links(edit self, owner: NodeIndex) {
   proved require @is_ready() and owner < @nodes.size
   claim @is_ready() and @has_marks_of(old self) and @has_lost_only_links_from(owner, old self)
 
@@ -386,7 +396,7 @@ fn Graph.join_target(edit self, link: LinkIndex) {
 }
 
 // Call this before you follow or change a ring.
-pub fn Graph.close_rings(edit self) {
+internal fn Graph.close_rings(edit self) {
   proved require @is_sound()
   claim @is_sound() and @unjoined.is_empty() and @has_links_of(old self)
   claim if (old self).is_ready() { @is_ready() }

@@ -64,7 +64,7 @@ pub spec fn Graph.has_all_but_items_of(self, before: Graph<Item>) -> Bool {
     }
 }
 
-pub proof fn Graph.stays_ready(self, before: Graph<Item>) {
+internal proof fn Graph.stays_ready(self, before: Graph<Item>) {
   about @is_ready(), before.is_ready()
   claim if before.is_ready() and @has_all_but_items_of(before) { @is_ready() }
 
@@ -72,7 +72,7 @@ pub proof fn Graph.stays_ready(self, before: Graph<Item>) {
   unfold before.is_ready()
 }
 
-pub proof fn Graph.stays_marking(self, before: Graph<Item>) {
+internal proof fn Graph.stays_marking(self, before: Graph<Item>) {
   require before.is_marking(), @has_all_but_items_of(before)
   claim @is_marking() and @marking_left() == before.marking_left()
 
@@ -80,7 +80,7 @@ pub proof fn Graph.stays_marking(self, before: Graph<Item>) {
   unfold before.is_marking()
 }
 
-pub proof fn Graph.stays_sweeping(self, before: Graph<Item>) {
+internal proof fn Graph.stays_sweeping(self, before: Graph<Item>) {
   require before.is_sweeping(), @has_all_but_items_of(before)
   claim @is_sweeping()
 

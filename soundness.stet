@@ -120,7 +120,7 @@ pub spec fn Graph.ring_left(self, link: Int, first: Int) -> Int {
 
 pub spec fn Graph.has_closed_rings(self) -> Bool { @unjoined.is_empty() }
 
-pub proof fn Graph.can_go_around(self, link: Int, first: Int) {
+internal proof fn Graph.can_go_around(self, link: Int, first: Int) {
   require @is_ready(), @has_closed_rings(), @is_live(first), @leads_to(link, @links[first].target)
 
   spec next = @links[link].next_in

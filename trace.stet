@@ -15,7 +15,7 @@ pub fn Graph.needs_trace(self) -> Bool { (@suspects.size | @offers.size) != 0 }
 
 // Whether the next trace will free nothing, and only mark nodes that have no links of their own and
 // whose items pass a test.
-pub fn Graph.only_raises_leaves(self, passes: fn(Item) -> Bool) -> Bool {
+internal fn Graph.only_raises_leaves(self, passes: fn(Item) -> Bool) -> Bool {
   proved require @is_ready()
   claim if result { not @may_free() }
 
@@ -25,7 +25,7 @@ pub fn Graph.only_raises_leaves(self, passes: fn(Item) -> Bool) -> Bool {
   })
 }
 
-pub fn Graph.start_trace(edit self) {
+internal fn Graph.start_trace(edit self) {
   proved require @is_ready()
   claim @is_marking() and @is_retracing(old self)
   claim if @may_free() { (old self).may_free() }
@@ -54,7 +54,7 @@ pub fn Graph.start_trace(edit self) {
 }
 
 // Returns a node that this trace has marked, and its priority, or none if there are no more.
-pub inline fn Graph.mark_next(edit self) -> (NodeIndex, Priority)? {
+internal inline fn Graph.mark_next(edit self) -> (NodeIndex, Priority)? {
   proved require @is_marking()
   claim @is_marking() and @is_retracing(old self)
   claim if result is some((node, priority)) {
@@ -84,7 +84,7 @@ pub inline fn Graph.mark_next(edit self) -> (NodeIndex, Priority)? {
   none
 }
 
-pub fn Graph.start_sweep(edit self) {
+internal fn Graph.start_sweep(edit self) {
   proved require @is_marking() and @has_nothing_to_scan()
   claim @is_sweeping() and @is_retracing(old self) and @is_settled()
   claim if @may_free() { (old self).may_free() }
@@ -93,7 +93,7 @@ pub fn Graph.start_sweep(edit self) {
 }
 
 // Frees a node that's unreached, and returns it with its item untouched. None ends the trace.
-pub inline fn Graph.free_next(edit self) -> NodeIndex? {
+internal inline fn Graph.free_next(edit self) -> NodeIndex? {
   proved require @is_sweeping()
   claim @has_items_of(old self)
   claim every at, node in @nodes { node.priority == (old @nodes)[at].priority }

@@ -40,7 +40,7 @@ pub fn Vacancies.top(self) -> u32? {
 }
 
 // Takes the top slot, given what it holds.
-pub inline fn Vacancies.pop(edit self, held: u32) {
+internal inline fn Vacancies.pop(edit self, held: u32) {
   require @size > 0
   proved require held == held_at(@stack, @size - 1)
   claim @stack == (old @stack)[..old @size - 1]
