@@ -6,6 +6,8 @@
 //
 // A trace never looks here, so being runnable keeps nothing alive.
 
+part fairness
+
 import ./graph { NodeIndex, Priority }
 import ./wheel { Place, Wheel, block_size, nowhere }
 
@@ -46,21 +48,15 @@ pub fn Turn.is_queued(self) -> Bool { @block != 0 }
 // Queues a task for the tick when it will have earned a step. A new priority changes how fast it
 // earns, and not what it has earned so far.
 pub inline fn Scheduler.enqueue(edit self, task: NodeIndex, edit turn: Turn, priority: Priority) {
-  turn.start_over_if_needed(@phase)
-  if priority != turn.pace.priority { turn.pace.change(priority, @phase) }
-  turn.move_to(@wheel.push(task, @wheel.spoke +% turn.pace.ticks_to_wait(@phase)))
+  wait = turn.start_wait(priority, @phase)
+  turn.move_to(@wheel.push(task, @wheel.spoke +% wait))
 }
 
 // Changes the priority of a task that's queued, which only ever moves it earlier. If it does, this
 // takes it off the wheel and returns true, and it has to be queued again on the same tick.
 pub fn Scheduler.change_priority(edit self, edit turn: Turn, priority: Priority) -> Bool {
-  if priority != turn.pace.priority { turn.pace.change(priority, @phase) }
-  wait = turn.pace.ticks_to_wait(@phase)
   ticks_left = @wheel.spoke_at(turn.place()) -% @wheel.spoke
-
-  // A task that's due now has earned its step or not, and `wait` is for the one after.
-  if ticks_left > 0 { turn.must_start_over = ticks_left < wait }
-  if ticks_left <= wait { return false }
+  if not turn.moves_earlier(priority, @phase, ticks_left) { return false }
   @remove(edit turn)
   true
 }
@@ -114,6 +110,23 @@ pub fn Turn.move_to(edit self, place: Place) {
 
 fn Turn.place(self) -> Place { Int(@block) * block_size + @offset }
 
+// Returns how many ticks the task has to wait.
+inline fn Turn.start_wait(edit self, priority: Priority, phase: Phase) -> u8 {
+  @start_over_if_needed(phase)
+  if priority != @pace.priority { @pace.change(priority, phase) }
+  @pace.ticks_to_wait(phase)
+}
+
+// Gives a waiting task a priority, and returns whether it now earns a step before it's due.
+inline fn Turn.moves_earlier(edit self, priority: Priority, phase: Phase, ticks_left: u8) -> Bool {
+  if priority != @pace.priority { @pace.change(priority, phase) }
+  wait = @pace.ticks_to_wait(phase)
+
+  // A task that's due now has earned its step or not, and `wait` is for the one after.
+  if ticks_left > 0 { @must_start_over = ticks_left < wait }
+  ticks_left > wait
+}
+
 fn Turn.start_over_if_needed(edit self, phase: Phase) {
   if not @must_start_over { return }
   @must_start_over = false
@@ -141,6 +154,7 @@ fn Pace.credit_at(self, phase: Phase) -> Credit {
 // How long it is until the task earns another step.
 fn Pace.ticks_to_wait(self, phase: Phase) -> u8 {
   claim result >= 1
+  claim @credit_at(phase) + (result - 1) * @priority < 255 <= @credit_at(phase) + result * @priority
   claim @steps_earned(phase + result) == @steps_earned(phase) + 1
   claim @steps_earned(phase + result - 1) == @steps_earned(phase)
 
