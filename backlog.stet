@@ -51,6 +51,8 @@ fn Collector.wake_waiters_later(edit self, task: NodeIndex) {
 
 fn Collector.catch_up(edit self) {
   claim @is_like(old self) and @backlog.tasks.is_empty()
+  claim @scheduler.is_batch_over() == (old @scheduler).is_batch_over()
+  claim if (old @backlog).tasks.is_empty() { identical(@scheduler, old @scheduler) }
 
   if not @backlog.finished.is_empty() { @graph.close_rings() }
   for batch in @backlog.finished.chunks(graph.batch_size) { @graph.prefetch_rings(batch) }
@@ -59,6 +61,7 @@ fn Collector.catch_up(edit self) {
   for at in 0..@backlog.tasks.size {
     invariant @is_like(old self)
       and woken == @backlog.tasks[..at].count(task => task == next_waiters)
+    invariant at > 0 or identical(@scheduler, old @scheduler)
     invariant @backlog.rings.is_empty() or @graph.has_closed_rings()
 
     task = @backlog.tasks[at]

@@ -22,6 +22,8 @@ pub spec fn Buckets.has(self, node: Int, priority: Int) -> Bool {
     }
 }
 
+pub spec fn Buckets.is_started(self) -> Bool { not @buckets.is_empty() }
+
 pub spec fn Buckets.count(self) -> Int {
   opaque
 
@@ -55,7 +57,7 @@ pub fn Buckets.push(edit self, node: u32, priority: u8) {
 // so chains of sponsors are short, and the loss of one link puts few nodes in doubt.
 pub fn Buckets.pop(edit self) -> (u32, u8)? {
   claim if result is some((node, priority)) {
-    (old self).has(node, priority) and @count() == (old self).count() - 1
+    @is_started() and (old self).has(node, priority) and @count() == (old self).count() - 1
   }
 
   claim every other: u32 {
@@ -84,7 +86,8 @@ pub fn Buckets.pop(edit self) -> (u32, u8)? {
 }
 
 // The nodes of one priority, in the order that they'll come out.
-pub fn Buckets.upcoming(self, priority: u8) -> [u32] {
+internal fn Buckets.upcoming(self, priority: u8) -> [u32] {
+  proved require @is_started()
   claim every node in result { @has(node, priority) }
 
   bucket = @buckets[priority]

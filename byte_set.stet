@@ -39,12 +39,26 @@ pub fn ByteSet.highest(self) -> u8? {
 // Returns the first member from `start` upward, carrying on from 0 after 255.
 pub fn ByteSet.first_around_from(self, start: u8) -> u8? {
   claim if result is some(found) { @has(found) }
+  claim every byte: u8 {
+    if @has(byte) { result is some(found) and found -% start <= byte -% start }
+  }
 
   var word = Int(start / 64), bits = @words[start / 64] & ~(bit_of(start) - 1)
 
   // The fifth pass is for the members of the first word that are below start.
-  for _ in 0..5 {
-    invariant 0 <= word < 4 and bits & @words[word] == bits
+  for _pass in 0..5 {
+    invariant word == (start / 64 + _pass) % 4 and bits & @words[word] == bits
+    invariant _pass == 0 or bits == @words[word]
+    invariant every byte: u8 {
+      if @has(byte) {
+        ahead = Int(byte -% start) + start % 64
+        ahead >= _pass * 64 and (ahead >= _pass * 64 + 64 or has_bit(bits, byte % 64))
+      }
+    }
+
+    invariant every bit in 0..64 {
+      if _pass == 0 and has_bit(bits, bit) { bit >= start % 64 }
+    }
 
     if bits != 0 { return u8(word * 64 + Int(bits.trailing_zeros())) }
     word = (word + 1) % 4

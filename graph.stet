@@ -8,6 +8,7 @@
 part chains, marks, prefetch, soundness, trace
 
 import ./buckets { Buckets }
+import ./counters { increment }
 import ./ranks { Ranks }
 import ./vacancies { Vacancies }
 
@@ -57,6 +58,14 @@ pub data Node<Item: Owned> {
   // Only guides prefetching.
   will_read_links: Bool = false,
   item: Item,
+}
+
+fn Node.depth_below(self) -> Int {
+  claim result == @depth + 1
+
+  var depth = @depth
+  increment(edit depth)
+  depth
 }
 
 pub data Edge {
@@ -111,7 +120,7 @@ pub fn Graph.item(self, node: NodeIndex) -> edit Item { @nodes[node].item }
 
 // Says whether it's worth fetching a node's links before its next step.
 internal fn Graph.expect_reads(edit self, node: NodeIndex, will_read_links: Bool) {
-  proved require @is_ready()
+  proved require @is_ready() and node < @nodes.size
   claim @is_ready() and @has_all_but_flags_of(old self)
 
   @nodes[node].will_read_links = will_read_links
@@ -141,7 +150,7 @@ internal fn Graph.add_node(
   claim identical(@nodes[@links[result].target].item, old item)
 
   priority = min(@nodes[owner].priority, cap)
-  depth = @nodes[owner].depth + 1
+  depth = @nodes[owner].depth_below()
   link = @take_link_slot()
   target = if @take_vacant_node() is some(vacant) {
     generation = @nodes[vacant].generation
@@ -212,7 +221,9 @@ internal fn Graph.flag(edit self, link: LinkIndex) {
   @links[link].stamp = @nodes[@links[link].owner].stamp
 }
 
-pub fn Graph.is_flagged(self, link: LinkIndex) -> Bool {
+internal fn Graph.is_flagged(self, link: LinkIndex) -> Bool {
+  proved require @is_in_range() and link < @links.size
+
   Edge { owner, stamp, .. } = @links[link]
   stamp != blank and stamp == @nodes[owner].stamp
 }
@@ -263,11 +274,15 @@ internal fn Graph.remove_unflagged_links(edit self, owner: NodeIndex) {
 
 // The priority that a link passes to its target.
 fn Graph.delivered(self, link: LinkIndex) -> u8 {
+  proved require @is_in_range() and link < @links.size
+
   edge = @links[link]
   min(@nodes[edge.owner].priority, edge.cap)
 }
 
 fn Graph.note_offer(edit self, link: LinkIndex) {
+  proved require @is_in_range() and link < @links.size
+
   if @delivered(link) > @nodes[@links[link].target].priority { @offers.push(link) }
 }
 
@@ -291,7 +306,13 @@ fn Graph.free_node(edit self, node: NodeIndex) {
     invariant @is_settled()
     decreases @links_left(@nodes[node].first_out)
 
-    @free_link(@nodes[node].first_out)
+    link = @nodes[node].first_out
+    prove every other in 0..@links.size {
+      if @leads_from(other, node) and other != link { @links_left(other) < @links_left(link) }
+    }
+
+    @free_link(link)
+    prove @nodes[node].first_out == no_link or @leads_from(@nodes[node].first_out, node)
   }
 
   @nodes[node].generation += 1
@@ -345,10 +366,12 @@ inline fn Graph.take_link_slot(edit self) -> LinkIndex {
 }
 
 fn push_slot<T>(edit slots: List<T>, take slot: T) -> u32 {
-  index = u32.of(slots.size) else panic("a collector has room for 2^32 nodes and 2^32 links")
+  index = u32.of(slots.size) else out_of_slots()
   slots.push(slot)
   index
 }
+
+pub fn out_of_slots() -> never { panic("a collector has room for 2^32 nodes and 2^32 links") }
 
 fn Graph.join_owner(edit self, link: LinkIndex) {
   next = replace(edit @nodes[@links[link].owner].first_out, link)

@@ -11,9 +11,7 @@ pub spec fn Graph.is_ready(self) -> Bool {
 
   claim if result {
     @is_marked(root)
-      and @nodes.size <= 1 << 32
-      and @links.size <= 1 << 32
-      and not @is_live(no_link)
+      and @is_in_range()
       and (every node in 0..@nodes.size { @is_in_use(node) == @is_marked(node) })
       and (every node in @nodes { node.sponsor == no_link or @is_live(node.sponsor) })
       and every edge in @links {

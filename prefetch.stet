@@ -17,9 +17,16 @@ const nodes_in_cache = 2000
 // The part of a list that's still to be fetched.
 type Span { front: LinkIndex = no_link, back: LinkIndex = no_link }
 
+spec fn Graph.has_spans(self, spans: [Span]) -> Bool {
+  every span in spans { span.front < @links.size and span.back < @links.size }
+}
+
 // A small trace fetches here all that its later passes need. Along a chain there's only one link to
 // ask for at a time, so nothing could overlap.
 fn Graph.prefetch_suspects(self, suspects: [NodeIndex]) {
+  proved require @is_in_range() and suspects.size > 0
+  proved require every node in suspects { node < @nodes.size }
+
   if suspects.size > 1 { @prefetch_rings(suspects) }
   if suspects.size > 1 or @links[@nodes[suspects[0]].first_out].next_out != no_link {
     @prefetch_lists(suspects, with_neighbors: @unmarked.size <= nodes_in_cache)
@@ -29,16 +36,27 @@ fn Graph.prefetch_suspects(self, suspects: [NodeIndex]) {
 // Fetches the links that lead from the first batch of some nodes, and their targets. A link's
 // neighbors in its target's ring are needed to free it.
 fn Graph.prefetch_lists(self, owners: [NodeIndex], with_neighbors: Bool = false) {
+  proved require @is_in_range() and every node in owners { node < @nodes.size }
+
   if @nodes.size <= nodes_in_cache { return }
   var spans = [Span {}; batch_size], count = 0
   for owner in owners.first_items(batch_size) {
+    invariant @has_spans(spans)
+
     spans[count].front = @nodes[owner].first_out
     @links.prefetch(spans[count].front)
     count += Int(spans[count].front != no_link)
   }
 
-  for edit span in spans[..count] { span.back = @links[span.front].previous_out }
+  for at in 0..count {
+    invariant @has_spans(spans)
+
+    spans[at].back = @links[spans[at].front].previous_out
+  }
+
   @walk_inward(edit spans[..count], link => {
+    invariant @has_spans(spans)
+
     edge = @links[link]
     @nodes.prefetch(edge.target)
     if with_neighbors {
@@ -51,10 +69,14 @@ fn Graph.prefetch_lists(self, owners: [NodeIndex], with_neighbors: Bool = false)
 }
 
 // Fetches the links that lead to the first batch of some nodes, and their owners.
-pub fn Graph.prefetch_rings(self, targets: [NodeIndex]) {
+internal fn Graph.prefetch_rings(self, targets: [NodeIndex]) {
+  proved require @is_in_range() and every node in targets { node < @nodes.size }
+
   if @nodes.size <= nodes_in_cache { return }
   var spans = [Span {}; batch_size], count = 0
   for target in targets.first_items(batch_size) {
+    invariant @has_spans(spans)
+
     sponsor = @nodes[target].sponsor
     Edge { owner, next_in, previous_in, .. } = @links[sponsor]
     @nodes.prefetch(owner)
@@ -63,6 +85,8 @@ pub fn Graph.prefetch_rings(self, targets: [NodeIndex]) {
   }
 
   @walk_inward(edit spans[..count], link => {
+    invariant @has_spans(spans)
+
     edge = @links[link]
     @nodes.prefetch(edge.owner)
     (edge.next_in, edge.previous_in)

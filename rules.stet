@@ -55,6 +55,14 @@ spec fn Collector.is_retracing(self, before: Collector<Work, Value>) -> Bool {
     }
 }
 
+// The scheduler names only nodes that exist, and their turns name only its places.
+spec fn fits<Work: Owned, Value: Owned>(
+  scheduler: Scheduler,
+  nodes: [graph.Node<Item<Work, Value>>],
+) -> Bool {
+  scheduler.highest_task() < nodes.size and every node in nodes { scheduler.knows(node.item.turn) }
+}
+
 spec fn Collector.count_unfinished(self) -> Int {
   count_tasks(@graph.nodes) + Int(@running != graph.root)
 }

@@ -9,7 +9,7 @@
 part fairness
 
 import ./graph { NodeIndex, Priority }
-import ./wheel { Place, Wheel, block_size, nowhere }
+import ./wheel { Move, Place, Wheel, block_size, nowhere }
 
 const round = 255
 
@@ -37,8 +37,22 @@ pub type Turn {
 // The wheel has one spoke more than the longest wait, so nothing joins the queue that's being
 // served.
 pub type Scheduler { wheel: Wheel = Wheel.new(), phase: Phase = 0 }
+  claim @wheel.is_valid()
 
-pub fn Scheduler.new() -> Scheduler { Scheduler {} }
+// The rest of a Turn can be anything.
+pub spec fn Scheduler.knows(self, turn: Turn) -> Bool { turn.place() < @room() }
+
+pub spec fn Scheduler.room(self) -> Int { @wheel.room() }
+pub spec fn Scheduler.highest_task(self) -> NodeIndex { @wheel.highest_task }
+pub spec fn Scheduler.places_left(self) -> Int { @wheel.places_left() }
+pub spec fn Scheduler.is_batch_over(self) -> Bool { @wheel.is_batch_over() }
+pub spec fn Scheduler.is_batch_new(self) -> Bool { @wheel.is_batch_new() }
+
+pub fn Scheduler.new() -> Scheduler {
+  claim result.highest_task() == graph.root and result.room() > 0
+
+  Scheduler {}
+}
 
 // The turn of a new task, which isn't queued yet.
 pub fn Turn.new(priority: Priority) -> Turn { Turn { pace: Pace { priority } } }
@@ -48,13 +62,20 @@ pub fn Turn.is_queued(self) -> Bool { @block != 0 }
 // Queues a task for the tick when it will have earned a step. A new priority changes how fast it
 // earns, and not what it has earned so far.
 pub inline fn Scheduler.enqueue(edit self, task: NodeIndex, edit turn: Turn, priority: Priority) {
+  claim @knows(turn) and @room() >= (old self).room()
+  claim @highest_task() == max((old self).highest_task(), task)
+  claim @is_batch_over() == (old self).is_batch_over()
+
   wait = turn.start_wait(priority, @phase)
   turn.move_to(@wheel.push(task, @wheel.spoke +% wait))
 }
 
 // Changes the priority of a task that's queued, which only ever moves it earlier. If it does, this
 // takes it off the wheel and returns true, and it has to be queued again on the same tick.
-pub fn Scheduler.change_priority(edit self, edit turn: Turn, priority: Priority) -> Bool {
+internal fn Scheduler.change_priority(edit self, edit turn: Turn, priority: Priority) -> Bool {
+  proved require @knows(turn)
+  claim @knows(turn) and @room() == (old self).room()
+
   ticks_left = @wheel.spoke_at(turn.place()) -% @wheel.spoke
   if not turn.moves_earlier(priority, @phase, ticks_left) { return false }
   @remove(edit turn)
@@ -69,16 +90,26 @@ pub fn Turn.note_sleeper(edit self, priority: Priority) {
 }
 
 // Takes a task off the wheel, if it's there.
-pub fn Scheduler.remove(edit self, edit turn: Turn) {
+internal fn Scheduler.remove(edit self, edit turn: Turn) {
+  proved require @knows(turn)
+  claim @knows(turn) and @room() == (old self).room()
+
   if not turn.is_queued() { return }
   @wheel.remove(turn.place())
   turn.move_to(nowhere)
   turn.must_start_over = false
 }
 
-// Frees the room that removed tasks have left, if there's much of it. `moved` has to pass each
-// place to that task's `move_to`.
-pub fn Scheduler.tidy(edit self, moved: fn(NodeIndex, Place)) { @wheel.tidy(moved) }
+// Whether removed tasks have left much room, which `tidy` would free.
+pub fn Scheduler.is_untidy(self) -> Bool { @wheel.is_untidy() }
+
+// Pass each place that this returns to that task's `move_to`.
+pub fn Scheduler.tidy(edit self) -> List<Move> {
+  claim @room() >= (old self).room() and @highest_task() == (old self).highest_task()
+  claim every move in result { move.task <= @highest_task() and move.place < @room() }
+
+  @wheel.close_gaps()
+}
 
 // Takes the task that's due next off the wheel. Pass its turn to `begin`. Tasks come in batches,
 // and if this one is over, call `advance`. `fetch` is told of tasks that will probably run soon.
@@ -88,7 +119,13 @@ pub inline fn Scheduler.pop(edit self, fetch: fn(NodeIndex)) -> NodeIndex? { @wh
 pub fn Scheduler.may_turn(self) -> Bool { @wheel.is_block_over() }
 
 // Starts the next batch. Returns false if no task is queued.
-pub fn Scheduler.advance(edit self) -> Bool {
+internal fn Scheduler.advance(edit self) -> Bool {
+  proved require @is_batch_over()
+  claim @room() == (old self).room()
+  claim if result {
+    @is_batch_new() and @places_left() < (old self).places_left()
+  }
+
   ticks = @wheel.advance() else return false
   if ticks > 0 { @phase = (@phase + Int(ticks)) % round }
   true
@@ -101,7 +138,13 @@ pub fn Scheduler.begin(self, edit turn: Turn) {
 }
 
 // A guess at a later batch, which is only good for prefetching.
-pub fn Scheduler.upcoming(self, batches: Int) -> [NodeIndex] { @wheel.upcoming(batches) }
+internal fn Scheduler.upcoming(self, batches: Int) -> [NodeIndex] {
+  require 0 <= batches < block_size / wheel.batch_size
+  proved require @is_batch_new()
+  claim result.size <= wheel.batch_size and every task in result { task <= @highest_task() }
+
+  @wheel.upcoming(batches)
+}
 
 pub fn Turn.move_to(edit self, place: Place) {
   @block = u32(place / block_size)

@@ -11,7 +11,8 @@ fn Tasks.schedule(edit self, task: NodeIndex, priority: Priority) {
     @scheduler.enqueue(task, edit @turns[task], priority)
   }
 
-  @scheduler.tidy((moved, place) => @turns[moved].move_to(place))
+  if not @scheduler.is_untidy() { return }
+  for move in @scheduler.tidy() { @turns[move.task].move_to(move.place) }
 }
 
 fn Tasks.note_sleeper(edit self, task: NodeIndex, priority: Priority) {

@@ -14,14 +14,40 @@ type Scout { link: LinkIndex = no_link, links_left: u32 = 0 }
 const most_scouts = reach * batch_size
 
 pub type Scouts { scouts: [Scout; most_scouts] = [Scout {}; most_scouts], count: Size = 0 }
+  // The oldest are first, and no more than a batch of them set out at once.
+  claim @count <= most_scouts
+  claim every at in 0..@count {
+    @scouts[at].links_left >= 1 and @count - at <= (reach + 1 - @scouts[at].links_left) * batch_size
+  }
 
-pub fn Scouts.new() -> Scouts { Scouts {} }
+pub spec fn Scouts.fit(self, link_count: Int) -> Bool {
+  every at in 0..@count { @scouts[at].link < link_count }
+}
+
+pub fn Scouts.new() -> Scouts {
+  claim result.fit(0)
+
+  Scouts {}
+}
 
 // Moves each scout on, and sends new ones to those of a batch of nodes that will read their links.
 // Which scouts carry on is hard to predict, so there are no branches.
-pub fn Scouts.move_on<Item: Owned>(edit self, graph: Graph<Item>, batch: [NodeIndex]) {
+internal fn Scouts.move_on<Item: Owned>(edit self, graph: Graph<Item>, batch: [NodeIndex]) {
+  proved require graph.is_in_range() and @fit(graph.links.size)
+  proved require batch.size <= batch_size and every node in batch { node < graph.nodes.size }
+  claim @fit(graph.links.size)
+
   var count = 0
   for at in 0..@count {
+    invariant 0 <= count <= at
+    invariant every later in at..@count { @scouts[later] == (old @scouts)[later] }
+    invariant every kept in 0..count {
+      Scout { link, links_left } = @scouts[kept]
+      link < graph.links.size
+        and links_left >= 1
+        and count - kept + @count - at <= (reach - links_left) * batch_size
+    }
+
     Scout { link, links_left } = @scouts[at]
     edge = graph.links[link]
     graph.nodes.prefetch(edge.target)
@@ -31,7 +57,14 @@ pub fn Scouts.move_on<Item: Owned>(edit self, graph: Graph<Item>, batch: [NodeIn
   }
 
   first_new = count
-  for node in batch {
+  spec moved = @scouts
+  for at, node in batch {
+    invariant first_new <= count <= first_new + at
+    invariant every kept in 0..first_new { @scouts[kept] == moved[kept] }
+    invariant every new in first_new..count {
+      @scouts[new].link < graph.links.size and @scouts[new].links_left == reach
+    }
+
     @scouts[count] = Scout { link: graph.nodes[node].first_out, links_left: reach }
     count += Int(graph.nodes[node].will_read_links)
   }

@@ -15,7 +15,7 @@ pub spec fn Graph.is_live(self, link: Int) -> Bool {
 }
 
 // Every index that's stored is in range, even in a vacant slot.
-spec fn Graph.is_in_range(self) -> Bool {
+pub spec fn Graph.is_in_range(self) -> Bool {
   1 <= @nodes.size <= 1 << 32
     and 1 <= @links.size <= 1 << 32
     and @links[no_link].cap == 0

@@ -29,6 +29,8 @@ pub fn Collector.run<Work: Owned, Value: Owned, World: Any, E>(
   step: fn(edit World, edit Collector<Work, Value>, Id, edit Work) -> Outcome<Value> fails E,
   clean_up: fn(edit World, take Work) fails E,
 ) -> ignorable Size fails E {
+  require not @is_in_step(), "a step can't call collect or run"
+
   @collect(canceled => clean_up(edit world, canceled))
   for steps_run in 0..max_steps {
     invariant @running == graph.root and @to_clean_up.is_empty() and not @graph.needs_trace()
@@ -51,8 +53,14 @@ pub fn Collector.run<Work: Owned, Value: Owned, World: Any, E>(
 
 fn Collector.next_task(edit self) -> NodeIndex? {
   claim @is_like(old self)
+  claim if result is some(task) { task < @graph.nodes.size }
+  claim terminates
+  claim never panics except [counters.subtract, graph.out_of_slots]
 
   loop {
+    invariant @is_like(old self)
+    decreases (@backlog.tasks.size, @scheduler.places_left())
+
     if @scheduler.pop(later => @graph.nodes.prefetch(later)) is some(task) { return task }
     if not @start_batch() { return none }
   }
@@ -60,7 +68,13 @@ fn Collector.next_task(edit self) -> NodeIndex? {
 
 // The scouts start on tasks that were fetched two batches ago, and finish before those run.
 fn Collector.start_batch(edit self) -> Bool {
+  proved require @scheduler.is_batch_over()
   claim @is_like(old self)
+  claim if result {
+    @backlog.tasks.size < old @backlog.tasks.size
+      or @backlog.tasks.size == old @backlog.tasks.size
+        and @scheduler.places_left() < (old @scheduler).places_left()
+  }
 
   if @scheduler.may_turn() { @catch_up() }
   if not @scheduler.advance() { return false }
@@ -71,15 +85,17 @@ fn Collector.start_batch(edit self) -> Bool {
 inline fn Collector.begin_step(edit self, task: NodeIndex) -> Work {
   // A step only begins once every canceled task has been cleaned up.
   proved require @running == graph.root and @to_clean_up.is_empty() and not @graph.needs_trace()
+  proved require task < @graph.nodes.size
   claim @running == task and task != graph.root
+  claim terminates
+  claim never panics except [not_runnable]
 
   // Its task is wanted, and every priority is up to date.
   claim @is_wanted_at(@id_at(task), 1) and @has_priorities_from(self)
 
   @graph.expect_reads(task, false)
   @scheduler.begin(edit @graph.item(task).turn)
-  :work(work) = replace(edit @graph.item(task).content, :nothing)
-    else panic("only runnable tasks are scheduled")
+  :work(work) = replace(edit @graph.item(task).content, :nothing) else not_runnable()
   @running = task
   proof @graph.needs_no_trace()
   work
@@ -88,10 +104,10 @@ inline fn Collector.begin_step(edit self, task: NodeIndex) -> Work {
 fn Collector.end_step(edit self, task: NodeIndex, take work: Work, take outcome: Outcome<Value>) {
   proved require task != graph.root
   claim @running == graph.root
+  claim terminates
+  claim never panics except [increment, graph.out_of_slots, wrong_collector, wrong_link]
 
-  if @running != task {
-    panic("a step can't put another collector in place of its own")
-  }
+  if @running != task { wrong_collector() }
 
   match take outcome {
     :again => {
@@ -125,7 +141,7 @@ fn Collector.wait(edit self, task: NodeIndex, links: [Link]) {
     invariant @is_like(old self)
 
     is_flagged = @flag(task, link)
-    must_sleep &= is_flagged and @graph.item(link.target.index).content is :work(_)
+    must_sleep &= is_flagged and @graph.item(@graph.links[link.index].target).content is :work(_)
   }
 
   if must_sleep { return }
@@ -148,7 +164,7 @@ fn Collector.finish(edit self, task: NodeIndex, take result: Value, kept: [Link]
   if @graph.nodes[task].first_out != graph.no_link or not kept.is_empty() { @let_go(task, kept) }
   @graph.item(task).content = :value(result)
   @running = graph.root
-  @finished += 1
+  increment(edit @finished)
   @wake_waiters_later(task)
 }
 
@@ -171,7 +187,12 @@ inline fn Collector.flag(edit self, task: NodeIndex, link: Link) -> Bool {
   claim @is_like(old self) and result == @has_link(link)
 
   if not @has_link(link) { return false }
-  if @graph.links[link.index].owner != task { panic("a step returned a link that isn't its own") }
+  if @graph.links[link.index].owner != task { wrong_link() }
   @graph.flag(link.index)
   true
 }
+
+// These have names so that the proof that nothing else panics can list them.
+internal fn wrong_link() -> never { panic("a step returned a link that isn't its own") }
+internal fn wrong_collector() -> never { panic("a step swapped its collector for another") }
+internal fn not_runnable() -> never { panic("only runnable tasks are scheduled") }

@@ -72,7 +72,7 @@ internal inline fn Graph.mark_next(edit self) -> (NodeIndex, Priority)? {
       and @marking_left() <= (old self).marking_left()
     decreases @marking_left()
 
-    @popped += 1
+    increment(edit @popped)
     if @popped % batch_size == 0 { @prefetch_lists(@to_scan.upcoming(priority)) }
 
     // A node that was raised again has been scanned already, from a higher bucket.
@@ -186,7 +186,7 @@ inline fn Graph.unmark(edit self, node: NodeIndex) {
 
     decreases @links_left(link)
 
-    @links_visited += 1
+    increment(edit @links_visited)
     @note_loss(link)
     link = @links[link].next_out
   }
@@ -210,7 +210,7 @@ fn Graph.find_sponsor(edit self, node: NodeIndex) -> Bool {
     invariant @leads_to(link, node) and from_the_back < @links.size
     decreases @ring_left(link, first)
 
-    @links_visited += 1
+    increment(edit @links_visited)
     if @can_sponsor(link) { break }
 
     // This only fetches the far half of a long ring, while the search waits for the near half.
@@ -227,6 +227,8 @@ fn Graph.find_sponsor(edit self, node: NodeIndex) -> Bool {
 // A sponsor's owner has to outrank its target, by priority or else by depth. Without that, the
 // nodes of a cycle could sponsor each other after the last link to them had gone.
 fn Graph.can_sponsor(self, link: LinkIndex) -> Bool {
+  proved require @is_in_range() and link < @links.size
+
   owner = @nodes[@links[link].owner]
   target = @nodes[@links[link].target]
   @delivered(link) >= target.priority
@@ -253,7 +255,7 @@ fn Graph.offer_best_link(edit self, node: NodeIndex) {
 
     decreases if link == first { 0 } else { @ring_left(link, first) }
 
-    @links_visited += 1
+    increment(edit @links_visited)
     if @delivered(link) > @delivered(best) { best = link }
     link = @links[link].next_in
   }
@@ -293,12 +295,12 @@ fn Graph.offer(edit self, link: LinkIndex) {
   claim @nodes[@links[link].target].priority >= (old self).delivers(link)
   claim @nodes[@links[link].owner].priority == (old @nodes)[@links[link].owner].priority
 
-  @links_visited += 1
+  increment(edit @links_visited)
   priority = @delivered(link)
   Edge { owner, target, .. } = @links[link]
   if priority <= @nodes[target].priority { return }
   @nodes[target].priority = priority
-  @nodes[target].depth = @nodes[owner].depth + 1
+  @nodes[target].depth = @nodes[owner].depth_below()
   @nodes[target].sponsor = link
   @to_scan.push(target, priority)
 }

@@ -3,11 +3,13 @@
 // Each vacant slot holds the index of the one that's `lanes` further down. So taking a slot shows
 // which one will be wanted that much later, in time to fetch it.
 
+import ./counters { increment }
+
 const lanes = 16
 
 pub type Vacancies {
   tops: [u32; lanes] = [0; lanes],
-  pub readonly size: Size = 0,
+  pub readonly size: Int = 0,
   pub readonly stack: ProofOnly<List<u32>> = proof_only([]),
 }
   claim @stack.size == @size
@@ -26,8 +28,8 @@ pub fn Vacancies.new() -> Vacancies {
 pub fn Vacancies.push(edit self, slot: u32) -> u32 {
   claim @stack == old @stack + [slot] and result == held_at(@stack, old @size)
 
-  below = replace(edit @tops[@size % lanes], slot)
-  @size += 1
+  below = replace(edit @tops[@size.floor_mod(lanes)], slot)
+  increment(edit @size)
   @stack = proof_only(@stack + [slot])
   below
 }
@@ -36,16 +38,15 @@ pub fn Vacancies.push(edit self, slot: u32) -> u32 {
 pub fn Vacancies.top(self) -> u32? {
   claim result == @stack.last()
 
-  if @size == 0 { none } else { @tops[(@size - 1) % lanes] }
+  if @size == 0 { none } else { @tops[(@size - 1).floor_mod(lanes)] }
 }
 
 // Takes the top slot, given what it holds.
 internal inline fn Vacancies.pop(edit self, held: u32) {
-  require @size > 0
-  proved require held == held_at(@stack, @size - 1)
+  proved require @size > 0 and held == held_at(@stack, @size - 1)
   claim @stack == (old @stack)[..old @size - 1]
 
   @size -= 1
-  @tops[@size % lanes] = held
+  @tops[@size.floor_mod(lanes)] = held
   @stack = proof_only(@stack[..@size])
 }

@@ -13,10 +13,11 @@ pub module
 
 part backlog, rules, steps
 
+import ./counters { increment }
 import ./graph { Graph, LinkIndex, NodeIndex, top_priority }
 import ./scheduler { Scheduler, Turn }
 import ./scouts { Scouts }
-import ./wheel
+import ./wheel { Move }
 
 // How much something is wanted, from 1 to 255. Higher is more urgent.
 pub type Priority = graph.Priority
@@ -71,6 +72,7 @@ pub unique type Collector<Work: Owned, Value: Owned> {
     if node.item.content is :work(_) { node.priority > 0 and at != graph.root and at != @running }
   }
   claim @graph.is_marked(@running)
+  claim fits(@scheduler, @graph.nodes) and @scouts.fit(@graph.links.size)
   // Each task that was ever spawned is unfinished, or has finished, or has been canceled.
   claim @history.spawned == @count_unfinished() + @finished + @canceled
   // Each canceled task has had its cleanup started, or is waiting for that, and no other task is.
@@ -115,7 +117,7 @@ pub fn Collector.spawn(
 ) -> ignorable Link {
   if not @has(owner) {
     @to_clean_up.push_back(work)
-    @canceled += 1
+    increment(edit @canceled)
     @history = proof_only(History { ..@history, spawned: @history.spawned + 1 })
     return @discard_newborn()
   }
@@ -168,7 +170,7 @@ pub fn Collector.unlink(edit self, link: Link) -> ignorable Bool {
 // If a cleanup fails, it isn't tried again, and the next call runs those that are left.
 pub fn Collector.collect<Work: Owned, Value: Owned, E>(edit self, clean_up: fn(take Work) fails E)
     fails E {
-  require @running == graph.root, "a step can't call collect or run"
+  require not @is_in_step(), "a step can't call collect or run"
 
   // These hold even if a cleanup fails.
   claim @has_priorities_from(old self) and @keeps_survivors_of(old self)
@@ -190,6 +192,8 @@ fn Collector.trace(edit self) {
   proved require @running == graph.root
   claim @graph.has_best_marks((old @graph).links) and not @graph.needs_trace()
   claim @keeps_survivors_of(old self) and @will_clean_up_after(old self)
+  claim terminates
+  claim never panics except [increment, counters.subtract, graph.out_of_slots]
 
   @catch_up_for_trace()
   spec caught_up = self
@@ -198,6 +202,7 @@ fn Collector.trace(edit self) {
   while @graph.mark_next() is some((node, priority)) {
     invariant @graph.is_marking() and @is_retracing(caught_up) and @backlog.fits(@graph)
     invariant @backlog.tasks.is_empty() or not @graph.may_free()
+    invariant fits(@scheduler, @graph.nodes)
     decreases @graph.marking_left()
 
     spec marked = @graph
@@ -224,6 +229,7 @@ fn Collector.trace(edit self) {
   while @graph.free_next() is some(node) {
     invariant @graph.is_sweeping() and @backlog.fits(@graph)
     invariant @backlog.tasks.is_empty() or not @graph.may_free()
+    invariant fits(@scheduler, @graph.nodes)
     invariant @keeps_survivors_of(old self) and @will_clean_up_after(old self)
     invariant every at, each in @graph.nodes {
       each.priority == settled.nodes[at].priority
@@ -240,12 +246,12 @@ fn Collector.trace(edit self) {
 
     spec freed = @graph
     prove @history.spawned == count_tasks(freed.nodes) + @finished + @canceled
-    @reclaimed += 1
+    increment(edit @reclaimed)
     edit item = @graph.item(node)
     if replace(edit item.content, :nothing) is :work(work) {
       @scheduler.remove(edit item.turn)
       @to_clean_up.push_back(work)
-      @canceled += 1
+      increment(edit @canceled)
     }
 
     proof @graph.stays_sweeping(freed)
@@ -260,12 +266,16 @@ fn Collector.trace(edit self) {
 fn Collector.tidy_wheel(edit self) {
   claim @is_like(old self) and @graph.needs_trace() == (old @graph).needs_trace()
 
-  @scheduler.tidy((task, place) => {
+  if not @scheduler.is_untidy() { return }
+  for Move { task, place } in @scheduler.tidy() {
     invariant @graph.has_all_but_items_of(old @graph) and @has_things_of(old self)
+    invariant fits(@scheduler, @graph.nodes)
 
     @graph.item(task).turn.move_to(place)
-  })
+  }
 }
+
+internal fn Collector.is_in_step(self) -> Bool { @running != graph.root }
 
 // Whether what the Id names hasn't been reclaimed.
 pub fn Collector.has(self, id: Id) -> Bool { @graph.has_node(id.index, id.generation) }
@@ -301,7 +311,7 @@ fn Collector.add_node(
   proved require @graph.is_marked(owner)
   claim @has(result.target) and @has_things_but(result.target.index, old self)
 
-  @created += 1
+  increment(edit @created)
   @history =
     proof_only(History { ..@history, spawned: @history.spawned + Int(content is :work(_)) })
   link = @graph.add_node(owner, cap, Item { content })
@@ -309,20 +319,26 @@ fn Collector.add_node(
 }
 
 fn Collector.discard_newborn(edit self) -> Link {
-  @created += 1
-  @reclaimed += 1
+  increment(edit @created)
+  increment(edit @reclaimed)
   dead_link
 }
 
 fn Collector.priority_at(self, index: NodeIndex) -> Priority {
+  proved require @graph.is_marked(index)
+
   Priority(@graph.nodes[index].priority)
 }
 
 fn Collector.id_at(self, index: NodeIndex) -> Id {
+  proved require index < @graph.nodes.size
+
   Id { index, generation: @graph.nodes[index].generation }
 }
 
 fn Collector.link_at(self, index: LinkIndex) -> Link {
+  proved require @graph.is_live(index)
+
   edge = @graph.links[index]
   Link { target: @id_at(edge.target), index, generation: edge.generation }
 }

@@ -7,6 +7,10 @@ fn Wheel.next_task(edit self) -> NodeIndex? {
   }
 }
 
+fn Wheel.tidy(edit self) -> List<Move> {
+  if @is_untidy() { @close_gaps() } else { [] }
+}
+
 data Queued { task: NodeIndex, tick: Int }
 
 test "it agrees with a list that's sorted by tick, over many blocks" (seed: u32) {
@@ -29,7 +33,7 @@ test "it agrees with a list that's sorted by tick, over many blocks" (seed: u32)
       not is_removed
     })
 
-    wheel.tidy((task, place) => places[task] = place)
+    for move in wheel.tidy() { places[move.task] = move.place }
     for _ in 0..rng.below(300) {
       expected = if model.is_empty() { none } else { some(model.remove(0)) }
       expect wheel.next_task() == expected?.task
@@ -44,7 +48,7 @@ test "gaps don't pile up in a wheel that never turns" {
   _ = wheel.push(1, 9)
   for _ in 0..10_000 {
     wheel.remove(wheel.push(2, 9))
-    wheel.tidy((_, _) => {})
+    _ = wheel.tidy()
   }
 
   expect wheel.blocks.size <= 6
