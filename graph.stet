@@ -206,7 +206,7 @@ internal fn Graph.set_cap(edit self, link: LinkIndex, cap: Priority) {
 internal fn Graph.remove_link(edit self, link: LinkIndex) {
   proved require @is_ready() and @is_live(link)
   claim @is_ready() and @has_marks_of(old self) and @has_links_but(link, old self)
-  claim not @is_live(link) and @links.size == old @links.size
+  claim not @is_live(link) and @links.size == old @links.size and @has_stamps_of(old self)
 
   @close_rings()
   @note_loss(link)
@@ -216,13 +216,14 @@ internal fn Graph.remove_link(edit self, link: LinkIndex) {
 // A flag lets an owner pick out some of its links. A trace ignores it.
 internal fn Graph.flag(edit self, link: LinkIndex) {
   proved require @is_ready() and @is_live(link)
-  claim @is_ready() and @has_all_but_flags_of(old self)
+  claim @is_ready() and @has_all_but_flags_of(old self) and @has_flagged(link, old self)
 
   @links[link].stamp = @nodes[@links[link].owner].stamp
 }
 
 internal fn Graph.is_flagged(self, link: LinkIndex) -> Bool {
   proved require @is_in_range() and link < @links.size
+  claim result == @has_flag(link)
 
   Edge { owner, stamp, .. } = @links[link]
   stamp != blank and stamp == @nodes[owner].stamp
@@ -232,8 +233,7 @@ internal fn Graph.clear_flags(edit self, owner: NodeIndex) {
   proved require @is_ready() and owner < @nodes.size
   claim @is_ready() and @has_all_but_flags_of(old self)
 
-  if @nodes[owner].stamp == last_stamp { @erase_stamps(owner) }
-  @nodes[owner].stamp += 1
+  if @nodes[owner].stamp == last_stamp { @erase_stamps(owner) } else { @nodes[owner].stamp += 1 }
 }
 
 // Lets an owner use its stamps again, without reviving old flags.
@@ -241,7 +241,7 @@ fn Graph.erase_stamps(edit self, owner: NodeIndex) {
   proved require @is_ready() and owner < @nodes.size
   claim @is_ready() and @has_all_but_flags_of(old self)
 
-  @nodes[owner].stamp = blank
+  @nodes[owner].stamp = blank + 1
   var link = @nodes[owner].first_out
   while link != no_link {
     invariant @is_ready() and @has_all_but_flags_of(old self)
@@ -257,11 +257,20 @@ fn Graph.erase_stamps(edit self, owner: NodeIndex) {
 internal fn Graph.remove_unflagged_links(edit self, owner: NodeIndex) {
   proved require @is_ready() and owner < @nodes.size
   claim @is_ready() and @has_marks_of(old self) and @has_lost_only_links_from(owner, old self)
+  claim every link in 0..@links.size {
+    if (old self).is_live(link) and (old self).has_flag(link) { @is_live(link) }
+  }
 
   var link = @nodes[owner].first_out
   while link != no_link {
     invariant @is_ready() and @has_marks_of(old self) and @has_lost_only_links_from(owner, old self)
     invariant link == no_link or @leads_from(link, owner)
+    invariant every other in 0..@links.size {
+      if (old self).is_live(other) and (old self).has_flag(other) {
+        @is_live(other) and @has_flag(other)
+      }
+    }
+
     decreases @links_left(link)
 
     next = @links[link].next_out
@@ -322,7 +331,7 @@ fn Graph.free_node(edit self, node: NodeIndex) {
 inline fn Graph.free_link(edit self, link: LinkIndex) {
   proved require @is_sound() and @unjoined.is_empty() and @is_live(link)
   claim @is_sound() and not @is_live(link) and @links.size == old @links.size
-  claim @has_links_but(link, old self) and @has_marks_of(old self)
+  claim @has_links_but(link, old self) and @has_marks_of(old self) and @has_stamps_of(old self)
   claim every at, node in @nodes {
     (old @nodes)[at].sponsor == link or node.sponsor == (old @nodes)[at].sponsor
   }
@@ -340,7 +349,7 @@ inline fn Graph.free_link(edit self, link: LinkIndex) {
 inline fn Graph.vacate(edit self, link: LinkIndex) {
   proved require @is_in_range() and @has_sound_vacant_links() and @is_live(link)
   claim @is_in_range() and @has_sound_vacant_links() and @links.size == old @links.size
-  claim not @is_live(link)
+  claim not @is_live(link) and @has_stamps_of(old self)
   claim every at, edge in @links { at == link or edge == (old @links)[at] }
 
   edit edge = @links[link]
@@ -388,6 +397,7 @@ inline fn Graph.leave_owner(edit self, link: LinkIndex) {
     and @is_live(link)
   claim @is_in_range() and @without(link).has_sound_lists() and @has_sound_vacant_links()
   claim @has_links_of(old self) and @has_marks_of(old self) and @has_rings_of(old self)
+  claim @has_stamps_of(old self)
 
   Edge { owner, next_out, previous_out, .. } = @links[link]
   first = @nodes[owner].first_out
@@ -422,7 +432,7 @@ fn Graph.join_target(edit self, link: LinkIndex) {
 internal fn Graph.close_rings(edit self) {
   proved require @is_sound()
   claim @is_sound() and @unjoined.is_empty() and @has_links_of(old self)
-  claim if (old self).is_ready() { @is_ready() }
+  claim @has_stamps_of(old self) and if (old self).is_ready() { @is_ready() }
 
   if not @unjoined.is_empty() { @join_rings() }
 }
@@ -430,7 +440,7 @@ internal fn Graph.close_rings(edit self) {
 fn Graph.join_rings(edit self) {
   proved require @is_sound()
   claim @is_sound() and @unjoined.is_empty() and @has_links_of(old self)
-  claim terminates
+  claim @has_stamps_of(old self)
 
   for link in @unjoined { @links.prefetch(@links[@links[link].previous_in].next_in) }
   for at, link in @unjoined {
@@ -438,7 +448,7 @@ fn Graph.join_rings(edit self) {
       and @has_sound_lists()
       and @has_sound_rings()
       and @has_sound_vacant_links()
-    invariant @can_join_from(at) and @has_links_of(old self)
+    invariant @can_join_from(at) and @has_links_of(old self) and @has_stamps_of(old self)
 
     @ring_ranks = proof_only(@ring_ranks.with_move(link, @links[link].previous_in))
     next = replace(edit @links[@links[link].previous_in].next_in, link)
@@ -457,6 +467,7 @@ fn Graph.leave_target(edit self, link: LinkIndex) {
   proved require every other in 0..@links.size { @is_live(other) == @is_joined(other) }
   claim @is_in_range() and @without(link).has_sound_rings() and @has_sound_vacant_links()
   claim @has_links_of(old self) and @has_marks_of(old self) and @has_lists_of(old self)
+  claim @has_stamps_of(old self)
   claim every other in 0..@links.size { @is_live(other) == @is_joined(other) }
   claim every at, node in @nodes {
     (old @nodes)[at].sponsor == link or node.sponsor == (old @nodes)[at].sponsor

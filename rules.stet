@@ -104,6 +104,65 @@ proof fn one_task_differs<Work: Owned, Value: Owned>(
   same_tasks(a, b.with_item_at(changed, a[changed]))
 }
 
+// A link has been added, and the others are as they were.
+spec fn Collector.has_new_link(
+  self,
+  link: Link,
+  owner: Int,
+  cap: Int,
+  before: Collector<Work, Value>,
+) -> Bool {
+  @has_link(link)
+    and @has(link.target)
+    and @graph.leads_from(link.index, owner)
+    and @graph.leads_to(link.index, link.target.index)
+    and @graph.links[link.index].cap == cap
+    and not before.graph.is_live(link.index)
+    and @graph.has_links_but(link.index, before.graph)
+}
+
+// So has its target.
+spec fn Collector.has_new_thing(
+  self,
+  link: Link,
+  owner: Int,
+  cap: Int,
+  before: Collector<Work, Value>,
+) -> Bool {
+  @has_new_link(link, owner, cap, before)
+    and not before.graph.is_marked(link.target.index)
+    and @has_things_but(link.target.index, before)
+}
+
+// Only a link's cap has changed, unless it was gone already. A cap of 0 means that it's gone now.
+spec fn Collector.has_new_cap(self, link: Link, cap: u8, before: Collector<Work, Value>) -> Bool {
+  if not before.has_link(link) { return @is_like(before) }
+  @has_things_of(before)
+    and @graph.has_links_but(link.index, before.graph)
+    and @graph.links[link.index].cap == cap
+    and (cap == 0
+      or @graph.links[link.index].is_like(graph.Edge { ..before.graph.links[link.index], cap }))
+}
+
+// A task has its result, and has lost none of the links that it kept. No other owner has lost any.
+spec fn Collector.has_finished(
+  self,
+  task: Int,
+  kept: [Link],
+  before: Collector<Work, Value>,
+) -> Bool {
+  @graph.nodes.get(task) is some(node)
+    and node.item.content is :value(_)
+    and @graph.has_lost_only_links_from(task, before.graph)
+    and every link in kept { @has_link(link) == before.has_link(link) }
+}
+
+spec fn Collector.holds_work(self, task: Int, work: Work) -> Bool {
+  @graph.nodes.get(task) is some(node)
+    and node.item.content is :work(held)
+    and identical(held, work)
+}
+
 // The same things are there, with the same priorities and contents.
 pub spec fn Collector.has_things_of(self, before: Collector<Work, Value>) -> Bool {
   @graph.nodes.size == before.graph.nodes.size and @has_things_but(-1, before)

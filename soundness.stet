@@ -195,6 +195,7 @@ spec fn Graph.has_sound_slots(self) -> Bool {
   @is_marked(root)
     and @nodes[root].priority == top_priority
     and @swept <= @unmarked.size
+    and (every node in @nodes { node.stamp != blank })
     and (every at, node in @nodes {
       if @is_in_use(at) { node.generation < last_generation and node.depth >= 0 }
     })
@@ -325,6 +326,24 @@ pub spec fn Graph.has_nodes_of(self, before: Graph<Item>) -> Bool {
 pub spec fn Graph.has_marks_of(self, before: Graph<Item>) -> Bool {
   @has_nodes_of(before) and every at, node in @nodes {
     node.priority == before.nodes[at].priority and node.depth == before.nodes[at].depth
+  }
+}
+
+spec fn Graph.has_stamps_of(self, before: Graph<Item>) -> Bool {
+  (every at, node in @nodes { before.nodes.get(at)?.stamp == node.stamp })
+    and every link, edge in @links { before.links.get(link)?.stamp == edge.stamp }
+}
+
+pub spec fn Graph.has_flag(self, link: Int) -> Bool {
+  @links.get(link) is some(edge)
+    and edge.stamp != blank
+    and @nodes.get(edge.owner)?.stamp == edge.stamp
+}
+
+// A link has a flag, and no other has lost one.
+pub spec fn Graph.has_flagged(self, link: Int, before: Graph<Item>) -> Bool {
+  @has_flag(link) and every other in 0..@links.size {
+    if before.has_flag(other) { @has_flag(other) }
   }
 }
 

@@ -30,6 +30,7 @@ pub fn Collector.run<Work: Owned, Value: Owned, World: Any, E>(
   clean_up: fn(edit World, take Work) fails E,
 ) -> ignorable Size fails E {
   require not @is_in_step(), "a step can't call collect or run"
+  claim if succeeds { @to_clean_up.is_empty() and not @graph.needs_trace() }
 
   @collect(canceled => clean_up(edit world, canceled))
   for steps_run in 0..max_steps {
@@ -103,7 +104,16 @@ inline fn Collector.begin_step(edit self, task: NodeIndex) -> Work {
 
 fn Collector.end_step(edit self, task: NodeIndex, take work: Work, take outcome: Outcome<Value>) {
   proved require task != graph.root
-  claim @running == graph.root
+  claim @running == graph.root and @has_things_but(task, old self)
+
+  // A task that has finished has no state left to clean up, and one that hasn't keeps all its
+  // links.
+  claim @canceled == old @canceled and match old outcome {
+    :again | :wait_for_any(_) => @holds_work(task, old work) and @graph.has_links_of(old @graph)
+    :done(_) => @has_finished(task, [], old self)
+    :done_keeping(_, links) => @has_finished(task, links, old self)
+  }
+
   claim terminates
   claim never panics except [increment, graph.out_of_slots, wrong_collector, wrong_link]
 
@@ -125,7 +135,8 @@ fn Collector.end_step(edit self, task: NodeIndex, take work: Work, take outcome:
 
 inline fn Collector.put_back(edit self, task: NodeIndex, take work: Work) {
   proved require @running == task and task != graph.root
-  claim @running == graph.root and @graph.is_marked(task)
+  claim @running == graph.root and @graph.is_marked(task) and @holds_work(task, old work)
+  claim @has_things_but(task, old self) and @graph.has_links_of(old @graph)
 
   @graph.item(task).content = :work(work)
   @running = graph.root
@@ -160,6 +171,8 @@ fn Collector.end_wait(edit self, task: NodeIndex) {
 fn Collector.finish(edit self, task: NodeIndex, take result: Value, kept: [Link]) {
   proved require @running == task and task != graph.root
   claim @running == graph.root
+    and @has_things_but(task, old self)
+    and @has_finished(task, kept, old self)
 
   if @graph.nodes[task].first_out != graph.no_link or not kept.is_empty() { @let_go(task, kept) }
   @graph.item(task).content = :value(result)
@@ -171,10 +184,14 @@ fn Collector.finish(edit self, task: NodeIndex, take result: Value, kept: [Link]
 fn Collector.let_go(edit self, task: NodeIndex, kept: [Link]) {
   proved require @graph.is_marked(task)
   claim @has_things_of(old self) and @graph.has_lost_only_links_from(task, old @graph)
+  claim every link in kept { @has_link(link) == (old self).has_link(link) }
 
   @catch_up()
-  for link in kept {
+  for at, link in kept {
     invariant @is_like(old self)
+    invariant every done in kept[..at] {
+      if @has_link(done) { @graph.has_flag(done.index) }
+    }
 
     _ = @flag(task, link)
   }
@@ -185,6 +202,11 @@ fn Collector.let_go(edit self, task: NodeIndex, kept: [Link]) {
 // Returns false if the link is gone.
 inline fn Collector.flag(edit self, task: NodeIndex, link: Link) -> Bool {
   claim @is_like(old self) and result == @has_link(link)
+  claim if result {
+    @graph.has_flagged(link.index, old @graph)
+  } else {
+    identical(@graph, old @graph)
+  }
 
   if not @has_link(link) { return false }
   if @graph.links[link.index].owner != task { wrong_link() }

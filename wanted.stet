@@ -86,26 +86,43 @@ const dead_link = Link {
 }
 
 pub fn Collector.new() -> Collector<Work, Value> {
+  claim every id: Id { not result.has(id) }
+  claim result.history == History { spawned: 0, cleaned_up: 0 } and not result.is_in_step()
+
   Collector { graph: Graph.new(Item { content: :nothing }), to_clean_up: Deque() }
 }
 
 // Adds a waiting customer, with an empty search.
 pub fn Collector.add_customer(edit self, priority: Priority) -> Customer {
+  claim @has_new_thing(result.link, graph.root, priority, old self)
+  claim result.search == result.link.target
+
   link = @add_node(graph.root, priority, :nothing)
   Customer { search: link.target, link }
 }
 
 // Returns false if the customer has left.
 pub fn Collector.set_priority(edit self, customer: Customer, priority: Priority) -> ignorable Bool {
+  claim result == (old self).has_link(customer.link)
+    and @has_new_cap(customer.link, priority, old self)
+
   @set_cap(customer.link, priority)
 }
 
 // The customer stops waiting. Returns false if they had already.
-pub fn Collector.abandon(edit self, customer: Customer) -> ignorable Bool { @unlink(customer.link) }
+pub fn Collector.abandon(edit self, customer: Customer) -> ignorable Bool {
+  claim result == (old self).has_link(customer.link) and @has_new_cap(customer.link, 0, old self)
+
+  @unlink(customer.link)
+}
 
 // Every customer stops waiting. Call this and then `collect` before you drop a collector, or its
 // unfinished tasks are never canceled and their cleanups never run.
-pub fn Collector.abandon_all(edit self) { @let_go(graph.root, []) }
+pub fn Collector.abandon_all(edit self) {
+  claim @has_things_of(old self) and @graph.has_lost_only_links_from(graph.root, old @graph)
+
+  @let_go(graph.root, [])
+}
 
 // Starts a task, and returns the owner's link to it. If the owner has been reclaimed, nobody could
 // read the result, so the task is canceled at once and the next `collect` runs its cleanup.
@@ -115,6 +132,14 @@ pub fn Collector.spawn(
   take work: Work,
   cap: Priority = top_priority,
 ) -> ignorable Link {
+  claim @history.spawned == old @history.spawned + 1
+  claim if (old self).has(owner) {
+    @has_new_thing(result, owner.index, cap, old self)
+      and @holds_work(result.target.index, old work)
+  } else {
+    @is_like(old self) and identical(@to_clean_up.items(), (old @to_clean_up).items() + [old work])
+  }
+
   if not @has(owner) {
     @to_clean_up.push_back(work)
     increment(edit @canceled)
@@ -138,18 +163,35 @@ pub fn Collector.add_object(
   take value: Value,
   cap: Priority = top_priority,
 ) -> Link {
+  claim if (old self).has(owner) {
+    @has_new_thing(result, owner.index, cap, old self)
+  } else {
+    @is_like(old self)
+  }
+
   if @has(owner) { @add_node(owner.index, cap, :value(value)) } else { @discard_newborn() }
 }
 
 // Adds a link that passes on the owner's priority, up to the cap. Returns none if either end has
 // been reclaimed. Links may form cycles, and several may join the same pair.
 pub fn Collector.link(edit self, owner: Id, target: Id, cap: Priority = top_priority) -> Link? {
+  claim (result is not none) == ((old self).has(owner) and (old self).has(target))
+  claim if result is some(link) {
+    link.target == target
+      and @has_new_link(link, owner.index, cap, old self)
+      and @has_things_of(old self)
+  } else {
+    @is_like(old self)
+  }
+
   if not @has(owner) or not @has(target) { return none }
   @link_at(@graph.add_link(owner.index, target.index, cap))
 }
 
 // Returns false if the link is gone.
 pub fn Collector.set_cap(edit self, link: Link, cap: Priority) -> ignorable Bool {
+  claim result == (old self).has_link(link) and @has_new_cap(link, cap, old self)
+
   if not @has_link(link) { return false }
   @graph.set_cap(link.index, cap)
   true
@@ -157,6 +199,8 @@ pub fn Collector.set_cap(edit self, link: Link, cap: Priority) -> ignorable Bool
 
 // Removes a link. Returns false if it was gone already.
 pub fn Collector.unlink(edit self, link: Link) -> ignorable Bool {
+  claim result == (old self).has_link(link) and @has_new_cap(link, 0, old self)
+
   if not @has_link(link) { return false }
   @catch_up()
   @wake_if_awaited(link.index)
@@ -309,7 +353,9 @@ fn Collector.add_node(
   take content: Content<Work, Value>,
 ) -> Link {
   proved require @graph.is_marked(owner)
-  claim @has(result.target) and @has_things_but(result.target.index, old self)
+  claim @has_new_thing(result, owner, cap, old self)
+  claim identical(@graph.nodes[result.target.index].item.content, old content)
+  claim @history.spawned == old @history.spawned + Int(old content is :work(_))
 
   increment(edit @created)
   @history =
