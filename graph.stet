@@ -162,6 +162,12 @@ internal fn Graph.add_node(
 
   generation = @links[link].generation
   @links[link] = Edge { owner, target, cap, next_in: link, previous_in: link, generation }
+  prove @is_in_range()
+  prove @without(link).has_sound_lists()
+  prove @has_sound_rings()
+  prove @can_join_from(0)
+  prove @has_sound_vacant_links()
+  prove @has_sound_slots()
   @join_owner(link)
   link
 }
@@ -179,14 +185,14 @@ internal fn Graph.add_link(
 
   link = @take_link_slot()
   @links[link] = Edge { owner, target, cap, generation: @links[link].generation }
-  @join_owner(link)
   @join_target(link)
   prove @has_links_but(link, old self) and @has_marks_of(old self)
   prove @is_in_range()
-  prove @has_sound_lists()
+  prove @without(link).has_sound_lists()
   prove @has_sound_rings()
   prove @can_join_from(0)
   prove @has_sound_vacant_links()
+  @join_owner(link)
   @note_offer(link)
   prove @is_ready()
   if @unjoined.size == most_unjoined { @close_rings() }
@@ -309,10 +315,16 @@ fn Graph.free_node(edit self, node: NodeIndex) {
   claim @is_sound() and @is_settled() and @has_items_of(old self)
   claim @has_lost_only_links_from(node, old self)
   claim every link in 0..@links.size { not @leads_from(link, node) }
+  claim every at, each in @nodes {
+    was = (old @nodes)[at]
+    each.priority == was.priority
+      and each.stamp == was.stamp
+      and (at == node or each.depth == was.depth and each.generation == was.generation)
+  }
 
   while @nodes[node].first_out != no_link {
     invariant @is_sound() and @has_marks_of(old self) and @has_lost_only_links_from(node, old self)
-    invariant @is_settled()
+    invariant @is_settled() and @has_stamps_of(old self)
     decreases @links_left(@nodes[node].first_out)
 
     link = @nodes[node].first_out
@@ -367,6 +379,9 @@ inline fn Graph.take_vacant_node(edit self) -> NodeIndex? {
 }
 
 inline fn Graph.take_link_slot(edit self) -> LinkIndex {
+  proved require @is_ready()
+  claim @is_ready() and @is_spare(result) and @has_links_but(no_link, old self)
+
   link = @vacant_links.top() else return push_slot(edit @links, Edge {})
   later = @links[link].previous_out
   @links.prefetch(later)
@@ -383,11 +398,17 @@ fn push_slot<T>(edit slots: List<T>, take slot: T) -> u32 {
 pub fn out_of_slots() -> never { panic("a collector has room for 2^32 nodes and 2^32 links") }
 
 fn Graph.join_owner(edit self, link: LinkIndex) {
+  proved require @is_in_range() and @is_live(link) and @without(link).has_sound_lists()
+  proved require @has_sound_rings() and @can_join_from(0) and @has_sound_vacant_links()
+  claim @is_sound() and @has_links_of(old self) and @has_marks_of(old self)
+  claim @has_rings_of(old self) and @has_stamps_of(old self)
+
   next = replace(edit @nodes[@links[link].owner].first_out, link)
   last = if next == no_link { link } else { replace(edit @links[next].previous_out, link) }
   @links[link].next_out = next
   @links[link].previous_out = last
   @list_ranks = proof_only(@list_ranks.with_move(link, next))
+  proof @keeps_sound_rings(old self)
 }
 
 inline fn Graph.leave_owner(edit self, link: LinkIndex) {

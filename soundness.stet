@@ -174,6 +174,14 @@ spec fn Graph.has_sound_vacant_links(self) -> Bool {
     }
 }
 
+// A link's slot has been taken, and not filled yet.
+spec fn Graph.is_spare(self, link: Int) -> Bool {
+  0 < link < @links.size
+    and not @is_live(link)
+    and @links[link].generation < last_generation
+    and every vacant in @vacant_links.stack { vacant != link }
+}
+
 // A slot is in use until its node is freed, even while a trace has it unmarked.
 pub spec fn Graph.is_in_use(self, node: Int) -> Bool {
   @is_marked(node) or 0 <= node < @nodes.size and @is_unmarked(node, @swept)
