@@ -9,7 +9,8 @@ pub type Buckets { buckets: List<Bucket>, occupied: ByteSet }
     @occupied.has(priority)
       == (priority < @buckets.size and @buckets[priority].taken < @buckets[priority].nodes.size)
   }
-  claim every bucket in @buckets { bucket.taken <= bucket.nodes.size }
+  // A bucket that has been emptied starts over, so that its room is used again.
+  claim every bucket in @buckets { bucket.taken < bucket.nodes.size or bucket.taken == 0 }
 
 type Bucket { nodes: List<u32> = [], taken: Size = 0 }
 

@@ -66,6 +66,11 @@ pub inline fn Scheduler.enqueue(edit self, task: NodeIndex, edit turn: Turn, pri
   claim @highest_task() == max((old self).highest_task(), task)
   claim @is_batch_over() == (old self).is_batch_over()
 
+  // The task is on the spoke for the end of its wait, and has taken no other's place.
+  claim @wheel.task_at(turn.place()) == task and (old @wheel).task_at(turn.place()) == graph.root
+  claim @wheel.spoke_of(turn.place()) -% @wheel.spoke == turn.pace.ticks_to_wait(@phase)
+  claim @wheel.has_tasks_but(turn.place(), old @wheel)
+
   wait = turn.start_wait(priority, @phase)
   turn.move_to(@wheel.push(task, @wheel.spoke +% wait))
 }
@@ -125,6 +130,8 @@ internal fn Scheduler.advance(edit self) -> Bool {
   claim if result {
     @is_batch_new() and @places_left() < (old self).places_left()
   }
+
+  claim @phase == (old @phase + Int(@wheel.spoke -% (old @wheel).spoke)) % round
 
   ticks = @wheel.advance() else return false
   if ticks > 0 { @phase = (@phase + Int(ticks)) % round }
