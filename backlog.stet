@@ -103,8 +103,8 @@ fn Collector.wake_waiters(edit self, first: LinkIndex) {
 
   var link = first
   loop {
-    invariant @is_like(old self) and @graph.has_rings_of(old @graph) and @graph.has_closed_rings()
-    invariant @graph.leads_to(link, @graph.links[first].target)
+    // Waking a task changes no ring, so the walk stays in this one.
+    invariant @graph.has_rings_of(old @graph) and @graph.leads_to(link, @graph.links[first].target)
     decreases @graph.ring_left(link, first)
 
     proof @graph.can_go_around(link, first)

@@ -48,7 +48,6 @@ pub fn ByteSet.first_around_from(self, start: u8) -> u8? {
   // The fifth pass is for the members of the first word that are below start.
   for _pass in 0..5 {
     invariant word == (start / 64 + _pass) % 4 and bits & @words[word] == bits
-    invariant _pass == 0 or bits == @words[word]
     invariant every byte: u8 {
       if @has(byte) {
         ahead = Int(byte -% start) + start % 64

@@ -36,7 +36,6 @@ internal proof fn Graph.settled_marks_are_best(self, before: Graph<Item>) {
       (@nodes[node].priority >= level) == is_wanted_at(before.links, node, level)
     }
   } by {
-    unfold is_wanted_at(before.links, node, level)
     if @nodes[node].priority >= level { @sponsors_make_a_chain(before, node, level) }
     prove every chain: Chain {
       if carries(before.links, chain.links, node, level) { @nodes[node].priority >= level }
@@ -50,7 +49,6 @@ internal proof fn Graph.needs_no_trace(self) {
   require @is_ready(), not @needs_trace()
   claim @has_best_marks(@links)
 
-  unfold @is_ready()
   @settled_marks_are_best(self)
 }
 

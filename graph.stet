@@ -165,8 +165,6 @@ internal fn Graph.add_node(
   prove @is_in_range()
   prove @without(link).has_sound_lists()
   prove @has_sound_rings()
-  prove @can_join_from(0)
-  prove @has_sound_vacant_links()
   prove @has_sound_slots()
   @join_owner(link)
   link
@@ -187,11 +185,7 @@ internal fn Graph.add_link(
   @links[link] = Edge { owner, target, cap, generation: @links[link].generation }
   @join_target(link)
   prove @has_links_but(link, old self) and @has_marks_of(old self)
-  prove @is_in_range()
   prove @without(link).has_sound_lists()
-  prove @has_sound_rings()
-  prove @can_join_from(0)
-  prove @has_sound_vacant_links()
   @join_owner(link)
   @note_offer(link)
   prove @is_ready()
@@ -271,12 +265,6 @@ internal fn Graph.remove_unflagged_links(edit self, owner: NodeIndex) {
   while link != no_link {
     invariant @is_ready() and @has_marks_of(old self) and @has_lost_only_links_from(owner, old self)
     invariant link == no_link or @leads_from(link, owner)
-    invariant every other in 0..@links.size {
-      if (old self).is_live(other) and (old self).has_flag(other) {
-        @is_live(other) and @has_flag(other)
-      }
-    }
-
     decreases @links_left(link)
 
     next = @links[link].next_out

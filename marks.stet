@@ -81,9 +81,6 @@ internal proof fn Graph.stays_marking(self, before: Graph<Item>) {
 internal proof fn Graph.stays_sweeping(self, before: Graph<Item>) {
   require before.is_sweeping(), @has_all_but_items_of(before)
   claim @is_sweeping()
-
-  unfold @is_sweeping()
-  unfold before.is_sweeping()
 }
 
 // Whether the next trace, or the rest of this one, may free a node.

@@ -48,11 +48,7 @@ fn Graph.prefetch_lists(self, owners: [NodeIndex], with_neighbors: Bool = false)
     count += Int(spans[count].front != no_link)
   }
 
-  for at in 0..count {
-    invariant @has_spans(spans)
-
-    spans[at].back = @links[spans[at].front].previous_out
-  }
+  for at in 0..count { spans[at].back = @links[spans[at].front].previous_out }
 
   @walk_inward(edit spans[..count], link => {
     invariant @has_spans(spans)
@@ -75,8 +71,6 @@ internal fn Graph.prefetch_rings(self, targets: [NodeIndex]) {
   if @nodes.size <= nodes_in_cache { return }
   var spans = [Span {}; batch_size], count = 0
   for target in targets.first_items(batch_size) {
-    invariant @has_spans(spans)
-
     sponsor = @nodes[target].sponsor
     Edge { owner, next_in, previous_in, .. } = @links[sponsor]
     @nodes.prefetch(owner)

@@ -88,22 +88,6 @@ proof fn same_tasks<Work: Owned, Value: Owned>(
   if a.size > 0 and b.size > 0 { same_tasks(a[..a.size - 1], b[..b.size - 1]) }
 }
 
-proof fn one_task_differs<Work: Owned, Value: Owned>(
-  a: [graph.Node<Item<Work, Value>>],
-  b: [graph.Node<Item<Work, Value>>],
-  changed: Int,
-) {
-  require a.size == b.size, 0 <= changed < a.size
-  require every at, node in a {
-    at == changed or (node.item.content is :work(_)) == (b[at].item.content is :work(_))
-  }
-
-  claim count_tasks(a) - Int(a[changed].item.content is :work(_))
-    == count_tasks(b) - Int(b[changed].item.content is :work(_))
-
-  same_tasks(a, b.with_item_at(changed, a[changed]))
-}
-
 // A link has been added, and the others are as they were.
 spec fn Collector.has_new_link(
   self,

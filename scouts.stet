@@ -39,8 +39,6 @@ internal fn Scouts.move_on<Item: Owned>(edit self, graph: Graph<Item>, batch: [N
 
   var count = 0
   for at in 0..@count {
-    invariant 0 <= count <= at
-    invariant every later in at..@count { @scouts[later] == (old @scouts)[later] }
     invariant every kept in 0..count {
       Scout { link, links_left } = @scouts[kept]
       link < graph.links.size
@@ -58,12 +56,8 @@ internal fn Scouts.move_on<Item: Owned>(edit self, graph: Graph<Item>, batch: [N
 
   first_new = count
   spec moved = @scouts
-  for at, node in batch {
-    invariant first_new <= count <= first_new + at
+  for node in batch {
     invariant every kept in 0..first_new { @scouts[kept] == moved[kept] }
-    invariant every new in first_new..count {
-      @scouts[new].link < graph.links.size and @scouts[new].links_left == reach
-    }
 
     @scouts[count] = Scout { link: graph.nodes[node].first_out, links_left: reach }
     count += Int(graph.nodes[node].will_read_links)

@@ -126,8 +126,6 @@ internal proof fn Graph.can_go_around(self, link: Int, first: Int) {
   spec next = @links[link].next_in
   claim @leads_to(next, @links[first].target) and @ring_left(link, first) > 0
   claim next == first or @ring_left(next, first) < @ring_left(link, first)
-
-  unfold @is_ready()
 }
 
 spec fn Graph.is_in_ring(self, link: Int) -> Bool {

@@ -59,7 +59,6 @@ fn Collector.next_task(edit self) -> NodeIndex? {
   claim never panics except [counters.subtract, graph.out_of_slots]
 
   loop {
-    invariant @is_like(old self)
     decreases (@backlog.tasks.size, @scheduler.places_left())
 
     if @scheduler.pop(later => @graph.nodes.prefetch(later)) is some(task) { return task }
@@ -149,8 +148,6 @@ fn Collector.wait(edit self, task: NodeIndex, links: [Link]) {
 
   var must_sleep = not links.is_empty()
   for link in links {
-    invariant @is_like(old self)
-
     is_flagged = @flag(task, link)
     must_sleep &= is_flagged and @graph.item(@graph.links[link.index].target).content is :work(_)
   }
@@ -188,7 +185,6 @@ fn Collector.let_go(edit self, task: NodeIndex, kept: [Link]) {
 
   @catch_up()
   for at, link in kept {
-    invariant @is_like(old self)
     invariant every done in kept[..at] {
       if @has_link(done) { @graph.has_flag(done.index) }
     }

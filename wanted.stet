@@ -225,8 +225,6 @@ pub fn Collector.collect<Work: Owned, Value: Owned, E>(edit self, clean_up: fn(t
   if @graph.needs_trace() { @trace() }
   prove @graph.has_best_marks((old @graph).links)
   while @to_clean_up.pop_front() is some(work) {
-    invariant @canceled == @history.cleaned_up + @to_clean_up.size
-
     @history = proof_only(History { ..@history, cleaned_up: @history.cleaned_up + 1 })
     clean_up(work)
   }
@@ -285,7 +283,6 @@ fn Collector.trace(edit self) {
     }
 
     invariant @history.spawned == @count_unfinished() + @finished + @canceled
-    invariant @canceled == @history.cleaned_up + @to_clean_up.size
     decreases @graph.sweeping_left()
 
     spec freed = @graph
@@ -299,7 +296,6 @@ fn Collector.trace(edit self) {
     }
 
     proof @graph.stays_sweeping(freed)
-    proof one_task_differs(@graph.nodes, freed.nodes, node)
   }
 
   if has_moved_a_task { @tidy_wheel() }

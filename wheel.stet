@@ -121,7 +121,6 @@ internal inline fn Wheel.pop(edit self, fetch: fn(NodeIndex)) -> NodeIndex? {
 
   while @head != @batch_end {
     invariant old @head <= @head <= @batch_end
-    invariant every place in old @head..@head { @slots[place] == gap }
     decreases @batch_end - @head
 
     fetch(@slots[@head + @to_fetch])
@@ -190,12 +189,7 @@ internal fn Wheel.close_gaps(edit self) -> List<Move> {
   claim @is_valid() and @keeps_tasks_of(old self) and @fits(result)
 
   var moves = List<Move>()
-  for spoke in 0..256 {
-    invariant @is_valid() and @keeps_tasks_of(old self) and @fits(moves)
-
-    @queue_again(u8(spoke), edit moves)
-  }
-
+  for spoke in 0..256 { @queue_again(u8(spoke), edit moves) }
   moves
 }
 
@@ -247,7 +241,6 @@ fn Wheel.move_tasks(edit self, block: u32, end: Int, edit moves: List<Move>) {
   spoke = @blocks[block].spoke
   for place in start_of(block)..end {
     invariant @is_sound() and @has_closing_blocks_of(old self) and @keeps_tasks_of(old self)
-    invariant @fits(moves)
     invariant every done in start_of(block)..place {
       @slots[done] == gap or @has(@slots[done], spoke)
     }
