@@ -118,6 +118,8 @@ fn lead(edit lesser: Task, edit greater: Task, level: Priority, happenings: [Hap
   var steps = 0
   for happening in happenings {
     invariant lesser.is_valid() and greater.is_valid() and is_race_on(lesser, greater, level)
+
+    // Savings are less than two steps' worth, so this keeps the lead below four.
     invariant steps * round + lesser.savings_below(level) - greater.savings() < 2 * round
 
     match happening {

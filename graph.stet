@@ -4,6 +4,9 @@
 // Both live in flat lists and refer to each other by index. Each link is threaded on two doubly
 // linked lists, its owner's and its target's, so adding or removing one takes constant time.
 // A change only notes what it has put in doubt. trace.stet brings the priorities up to date.
+//
+// The claims use terms from soundness.stet and marks.stet. A function that has a `proved require`
+// is `internal`, since every program that adds the package would have to prove a `pub` one's again.
 
 part chains, marks, prefetch, soundness, trace
 
@@ -105,6 +108,7 @@ pub type Graph<Item: Owned> {
   swept: Size = 0,
   // Whether this trace has unmarked more nodes than stay in the cache.
   is_large: Bool = false,
+  // The order of the owners' lists, and of the targets' rings.
   list_ranks: ProofOnly<Ranks> = proof_only(Ranks.new()),
   ring_ranks: ProofOnly<Ranks> = proof_only(Ranks.new()),
 }
@@ -258,13 +262,19 @@ internal fn Graph.remove_unflagged_links(edit self, owner: NodeIndex) {
   proved require @is_ready() and owner < @nodes.size
   claim @is_ready() and @has_marks_of(old self) and @has_lost_only_links_from(owner, old self)
   claim every link in 0..@links.size {
-    if (old self).is_live(link) and (old self).has_flag(link) { @is_live(link) }
+    if (old self).leads_from(link, owner) { @is_live(link) == (old self).has_flag(link) }
   }
 
   var link = @nodes[owner].first_out
   while link != no_link {
     invariant @is_ready() and @has_marks_of(old self) and @has_lost_only_links_from(owner, old self)
     invariant link == no_link or @leads_from(link, owner)
+    invariant @has_stamps_of(old self) and every other in 0..@links.size {
+      if (old self).leads_from(other, owner) {
+        @is_live(other) == ((old self).has_flag(other) or @is_listed_from(link, other))
+      }
+    }
+
     decreases @links_left(link)
 
     next = @links[link].next_out

@@ -9,6 +9,7 @@ part of graph
 pub spec fn Graph.is_ready(self) -> Bool {
   opaque
 
+  // This is all that the collector's proofs need to know of it.
   claim if result {
     @is_marked(root)
       and @is_in_range()
@@ -86,6 +87,7 @@ internal proof fn Graph.stays_sweeping(self, before: Graph<Item>) {
 // Whether the next trace, or the rest of this one, may free a node.
 pub spec fn Graph.may_free(self) -> Bool { not @suspects.is_empty() or not @unmarked.is_empty() }
 
+// What holds at every stage but the sweep.
 spec fn Graph.is_whole(self) -> Bool {
   @is_sound()
     and @has_sound_slots()
@@ -144,6 +146,7 @@ spec fn Graph.will_offer(self, link: Int, start: Int) -> Bool {
   has_from(@offers, 0, link) or @is_unmarked(@links[link].target, start)
 }
 
+// Each link that delivers more than its target has will be offered before the trace ends.
 spec fn Graph.is_covered(self, start: Int) -> Bool {
   require @is_in_range()
 

@@ -18,6 +18,7 @@ pub type Call =
   | set_cap(Link, Priority)
   | unlink(Link)
   | set_value(Id, Int)
+  | look(Id, Link)
 
 // A step that has no outcome fails.
 pub data Step { calls: List<Call>, outcome: Outcome<Int>? }
@@ -27,8 +28,8 @@ pub data Script { steps: List<Step>, cleanups: List<Bool> }
 
 pub data Failed {}
 
-// A function that takes closures is only proved for those that it's given, so these can do
-// anything.
+// Whatever the steps do, a run ends, and nothing panics but what's listed. A function that takes
+// closures is only proved for those that it's given, which is why these can do anything.
 pub fn run(edit subject: Subject, max_steps: Size, edit script: Script) -> Size fails Failed {
   require not subject.is_in_step()
   claim terminates
@@ -55,7 +56,8 @@ fn clean_up(edit script: Script, take _work: Int) {
   if script.cleanups.pop() != true { fail Failed {} }
 }
 
-fn make(edit subject: Subject, call: Call) {
+// These calls can be made between runs too.
+pub fn make(edit subject: Subject, call: Call) {
   claim terminates
   claim never panics except [
     counters.increment,
@@ -75,5 +77,6 @@ fn make(edit subject: Subject, call: Call) {
     :set_cap(link, cap) => subject.set_cap(link, cap)
     :unlink(link) => subject.unlink(link)
     :set_value(id, new) => if edit subject.value(id) is some(value) { value = new }
+    :look(id, link) => _ = (subject.priority(id), subject.has_link(link), subject.counts())
   }
 }

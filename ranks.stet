@@ -1,7 +1,7 @@
-// Puts the links in an order that only proofs can see.
+// Puts the links of a linked list in an order that only proofs can see.
 //
-// Each list and ring of links goes by rank and skips none of its own. That shows that a walk along
-// it comes to an end, and that it meets every link that belongs there.
+// Each of the graph's lists and rings, and each of the wheel's chains of blocks, goes by rank and
+// skips none of its own. That shows that a walk along it ends, and meets all that belongs there.
 
 pub spec type Ranks { moves: List<Move> }
 

@@ -7,12 +7,12 @@ spec data History { spawned: Int, cleaned_up: Int }
 
 // Whether a chain of links from a waiting customer delivers at least some level to what an Id
 // names.
-pub spec fn Collector.is_wanted_at(self, id: Id, level: Int) -> Bool {
+spec fn Collector.is_wanted_at(self, id: Id, level: Int) -> Bool {
   @has(id) and graph.is_wanted_at(@graph.links, id.index, level)
 }
 
 // Everything has the highest priority that a chain in `before` delivers, and is gone if none does.
-pub spec fn Collector.has_priorities_from(self, before: Collector<Work, Value>) -> Bool {
+spec fn Collector.has_priorities_from(self, before: Collector<Work, Value>) -> Bool {
   every id: Id {
     every level in 1..=255 {
       (@priority(id) is some(priority) and priority >= level) == before.is_wanted_at(id, level)
@@ -21,7 +21,7 @@ pub spec fn Collector.has_priorities_from(self, before: Collector<Work, Value>) 
 }
 
 // What's left has the state or the value that it had, and all its links, and there are no others.
-pub spec fn Collector.keeps_survivors_of(self, before: Collector<Work, Value>) -> Bool {
+spec fn Collector.keeps_survivors_of(self, before: Collector<Work, Value>) -> Bool {
   @graph.nodes.size == before.graph.nodes.size
     and (every at, node in @graph.nodes {
       was = before.graph.nodes[at]
@@ -44,6 +44,7 @@ spec fn Collector.will_clean_up_after(self, before: Collector<Work, Value>) -> B
     }
 }
 
+// While a trace marks, only priorities and turns change.
 spec fn Collector.is_retracing(self, before: Collector<Work, Value>) -> Bool {
   @graph.has_links_of(before.graph)
     and @graph.nodes.size == before.graph.nodes.size
@@ -148,11 +149,11 @@ spec fn Collector.holds_work(self, task: Int, work: Work) -> Bool {
 }
 
 // The same things are there, with the same priorities and contents.
-pub spec fn Collector.has_things_of(self, before: Collector<Work, Value>) -> Bool {
+spec fn Collector.has_things_of(self, before: Collector<Work, Value>) -> Bool {
   @graph.nodes.size == before.graph.nodes.size and @has_things_but(-1, before)
 }
 
-pub spec fn Collector.has_things_but(self, changed: Int, before: Collector<Work, Value>) -> Bool {
+spec fn Collector.has_things_but(self, changed: Int, before: Collector<Work, Value>) -> Bool {
   @graph.nodes.size >= before.graph.nodes.size and every at, was in before.graph.nodes {
     node = @graph.nodes[at]
     node.generation == was.generation
@@ -162,6 +163,6 @@ pub spec fn Collector.has_things_but(self, changed: Int, before: Collector<Work,
 }
 
 // Nothing has changed but which tasks are queued or asleep.
-pub spec fn Collector.is_like(self, before: Collector<Work, Value>) -> Bool {
+spec fn Collector.is_like(self, before: Collector<Work, Value>) -> Bool {
   @has_things_of(before) and @graph.has_links_of(before.graph)
 }

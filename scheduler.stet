@@ -39,7 +39,7 @@ pub type Turn {
 pub type Scheduler { wheel: Wheel = Wheel.new(), phase: Phase = 0 }
   claim @wheel.is_valid()
 
-// The rest of a Turn can be anything.
+// Whether a task's place is one of the wheel's.
 pub spec fn Scheduler.knows(self, turn: Turn) -> Bool { turn.place() < @room() }
 
 pub spec fn Scheduler.room(self) -> Int { @wheel.room() }

@@ -87,11 +87,11 @@ inline fn Collector.begin_step(edit self, task: NodeIndex) -> Work {
   proved require @running == graph.root and @to_clean_up.is_empty() and not @graph.needs_trace()
   proved require task < @graph.nodes.size
   claim @running == task and task != graph.root
-  claim terminates
-  claim never panics except [not_runnable]
 
   // Its task is wanted, and every priority is up to date.
   claim @is_wanted_at(@id_at(task), 1) and @has_priorities_from(self)
+  claim terminates
+  claim never panics except [not_runnable]
 
   @graph.expect_reads(task, false)
   @scheduler.begin(edit @graph.item(task).turn)

@@ -67,12 +67,12 @@ pub unique type Collector<Work: Owned, Value: Owned> {
   history: ProofOnly<History> = proof_only(History { spawned: 0, cleaned_up: 0 }),
 }
   claim @graph.is_ready() and @backlog.fits(@graph)
-  // No task is left in a slot that has been freed.
+  claim fits(@scheduler, @graph.nodes) and @scouts.fit(@graph.links.size)
+  // No task is left in a slot that has been freed, and the running one's isn't freed.
   claim every at, node in @graph.nodes {
     if node.item.content is :work(_) { node.priority > 0 and at != graph.root and at != @running }
   }
   claim @graph.is_marked(@running)
-  claim fits(@scheduler, @graph.nodes) and @scouts.fit(@graph.links.size)
   // Each task that was ever spawned is unfinished, or has finished, or has been canceled.
   claim @history.spawned == @count_unfinished() + @finished + @canceled
   // Each canceled task has had its cleanup started, or is waiting for that, and no other task is.
@@ -216,7 +216,7 @@ pub fn Collector.collect<Work: Owned, Value: Owned, E>(edit self, clean_up: fn(t
     fails E {
   require not @is_in_step(), "a step can't call collect or run"
 
-  // These hold even if a cleanup fails.
+  // The priorities are right, and wanted work is left alone, even if a cleanup fails.
   claim @has_priorities_from(old self) and @keeps_survivors_of(old self)
   claim not @graph.needs_trace()
   claim if succeeds { @to_clean_up.is_empty() }

@@ -55,6 +55,7 @@ pub type Wheel {
   next_start: Place = nowhere,
   // How far it is from the present batch to the one that's being fetched.
   to_fetch: Int = 0,
+  // What each block is used for, and the order of the blocks in their queues.
   roles: ProofOnly<List<Role>> = proof_only([:unused]),
   ranks: ProofOnly<Ranks> = proof_only(Ranks.new()),
   // No slot names a task that's above this.
@@ -77,6 +78,9 @@ internal fn Wheel.push(edit self, task: NodeIndex, spoke: u8) -> Place {
     and @task_at(result) == task
     and @spoke_of(result) == spoke
   claim result < @room() and @highest_task == max(old @highest_task, task)
+
+  // It only takes more room if no block is vacant.
+  claim @room() == (old self).room() or (old @vacant_blocks).is_empty()
 
   var place = @ends[spoke]
   if place % block_size == 0 { place = @add_block(spoke) }
@@ -193,6 +197,7 @@ internal fn Wheel.close_gaps(edit self) -> List<Move> {
   moves
 }
 
+// Moves a queue's tasks to new blocks, in the same order.
 fn Wheel.queue_again(edit self, spoke: u8, edit moves: List<Move>) {
   proved require @is_valid() and @fits(moves)
   claim @is_valid() and @keeps_tasks_of(old self) and @fits(moves)
@@ -232,8 +237,8 @@ fn Wheel.move_tasks(edit self, block: u32, end: Int, edit moves: List<Move>) {
   proved require @is_sound() and block < @blocks.size and @roles[block] == :closing
   proved require start_of(block) <= end <= start_of(block) + block_size
   proved require @fits(moves)
-  claim @fits(moves)
-  claim @is_sound() and @has_closing_blocks_of(old self) and @keeps_tasks_of(old self)
+  claim @is_sound() and @has_closing_blocks_of(old self)
+  claim @keeps_tasks_of(old self) and @fits(moves)
   claim every place in start_of(block)..end {
     @slots[place] == gap or @has(@slots[place], @blocks[block].spoke)
   }
