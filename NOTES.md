@@ -23,4 +23,5 @@
 - Something that's linked again before the next collection is kept, even if nothing reached it for a while.
 - If another search links to a customer's search, that search outlives the customer, like any object.
 - A task that finishes in the same step that makes it unwanted counts as finished, and gets no cleanup.
+- A task that a step spawns for a reclaimed owner is cleaned up before the next step.
 - Cleanups run in no particular order, after their tasks have been reclaimed, and can't use the collector.
