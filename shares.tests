@@ -200,3 +200,25 @@ test "a task gains nothing by sleeping through the time that it's lowered" {
     Turn { cap: 154 },
   ])
 }
+
+test "a task gains nothing by being tied now and then with work that matters more" {
+  var subject = Subject.new(), steps = [0, 0]
+  (lesser, greater) = (subject.add_customer(1), subject.add_customer(2))
+  subject.spawn(lesser.search, 0)
+  subject.spawn(greater.search, 1)
+  for turn in 0..9000 {
+    subject.set_priority(greater, if turn % 3 == 0 { 255 } else { 2 })
+    subject.set_priority(lesser, if turn % 3 == 0 { 255 } else { 1 })
+    subject.run(
+      1,
+      edit steps,
+      (edit counts, _, _, edit task) => {
+        counts[task] += 1
+        :again
+      },
+      (_, _) => {},
+    )
+  }
+
+  expect steps[0] <= steps[1] + 3
+}
