@@ -108,19 +108,17 @@ inline fn Task.change_priority(edit self, priority: Priority) {
 
 type Happening = tick | to_lesser(Event) | to_greater(Event)
 
-// Returns how many more steps `lesser` gets than `greater`, for as long as the first is never above
-// a level, and the second is runnable and never below it.
-fn lead(edit lesser: Task, edit greater: Task, level: Priority, happenings: [Happening]) -> Int {
+// Returns how many more steps `lesser` gets than `greater`, for as long as the second is runnable
+// and the first is never above it. A trace that changes both is two events, with the second's first
+// if it rises, and last if it falls.
+fn lead(edit lesser: Task, edit greater: Task, happenings: [Happening]) -> Int {
   proved require lesser.is_valid() and greater.is_valid()
   claim result <= 3
 
-  if not is_race_on(lesser, greater, level) { return 0 }
+  if not is_race_on(lesser, greater) { return 0 }
   var steps = 0
   for happening in happenings {
-    invariant lesser.is_valid() and greater.is_valid() and is_race_on(lesser, greater, level)
-
-    // Savings are less than two steps' worth, so this keeps the lead below four.
-    invariant steps * round + lesser.savings_below(level) - greater.savings() < 2 * round
+    invariant lesser.is_valid() and greater.is_valid() and is_race_on(lesser, greater)
 
     match happening {
       :tick => if lesser.ticks_left != 0 and greater.ticks_left != 0 {
@@ -131,14 +129,14 @@ fn lead(edit lesser: Task, edit greater: Task, level: Priority, happenings: [Hap
       :to_greater(event) => steps -= greater.meet(event)
     }
 
-    if not is_race_on(lesser, greater, level) { break }
+    if not is_race_on(lesser, greater) { break }
   }
 
   steps
 }
 
-fn is_race_on(lesser: Task, greater: Task, level: Priority) -> Bool {
-  lesser.priority <= level <= greater.priority and greater.ticks_left is not none
+fn is_race_on(lesser: Task, greater: Task) -> Bool {
+  lesser.priority <= greater.priority and greater.ticks_left is not none
 }
 
 // Returns how many ticks later a task is next due for having been lowered. If it's asleep, it's

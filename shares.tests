@@ -163,17 +163,22 @@ test "lowering a task never brings its next step sooner" (
   }
 }
 
-// Before a step, task 0 is capped at `cap` and task 1 just above it. Task 0 may also be woken, and
-// may be told to sleep.
-type Turn { cap: Priority, wakes: Bool = false, sleeps: Bool = false } where cap < 255
+// Before a step, task 0 is capped at `cap`, and task 1 is `gap` above it, as far as there's room.
+// Task 0 may also be woken, and may be told to sleep.
+type Turn { cap: Priority, gap: u8 = 1, wakes: Bool = false, sleeps: Bool = false }
 
-// No one level need lie between the two for long, so the races above wouldn't notice a gain.
-fn expect_to_stay_behind(turns: [Turn]) {
+// No one level need lie between the two for long, so the races above wouldn't notice a gain. The
+// other tasks stay at `crowd`. Which cap is set first decides the order of a tie.
+fn expect_to_stay_behind(turns: [Turn], crowd: Priority = 255, order: [Int] = [0, 1]) {
   var trial = Trial.new([255, 255, 255]), lead = 0
+  for task in trial.world.tasks[2..] { trial.subject.set_cap(task.link, crowd) }
   for _ in 0..100 {
     for turn in turns {
-      trial.subject.set_cap(trial.world.tasks[0].link, turn.cap)
-      trial.subject.set_cap(trial.world.tasks[1].link, turn.cap + 1)
+      caps = [turn.cap, Priority(min(Int(turn.cap) + turn.gap, 255))]
+      for task in order {
+        trial.subject.set_cap(trial.world.tasks[task].link, caps[task])
+      }
+
       if turn.wakes { trial.act(:between_runs(:wake(0))) }
       trial.world.tasks[0].is_sleepy = turn.sleeps
       ran = trial.act(:step)
@@ -185,7 +190,14 @@ fn expect_to_stay_behind(turns: [Turn]) {
 }
 
 test "a task that's always below another stays behind as they rise and fall" (turns: List<Turn>) {
-  expect_to_stay_behind(turns.first_items(12))
+  expect_to_stay_behind(turns.first_items(12).map(turn => Turn { ..turn, gap: 1 }))
+}
+
+test "a task that's never above another stays behind, whoever goes first in a tie" (
+  turns: List<Turn>,
+  crowd: Priority,
+) {
+  for order in [[0, 1], [1, 0]] { expect_to_stay_behind(turns.first_items(12), crowd, order) }
 }
 
 test "a task gains nothing by the step that it keeps when it's lowered" {
