@@ -8,9 +8,7 @@
 2. Work that somebody can still read is never canceled. A task that two searches share continues while either wants it.
 3. Work that nobody can read is canceled and reclaimed before it gets another step. Being runnable doesn't keep it alive, and nor does a cycle.
 4. A canceled task's cleanup runs exactly once, and a finished task's never runs.
-5. Work that matters less never outruns work that matters more, and is never starved. Over any stretch of a run, however priorities change:
-   - A task that's never above some level gets at most three steps more than one that stays runnable at that level, even if it sleeps and wakes.
-   - A task that stays runnable and is never below some level gets at most three steps fewer than one that stays runnable at that level.
+5. Work that matters less never outruns work that matters more, and is never starved. Over any stretch of a run, however priorities change, a task gets at most three steps more than one that stays runnable and is never below it. That holds even if the first sleeps and wakes, or the two are tied.
 6. Abandoning a search only traces what that search could reach, and never takes more than a few passes over it and the links that lead into it.
 7. Lowering a task's priority never brings its next step sooner.
 
@@ -19,6 +17,7 @@
 - A new or woken task waits for the next tick that its priority earns, and doesn't jump the queue.
 - A change of priority alters how fast a task earns its next step, and not what it has earned so far.
 - A queued task that's raised may move earlier. One that's lowered keeps the step that it was due, and is slowed from then on. If it hadn't earned that step, it earns the next from nothing.
+- A task that's due on the present tick, and is lowered before its turn, is treated as if it had had its turn first. So it keeps the step after that one too.
 - A sleeping task that's lowered, even for a while, earns its next step from nothing when it wakes. One that's raised only earns faster once it wakes.
 - Something that's linked again before the next collection is kept, even if nothing reached it for a while.
 - If another search links to a customer's search, that search outlives the customer, like any object.

@@ -14,13 +14,35 @@ type Event = step | step_and_sleep | wake | change_priority(Priority)
 spec fn Task.is_valid(self) -> Bool {
   Turn { pace, must_start_over, .. } = @turn
   ticks_left = @ticks_left else return must_start_over or pace.priority <= @priority
+  if ticks_left == 0 { return pace.priority >= @priority }
   pace.priority == @priority
-    and (ticks_left == 0
-      or @credit() + (ticks_left - 1) * @priority < round
-        and must_start_over == (@credit() + ticks_left * @priority < round))
+    and @credit() + (ticks_left - 1) * @priority < round
+    and must_start_over == (@credit() + ticks_left * @priority < round)
 }
 
-spec fn Task.credit(self) -> Int { @turn.pace.credit_at(@phase) }
+spec fn Task.is_due(self) -> Bool { @ticks_left == 0 }
+
+// What a task has earned toward its next step, beyond any that's due.
+spec fn Task.credit(self) -> Int {
+  is_waiting = @ticks_left is some(ticks_left) and ticks_left > 0
+  if @turn.must_start_over and not is_waiting { 0 } else { @turn.pace.credit_at(@phase) }
+}
+
+// How many ticks away that step is. For a sleeper, that's if it woke now.
+spec fn Task.wait(self) -> Int {
+  match @ticks_left {
+    some(0) => ticks_to_earn(@credit(), @turn.pace.priority)
+    some(ticks_left) => ticks_left
+    none => @time_to_earn()
+  }
+}
+
+spec fn Task.time_to_earn(self) -> Int { ticks_to_earn(@credit(), @priority) }
+
+// Whether a task is no nearer to its next step than another, which is runnable.
+spec fn Task.is_behind(self, other: Task) -> Bool {
+  @credit() <= other.credit() and @wait() >= other.wait()
+}
 
 fn Task.new(priority: Priority, phase: Phase) -> Task {
   claim result.is_valid()
@@ -30,31 +52,16 @@ fn Task.new(priority: Priority, phase: Phase) -> Task {
   Task { turn, priority, phase, ticks_left }
 }
 
-// What a task has earned and not yet spent, counting a step that's due.
-spec fn Task.savings(self) -> Int {
-  match @ticks_left {
-    some(0) => round + if @turn.must_start_over { 0 } else { @credit() }
-    some(_) => @credit()
-    none => if @turn.must_start_over { 0 } else { @credit() }
-  }
-}
-
-// The same, but counting the part of a kept step that it couldn't earn in time, even at a level.
-spec fn Task.savings_below(self, level: Priority) -> Int {
-  ticks_left = @ticks_left else return @savings()
-  max(@savings(), round - ticks_left * level)
-}
-
 // The wheel doesn't turn while a task is due.
 fn Task.tick(edit self) {
   require @ticks_left != 0
   proved require @is_valid()
-  claim @is_valid()
-  claim if @ticks_left is not none { @savings() >= (old self).savings() + @priority }
-  claim every level: Priority {
-    if @priority <= level {
-      @savings_below(level) <= (old self).savings_below(level) + level
-    }
+  spec earned = (old self).credit() + old @priority
+  claim @is_valid() and @priority == old @priority
+  claim match old @ticks_left {
+    some(1) => @is_due() and @credit() == max(earned - round, 0) and @wait() == @time_to_earn()
+    some(ticks_left) => @ticks_left == ticks_left - 1 and @credit() == earned
+    none => @ticks_left is none and @credit() <= earned
   }
 
   proof credit_grows(@turn.pace, @phase)
@@ -70,24 +77,28 @@ proof fn credit_grows(pace: Pace, phase: Phase) {
 // Returns how many steps the task got. An event that can't happen to it now does nothing.
 fn Task.meet(edit self, event: Event) -> Int {
   proved require @is_valid()
-  claim @is_valid() and 0 <= result <= 1
+  claim @is_valid() and result == Int((old self).is_due()) - Int(@is_due()) and result >= 0
 
   // Nothing but its own step puts off the tick when a task is due, so it can't be starved.
   claim if old @ticks_left is some(was) and result == 0 { @ticks_left is some(now) and now <= was }
-  claim if @ticks_left is not none and old @ticks_left is not none {
-    @savings() + result * round == (old self).savings()
-  }
 
-  claim every level: Priority {
-    if @priority <= level and old @priority <= level {
-      @savings_below(level) + result * round <= (old self).savings_below(level)
-    }
+  // It makes no difference to a runnable task whether a change comes before its step or after.
+  claim if @ticks_left is not none and old @ticks_left is not none {
+    @credit() == (old self).credit() and @wait() == min((old self).wait(), @time_to_earn())
+  } else {
+    @credit() <= (old self).credit() and @wait() == @time_to_earn()
   }
 
   match (event, @ticks_left) {
     (:step | :step_and_sleep, some(0)) => {
-      @turn.start_over_if_needed(@phase)
-      @ticks_left = if event == :step { @turn.start_wait(@priority, @phase) } else { none }
+      @turn.start_over_if_needed(@turn.pace.priority, @phase)
+      if event == :step {
+        @ticks_left = @turn.start_wait(@priority, @phase)
+      } else {
+        @turn.note_sleeper(@priority)
+        @ticks_left = none
+      }
+
       return 1
     }
     (:wake, none) => @ticks_left = @turn.start_wait(@priority, @phase)
@@ -120,6 +131,10 @@ fn lead(edit lesser: Task, edit greater: Task, happenings: [Happening]) -> Int {
   for happening in happenings {
     invariant lesser.is_valid() and greater.is_valid() and is_race_on(lesser, greater)
 
+    // Counting the steps that are due, `lesser` is only two ahead while it's behind for the next.
+    invariant steps + Int(lesser.is_due()) - Int(greater.is_due())
+      <= 1 + Int(lesser.is_behind(greater))
+
     match happening {
       :tick => if lesser.ticks_left != 0 and greater.ticks_left != 0 {
         lesser.tick()
@@ -148,13 +163,14 @@ fn delay(edit task: Task, lower: Priority, pause: Size) -> Int {
   var lowered = copy task
   lowered.change_priority(lower)
   (later, sooner) = (lowered.ticks_until_due(pause), task.ticks_until_due(pause))
-  proof less_is_slower(lowered.turn.pace, task.turn.pace, task.phase)
   later - sooner
 }
 
-proof fn less_is_slower(less: Pace, more: Pace, phase: Phase) {
-  claim if less.priority <= more.priority and less.credit_at(phase) <= more.credit_at(phase) {
-    less.ticks_to_wait(phase) >= more.ticks_to_wait(phase)
+proof fn less_is_slower(credit: Int, priority: Priority, more_credit: Int, higher: Priority) {
+  about ticks_to_earn(credit, priority), ticks_to_earn(more_credit, higher)
+
+  claim if 0 <= credit <= more_credit < round and priority <= higher {
+    ticks_to_earn(credit, priority) >= ticks_to_earn(more_credit, higher)
   }
 }
 

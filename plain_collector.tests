@@ -188,6 +188,11 @@ pub fn PlainCollector.next_task(edit self) -> Int? {
 }
 
 pub fn PlainCollector.make_runnable(edit self, task: Int) {
+  // If it was lowered while it was due, that takes effect once it's queued again.
+  if not @things[task].must_start_over and @things[task].rate > @priority(task) {
+    @schedule_at(task, @things[task].rate)
+  }
+
   @things[task].state = :runnable
   @schedule(task)
 }
@@ -196,6 +201,7 @@ pub fn PlainCollector.wait(edit self, task: Int, take links: List<Int>) {
   is_pending = links.all(link => @has_link(link) and @is_unfinished(@links[link].target))
   if is_pending and not links.is_empty() {
     @things[task].state = :waiting(links)
+    @things[task].must_start_over = @priority(task) < @things[task].rate
   } else {
     @make_runnable(task)
   }
@@ -212,11 +218,14 @@ fn PlainCollector.wake_if_awaited(edit self, link: Int) {
   if @things[owner].state is :waiting(links) and links.has(link) { @make_runnable(owner) }
 }
 
-fn PlainCollector.schedule(edit self, task: Int) {
+fn PlainCollector.schedule(edit self, task: Int) { @schedule_at(task, @priority(task)) }
+
+fn PlainCollector.schedule_at(edit self, task: Int, priority: Int) {
   edit thing = @things[task]
+  if thing.due == @now and priority < thing.rate { return }
   if thing.due is none { thing.start_over_if_needed(@now) }
   credit = (@now * thing.rate + thing.offset) % 255
-  thing.rate = thing.priority
+  thing.rate = priority
   thing.offset = (credit - @now * thing.rate).floor_mod(255)
   tick = @now + (255 - credit).ceil_div(thing.rate)
   if thing.due is some(due) {

@@ -28,6 +28,7 @@ pub type Turn {
   // The task's place on the wheel, in two parts so that a Turn takes eight bytes.
   block: u32 = 0,
   offset: u8 = 0,
+  // While a task is due, this has the highest priority that it has had on this tick.
   pace: Pace = Pace { priority: 1 },
   // A task that was lowered may have to start again from no credit. If it's queued, that's at the
   // step that it kept but won't have earned. If it's asleep, that's when it wakes.
@@ -68,7 +69,13 @@ pub inline fn Scheduler.enqueue(edit self, task: NodeIndex, edit turn: Turn, pri
 
   // The task is on the spoke for the end of its wait, and has taken no other's place.
   claim @wheel.task_at(turn.place()) == task and (old @wheel).task_at(turn.place()) == graph.root
-  claim @wheel.spoke_of(turn.place()) -% @wheel.spoke == turn.pace.ticks_to_wait(@phase)
+  claim @wheel.spoke_of(turn.place()) -% @wheel.spoke
+    == if old turn.must_start_over {
+      ticks_to_earn(0, priority)
+    } else {
+      ticks_to_earn((old turn).pace.credit_at(@phase), max(old turn.pace.priority, priority))
+    }
+
   claim @wheel.has_tasks_but(turn.place(), old @wheel)
 
   wait = turn.start_wait(priority, @phase)
@@ -90,6 +97,8 @@ internal fn Scheduler.change_priority(edit self, edit turn: Turn, priority: Prio
 // A sleeping task that's lowered loses its credit. At its old rate it would gain on work that now
 // matters more. At the new one it might wake just short of a step that it would have slept through,
 // and so run sooner for being lowered.
+//
+// Call this when a task falls asleep too, since it may have been lowered while it was due.
 pub fn Turn.note_sleeper(edit self, priority: Priority) {
   if priority < @pace.priority { @must_start_over = true }
 }
@@ -141,7 +150,7 @@ internal fn Scheduler.advance(edit self) -> Bool {
 // Call this when a task has been popped, before its step.
 pub fn Scheduler.begin(self, edit turn: Turn) {
   turn.move_to(nowhere)
-  turn.start_over_if_needed(@phase)
+  turn.start_over_if_needed(turn.pace.priority, @phase)
 }
 
 // A guess at a later batch, which is only good for prefetching.
@@ -162,25 +171,34 @@ fn Turn.place(self) -> Place { Int(@block) * block_size + @offset }
 
 // Returns how many ticks the task has to wait.
 inline fn Turn.start_wait(edit self, priority: Priority, phase: Phase) -> u8 {
-  @start_over_if_needed(phase)
-  if priority != @pace.priority { @pace.change(priority, phase) }
-  @pace.ticks_to_wait(phase)
+  @start_over_if_needed(priority, phase)
+  if priority > @pace.priority { @pace.change(priority, phase) }
+  wait = @pace.ticks_to_wait(phase)
+
+  // It was lowered while it was due, and is only slowed now that it has a step to keep.
+  if priority < @pace.priority { _ = @moves_earlier(priority, phase, wait) }
+  wait
 }
 
 // Gives a waiting task a priority, and returns whether it now earns a step before it's due.
 inline fn Turn.moves_earlier(edit self, priority: Priority, phase: Phase, ticks_left: u8) -> Bool {
+  // A task that's due now is lowered after its step, as if it had been first on this tick.
+  // Otherwise one that did come before it would keep a faster step, and gain each time.
+  if ticks_left == 0 {
+    if priority > @pace.priority { @pace.change(priority, phase) }
+    return false
+  }
+
   if priority != @pace.priority { @pace.change(priority, phase) }
   wait = @pace.ticks_to_wait(phase)
-
-  // A task that's due now has earned its step or not, and `wait` is for the one after.
-  if ticks_left > 0 { @must_start_over = ticks_left < wait }
+  @must_start_over = ticks_left < wait
   ticks_left > wait
 }
 
-fn Turn.start_over_if_needed(edit self, phase: Phase) {
+fn Turn.start_over_if_needed(edit self, priority: Priority, phase: Phase) {
   if not @must_start_over { return }
   @must_start_over = false
-  @pace = Pace.starting_from(0, phase, @pace.priority)
+  @pace = Pace.starting_from(0, phase, priority)
 }
 
 fn Pace.starting_from(credit: Credit, phase: Phase, priority: Priority) -> Pace {
@@ -203,12 +221,22 @@ fn Pace.credit_at(self, phase: Phase) -> Credit {
 
 // How long it is until the task earns another step.
 fn Pace.ticks_to_wait(self, phase: Phase) -> u8 {
-  claim result >= 1
+  claim result >= 1 and result == ticks_to_earn(@credit_at(phase), @priority)
   claim @credit_at(phase) + (result - 1) * @priority < 255 <= @credit_at(phase) + result * @priority
   claim @steps_earned(phase + result) == @steps_earned(phase) + 1
   claim @steps_earned(phase + result - 1) == @steps_earned(phase)
 
   u8(u32(round - 1 - @credit_at(phase)) / u32(@priority) + 1)
+}
+
+spec fn ticks_to_earn(credit: Int, priority: Priority) -> Int {
+  opaque
+
+  claim if 0 <= credit < round {
+    1 <= result <= round and credit + (result - 1) * priority < round <= credit + result * priority
+  }
+
+  (round - 1 - credit) / priority + 1
 }
 
 spec fn Pace.steps_earned(self, ticks: Int) -> Int { (ticks * @priority + @offset) / 255 }

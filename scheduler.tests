@@ -99,11 +99,17 @@ data Account { priority: Int = 1, credit: Int = 0 }
 type Model { queue: List<Due> = [], accounts: [Account; 5] = [Account {}; 5], now: Int = 0 }
 
 fn Model.add(edit self, task: NodeIndex, priority: Int) {
-  @accounts[task].credit = @now * priority % 255
+  @accounts[task] = Account { priority, credit: @now * priority % 255 }
   @schedule(task, priority)
 }
 
+// A task isn't lowered while it's due, but only once it has been queued for the step after.
 fn Model.schedule(edit self, task: NodeIndex, priority: Int) {
+  if priority < @accounts[task].priority {
+    if @queue.has(Due { task, tick: @now }) { return }
+    if not @queue.any(due => due.task == task) { @schedule(task, @accounts[task].priority) }
+  }
+
   @accounts[task].priority = priority
   var tick = @now
   while @accounts[task].credit + (tick - @now) * priority < 255 { tick += 1 }

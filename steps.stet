@@ -152,9 +152,13 @@ fn Collector.wait(edit self, task: NodeIndex, links: [Link]) {
     must_sleep &= is_flagged and @graph.item(@graph.links[link.index].target).content is :work(_)
   }
 
-  if must_sleep { return }
-  @end_wait(task)
-  @queue_later(task)
+  if must_sleep {
+    priority = @priority_at(task)
+    @graph.item(task).turn.note_sleeper(priority)
+  } else {
+    @end_wait(task)
+    @queue_later(task)
+  }
 }
 
 fn Collector.end_wait(edit self, task: NodeIndex) {
