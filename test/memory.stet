@@ -1,10 +1,50 @@
-// Checks that a long run takes little more memory than a short one. It asks the system for the
-// program's peak, since a list's spare room can't be seen from inside.
+// Checks that a long run takes little more memory than a short one, whatever happens to a search.
+// It asks the system for the program's peak, since a list's spare room can't be seen from inside.
 
 import io
-import wanted { Collector, Priority }
+import random
+import wanted { Collector, Customer, Link, Priority }
 
 const task_count = 100_000
+
+type Change = set_priority | set_cap | share_and_leave | start_again
+
+// The link leads from the customer's search to an object, which has all the tasks.
+type Search { customer: Customer, link: Link }
+
+type Trial { collector: Collector<Int, Int>, search: Search }
+
+fn start_search(edit collector: Collector<Int, Int>, priority: Priority) -> Search {
+  customer = collector.add_customer(priority)
+  link = collector.add_object(customer.search, 0)
+  for task in 0..task_count { collector.spawn(link.target, task) }
+  Search { customer, link }
+}
+
+fn Trial.run(edit self) {
+  var steps = 0
+  @collector.run(task_count / 10, edit steps, (_, _, _, _) => :again, (_, _) => {})
+}
+
+fn Trial.change(edit self, change: Change, priority: Priority) {
+  match change {
+    :set_priority => @collector.set_priority(@search.customer, priority)
+    :set_cap => @collector.set_cap(@search.link, priority)
+    :share_and_leave => {
+      sharer = @collector.add_customer(priority)
+      _ = @collector.link(sharer.search, @search.link.target)
+      @run()
+      @collector.abandon(sharer)
+    }
+    :start_again => {
+      @collector.abandon(@search.customer)
+      @run()
+      @search = start_search(edit @collector, priority)
+    }
+  }
+
+  @run()
+}
 
 // Returns none where the system doesn't say.
 fn peak_in_kb() -> Int? {
@@ -14,19 +54,20 @@ fn peak_in_kb() -> Int? {
 }
 
 fn main() -> u8 {
-  var collector = Collector<Int, Int>.new()
-  customer = collector.add_customer(1)
-  for task in 0..task_count { collector.spawn(customer.search, task) }
+  var collector = Collector<Int, Int>.new(), rng = random.new(1)
+  search = start_search(edit collector, 1)
+  var trial = Trial { collector, search }
+  for change in Change.all { trial.change(change, 2) }
+  early = peak_in_kb() else return skip()
 
-  var peaks = List<Int>()
-  for priority in 2..=255 {
-    collector.set_priority(customer, Priority(priority))
-    collector.collect(_ => {})
-    peaks.push(peak_in_kb() else return skip())
+  // The customer's priority rises as they wait, and then anything can happen.
+  for priority in 3..=255 { trial.change(:set_priority, Priority(priority)) }
+  for _ in 0..500 {
+    trial.change(Change.all[rng.below(Change.all.size)], Priority(rng.between(1, 255)))
   }
 
-  (early, last) = (peaks[9], peaks[peaks.size - 1])
-  Console.print("The peak was {early} KB after ten changes, and {last} KB in the end.")
+  last = peak_in_kb() else return skip()
+  Console.print("The peak was {early} KB after one change of each kind, and {last} KB in the end.")
   if last <= early * 3 / 2 { return 0 }
   Log.line("failed: memory grows with the length of the run")
   1
