@@ -9,8 +9,12 @@ pub type Buckets { buckets: List<Bucket>, occupied: ByteSet }
     @occupied.has(priority)
       == (priority < @buckets.size and @buckets[priority].taken < @buckets[priority].nodes.size)
   }
-  // A bucket that has been emptied starts over, so that its room is used again.
+  // A bucket that has been emptied starts over, so that its room is used again or given back.
   claim every bucket in @buckets { bucket.taken < bucket.nodes.size or bucket.taken == 0 }
+
+// An emptied bucket gives its room back if it held more nodes than this. Otherwise a large search
+// would leave room for all its nodes at every priority that it had had.
+const most_room_kept = 1024
 
 type Bucket { nodes: List<u32> = [], taken: Size = 0 }
 
@@ -78,7 +82,7 @@ pub fn Buckets.pop(edit self) -> (u32, u8)? {
   node = bucket.nodes[bucket.taken]
   bucket.taken += 1
   if bucket.taken == bucket.nodes.size {
-    bucket.nodes.clear()
+    if bucket.taken > most_room_kept { bucket.nodes = [] } else { bucket.nodes.clear() }
     bucket.taken = 0
     @occupied.remove(priority)
   }
