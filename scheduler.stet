@@ -172,12 +172,14 @@ fn Turn.place(self) -> Place { Int(@block) * block_size + @offset }
 // Returns how many ticks the task has to wait.
 inline fn Turn.start_wait(edit self, priority: Priority, phase: Phase) -> u8 {
   @start_over_if_needed(priority, phase)
-  if priority > @pace.priority { @pace.change(priority, phase) }
-  wait = @pace.ticks_to_wait(phase)
+  if priority != @pace.priority { return @start_wait_with_change(priority, phase) }
+  @pace.ticks_to_wait(phase)
+}
 
-  // It was lowered while it was due, and is only slowed now that it has a step to keep.
-  if priority < @pace.priority { _ = @moves_earlier(priority, phase, wait) }
-  wait
+// The wait starts at the old pace, so a task that was lowered while it was due has a step to keep.
+fn Turn.start_wait_with_change(edit self, priority: Priority, phase: Phase) -> u8 {
+  old_wait = @pace.ticks_to_wait(phase)
+  if @moves_earlier(priority, phase, old_wait) { @pace.ticks_to_wait(phase) } else { old_wait }
 }
 
 // Gives a waiting task a priority, and returns whether it now earns a step before it's due.
