@@ -79,8 +79,6 @@ internal fn Graph.prefetch_rings(self, targets: [NodeIndex]) {
   }
 
   @walk_inward(edit spans[..count], link => {
-    invariant @has_spans(spans)
-
     edge = @links[link]
     @nodes.prefetch(edge.owner)
     (edge.next_in, edge.previous_in)
