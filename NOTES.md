@@ -1,10 +1,7 @@
 # Notes
 
 ## Open questions about the spec
-- **What is "sooner", when one change slows or cancels several tasks?** We took rule 7 to be about a task's own lowering. Its next step is never due on an earlier tick, but fewer steps may come before that tick if other work was lowered or canceled with it.
-- **May a trace look beyond what a change could reach, to avoid marking it all again?** We kept rule 6, so handing a large structure to an owner that's no nearer the customer costs a pass over it, although no priority changes. Doing that in every step is quadratic: building a list of 40,000 by adding at the front takes 43 s, and 9 ms if the old links are kept. The alternative is to look up the new owner's chain first. That would cure the common shapes, but not all, and an abandon could then visit other searches.
-- **Should a collector that's dropped with unfinished tasks be an error?** Today it's silent, and their cleanups never run, which is easy to miss when a failure leaves a function early. The alternative is a `must finish` type with a `close` call, which every caller would have to make on every path.
-- **Should a handle know its collector?** Today a handle from another collector silently reads, changes or abandons whatever is in the same slot. The alternative is a panic, for which the caller would give each collector a number, and handles would be larger.
+None.
 
 ## Rules that must always hold
 1. Each task gets the highest priority that any chain of links from a waiting customer can deliver to it, and no more. A trace may keep the last one's marks, if its answers are those of a trace from scratch.
@@ -12,8 +9,13 @@
 3. Work that nobody can read is canceled and reclaimed before it gets another step. Being runnable doesn't keep it alive, and nor does a cycle.
 4. A canceled task's cleanup runs exactly once, and a finished task's never runs.
 5. Work that matters less never outruns work that matters more, and is never starved. Over any stretch of a run, however priorities change, a task gets at most three steps more than one that stays runnable and is never below it. That holds even if the first sleeps and wakes, or the two are tied.
-6. Abandoning a search only traces what that search could reach, and never takes more than a few passes over it and the links that lead into it.
-7. Lowering a task's priority never brings its next step sooner.
+6. Abandoning a search only traces what that search could reach, and never takes more than a few passes over it and the links that lead into it. So a trace never looks further to save work, and handing a large structure to an owner that's no nearer the customer costs a pass over it.
+7. Lowering a task's priority never brings its next step sooner, which means on an earlier tick. Fewer steps may come before that tick if other work was lowered or canceled with it.
+8. Nothing times out or wakes for a time before the clock reaches it, and nothing still waits for a time that the clock has reached.
+9. One long move of the clock does just what several short ones would, with nothing between them.
+10. Waiting for a time never keeps a task alive, and never wins it extra steps.
+11. A move of the clock costs about as much as what falls due, and waiting for all costs in proportion to the list. Times that were changed or are no longer needed don't pile up in memory.
+12. A program that uses no times and doesn't wait for all pays almost nothing for them, and they don't change the order of its steps.
 
 ## Other rules
 - A round is 255 ticks, and a task that stays at priority p is due on p of them, evenly spaced. Tasks that are due on the same tick run in the order that they were queued, so the same calls always give the same run.
@@ -27,3 +29,8 @@
 - A task that finishes in the same step that makes it unwanted counts as finished, and gets no cleanup.
 - A task that a step spawns for a reclaimed owner is cleaned up before the next step.
 - Cleanups run in no particular order, after their tasks have been reclaimed, and can't use the collector.
+- A move to the clock's present time is accepted, and does nothing. A time below 0 has always come.
+- Setting a deadline to the time that it already has still puts it last among its ties. A wait's time is set when its step ends, so it comes after the deadlines that the step set.
+- A customer who times out in the call that sets their deadline isn't listed by any move.
+- A move doesn't collect. Until the next collection, the times of work that nobody wants any more are still pending, and still fall due.
+- A link that a finished task keeps also keeps its deadline.
