@@ -121,6 +121,11 @@ fn Collector.wake_if_awaited(edit self, link: LinkIndex) {
 
   if not @graph.is_flagged(link) { return }
   owner = @graph.links[link].owner
+  if edit @awaited_counts.get(owner) is some(count) and count > 1 {
+    count -= 1
+    return @graph.unflag(link)
+  }
+
   @end_wait(owner)
   @queue(owner)
 }

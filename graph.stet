@@ -225,6 +225,13 @@ internal fn Graph.flag(edit self, link: LinkIndex) {
   @links[link].stamp = @nodes[@links[link].owner].stamp
 }
 
+internal fn Graph.unflag(edit self, link: LinkIndex) {
+  proved require @is_ready() and @is_live(link)
+  claim @is_ready() and @has_all_but_flags_of(old self)
+
+  @links[link].stamp = blank
+}
+
 internal fn Graph.is_flagged(self, link: LinkIndex) -> Bool {
   proved require @is_in_range() and link < @links.size
   claim result == @has_flag(link)

@@ -100,12 +100,18 @@ fn Pair.act(edit self, edit subject: Subject, task: Int) -> Outcome<Int> {
 
   for _ in 0..@rng.below(4) { @change(edit subject, task) }
   chosen = @ties[task].filter(_ => @rng.chance(0.7))
-  if @rng.chance(0.6) {
-    @plain.wait(task, chosen.map(tie => tie.number))
-    :wait_for_any(chosen.map(tie => tie.link))
+  (numbers, links) = (chosen.map(tie => tie.number), chosen.map(tie => tie.link))
+  if @rng.chance(0.4) {
+    @plain.finish(task, numbers)
+    return if links.is_empty() { :done(task) } else { :done_keeping(task, links) }
+  }
+
+  if @rng.chance(0.5) {
+    @plain.wait(task, :any(numbers))
+    :wait_for_any(links)
   } else {
-    @plain.finish(task, chosen.map(tie => tie.number))
-    if chosen.is_empty() { :done(task) } else { :done_keeping(task, chosen.map(tie => tie.link)) }
+    @plain.wait(task, :all(numbers))
+    :wait_for_all(links)
   }
 }
 

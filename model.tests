@@ -11,7 +11,9 @@ unique type Job { number: Int }
 type Subject = Collector<Job, Int>
 
 // A thing is `canceled` from when it should be until its cleanup has run.
-type State = search | value | runnable | waiting(List<Int>) | canceled | gone
+type State = search | value | runnable | waiting(Wait) | canceled | gone
+
+type Wait = any(List<Int>) | all(List<Int>)
 
 // Thing 0 is the outside world, which has no Id. Each customer is a link from it.
 data Thing { id: Id?, state: State }
@@ -107,10 +109,20 @@ fn Model.change(edit self, edit subject: Subject, owner: Int) {
 
 fn Model.wake_waiters(edit self) {
   for thing in 0..@things.size {
-    :waiting(ties) = @things[thing].state else continue
-    is_over = ties.any(at => not @ties[at].is_live or not @is_unfinished(@ties[at].plain.target))
-    if is_over or ties.is_empty() { @things[thing].state = :runnable }
+    :waiting(wait) = @things[thing].state else continue
+    if @is_over(wait) { @things[thing].state = :runnable }
   }
+}
+
+fn Model.is_over(self, wait: Wait) -> Bool {
+  match wait {
+    :any(ties) => ties.is_empty() or ties.any(at => @is_settled(at))
+    :all(ties) => ties.all(at => @is_settled(at))
+  }
+}
+
+fn Model.is_settled(self, tie: Int) -> Bool {
+  not @ties[tie].is_live or not @is_unfinished(@ties[tie].plain.target)
 }
 
 fn Model.trace(edit self) {
@@ -153,14 +165,18 @@ fn Model.step(edit self, edit subject: Subject, id: Id, edit job: Job) -> Outcom
   for at, tie in @ties {
     if tie.plain.owner == task and tie.handle is :link(link) and @rng.chance(0.5) {
       chosen.push(at)
-      links.push(link)
+      links.grow_by(@rng.between(1, 2), link)
     }
   }
 
   outcome: Outcome<Int> = match @rng.below(8) {
-    0..=3 => {
-      @things[task].state = :waiting(chosen)
+    0 | 1 => {
+      @things[task].state = :waiting(:any(chosen))
       :wait_for_any(links)
+    }
+    2 | 3 => {
+      @things[task].state = :waiting(:all(chosen))
+      :wait_for_all(links)
     }
     4 | 5 => {
       @things[task].state = :value

@@ -2,7 +2,9 @@
 // order, so it shows which of several tasks has to be queued, run or cleaned up first. Things and
 // links are numbered as they're added, and thing 0 is the outside world.
 
-pub type State = search | value | runnable | waiting(List<Int>) | gone
+pub type State = search | value | runnable | waiting(Wait) | gone
+
+pub type Wait = any(List<Int>) | all(List<Int>)
 
 type Thing {
   state: State,
@@ -197,14 +199,26 @@ pub fn PlainCollector.make_runnable(edit self, task: Int) {
   @schedule(task)
 }
 
-pub fn PlainCollector.wait(edit self, task: Int, take links: List<Int>) {
-  is_pending = links.all(link => @has_link(link) and @is_unfinished(@links[link].target))
-  if is_pending and not links.is_empty() {
-    @things[task].state = :waiting(links)
+pub fn PlainCollector.wait(edit self, task: Int, take wait: Wait) {
+  var left = wait
+  must_sleep = match edit left {
+    :any(links) => not links.is_empty() and links.all(link => @is_pending(link))
+    :all(links) => {
+      links.retain(link => @is_pending(link))
+      not links.is_empty()
+    }
+  }
+
+  if must_sleep {
+    @things[task].state = :waiting(left)
     @things[task].must_start_over = @priority(task) < @things[task].rate
   } else {
     @make_runnable(task)
   }
+}
+
+fn PlainCollector.is_pending(self, link: Int) -> Bool {
+  @has_link(link) and @is_unfinished(@links[link].target)
 }
 
 pub fn PlainCollector.finish(edit self, task: Int, kept: [Int]) {
@@ -215,7 +229,16 @@ pub fn PlainCollector.finish(edit self, task: Int, kept: [Int]) {
 
 fn PlainCollector.wake_if_awaited(edit self, link: Int) {
   owner = @links[link].owner
-  if @things[owner].state is :waiting(links) and links.has(link) { @make_runnable(owner) }
+  is_over = match edit @things[owner].state {
+    :waiting(:any(links)) => links.has(link)
+    :waiting(:all(links)) => {
+      links.retain(other => other != link)
+      links.is_empty()
+    }
+    else => false
+  }
+
+  if is_over { @make_runnable(owner) }
 }
 
 fn PlainCollector.schedule(edit self, task: Int) { @schedule_at(task, @priority(task)) }

@@ -9,6 +9,8 @@ pub type Outcome<Value: Owned> =
   // It sleeps until one of these links is gone, or leads to anything but an unfinished task. If
   // that's so already, or the list is empty, it stays runnable. Waiting changes no priorities.
   | wait_for_any(List<Link>)
+  // The same, but until that's so of every one of them. A link may be listed twice.
+  | wait_for_all(List<Link>)
   // It has its result, and lets go of all its links.
   | done(Value)
   // It has its result, which refers to these links' targets. It lets go of its other links.
@@ -108,9 +110,9 @@ fn Collector.end_step(edit self, task: NodeIndex, take work: Work, take outcome:
   // A task that has finished has no state left to clean up, and one that hasn't keeps all its
   // links.
   claim @canceled == old @canceled and match old outcome {
-    :again | :wait_for_any(_) => @holds_work(task, old work) and @graph.has_links_of(old @graph)
     :done(_) => @has_finished(task, [], old self)
     :done_keeping(_, links) => @has_finished(task, links, old self)
+    else => @holds_work(task, old work) and @graph.has_links_of(old @graph)
   }
 
   claim terminates
@@ -125,7 +127,11 @@ fn Collector.end_step(edit self, task: NodeIndex, take work: Work, take outcome:
     }
     :wait_for_any(links) => {
       @put_back(task, work)
-      @wait(task, links)
+      @wait(task, :any(links))
+    }
+    :wait_for_all(links) => {
+      @put_back(task, work)
+      @wait(task, :all(links))
     }
     :done(result) => @finish(task, result, [])
     :done_keeping(result, links) => @finish(task, result, links)
@@ -141,15 +147,16 @@ inline fn Collector.put_back(edit self, task: NodeIndex, take work: Work) {
   @running = graph.root
 }
 
+type Awaited = any([Link]) | all([Link])
+
 // A sleeping task's links are flagged, so that a task that finishes can tell which owners to wake.
-fn Collector.wait(edit self, task: NodeIndex, links: [Link]) {
+inline fn Collector.wait(edit self, task: NodeIndex, awaited: Awaited) {
   proved require @graph.is_marked(task) and task != graph.root
   claim @is_like(old self)
 
-  var must_sleep = not links.is_empty()
-  for link in links {
-    is_flagged = @flag(task, link)
-    must_sleep &= is_flagged and @graph.item(@graph.links[link.index].target).content is :work(_)
+  must_sleep = match awaited {
+    :any(links) => @await_any(task, links)
+    :all(links) => @await_all(task, links)
   }
 
   if must_sleep {
@@ -159,6 +166,45 @@ fn Collector.wait(edit self, task: NodeIndex, links: [Link]) {
     @end_wait(task)
     @queue_later(task)
   }
+}
+
+// Returns whether the task has to sleep.
+fn Collector.await_any(edit self, task: NodeIndex, links: [Link]) -> Bool {
+  claim @is_like(old self)
+
+  var must_sleep = not links.is_empty()
+  for link in links {
+    is_flagged = @flag(task, link)
+    must_sleep &= is_flagged and @leads_to_work(link.index)
+  }
+
+  // An earlier wait may have left a count, and so may an earlier task in this slot.
+  if edit @awaited_counts.get(task) is some(count) { count = 0 }
+  must_sleep
+}
+
+// Returns whether the task has to sleep. A link whose result has come is left without a flag, or it
+// would be counted when the backlog gets to it, or when it's removed.
+fn Collector.await_all(edit self, task: NodeIndex, links: [Link]) -> Bool {
+  claim @is_like(old self)
+
+  var count: Size = 0
+  for link in links {
+    if not @owns(task, link) or @graph.is_flagged(link.index) { continue }
+    if not @leads_to_work(link.index) { continue }
+    @graph.flag(link.index)
+    count += 1
+  }
+
+  @awaited_counts.grow_to(Int(task) + 1, 0)
+  @awaited_counts[task] = count
+  count > 0
+}
+
+inline fn Collector.leads_to_work(self, link: LinkIndex) -> Bool {
+  proved require @graph.is_live(link)
+
+  @graph.item(@graph.links[link].target).content is :work(_)
 }
 
 fn Collector.end_wait(edit self, task: NodeIndex) {
@@ -208,9 +254,15 @@ inline fn Collector.flag(edit self, task: NodeIndex, link: Link) -> Bool {
     identical(@graph, old @graph)
   }
 
+  if not @owns(task, link) { return false }
+  @graph.flag(link.index)
+  true
+}
+
+// Returns false if the link is gone, and panics if it's another's.
+inline fn Collector.owns(self, task: NodeIndex, link: Link) -> Bool {
   if not @has_link(link) { return false }
   if @graph.links[link.index].owner != task { wrong_link() }
-  @graph.flag(link.index)
   true
 }
 

@@ -56,6 +56,9 @@ pub unique type Collector<Work: Owned, Value: Owned> {
   scheduler: Scheduler = Scheduler.new(),
   backlog: Backlog = Backlog {},
   scouts: Scouts = Scouts.new(),
+  // For each task that waits for all of its flagged links, how many there are. A node has no room
+  // for this, and the list only reaches as far as the last task that has needed it.
+  awaited_counts: List<Size> = [],
   // The canceled tasks whose cleanups haven't run yet.
   to_clean_up: Deque<Work>,
   // The task whose step has its state, or else the root.

@@ -350,6 +350,72 @@ test "a task doesn't sleep for a result that has come, or never can" {
   expect diary.run(edit collector, 3, (_, _, _) => :wait_for_any([to_itself])) == 1
 }
 
+test "a task that waits for all gets no step until the last, and each link counts once" {
+  var collector = Named.new(), diary = Diary {}
+  route = collector.spawn(collector.add_customer(255).search, "route").target
+  fast = collector.spawn(route, "fast", 100)
+  slow = collector.spawn(route, "slow", 2)
+  dropped = collector.spawn(route, "dropped", 1)
+  twin = try collector.link(route, fast.target, 100)
+  links: List<Link> = [fast, slow, fast, twin, dropped, collector.add_object(route, 1)]
+  diary.run(edit collector, 2, (_, task, _) => {
+    if task == route { :wait_for_all(links) } else { :done(5) }
+  })
+
+  for link in [fast, twin, dropped] { collector.unlink(link) }
+  diary.run(edit collector, 9, (_, _, _) => :done(5))
+  expect diary.steps == ["route", "fast", "slow", "route"] and diary.cleanups == ["dropped"]
+}
+
+test "a task doesn't wait for all if there's nothing left to wait for" {
+  var collector = Named.new(), diary = Diary {}
+  ann = collector.add_customer(9)
+  task = collector.spawn(ann.search, "waiter").target
+  removed = collector.spawn(task, "dropped")
+  collector.unlink(removed)
+  to_search = try collector.link(task, ann.search)
+  links: List<Link> = [removed, to_search, collector.add_object(task, 1)]
+  expect diary.run(edit collector, 3, (_, _, _) => :wait_for_all(links)) == 3
+  expect diary.run(edit collector, 3, (_, _, _) => :wait_for_all([])) == 3
+}
+
+test "a wait for any isn't prolonged by a canceled wait for all that had the same slot" {
+  var collector = Named.new(), diary = Diary {}, slots = Set<u32>()
+  for waits_for_all in [true, false] {
+    ann = collector.add_customer(9)
+    task = collector.spawn(ann.search, "waiter")
+    slots.add(task.target.index)
+    links =
+      List.filled_by(3, _ => collector.link(task.target, task.target) else panic("it's alive"))
+    expect diary.run(edit collector, 9, (_, _, _) => {
+      if waits_for_all { :wait_for_all(links) } else { :wait_for_any(links) }
+    }) == 1
+
+    collector.unlink(links[0])
+    expect diary.run(edit collector, 1, (_, _, _) => :again) == Int(not waits_for_all)
+    collector.unlink(task)
+    _ = cleaned_up(edit collector)
+    collector.abandon(ann)
+    _ = cleaned_up(edit collector)
+  }
+
+  expect slots.size == 1
+}
+
+test "a task can't wait for another's link, even one that leads to a result" {
+  sim.allow_panics(1)
+  waits_for_all = each(false, true)
+  expect tasks.isolated(() => {
+    var collector = Named.new(), diary = Diary {}
+    search = collector.add_customer(1).search
+    collector.spawn(search, "fares")
+    link = collector.add_object(search, 1)
+    diary.run(edit collector, 1, (_, _, _) => {
+      if waits_for_all { :wait_for_all([link]) } else { :wait_for_any([link]) }
+    })
+  }) fails tasks.StopReport { .. }
+}
+
 test "deadlocked tasks wake if a link is cut, and are canceled when nobody waits" {
   var collector = Named.new(), diary = Diary {}
   ann = collector.add_customer(9)
