@@ -5,6 +5,7 @@
 // keeps its order and `catch_up` is called before any of these:
 // - The wheel turns.
 // - A link is removed.
+// - A task wakes for its time.
 // - A trace marks or frees a task that may be asleep or in the backlog.
 
 part of wanted
@@ -78,8 +79,8 @@ fn Collector.catch_up(edit self) {
   @backlog.rings.clear()
 }
 
-// Most traces only raise a shared task that has no links. It isn't asleep, since a sleeper has a
-// link to wait on, so the backlog can wait unless the task is in it.
+// Most traces only raise a shared task that has no links. The backlog can wait unless the task is
+// in it, or is asleep.
 fn Collector.catch_up_for_trace(edit self) {
   claim @is_like(old self)
   claim @backlog.tasks.is_empty() or not @graph.may_free()
@@ -126,6 +127,12 @@ fn Collector.wake_if_awaited(edit self, link: LinkIndex) {
     return @graph.unflag(link)
   }
 
-  @end_wait(owner)
-  @queue(owner)
+  @wake(owner)
+}
+
+inline fn Collector.wake(edit self, task: NodeIndex) {
+  proved require @graph.is_marked(task)
+
+  @end_wait(task)
+  @queue(task)
 }

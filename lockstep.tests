@@ -16,6 +16,7 @@ type Pair {
   rng: random.Rng,
   // How many steps in a hundred do more than ask for another.
   busyness: Int,
+  uses_time: Bool,
   plain: PlainCollector = PlainCollector.new(),
   ids: List<Id?> = [none],
   ties: List<List<Tie>> = [[]],
@@ -28,6 +29,9 @@ const caps: [Priority; 6] = [1, 70, 128, 200, 255, 255]
 fn Pair.any_cap(edit self) -> Priority {
   if @rng.chance(0.2) { Priority(@rng.between(1, 255)) } else { caps[@rng.below(caps.size)] }
 }
+
+// Some of these have come already, and many are tied.
+fn Pair.any_time(edit self) -> Int { @plain.clock + @rng.between(-1, 12) }
 
 fn Pair.id(self, thing: Int) -> Id { @ids[thing] else panic("thing 0 is never picked") }
 
@@ -67,7 +71,14 @@ fn Pair.add(edit self, edit subject: Subject, owner: Int, is_task: Bool) {
   @note_thing(link.target)
 }
 
+fn Pair.move_clock(edit self, edit subject: Subject) {
+  time = @plain.clock + @rng.below(5)
+  subject.move_clock(time)
+  @plain.move_clock(time)
+}
+
 fn Pair.change(edit self, edit subject: Subject, owner: Int) {
+  if @uses_time and @rng.chance(0.1) { return @move_clock(edit subject) }
   cap = @any_cap()
   (customer, customers_link) = @customers[@rng.below(@customers.size)]
   match (@rng.below(20), @rng.choice(@ties[owner]), @any_thing()) {
@@ -87,6 +98,7 @@ fn Pair.change(edit self, edit subject: Subject, owner: Int) {
 
 fn Pair.step(edit self, edit subject: Subject, id: Id, edit task: Int) -> Outcome<Int> {
   expect @plain.next_task() == task and @id(task) == id
+  expect subject.next_due() == @plain.next_due()
   outcome = @act(edit subject, task)
   @plain.collect()
   outcome
@@ -106,19 +118,23 @@ fn Pair.act(edit self, edit subject: Subject, task: Int) -> Outcome<Int> {
     return if links.is_empty() { :done(task) } else { :done_keeping(task, links) }
   }
 
-  if @rng.chance(0.5) {
-    @plain.wait(task, :any(numbers))
-    :wait_for_any(links)
+  until: Int? = if @uses_time and @rng.chance(0.5) { @any_time() } else { none }
+  if until is some(time) and @rng.chance(0.3) {
+    @plain.wait(task, :only_time, time)
+    :sleep_until(time)
+  } else if @rng.chance(0.5) {
+    @plain.wait(task, :any(numbers), until)
+    if until is some(time) { :wait_for_any_until(links, time) } else { :wait_for_any(links) }
   } else {
-    @plain.wait(task, :all(numbers))
-    :wait_for_all(links)
+    @plain.wait(task, :all(numbers), until)
+    if until is some(time) { :wait_for_all_until(links, time) } else { :wait_for_all(links) }
   }
 }
 
 fn Pair.clean_up(edit self, take task: Int) { expect @plain.next_cleanup() == task }
 
 fn Pair.expect_agreement(edit self, subject: Subject) {
-  expect @plain.next_cleanup() is none
+  expect @plain.next_cleanup() is none and subject.next_due() == @plain.next_due()
   expect subject.counts().links_visited == @plain.links_visited
   for thing in 1..@ids.size {
     expect (subject.priority(@id(thing)).map(Int) else 0) == @plain.priority(thing)
@@ -135,8 +151,16 @@ fn Pair.run(edit self, edit subject: Subject, max_steps: Size) {
 }
 
 // Each round starts about `crowd` tasks, makes a few changes, and runs up to `most_steps` steps.
-fn expect_the_same_run(seed: u32, busyness: Int, rounds: Int, crowd: Int, most_steps: Int) {
-  var subject = Subject.new(), pair = Pair { rng: random.new(seed), busyness }
+// Waking is only put off while no wait has a time, so some runs use none.
+fn expect_the_same_run(
+  seed: u32,
+  uses_time: Bool,
+  busyness: Int,
+  rounds: Int,
+  crowd: Int,
+  most_steps: Int,
+) {
+  var subject = Subject.new(), pair = Pair { rng: random.new(seed), busyness, uses_time }
   for _ in 0..rounds {
     pair.add_customer(edit subject)
     for _ in 0..crowd {
@@ -151,19 +175,19 @@ fn expect_the_same_run(seed: u32, busyness: Int, rounds: Int, crowd: Int, most_s
   }
 }
 
-test "a few busy tasks run as in the plain version" (seed: u32) {
-  expect_the_same_run(seed, busyness: 70, rounds: 20, crowd: 2, most_steps: 20)
+test "a few busy tasks run as in the plain version" (seed: u32, uses_time: Bool) {
+  expect_the_same_run(seed, uses_time, busyness: 70, rounds: 20, crowd: 2, most_steps: 20)
 }
 
-test "hundreds of tasks on each tick run as in the plain version" (seed: u32) {
+test "hundreds of tasks on each tick run as in the plain version" (seed: u32, uses_time: Bool) {
   set_time_limit(120s)
-  expect_the_same_run(seed, busyness: 15, rounds: 4, crowd: 400, most_steps: 1500)
+  expect_the_same_run(seed, uses_time, busyness: 15, rounds: 4, crowd: 400, most_steps: 1500)
 }
 
 // This is large enough for a trace to prefetch, and for the wheel to close its gaps.
-test "a search of thousands changes and goes as in the plain version" (seed: u32) {
+test "a search of thousands changes and goes as in the plain version" (seed: u32, uses_time: Bool) {
   set_time_limit(120s)
-  var subject = Subject.new(), pair = Pair { rng: random.new(seed), busyness: 2 }
+  var subject = Subject.new(), pair = Pair { rng: random.new(seed), busyness: 2, uses_time }
   pair.add_customer(edit subject)
   (large, its_link) = pair.customers[0]
   for _ in 0..3000 {

@@ -3,7 +3,7 @@
 
 import random
 import ./plain { PlainLink, plain_priorities }
-import ./wanted { Collector, Customer, Id, Link, Outcome, Priority }
+import ./wanted { Collector, Customer, Id, Link, MovedBackward, Outcome, Priority }
 
 // A task's state is its number in the model. It's unique to show that nothing copies it.
 unique type Job { number: Int }
@@ -11,9 +11,9 @@ unique type Job { number: Int }
 type Subject = Collector<Job, Int>
 
 // A thing is `canceled` from when it should be until its cleanup has run.
-type State = search | value | runnable | waiting(Wait) | canceled | gone
+type State = search | value | runnable | waiting(Wait, until: Int?) | canceled | gone
 
-type Wait = any(List<Int>) | all(List<Int>)
+type Wait = any(List<Int>) | all(List<Int>) | only_time
 
 // Thing 0 is the outside world, which has no Id. Each customer is a link from it.
 data Thing { id: Id?, state: State }
@@ -25,6 +25,7 @@ type Model {
   things: List<Thing> = [Thing { id: none, state: :search }],
   ties: List<Tie> = [],
   priorities: List<Int> = [255],
+  now: Int = 0,
 }
 
 const caps: [Priority; 5] = [1, 70, 200, 255, 255]
@@ -33,7 +34,9 @@ fn Model.id(self, thing: Int) -> Id { @things[thing].id else panic("thing 0 is n
 
 fn Model.is_live(self, thing: Int) -> Bool { @things[thing].state is not :canceled | :gone }
 
-fn Model.is_unfinished(self, thing: Int) -> Bool { @things[thing].state is :runnable | :waiting(_) }
+fn Model.is_unfinished(self, thing: Int) -> Bool {
+  @things[thing].state is :runnable | :waiting(_, _)
+}
 
 // Mostly picks something live, so that the graph gets tangled, and sometimes a stale handle.
 fn Model.pick(edit self, size: Int, is_live: fn(Int) -> Bool) -> Int {
@@ -66,7 +69,7 @@ fn Model.change(edit self, edit subject: Subject, owner: Int) {
   cap = caps[@rng.below(caps.size)]
   live_ties = @ties.map(tie => tie.is_live)
   edit tie = @ties[@pick(live_ties.size, at => live_ties[at])]
-  match @rng.below(12) {
+  match @rng.below(13) {
     0 => {
       was_live = match tie.handle {
         :customer(customer) => subject.set_priority(customer, cap)
@@ -94,6 +97,7 @@ fn Model.change(edit self, edit subject: Subject, owner: Int) {
       state: State = if @is_live(owner) { :runnable } else { :canceled }
       @add_thing(owner, cap, :link(link), link.target, state)
     }
+    8 => @move_clock(edit subject)
     else => {
       target = @pick_thing()
       made = subject.link(@id(owner), @id(target), cap)
@@ -105,12 +109,31 @@ fn Model.change(edit self, edit subject: Subject, owner: Int) {
   }
 
   @wake_waiters()
+  expect subject.now() == @now and subject.next_due() == @next_due()
+}
+
+// Some of these have come already, and many are tied.
+fn Model.pick_time(edit self) -> Int { @now + @rng.between(-1, 6) }
+
+fn Model.move_clock(edit self, edit subject: Subject) {
+  time = @pick_time()
+  if time < @now {
+    expect subject.move_clock(time) fails MovedBackward { .. }
+    return
+  }
+
+  subject.move_clock(time)
+  @now = time
+}
+
+fn Model.next_due(self) -> Int? {
+  @things.filter_map(thing => if thing.state is :waiting(_, until) { until } else { none }).min()
 }
 
 fn Model.wake_waiters(edit self) {
   for thing in 0..@things.size {
-    :waiting(wait) = @things[thing].state else continue
-    if @is_over(wait) { @things[thing].state = :runnable }
+    :waiting(wait, until) = @things[thing].state else continue
+    if @is_over(wait) or until is some(time) and time <= @now { @things[thing].state = :runnable }
   }
 }
 
@@ -118,6 +141,7 @@ fn Model.is_over(self, wait: Wait) -> Bool {
   match wait {
     :any(ties) => ties.is_empty() or ties.any(at => @is_settled(at))
     :all(ties) => ties.all(at => @is_settled(at))
+    :only_time => false
   }
 }
 
@@ -150,6 +174,7 @@ fn Model.expect_agreement(self, subject: Subject) {
     expect subject.value(@id(thing)) == if @things[thing].state == :value { thing } else { none }
   }
 
+  expect subject.now() == @now and subject.next_due() == @next_due()
   counts = subject.counts()
   expect counts.created == @things.size - 1
   expect counts.reclaimed == @things.count(thing => thing.state == :gone)
@@ -169,14 +194,15 @@ fn Model.step(edit self, edit subject: Subject, id: Id, edit job: Job) -> Outcom
     }
   }
 
-  outcome: Outcome<Int> = match @rng.below(8) {
+  until: Int? = if @rng.chance(0.5) { @pick_time() } else { none }
+  outcome: Outcome<Int> = match @rng.below(9) {
     0 | 1 => {
-      @things[task].state = :waiting(:any(chosen))
-      :wait_for_any(links)
+      @things[task].state = :waiting(:any(chosen), until)
+      if until is some(time) { :wait_for_any_until(links, time) } else { :wait_for_any(links) }
     }
     2 | 3 => {
-      @things[task].state = :waiting(:all(chosen))
-      :wait_for_all(links)
+      @things[task].state = :waiting(:all(chosen), until)
+      if until is some(time) { :wait_for_all_until(links, time) } else { :wait_for_all(links) }
     }
     4 | 5 => {
       @things[task].state = :value
@@ -185,6 +211,10 @@ fn Model.step(edit self, edit subject: Subject, id: Id, edit job: Job) -> Outcom
       }
 
       if links.is_empty() { :done(task) } else { :done_keeping(task, links) }
+    }
+    6 if until is some(time) => {
+      @things[task].state = :waiting(:only_time, time)
+      :sleep_until(time)
     }
     else => :again
   }

@@ -4,7 +4,9 @@
 
 pub type State = search | value | runnable | waiting(Wait) | gone
 
-pub type Wait = any(List<Int>) | all(List<Int>)
+pub type Wait = any(List<Int>) | all(List<Int>) | only_time
+
+type Sleeper { task: Int, until: Int }
 
 type Thing {
   state: State,
@@ -34,6 +36,9 @@ pub type PlainCollector {
   // These are sorted by the tick when they're due.
   queue: List<Int> = [],
   now: Int = 0,
+  pub readonly clock: Int = 0,
+  // These are in the order that they were set.
+  sleepers: List<Sleeper> = [],
   cleanups: Deque<Int> = Deque(),
   pub readonly links_visited: Int = 0,
 }
@@ -132,6 +137,7 @@ pub fn PlainCollector.collect(edit self) {
     for link in copy @things[thing].links_out { @drop_link(link) }
     if @is_unfinished(thing) { @cleanups.push_back(thing) }
     @things[thing].state = :gone
+    @sleepers.retain(sleeper => sleeper.task != thing)
   }
 
   if not unmarked.is_empty() { @queue.retain(task => @things[task].state != :gone) }
@@ -196,10 +202,11 @@ pub fn PlainCollector.make_runnable(edit self, task: Int) {
   }
 
   @things[task].state = :runnable
+  @sleepers.retain(sleeper => sleeper.task != task)
   @schedule(task)
 }
 
-pub fn PlainCollector.wait(edit self, task: Int, take wait: Wait) {
+pub fn PlainCollector.wait(edit self, task: Int, take wait: Wait, until: Int?) {
   var left = wait
   must_sleep = match edit left {
     :any(links) => not links.is_empty() and links.all(link => @is_pending(link))
@@ -207,15 +214,29 @@ pub fn PlainCollector.wait(edit self, task: Int, take wait: Wait) {
       links.retain(link => @is_pending(link))
       not links.is_empty()
     }
+    :only_time => true
   }
 
-  if must_sleep {
+  if must_sleep and (until.map(time => time > @clock) else true) {
+    if until is some(time) { @sleepers.push(Sleeper { task, until: time }) }
     @things[task].state = :waiting(left)
     @things[task].must_start_over = @priority(task) < @things[task].rate
   } else {
     @make_runnable(task)
   }
 }
+
+// It goes one unit at a time, so any move is the same as several short ones.
+pub fn PlainCollector.move_clock(edit self, time: Int) {
+  while @clock < time {
+    @clock += 1
+    while @sleepers.find_where(sleeper => sleeper.until == @clock) is some(at) {
+      @make_runnable(@sleepers[at].task)
+    }
+  }
+}
+
+pub fn PlainCollector.next_due(self) -> Int? { @sleepers.map(sleeper => sleeper.until).min() }
 
 fn PlainCollector.is_pending(self, link: Int) -> Bool {
   @has_link(link) and @is_unfinished(@links[link].target)

@@ -13,8 +13,9 @@ type Levels = [Priority; 3]
 // new customer who links to it and takes the place of the last one who did.
 type Way = customer | cap | link
 
-// A task that's told to sleep does so after its next step.
-type Change = move(Mover, Way, Level) | sleep(Mover) | wake(Mover)
+// A task that's told to sleep does so after its next step. One that's told to nap does too, but
+// only until the clock next moves.
+type Change = move(Mover, Way, Level) | sleep(Mover) | nap(Mover) | wake(Mover) | move_clock
 type Action = between_runs(Change) | in_a_step(Change) | step
 type Script = List<Action> where it.size <= 12
 
@@ -26,7 +27,9 @@ type Task {
   link: Link,
   sharer: Customer? = none,
   is_sleepy: Bool = false,
+  will_nap: Bool = false,
   sleeps_on: Link? = none,
+  naps_until: Int = 0,
 }
 
 type World { levels: Levels, tasks: List<Task> = [], steps: List<Int> = [] }
@@ -41,12 +44,22 @@ fn World.change(edit self, edit subject: Subject, change: Change) {
       if replace(edit @tasks[task].sharer, sharer) is some(last) { subject.abandon(last) }
     }
     :sleep(task) => @tasks[task].is_sleepy = true
-    :wake(task) => if @tasks[task].sleeps_on.take() is some(link) { subject.unlink(link) }
+    :nap(task) => @tasks[task].will_nap = true
+    :wake(task) => {
+      if @tasks[task].sleeps_on.take() is some(link) { subject.unlink(link) }
+      subject.move_clock(max(subject.now(), @tasks[task].naps_until))
+    }
+    :move_clock => subject.move_clock(subject.now() + 1)
   }
 }
 
 fn World.end_step(edit self, edit subject: Subject, id: Id, task: Int) -> Outcome<Int> {
   @steps.push(task)
+  if replace(edit @tasks[task].will_nap, false) {
+    @tasks[task].naps_until = subject.now() + 1
+    return :sleep_until(subject.now() + 1)
+  }
+
   if not replace(edit @tasks[task].is_sleepy, false) { return :again }
   to_itself = subject.link(id, id) else panic("a running task is alive")
   @tasks[task].sleeps_on = to_itself
@@ -97,6 +110,7 @@ type Race { lesser: Int, greater: Int, level: Priority, lead: Int = 0 }
 fn Race.is_on(self, trial: Trial) -> Bool {
   trial.priority(@lesser) <= @level <= trial.priority(@greater)
     and trial.world.tasks[@greater].sleeps_on is none
+    and trial.world.tasks[@greater].naps_until <= trial.subject.now()
 }
 
 // The script is repeated, so that a small gain adds up.
@@ -164,8 +178,14 @@ test "lowering a task never brings its next step sooner" (
 }
 
 // Before a step, task 0 is capped at `cap`, and task 1 is `gap` above it, as far as there's room.
-// Task 0 may also be woken, and may be told to sleep.
-type Turn { cap: Priority, gap: u8 = 1, wakes: Bool = false, sleeps: Bool = false }
+// Task 0 may also be woken, and may be told to sleep or to nap.
+type Turn {
+  cap: Priority,
+  gap: u8 = 1,
+  wakes: Bool = false,
+  sleeps: Bool = false,
+  naps: Bool = false,
+}
 
 // No one level need lie between the two for long, so the races above wouldn't notice a gain. The
 // other tasks stay at `crowd`. Which cap is set first decides the order of a tie.
@@ -181,6 +201,7 @@ fn expect_to_stay_behind(turns: [Turn], crowd: Priority = 255, order: [Int] = [0
 
       if turn.wakes { trial.act(:between_runs(:wake(0))) }
       trial.world.tasks[0].is_sleepy = turn.sleeps
+      trial.world.tasks[0].will_nap = turn.naps
       ran = trial.act(:step)
       if ran == 0 { lead += 1 }
       if ran == 1 and lead > 0 { lead -= 1 }
@@ -205,9 +226,10 @@ test "a task gains nothing by the step that it keeps when it's lowered" {
 }
 
 test "a task gains nothing by sleeping through the time that it's lowered" {
+  naps = each(false, true)
   expect_to_stay_behind([
     Turn { cap: 247, wakes: true },
-    Turn { cap: 226, sleeps: true },
+    Turn { cap: 226, sleeps: not naps, naps },
     Turn { cap: 69 },
     Turn { cap: 154 },
   ])

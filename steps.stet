@@ -11,6 +11,11 @@ pub type Outcome<Value: Owned> =
   | wait_for_any(List<Link>)
   // The same, but until that's so of every one of them. A link may be listed twice.
   | wait_for_all(List<Link>)
+  // These wait in the same ways, but no later than a time. If that has come, it stays runnable.
+  | wait_for_any_until(List<Link>, Time)
+  | wait_for_all_until(List<Link>, Time)
+  // It sleeps until the clock reaches a time, unless it has already.
+  | sleep_until(Time)
   // It has its result, and lets go of all its links.
   | done(Value)
   // It has its result, which refers to these links' targets. It lets go of its other links.
@@ -125,14 +130,11 @@ fn Collector.end_step(edit self, task: NodeIndex, take work: Work, take outcome:
       @put_back(task, work)
       @queue_later(task)
     }
-    :wait_for_any(links) => {
-      @put_back(task, work)
-      @wait(task, :any(links))
-    }
-    :wait_for_all(links) => {
-      @put_back(task, work)
-      @wait(task, :all(links))
-    }
+    :wait_for_any(links) => @wait(task, work, :any(links), none)
+    :wait_for_all(links) => @wait(task, work, :all(links), none)
+    :wait_for_any_until(links, time) => @wait(task, work, :any(links), time)
+    :wait_for_all_until(links, time) => @wait(task, work, :all(links), time)
+    :sleep_until(time) => @wait(task, work, :only_time, time)
     :done(result) => @finish(task, result, [])
     :done_keeping(result, links) => @finish(task, result, links)
   }
@@ -147,25 +149,29 @@ inline fn Collector.put_back(edit self, task: NodeIndex, take work: Work) {
   @running = graph.root
 }
 
-type Awaited = any([Link]) | all([Link])
+type Awaited = any([Link]) | all([Link]) | only_time
 
 // A sleeping task's links are flagged, so that a task that finishes can tell which owners to wake.
-inline fn Collector.wait(edit self, task: NodeIndex, awaited: Awaited) {
-  proved require @graph.is_marked(task) and task != graph.root
-  claim @is_like(old self)
+fn Collector.wait(edit self, task: NodeIndex, take work: Work, awaited: Awaited, until: Time?) {
+  proved require @running == task and task != graph.root
+  claim @running == graph.root and @holds_work(task, old work)
+  claim @has_things_but(task, old self) and @graph.has_links_of(old @graph)
 
+  @put_back(task, work)
   must_sleep = match awaited {
     :any(links) => @await_any(task, links)
     :all(links) => @await_all(task, links)
+    :only_time => true
   }
 
-  if must_sleep {
-    priority = @priority_at(task)
-    @graph.item(task).turn.note_sleeper(priority)
-  } else {
+  if not must_sleep or until is some(time) and @has_come(time) {
     @end_wait(task)
-    @queue_later(task)
+    return @queue_later(task)
   }
+
+  priority = @priority_at(task)
+  @graph.item(task).turn.note_sleeper(priority)
+  if until is some(time) { @alarms.set(@new_timer(task, time)) }
 }
 
 // Returns whether the task has to sleep.
@@ -212,6 +218,7 @@ fn Collector.end_wait(edit self, task: NodeIndex) {
   claim @is_like(old self) and @graph.has_rings_of(old @graph)
 
   @graph.clear_flags(task)
+  @alarms.clear(task)
   @graph.expect_reads(task, true)
 }
 
@@ -226,6 +233,9 @@ fn Collector.finish(edit self, task: NodeIndex, take result: Value, kept: [Link]
   @running = graph.root
   increment(edit @finished)
   @wake_waiters_later(task)
+
+  // `next_due` mustn't count the time of a wait that this result has ended.
+  if not @alarms.is_empty() { @catch_up() }
 }
 
 fn Collector.let_go(edit self, task: NodeIndex, kept: [Link]) {

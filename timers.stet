@@ -36,6 +36,8 @@ pub spec fn Timers.has_timers_but(self, changed: Int, before: Timers) -> Bool {
   every slot: u32 { slot == changed or @get(slot) == before.get(slot) }
 }
 
+pub fn Timers.is_empty(self) -> Bool { @tree.timers.is_empty() }
+
 pub fn Timers.first(self) -> Timer? {
   claim if result is some(first) { @get(first.slot) == first }
   claim every slot: u32 {

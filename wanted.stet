@@ -11,12 +11,13 @@
 
 pub module
 
-part backlog, rules, steps
+part backlog, rules, steps, timing
 
 import ./counters { increment }
 import ./graph { Graph, LinkIndex, NodeIndex, top_priority }
 import ./scheduler { Scheduler, Turn }
 import ./scouts { Scouts }
+import ./timers { Timer, Timers }
 import ./wheel { Move }
 
 // How much something is wanted, from 1 to 255. Higher is more urgent.
@@ -59,6 +60,10 @@ pub unique type Collector<Work: Owned, Value: Owned> {
   // For each task that waits for all of its flagged links, how many there are. A node has no room
   // for this, and the list only reaches as far as the last task that has needed it.
   awaited_counts: List<Size> = [],
+  clock: Time = 0,
+  // When sleeping tasks have to wake, by their nodes.
+  alarms: Timers = Timers.new(),
+  timers_set: Int = 0,
   // The canceled tasks whose cleanups haven't run yet.
   to_clean_up: Deque<Work>,
   // The task whose step has its state, or else the root.
@@ -294,6 +299,7 @@ fn Collector.trace(edit self) {
     edit item = @graph.item(node)
     if replace(edit item.content, :nothing) is :work(work) {
       @scheduler.remove(edit item.turn)
+      @alarms.clear(node)
       @to_clean_up.push_back(work)
       increment(edit @canceled)
     }

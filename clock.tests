@@ -1,0 +1,179 @@
+// The clock and timed waits, as a caller sees them.
+
+import ./wanted { Collector, Id, Link, MovedBackward, Outcome, Time }
+
+// A task's state is its name, and its result is a fare.
+type Named = Collector<Text, Int>
+
+// Logs the steps and cleanups by the tasks' names.
+data Diary { steps: List<Text> = [], cleanups: List<Text> = [] }
+
+// `step` is told the task's name, and how many steps it has had before this one.
+fn Diary.run<E>(
+  edit self,
+  edit collector: Named,
+  max_steps: Size,
+  step: fn(edit Named, Id, Str, Int) -> Outcome<Int> fails E,
+) -> ignorable Size fails E {
+  collector.run(
+    max_steps,
+    edit self,
+    (edit diary, edit inner, task, edit name) => {
+      steps_before = diary.steps.count(each => each == name)
+      diary.steps.push(name)
+      step(edit inner, task, name, steps_before)
+    },
+    (edit diary, name) => diary.cleanups.push(name),
+  )
+}
+
+data Report { moves: List<Time>, runs: List<Int>, fare: Int?, cleanups: List<Text> }
+
+// Ann's task waits for three quotes, but no later than 150.
+fn search(third_reply: Time, waits_for_all: Bool) -> Report {
+  replies =
+    Map.of_pairs([("first", (40, 550)), ("second", (90, 420)), ("third", (third_reply, 300))])
+  var collector = Named.new(), diary = Diary {}, quotes = List<Link>()
+  var moves = List<Time>(), runs = List<Int>()
+  task = collector.spawn(collector.add_customer(255).search, "ann").target
+  loop {
+    runs.push(diary.run(edit collector, 100, (edit inner, _, name, steps_before) => {
+      if replies.get(name) is some((time, fare)) {
+        return if steps_before == 0 { :sleep_until(time) } else { :done(fare) }
+      }
+
+      if steps_before > 0 {
+        return :done(quotes.filter_map(link => inner.value(link.target)).min() else 0)
+      }
+
+      quotes = replies.map((quote, _) => inner.spawn(task, quote))
+      if waits_for_all {
+        :wait_for_all_until(quotes, 150)
+      } else {
+        :wait_for_any_until(quotes, 150)
+      }
+    }))
+
+    time = collector.next_due() else break
+    moves.push(time)
+    collector.move_clock(time)
+  }
+
+  Report { moves, runs, fare: collector.value(task), cleanups: diary.cleanups.sorted() }
+}
+
+test "a search takes the cheapest fare that it has when its time is up" {
+  expect search(third_reply: 200, waits_for_all: true)
+    == Report { moves: [40, 90, 150], runs: [4, 1, 1, 1], fare: 420, cleanups: ["third"] }
+}
+
+test "a wait that ends early takes its time with it" {
+  expect search(third_reply: 120, waits_for_all: true)
+    == Report { moves: [40, 90, 120], runs: [4, 1, 1, 2], fare: 300, cleanups: [] }
+  expect search(third_reply: 120, waits_for_all: false)
+    == Report { moves: [40], runs: [4, 2], fare: 550, cleanups: ["second", "third"] }
+}
+
+test "the time of a wait is gone as soon as the step that ended it is" {
+  var collector = Named.new(), diary = Diary {}
+  route = collector.spawn(collector.add_customer(255).search, "route").target
+  quote = collector.spawn(route, "quote")
+  waits_for_all = each(false, true)
+  diary.run(edit collector, 2, (_, task, _, _) => {
+    if task != route { return :done(1) }
+    if waits_for_all { :wait_for_all_until([quote], 9) } else { :wait_for_any_until([quote], 9) }
+  })
+
+  expect collector.next_due() is none
+}
+
+type Moves = one_long | many_short | inside_a_step
+
+test "sleepers wake in order of time, and then of falling asleep, however the clock gets there" {
+  var collector = Named.new(), diary = Diary {}
+  ann = collector.add_customer(255)
+  times = Map.of_pairs([("A", 30), ("B", 10), ("C", 30), ("D", 20)])
+  for name, _ in times { collector.spawn(ann.search, name) }
+  expect diary.run(edit collector, 100, (_, _, name, _) => :sleep_until(times[name])) == 4
+
+  match each(Moves.all) {
+    :one_long => collector.move_clock(100)
+    :many_short => for time in 1..=100 { collector.move_clock(time) }
+    :inside_a_step => collector.spawn(ann.search, "fifth")
+  }
+
+  diary.run(edit collector, 100, (edit inner, _, name, _) => {
+    if name == "fifth" { inner.move_clock(100) }
+    :done(0)
+  })
+
+  expect diary.steps[4..].filter(name => name != "fifth") == ["B", "D", "A", "C"]
+}
+
+test "a task that sleeps in every step gets the same share as one that doesn't" {
+  var collector = Collector<Int, Int>.new(), steps = [0, 0]
+  for task in 0..2 { collector.spawn(collector.add_customer(128).search, task) }
+  for time in 1..=10_000 {
+    collector.move_clock(time)
+    collector.run(
+      1,
+      edit steps,
+      (edit counts, edit inner, _, edit task) => {
+        counts[task] += 1
+        if task == 0 { :again } else { :sleep_until(inner.now() + 1) }
+      },
+      (_, _) => {},
+    )
+  }
+
+  expect steps == [5000, 5000]
+}
+
+test "a task stays runnable if its time has come, its wait is over, or its list is empty" {
+  var collector = Named.new(), diary = Diary {}
+  task = collector.spawn(collector.add_customer(9).search, "waiter").target
+  to_itself = try collector.link(task, task)
+  to_value = collector.add_object(task, 1)
+  collector.move_clock(10)
+  outcomes: List<Outcome<Int>> = [
+    :sleep_until(10),
+    :sleep_until(Int.min_value()),
+    :wait_for_any_until([to_itself], 10),
+    :wait_for_all_until([to_itself], 10),
+    :wait_for_any_until([to_itself, to_value], 11),
+    :wait_for_all_until([to_value], 11),
+    :wait_for_any_until([], 11),
+    :wait_for_all_until([], 11),
+  ]
+
+  for outcome in outcomes {
+    expect diary.run(edit collector, 3, (_, _, _, _) => outcome) == 3
+    expect collector.next_due() is none
+  }
+}
+
+test "the clock goes as far as an Int does, and never backward" {
+  var collector = Named.new(), diary = Diary {}
+  end = Int.max_value()
+  collector.spawn(collector.add_customer(9).search, "sleeper")
+  expect diary.run(edit collector, 9, (_, _, _, _) => :sleep_until(end)) == 1
+  expect collector.move_clock(-1) fails MovedBackward { now: 0, asked_for: -1 }
+  for _ in 0..2 { collector.move_clock(end - 1) }
+  expect collector.now() == end - 1 and collector.next_due() == end
+  expect diary.run(edit collector, 9, (_, _, _, _) => :again) == 0
+
+  collector.move_clock(end)
+  expect collector.next_due() is none
+  expect diary.run(edit collector, 9, (_, _, _, _) => :again) == 9
+}
+
+test "a sleeper that nobody wants is canceled, and its time goes too" {
+  var collector = Named.new(), diary = Diary {}
+  ann = collector.add_customer(9)
+  collector.spawn(ann.search, "sleeper")
+  diary.run(edit collector, 9, (_, _, _, _) => :sleep_until(5))
+  collector.abandon(ann)
+  if each(false, true) { collector.move_clock(5) }
+  expect diary.run(edit collector, 9, (_, _, _, _) => :again) == 0
+  expect diary.cleanups == ["sleeper"] and collector.next_due() is none
+}
