@@ -1,4 +1,4 @@
-// The clock and timed waits, as a caller sees them.
+// The clock, deadlines and timed waits, as a caller sees them.
 
 import ./wanted { Collector, Id, Link, MovedBackward, Outcome, Time }
 
@@ -97,9 +97,9 @@ test "sleepers wake in order of time, and then of falling asleep, however the cl
   expect diary.run(edit collector, 100, (_, _, name, _) => :sleep_until(times[name])) == 4
 
   match each(Moves.all) {
-    :one_long => collector.move_clock(100)
+    :one_long => _ = collector.move_clock(100)
     :many_short => for time in 1..=100 { collector.move_clock(time) }
-    :inside_a_step => collector.spawn(ann.search, "fifth")
+    :inside_a_step => _ = collector.spawn(ann.search, "fifth")
   }
 
   diary.run(edit collector, 100, (edit inner, _, name, _) => {
@@ -176,4 +176,134 @@ test "a sleeper that nobody wants is canceled, and its time goes too" {
   if each(false, true) { collector.move_clock(5) }
   expect diary.run(edit collector, 9, (_, _, _, _) => :again) == 0
   expect diary.cleanups == ["sleeper"] and collector.next_due() is none
+}
+
+fn Diary.collect(edit self, edit collector: Named) {
+  collector.collect(name => @cleanups.push(name))
+}
+
+test "customers time out in order, and what they wanted lasts until the next collection" {
+  var collector = Named.new(), diary = Diary {}
+  (ann, bo, cy) =
+    (collector.add_customer(200), collector.add_customer(60), collector.add_customer(90))
+  task = collector.spawn(ann.search, "shared").target
+  for customer in [bo, cy] { _ = collector.link(customer.search, task) }
+  fare = collector.add_object(ann.search, 550).target
+  for (customer, time) in [(cy, 100), (bo, 300), (ann, 100)] {
+    expect collector.set_deadline(customer, time) == :pending
+  }
+
+  expect collector.move_clock(99) == []
+  diary.collect(edit collector)
+  expect collector.priority(task) == 200
+
+  expect collector.move_clock(100) == [cy, ann] and collector.value(fare) == 550
+  diary.collect(edit collector)
+  expect collector.value(fare) is none and collector.priority(task) == 60
+
+  expect collector.move_clock(50) fails MovedBackward { now: 100, asked_for: 50 }
+  expect collector.now() == 100 and collector.move_clock(1000) == [bo]
+  expect diary.run(edit collector, 100, (_, _, _, _) => :again) == 0
+  expect diary.cleanups == ["shared"]
+}
+
+type Ending = clock_reaches_it | set_to_now | cleared
+
+test "a link's deadline can be changed or cleared, and wakes the task that waits for the link" {
+  var collector = Named.new(), diary = Diary {}, quotes = List<Link>()
+  task = collector.spawn(collector.add_customer(255).search, "ann").target
+  diary.run(edit collector, 100, (edit inner, _, name, _) => {
+    if name == "quote" { return :again }
+    quotes.push(inner.spawn(task, "quote"))
+    inner.set_link_deadline(quotes[0], 10)
+    :wait_for_any(quotes)
+  })
+
+  quote = quotes[0]
+  expect collector.set_link_deadline(quote, 30) == :pending and collector.move_clock(29) == []
+  diary.steps.clear()
+  diary.run(edit collector, 100, (_, _, _, _) => :again)
+  expect diary.steps == List.filled(100, Text("quote"))
+
+  match each(Ending.all) {
+    :clock_reaches_it => expect collector.move_clock(30) == []
+    :set_to_now => expect collector.set_link_deadline(quote, 29) == :timed_out
+    :cleared => {
+      expect collector.clear_link_deadline(quote) and collector.next_due() is none
+      expect collector.move_clock(1000) == [] and collector.has_link(quote)
+      return
+    }
+  }
+
+  expect not collector.has_link(quote) and not collector.clear_link_deadline(quote)
+  expect collector.set_link_deadline(quote, 99) == :already_gone
+  diary.run(edit collector, 1, (_, _, _, _) => :again)
+  expect diary.cleanups == ["quote"] and diary.steps[100..] == ["ann"]
+}
+
+test "a time doesn't outlive its link, its wait or its task, or pass to what takes their slots" {
+  var collector = Named.new(), diary = Diary {}, quotes = List<Link>()
+  ann = collector.add_customer(255)
+  first = collector.add_object(ann.search, 1)
+  collector.set_link_deadline(first, 50)
+  collector.unlink(first)
+  diary.collect(edit collector)
+  second = collector.add_object(ann.search, 2)
+  task = collector.spawn(ann.search, "ann").target
+  diary.run(edit collector, 100, (edit inner, _, name, _) => {
+    if name == "quote" { return :sleep_until(500) }
+    quotes.push(inner.spawn(task, "quote"))
+    :wait_for_any_until(quotes, 50)
+  })
+
+  collector.move_clock(10)
+  collector.unlink(quotes[0])
+  expect diary.run(edit collector, 100, (_, _, _, _) => :sleep_until(80)) == 1
+  expect collector.next_due() == 80
+
+  collector.move_clock(50)
+  expect diary.run(edit collector, 100, (_, _, _, _) => :again) == 0
+  expect collector.has_link(second) and collector.value(second.target) == 2
+
+  collector.abandon(ann)
+  diary.collect(edit collector)
+  expect diary.cleanups == ["quote", "ann"] and collector.next_due() is none
+}
+
+test "a deadline goes when its link's owner finishes without it, or is reclaimed" {
+  var collector = Named.new(), diary = Diary {}
+  ann = collector.add_customer(255)
+  task = collector.spawn(ann.search, "ann").target
+  (dropped, kept) = (collector.add_object(task, 1), collector.add_object(task, 2))
+  collector.set_deadline(ann, 5)
+  collector.set_link_deadline(dropped, 3)
+  collector.set_link_deadline(kept, 7)
+  diary.run(edit collector, 1, (_, _, _, _) => :done_keeping(0, [kept]))
+  expect collector.next_due() == 5
+
+  collector.abandon_all()
+  expect collector.next_due() == 7 and collector.set_deadline(ann, 9) == :already_gone
+  diary.collect(edit collector)
+  expect collector.next_due() is none and collector.move_clock(9) == []
+}
+
+test "a deadline that's set again goes last among its ties, and one that has come isn't listed" {
+  var collector = Named.new()
+  (ann, bo, cy) = (collector.add_customer(9), collector.add_customer(9), collector.add_customer(9))
+  for customer in [ann, bo, cy, ann] { collector.set_deadline(customer, 5) }
+  expect collector.set_deadline(cy, each(0, -1)) == :timed_out and not collector.abandon(cy)
+  expect collector.move_clock(5) == [bo, ann]
+}
+
+test "a step that times out its own customer is its search's last" {
+  var collector = Named.new(), diary = Diary {}
+  ann = collector.add_customer(9)
+  collector.spawn(ann.search, "ann")
+  collector.set_deadline(ann, 5)
+  expect diary.run(edit collector, 9, (edit inner, _, _, _) => {
+    expect inner.move_clock(5) == [ann]
+    :sleep_until(6)
+  }) == 1
+
+  expect diary.cleanups == ["ann"] and collector.next_due() is none
 }

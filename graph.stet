@@ -13,6 +13,7 @@ part chains, marks, prefetch, soundness, trace
 import ./buckets { Buckets }
 import ./counters { increment }
 import ./ranks { Ranks }
+import ./timers { Timer, Timers }
 import ./vacancies { Vacancies }
 
 // How much something is wanted, from 1 to 255. Higher is more urgent.
@@ -91,6 +92,9 @@ pub type Graph<Item: Owned> {
   pub readonly links: List<Edge> = [Edge {}],
   // How many times traces have looked at a link, which is a measure of all their work.
   pub readonly links_visited: Int = 0,
+  // When links are due to be removed, which is for the caller to do. They're kept here so that a
+  // deadline goes with its link, whatever frees that.
+  pub readonly deadlines: Timers = Timers.new(),
   // These keep their indexes in a vacant node's `depth`, and in a vacant link's `previous_out`.
   vacant_nodes: Vacancies = Vacancies.new(),
   vacant_links: Vacancies = Vacancies.new(),
@@ -216,6 +220,10 @@ internal fn Graph.remove_link(edit self, link: LinkIndex) {
   @note_loss(link)
   @free_link(link)
 }
+
+internal fn Graph.set_deadline(edit self, deadline: Timer) { @deadlines.set(deadline) }
+
+internal fn Graph.clear_deadline(edit self, link: LinkIndex) { @deadlines.clear(link) }
 
 // A flag lets an owner pick out some of its links. A trace ignores it.
 internal fn Graph.flag(edit self, link: LinkIndex) {
@@ -369,6 +377,7 @@ inline fn Graph.vacate(edit self, link: LinkIndex) {
   claim not @is_live(link) and @has_stamps_of(old self)
   claim every at, edge in @links { at == link or edge == (old @links)[at] }
 
+  @deadlines.clear(link)
   edit edge = @links[link]
   edge.cap = 0
   edge.generation += 1

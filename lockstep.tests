@@ -71,14 +71,32 @@ fn Pair.add(edit self, edit subject: Subject, owner: Int, is_task: Bool) {
   @note_thing(link.target)
 }
 
+fn Pair.change_a_time(edit self, edit subject: Subject, owner: Int) {
+  time = @any_time()
+  (customer, customers_link) = @customers[@rng.below(@customers.size)]
+  match (@rng.below(10), @rng.choice(@ties[owner])) {
+    (0, _) => {
+      subject.set_deadline(customer, time)
+      @plain.set_deadline(customers_link, time)
+    }
+    (1..=6, some(tie)) => {
+      subject.set_link_deadline(tie.link, time)
+      @plain.set_deadline(tie.number, time)
+    }
+    else => @move_clock(edit subject)
+  }
+}
+
 fn Pair.move_clock(edit self, edit subject: Subject) {
   time = @plain.clock + @rng.below(5)
-  subject.move_clock(time)
-  @plain.move_clock(time)
+  timed_out = @plain.move_clock(time)
+    .filter_map(link => { @customers.first_where(each => each.1 == link)?.0 })
+
+  expect subject.move_clock(time) == timed_out
 }
 
 fn Pair.change(edit self, edit subject: Subject, owner: Int) {
-  if @uses_time and @rng.chance(0.1) { return @move_clock(edit subject) }
+  if @uses_time and @rng.chance(0.25) { return @change_a_time(edit subject, owner) }
   cap = @any_cap()
   (customer, customers_link) = @customers[@rng.below(@customers.size)]
   match (@rng.below(20), @rng.choice(@ties[owner]), @any_thing()) {

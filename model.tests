@@ -17,7 +17,7 @@ type Wait = any(List<Int>) | all(List<Int>) | only_time
 
 // Thing 0 is the outside world, which has no Id. Each customer is a link from it.
 data Thing { id: Id?, state: State }
-data Tie { plain: PlainLink, handle: Handle, is_live: Bool = true }
+data Tie { plain: PlainLink, handle: Handle, is_live: Bool = true, deadline: Int? = none }
 type Handle = customer(Customer) | link(Link)
 
 type Model {
@@ -26,6 +26,8 @@ type Model {
   ties: List<Tie> = [],
   priorities: List<Int> = [255],
   now: Int = 0,
+  // The ties that have had deadlines, in the order that those were last set.
+  timed_ties: List<Int> = [],
 }
 
 const caps: [Priority; 5] = [1, 70, 200, 255, 255]
@@ -68,8 +70,9 @@ fn Model.add_customer(edit self, edit subject: Subject) {
 fn Model.change(edit self, edit subject: Subject, owner: Int) {
   cap = caps[@rng.below(caps.size)]
   live_ties = @ties.map(tie => tie.is_live)
-  edit tie = @ties[@pick(live_ties.size, at => live_ties[at])]
-  match @rng.below(13) {
+  picked = @pick(live_ties.size, at => live_ties[at])
+  edit tie = @ties[picked]
+  match @rng.below(16) {
     0 => {
       was_live = match tie.handle {
         :customer(customer) => subject.set_priority(customer, cap)
@@ -98,6 +101,16 @@ fn Model.change(edit self, edit subject: Subject, owner: Int) {
       @add_thing(owner, cap, :link(link), link.target, state)
     }
     8 => @move_clock(edit subject)
+    9 | 10 => @set_deadline(edit subject, picked)
+    11 => {
+      was_live = match tie.handle {
+        :customer(customer) => subject.clear_deadline(customer)
+        :link(link) => subject.clear_link_deadline(link)
+      }
+
+      expect was_live == tie.is_live
+      tie.deadline = none
+    }
     else => {
       target = @pick_thing()
       made = subject.link(@id(owner), @id(target), cap)
@@ -122,12 +135,37 @@ fn Model.move_clock(edit self, edit subject: Subject) {
     return
   }
 
-  subject.move_clock(time)
+  var timed_out = List<Customer>()
+  for at in @timed_ties.sorted_by(each => @ties[each].deadline else 0) {
+    edit tie = @ties[at]
+    if not (tie.is_live and tie.deadline is some(deadline) and deadline <= time) { continue }
+    tie.is_live = false
+    if tie.handle is :customer(customer) { timed_out.push(customer) }
+  }
+
+  expect subject.move_clock(time) == timed_out
   @now = time
 }
 
+fn Model.set_deadline(edit self, edit subject: Subject, at: Int) {
+  time = @pick_time()
+  edit tie = @ties[at]
+  status = match tie.handle {
+    :customer(customer) => subject.set_deadline(customer, time)
+    :link(link) => subject.set_link_deadline(link, time)
+  }
+
+  expect status
+    == if not tie.is_live { :already_gone } else if time > @now { :pending } else { :timed_out }
+  if time <= @now { tie.is_live = false }
+  tie.deadline = time
+  @timed_ties.retain(other => other != at)
+  @timed_ties.push(at)
+}
+
 fn Model.next_due(self) -> Int? {
-  @things.filter_map(thing => if thing.state is :waiting(_, until) { until } else { none }).min()
+  waits = @things.filter_map(thing => if thing.state is :waiting(_, until) { until } else { none })
+  (waits + @ties.filter(tie => tie.is_live).filter_map(tie => tie.deadline)).min()
 }
 
 fn Model.wake_waiters(edit self) {
@@ -172,6 +210,10 @@ fn Model.expect_agreement(self, subject: Subject) {
     expect (subject.priority(@id(thing)).map(Int) else 0) == @priorities[thing]
     expect subject.has(@id(thing)) == @is_live(thing)
     expect subject.value(@id(thing)) == if @things[thing].state == :value { thing } else { none }
+  }
+
+  for tie in @ties {
+    if tie.handle is :link(link) { expect subject.has_link(link) == tie.is_live }
   }
 
   expect subject.now() == @now and subject.next_due() == @next_due()

@@ -6,7 +6,8 @@ pub type State = search | value | runnable | waiting(Wait) | gone
 
 pub type Wait = any(List<Int>) | all(List<Int>) | only_time
 
-type Sleeper { task: Int, until: Int }
+type Timed = task(Int) | link(Int)
+type Timer { timed: Timed, time: Int }
 
 type Thing {
   state: State,
@@ -38,7 +39,7 @@ pub type PlainCollector {
   now: Int = 0,
   pub readonly clock: Int = 0,
   // These are in the order that they were set.
-  sleepers: List<Sleeper> = [],
+  timers: List<Timer> = [],
   cleanups: Deque<Int> = Deque(),
   pub readonly links_visited: Int = 0,
 }
@@ -98,6 +99,7 @@ fn PlainCollector.drop_link(edit self, link: Int) {
   @things[@links[link].owner].links_out.retain(other => other != link)
   @things[@links[link].target].links_in.retain(other => other != link)
   @links[link].cap = 0
+  @clear_timer(:link(link))
 }
 
 fn PlainCollector.delivered(self, link: Int) -> Int {
@@ -137,7 +139,7 @@ pub fn PlainCollector.collect(edit self) {
     for link in copy @things[thing].links_out { @drop_link(link) }
     if @is_unfinished(thing) { @cleanups.push_back(thing) }
     @things[thing].state = :gone
-    @sleepers.retain(sleeper => sleeper.task != thing)
+    @clear_timer(:task(thing))
   }
 
   if not unmarked.is_empty() { @queue.retain(task => @things[task].state != :gone) }
@@ -202,7 +204,7 @@ pub fn PlainCollector.make_runnable(edit self, task: Int) {
   }
 
   @things[task].state = :runnable
-  @sleepers.retain(sleeper => sleeper.task != task)
+  @clear_timer(:task(task))
   @schedule(task)
 }
 
@@ -218,7 +220,7 @@ pub fn PlainCollector.wait(edit self, task: Int, take wait: Wait, until: Int?) {
   }
 
   if must_sleep and (until.map(time => time > @clock) else true) {
-    if until is some(time) { @sleepers.push(Sleeper { task, until: time }) }
+    if until is some(time) { @timers.push(Timer { timed: :task(task), time }) }
     @things[task].state = :waiting(left)
     @things[task].must_start_over = @priority(task) < @things[task].rate
   } else {
@@ -226,17 +228,37 @@ pub fn PlainCollector.wait(edit self, task: Int, take wait: Wait, until: Int?) {
   }
 }
 
-// It goes one unit at a time, so any move is the same as several short ones.
-pub fn PlainCollector.move_clock(edit self, time: Int) {
+// Returns the links that timed out. It goes one unit at a time, so any move is the same as several
+// short ones.
+pub fn PlainCollector.move_clock(edit self, time: Int) -> List<Int> {
+  var timed_out = List<Int>()
   while @clock < time {
     @clock += 1
-    while @sleepers.find_where(sleeper => sleeper.until == @clock) is some(at) {
-      @make_runnable(@sleepers[at].task)
+    while @timers.find_where(timer => timer.time == @clock) is some(at) {
+      match @timers.remove(at).timed {
+        :task(task) => @make_runnable(task)
+        :link(link) => {
+          @unlink(link)
+          timed_out.push(link)
+        }
+      }
     }
   }
+
+  timed_out
 }
 
-pub fn PlainCollector.next_due(self) -> Int? { @sleepers.map(sleeper => sleeper.until).min() }
+pub fn PlainCollector.set_deadline(edit self, link: Int, time: Int) {
+  @clear_timer(:link(link))
+  if time <= @clock { @unlink(link) }
+  if @has_link(link) { @timers.push(Timer { timed: :link(link), time }) }
+}
+
+fn PlainCollector.clear_timer(edit self, timed: Timed) {
+  @timers.retain(timer => timer.timed != timed)
+}
+
+pub fn PlainCollector.next_due(self) -> Int? { @timers.map(timer => timer.time).min() }
 
 fn PlainCollector.is_pending(self, link: Int) -> Bool {
   @has_link(link) and @is_unfinished(@links[link].target)

@@ -10,22 +10,85 @@ pub type Time = Int
 
 pub data MovedBackward { now: Time, asked_for: Time }
 
+// What came of setting a deadline.
+pub type DeadlineStatus =
+  | pending
+  // The time had come, so the link has been removed, or the customer has abandoned.
+  | timed_out
+  // The link or the customer was gone before the call, which did nothing.
+  | already_gone
+
 // The clock starts at 0, and only `move_clock` changes it.
 pub fn Collector.now(self) -> Time { @clock }
 
-// The earliest time that anything is waiting for.
-pub fn Collector.next_due(self) -> Time? { @alarms.first()?.time }
+// The earliest time that's still pending, whether it's a deadline or the end of a wait.
+pub fn Collector.next_due(self) -> Time? { @first_timer()?.time }
 
-// Moves the clock forward. What falls due happens in order of time, and ties in the order that they
-// were last set.
-pub fn Collector.move_clock(edit self, time: Time) fails MovedBackward {
+// Moves the clock forward, and returns the customers that it timed out. What falls due happens in
+// order of time, and ties in the order that they were last set. It doesn't collect.
+pub fn Collector.move_clock(edit self, time: Time) -> ignorable List<Customer> fails MovedBackward {
   if time < @clock { fail MovedBackward { now: @clock, asked_for: time } }
-  while @alarms.first() is some(timer) and timer.time <= time {
-    @catch_up()
-    @wake(timer.slot)
+  var timed_out = List<Customer>()
+  while @first_timer() is some(timer) and timer.time <= time {
+    if timer == @alarms.first() {
+      @catch_up()
+      @wake(timer.slot)
+      continue
+    }
+
+    link = @link_at(timer.slot)
+    if @graph.links[link.index].owner == graph.root {
+      timed_out.push(Customer { search: link.target, link })
+    }
+
+    @unlink(link)
   }
 
   @clock = time
+  timed_out
+}
+
+// The customer will abandon when the clock reaches the time. This replaces any deadline they had.
+pub fn Collector.set_deadline(
+  edit self,
+  customer: Customer,
+  time: Time,
+) -> ignorable DeadlineStatus {
+  @set_link_deadline(customer.link, time)
+}
+
+// Returns false if the customer has left.
+pub fn Collector.clear_deadline(edit self, customer: Customer) -> ignorable Bool {
+  @clear_link_deadline(customer.link)
+}
+
+// The link will be removed when the clock reaches the time. This replaces any deadline that it had.
+pub fn Collector.set_link_deadline(edit self, link: Link, time: Time) -> ignorable DeadlineStatus {
+  if not @has_link(link) { return :already_gone }
+  if @has_come(time) {
+    @unlink(link)
+    return :timed_out
+  }
+
+  deadline = @new_timer(link.index, time)
+  @graph.set_deadline(deadline)
+  :pending
+}
+
+// Returns false if the link is gone.
+pub fn Collector.clear_link_deadline(edit self, link: Link) -> ignorable Bool {
+  if not @has_link(link) { return false }
+  @graph.clear_deadline(link.index)
+  true
+}
+
+fn Collector.first_timer(self) -> Timer? {
+  alarm = @alarms.first() else return @graph.deadlines.first()
+  if @graph.deadlines.first() is some(deadline) and deadline.is_before(alarm) {
+    deadline
+  } else {
+    alarm
+  }
 }
 
 fn Collector.has_come(self, time: Time) -> Bool { time <= @clock }

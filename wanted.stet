@@ -29,7 +29,7 @@ pub type Priority = graph.Priority
 // never finds anything again. Use it only with the collector that it came from.
 pub type Id { index: NodeIndex, generation: u32 }
 
-// Names a link, which lasts until it's unlinked or its owner is reclaimed.
+// Names a link, which lasts until it's unlinked, it times out or its owner is reclaimed.
 pub type Link { pub readonly target: Id, index: LinkIndex, generation: u32 }
 
 // Somebody who is waiting. Link what they want to their `search`.
