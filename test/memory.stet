@@ -3,7 +3,7 @@
 
 import io
 import random
-import wanted { Collector, Customer, Link, Priority }
+import wanted { Collector, Customer, Link, Outcome, Priority }
 
 const task_count = 100_000
 
@@ -46,6 +46,32 @@ fn Trial.change(edit self, change: Change, priority: Priority) {
   @run()
 }
 
+// Sets millions of times that never come, and ends them in every way, while an earlier one stays.
+fn Trial.waste_times(edit self, rounds: Int) {
+  far = Int.max_value()
+  @collector.abandon_all()
+  @collector.set_deadline(@collector.add_customer(1), 1)
+  for round in 0..rounds {
+    customer = @collector.add_customer(255)
+    task = @collector.spawn(customer.search, 0).target
+    awaited = @collector.link(task, task) else panic("a new task is alive")
+    for time in far - 3..far { @collector.set_deadline(customer, time) }
+    for link in [awaited, @collector.add_object(task, 0)] {
+      @collector.set_link_deadline(link, far)
+    }
+
+    @step(:wait_for_all_until([awaited], far))
+    @collector.unlink(awaited)
+    @step(if round % 2 == 0 { :sleep_until(far) } else { :done(0) })
+    @collector.abandon(customer)
+  }
+}
+
+fn Trial.step(edit self, outcome: Outcome<Int>) {
+  var steps = 0
+  @collector.run(1, edit steps, (_, _, _, _) => outcome, (_, _) => {})
+}
+
 // Returns none where the system doesn't say.
 fn peak_in_kb() -> Int? {
   status = io.read_text("/proc/self/status") catch io.Error { reason: :missing, .. } { return none }
@@ -66,6 +92,7 @@ fn main() -> u8 {
     trial.change(Change.all[rng.below(Change.all.size)], Priority(rng.between(1, 255)))
   }
 
+  trial.waste_times(1_000_000)
   last = peak_in_kb() else return skip()
   Console.print("The peak was {early} KB after one change of each kind, and {last} KB in the end.")
   if last <= early * 3 / 2 { return 0 }
