@@ -132,6 +132,7 @@ fn Collector.wake_if_awaited(edit self, link: LinkIndex) {
 
 inline fn Collector.wake(edit self, task: NodeIndex) {
   proved require @graph.is_marked(task)
+  claim @alarms.has_cleared(task, old @alarms)
 
   @end_wait(task)
   @queue(task)

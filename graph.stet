@@ -215,6 +215,7 @@ internal fn Graph.remove_link(edit self, link: LinkIndex) {
   proved require @is_ready() and @is_live(link)
   claim @is_ready() and @has_marks_of(old self) and @has_links_but(link, old self)
   claim not @is_live(link) and @links.size == old @links.size and @has_stamps_of(old self)
+  claim @deadlines.has_cleared(link, old @deadlines)
 
   @close_rings()
   @note_loss(link)
@@ -276,6 +277,7 @@ fn Graph.erase_stamps(edit self, owner: NodeIndex) {
 internal fn Graph.remove_unflagged_links(edit self, owner: NodeIndex) {
   proved require @is_ready() and owner < @nodes.size
   claim @is_ready() and @has_marks_of(old self) and @has_lost_only_links_from(owner, old self)
+  claim @keeps_deadlines_of(old self)
   claim every link in 0..@links.size {
     if (old self).leads_from(link, owner) { @is_live(link) == (old self).has_flag(link) }
   }
@@ -284,6 +286,7 @@ internal fn Graph.remove_unflagged_links(edit self, owner: NodeIndex) {
   while link != no_link {
     invariant @is_ready() and @has_marks_of(old self) and @has_lost_only_links_from(owner, old self)
     invariant link == no_link or @leads_from(link, owner)
+    invariant @keeps_deadlines_of(old self)
     invariant @has_stamps_of(old self) and every other in 0..@links.size {
       if (old self).leads_from(other, owner) {
         @is_live(other) == ((old self).has_flag(other) or @is_listed_from(link, other))
@@ -326,7 +329,7 @@ fn Graph.free_node(edit self, node: NodeIndex) {
   proved require @is_sound() and @is_settled() and @unjoined.is_empty()
   proved require node < @nodes.size and not @is_marked(node)
   claim @is_sound() and @is_settled() and @has_items_of(old self)
-  claim @has_lost_only_links_from(node, old self)
+  claim @has_lost_only_links_from(node, old self) and @keeps_deadlines_of(old self)
   claim every link in 0..@links.size { not @leads_from(link, node) }
   claim every at, each in @nodes {
     was = (old @nodes)[at]
@@ -337,7 +340,7 @@ fn Graph.free_node(edit self, node: NodeIndex) {
 
   while @nodes[node].first_out != no_link {
     invariant @is_sound() and @has_marks_of(old self) and @has_lost_only_links_from(node, old self)
-    invariant @is_settled() and @has_stamps_of(old self)
+    invariant @is_settled() and @has_stamps_of(old self) and @keeps_deadlines_of(old self)
     decreases @links_left(@nodes[node].first_out)
 
     link = @nodes[node].first_out
@@ -357,6 +360,7 @@ inline fn Graph.free_link(edit self, link: LinkIndex) {
   proved require @is_sound() and @unjoined.is_empty() and @is_live(link)
   claim @is_sound() and not @is_live(link) and @links.size == old @links.size
   claim @has_links_but(link, old self) and @has_marks_of(old self) and @has_stamps_of(old self)
+  claim @deadlines.has_cleared(link, old @deadlines)
   claim every at, node in @nodes {
     (old @nodes)[at].sponsor == link or node.sponsor == (old @nodes)[at].sponsor
   }
@@ -375,6 +379,7 @@ inline fn Graph.vacate(edit self, link: LinkIndex) {
   proved require @is_in_range() and @has_sound_vacant_links() and @is_live(link)
   claim @is_in_range() and @has_sound_vacant_links() and @links.size == old @links.size
   claim not @is_live(link) and @has_stamps_of(old self)
+  claim @deadlines.has_cleared(link, old @deadlines)
   claim every at, edge in @links { at == link or edge == (old @links)[at] }
 
   @deadlines.clear(link)

@@ -2,7 +2,7 @@
 
 import ./counters
 import ./graph
-import ./wanted { Collector, Customer, Id, Link, Outcome, Priority }
+import ./wanted { Collector, Customer, Id, Link, Outcome, Priority, Time }
 
 type Subject = Collector<Int, Int>
 
@@ -17,6 +17,11 @@ pub type Call =
   | link(Id, Id, Priority)
   | set_cap(Link, Priority)
   | unlink(Link)
+  | move_clock(Time)
+  | set_deadline(Customer, Time)
+  | clear_deadline(Customer)
+  | set_link_deadline(Link, Time)
+  | clear_link_deadline(Link)
   | set_value(Id, Int)
   | look(Id, Link)
 
@@ -76,7 +81,13 @@ pub fn make(edit subject: Subject, call: Call) {
     :link(owner, target, cap) => _ = subject.link(owner, target, cap)
     :set_cap(link, cap) => subject.set_cap(link, cap)
     :unlink(link) => subject.unlink(link)
+    :move_clock(time) => _ = subject.move_clock(time) catch _ { [] }
+    :set_deadline(customer, time) => subject.set_deadline(customer, time)
+    :clear_deadline(customer) => subject.clear_deadline(customer)
+    :set_link_deadline(link, time) => subject.set_link_deadline(link, time)
+    :clear_link_deadline(link) => subject.clear_link_deadline(link)
     :set_value(id, new) => if edit subject.value(id) is some(value) { value = new }
-    :look(id, link) => _ = (subject.priority(id), subject.has_link(link), subject.counts())
+    :look(id, link) =>
+      _ = (subject.priority(id), subject.has_link(link), subject.counts(), subject.next_due())
   }
 }

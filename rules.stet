@@ -20,7 +20,8 @@ spec fn Collector.has_priorities_from(self, before: Collector<Work, Value>) -> B
   }
 }
 
-// What's left has the state or the value that it had, and all its links, and there are no others.
+// What's left has the state or the value that it had, and all its links and their deadlines, and
+// there are no others.
 spec fn Collector.keeps_survivors_of(self, before: Collector<Work, Value>) -> Bool {
   @graph.nodes.size == before.graph.nodes.size
     and (every at, node in @graph.nodes {
@@ -29,6 +30,7 @@ spec fn Collector.keeps_survivors_of(self, before: Collector<Work, Value>) -> Bo
         or node.generation == was.generation and identical(node.item.content, was.item.content)
     })
     and @graph.has_lost_only_unmarked_links(before.graph)
+    and @graph.keeps_deadlines_of(before.graph)
 }
 
 // Each task of `before` that's gone is waiting for its cleanup, after those that already were.
@@ -123,6 +125,7 @@ spec fn Collector.has_new_thing(
 spec fn Collector.has_new_cap(self, link: Link, cap: u8, before: Collector<Work, Value>) -> Bool {
   if not before.has_link(link) { return @is_like(before) }
   @has_things_of(before)
+    and @graph.keeps_deadlines_of(before.graph)
     and @graph.has_links_but(link.index, before.graph)
     and @graph.links[link.index].cap == cap
     and (cap == 0
@@ -162,7 +165,94 @@ spec fn Collector.has_things_but(self, changed: Int, before: Collector<Work, Val
   }
 }
 
-// Nothing has changed but which tasks are queued or asleep.
+// Nothing has changed but which tasks are queued or asleep, and no wait has been given a time.
 spec fn Collector.is_like(self, before: Collector<Work, Value>) -> Bool {
-  @has_things_of(before) and @graph.has_links_of(before.graph)
+  @has_things_of(before)
+    and @graph.has_links_of(before.graph)
+    and @alarms.is_part_of(before.alarms)
+    and identical(@graph.deadlines, before.graph.deadlines)
+}
+
+// Every time that's kept belongs to a link or a node that's still there.
+spec fn has_no_stale_times<T: Owned>(alarms: Timers, in_graph: Graph<T>) -> Bool {
+  every slot: u32 {
+    (in_graph.deadlines.get(slot) is none or in_graph.is_live(slot))
+      and (alarms.get(slot) is none or in_graph.is_in_use(slot))
+  }
+}
+
+spec fn Collector.deadline_at(self, link: Int) -> Time? { @graph.deadlines.get(link)?.time }
+
+// Whether a time is a link's deadline, or the end of a wait.
+spec fn Collector.is_pending(self, time: Time) -> Bool {
+  any slot: u32 {
+    @deadline_at(slot) == time or @alarms.get(slot)?.time == time
+  }
+}
+
+// Only a link's deadline has changed, unless it was gone already.
+spec fn Collector.has_new_deadline(
+  self,
+  link: Link,
+  time: Time?,
+  before: Collector<Work, Value>,
+) -> Bool {
+  if not before.has_link(link) { return identical(self, before) }
+  @has_things_of(before)
+    and @graph.has_links_of(before.graph)
+    and @deadline_at(link.index) == time
+    and @graph.deadlines.has_timers_but(link.index, before.graph.deadlines)
+}
+
+spec fn Collector.has_set_deadline(
+  self,
+  link: Link,
+  time: Time,
+  status: DeadlineStatus,
+  before: Collector<Work, Value>,
+) -> Bool {
+  match status {
+    :pending => before.has_link(link) and time > @clock and @has_new_deadline(link, time, before)
+    :timed_out => before.has_link(link) and time <= @clock and @has_new_cap(link, 0, before)
+    :already_gone => not before.has_link(link) and identical(self, before)
+  }
+}
+
+spec fn Collector.is_due_by(self, link: Int, time: Time) -> Bool {
+  @deadline_at(link) is some(deadline) and deadline <= time
+}
+
+// The only links that have changed are those that were due by a time, which have gone.
+spec fn Collector.has_lost_only_links_due_by(
+  self,
+  time: Time,
+  before: Collector<Work, Value>,
+) -> Bool {
+  @graph.links.size == before.graph.links.size
+    and @graph.keeps_deadlines_of(before.graph)
+    and every link, edge in @graph.links {
+      edge.is_like(before.graph.links[link]) or edge.cap == 0 and before.is_due_by(link, time)
+    }
+}
+
+spec fn Collector.has_only_times_after(self, time: Time) -> Bool {
+  @alarms.are_after(time) and @graph.deadlines.are_after(time)
+}
+
+// A list has just the customers who have stopped waiting.
+spec fn Collector.has_lost_just(
+  self,
+  customers: [Customer],
+  before: Collector<Work, Value>,
+) -> Bool {
+  (every customer in customers {
+    before.has_link(customer.link)
+      and before.graph.leads_from(customer.link.index, graph.root)
+      and not @graph.is_live(customer.link.index)
+  })
+    and every link: u32 {
+      if before.graph.leads_from(link, graph.root) and not @graph.is_live(link) {
+        any customer in customers { customer.link.index == link }
+      }
+    }
 }

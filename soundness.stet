@@ -298,6 +298,14 @@ pub spec fn Graph.has_lost_only_unmarked_links(self, before: Graph<Item>) -> Boo
   }
 }
 
+// The links that have gone have lost their deadlines, and the others have kept theirs.
+pub spec fn Graph.keeps_deadlines_of(self, before: Graph<Item>) -> Bool {
+  @deadlines.count() <= before.deadlines.count() and every link: u32 {
+    has_gone = before.is_live(link) and not @is_live(link)
+    @deadlines.get(link) == if has_gone { none } else { before.deadlines.get(link) }
+  }
+}
+
 // One node has taken a slot that wasn't in use, and the others are as they were.
 pub spec fn Graph.has_new_node(self, new: Int, before: Graph<Item>) -> Bool {
   @is_marked(new)

@@ -216,6 +216,7 @@ inline fn Collector.leads_to_work(self, link: LinkIndex) -> Bool {
 fn Collector.end_wait(edit self, task: NodeIndex) {
   proved require @graph.is_marked(task)
   claim @is_like(old self) and @graph.has_rings_of(old @graph)
+  claim @alarms.has_cleared(task, old @alarms)
 
   @graph.clear_flags(task)
   @alarms.clear(task)

@@ -31,6 +31,26 @@ pub fn Timers.new() -> Timers {
 
 pub spec fn Timers.get(self, slot: Int) -> Timer? { @tree.get(slot) }
 
+pub spec fn Timers.count(self) -> Int { @tree.timers.size }
+
+// Some timers may have been cleared, and none has been set.
+pub spec fn Timers.is_part_of(self, before: Timers) -> Bool {
+  @count() <= before.count()
+    and every slot: u32 { @get(slot) is none or @get(slot) == before.get(slot) }
+}
+
+pub spec fn Timers.are_after(self, time: Int) -> Bool {
+  every slot: u32 {
+    if @get(slot) is some(timer) { timer.time > time }
+  }
+}
+
+pub spec fn Timers.has_cleared(self, slot: Int, before: Timers) -> Bool {
+  @get(slot) is none
+    and @has_timers_but(slot, before)
+    and @count() == before.count() - Int(before.get(slot) is not none)
+}
+
 // Every other slot has the timer that it had.
 pub spec fn Timers.has_timers_but(self, changed: Int, before: Timers) -> Bool {
   every slot: u32 { slot == changed or @get(slot) == before.get(slot) }
@@ -58,15 +78,14 @@ pub fn Timers.set(edit self, timer: Timer) {
 
 // This is inline so that a slot with no timer costs its caller almost nothing.
 pub inline fn Timers.clear(edit self, slot: u32) {
-  claim @get(slot) is none and @has_timers_but(slot, old self)
+  claim @has_cleared(slot, old self)
 
   if @tree.places.get(slot) is some(place) and place > 0 { @remove_at(place - 1) }
 }
 
 fn Timers.remove_at(edit self, at: Int) {
   proved require 0 <= at < @tree.timers.size
-  spec slot = (old @tree).timers[at].slot
-  claim @get(slot) is none and @has_timers_but(slot, old self)
+  claim @has_cleared((old @tree).timers[at].slot, old self)
 
   @tree.swap(at, @tree.timers.size - 1)
   @tree.pop()

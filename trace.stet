@@ -95,7 +95,7 @@ internal fn Graph.start_sweep(edit self) {
 // Frees a node that's unreached, and returns it with its item untouched. None ends the trace.
 internal inline fn Graph.free_next(edit self) -> NodeIndex? {
   proved require @is_sweeping()
-  claim @has_items_of(old self)
+  claim @has_items_of(old self) and @keeps_deadlines_of(old self)
   claim every at, node in @nodes { node.priority == (old @nodes)[at].priority }
   claim if result is some(node) {
     @is_sweeping()

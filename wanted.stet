@@ -85,6 +85,11 @@ pub unique type Collector<Work: Owned, Value: Owned> {
   claim @history.spawned == @count_unfinished() + @finished + @canceled
   // Each canceled task has had its cleanup started, or is waiting for that, and no other task is.
   claim @canceled == @history.cleaned_up + @to_clean_up.size
+  // Nothing still waits for a time that the clock has reached.
+  claim @alarms.are_after(@clock) and @graph.deadlines.are_after(@clock)
+  claim has_no_stale_times(@alarms, @graph)
+  // Only a move changes the clock, though a step may make one. `value` lends only a value.
+  claim every pub method except [move_clock, run, value] { @clock == old @clock }
 
 // The root is nobody's to name, so this link and its target never find anything.
 const dead_link = Link {
@@ -208,6 +213,10 @@ pub fn Collector.set_cap(edit self, link: Link, cap: Priority) -> ignorable Bool
 // Removes a link. Returns false if it was gone already.
 pub fn Collector.unlink(edit self, link: Link) -> ignorable Bool {
   claim result == (old self).has_link(link) and @has_new_cap(link, 0, old self)
+  claim @alarms.is_part_of(old @alarms)
+  claim if result {
+    @graph.deadlines.has_cleared(link.index, old @graph.deadlines)
+  }
 
   if not @has_link(link) { return false }
   @catch_up()
@@ -290,16 +299,18 @@ fn Collector.trace(edit self) {
         }
     }
 
+    invariant @alarms.are_after(@clock) and @graph.deadlines.are_after(@clock)
+    invariant has_no_stale_times(@alarms, @graph)
     invariant @history.spawned == @count_unfinished() + @finished + @canceled
     decreases @graph.sweeping_left()
 
     spec freed = @graph
     prove @history.spawned == count_tasks(freed.nodes) + @finished + @canceled
     increment(edit @reclaimed)
+    @alarms.clear(node)
     edit item = @graph.item(node)
     if replace(edit item.content, :nothing) is :work(work) {
       @scheduler.remove(edit item.turn)
-      @alarms.clear(node)
       @to_clean_up.push_back(work)
       increment(edit @canceled)
     }
