@@ -344,6 +344,8 @@ fn Graph.free_node(edit self, node: NodeIndex) {
     decreases @links_left(@nodes[node].first_out)
 
     link = @nodes[node].first_out
+
+    // Whichever link is first after this one is further down the list, so the loop ends.
     prove every other in 0..@links.size {
       if @leads_from(other, node) and other != link { @links_left(other) < @links_left(link) }
     }

@@ -66,17 +66,11 @@ pub spec fn Graph.has_all_but_items_of(self, before: Graph<Item>) -> Bool {
 internal proof fn Graph.stays_ready(self, before: Graph<Item>) {
   about @is_ready(), before.is_ready()
   claim if before.is_ready() and @has_all_but_items_of(before) { @is_ready() }
-
-  unfold @is_ready()
-  unfold before.is_ready()
 }
 
 internal proof fn Graph.stays_marking(self, before: Graph<Item>) {
   require before.is_marking(), @has_all_but_items_of(before)
   claim @is_marking() and @marking_left() == before.marking_left()
-
-  unfold @is_marking()
-  unfold before.is_marking()
 }
 
 internal proof fn Graph.stays_sweeping(self, before: Graph<Item>) {
