@@ -100,6 +100,34 @@ test "an object's value can be changed in place" {
   expect collector.value(seats) == 3
 }
 
+port Seats {
+  release(number: Int)
+}
+
+unique type Seat { number: Int } cleanup Seats.release(number)
+
+type FakeSeats {}
+
+FakeSeats is Seats {
+  fn release(self, _number: Int) {}
+}
+
+test "a state that releases its own seat does so once, when its collector is dropped"
+    with Seats = FakeSeats {} {
+  var collector = Collector<Seat, Int>.new(), steps = 0
+  (ann, bo) = (collector.add_customer(9), collector.add_customer(9))
+  collector.abandon(bo)
+  collector.spawn(ann.search, Seat { number: 1 })
+  collector.run(1, edit steps, (_, _, _, _) => :sleep_until(5), (_, _) => {})
+
+  // The first task is asleep, the second is runnable, and the third is waiting for its cleanup.
+  collector.spawn(ann.search, Seat { number: 2 })
+  collector.spawn(bo.search, Seat { number: 3 })
+  expect Seats.release.calls.is_empty()
+  drop(collector)
+  expect Seats.release.calls.map(call => call.args.number).sorted() == [1, 2, 3]
+}
+
 data Jammed {}
 
 test "a cleanup that fails isn't repeated, and the others aren't lost" {
