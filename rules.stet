@@ -248,6 +248,9 @@ spec fn Collector.has_lost_just(
   (every customer in customers {
     before.has_link(customer.link)
       and before.graph.leads_from(customer.link.index, graph.root)
+      and customer.search == customer.link.target
+      and before.has(customer.search)
+      and before.graph.leads_to(customer.link.index, customer.search.index)
       and not @graph.is_live(customer.link.index)
   })
     and every link: u32 {
