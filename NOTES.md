@@ -1,7 +1,7 @@
 # Notes
 
 ## Open questions about the spec
-None.
+- **May a task that you keep waking get more than its share?** If every `wake` gave the next step, a quote with a chatty supplier could take them all, against rule 5. We kept the rule, so a task that's woken more often than its priority earns a step has to wait. It's judged by its own steps, as if another task just as urgent were always runnable, so it may also wait where all the other work matters less. The alternative is to leave those steps out of rule 5.
 
 ## Rules that must always hold
 1. Each task gets the highest priority that any chain of links from a waiting customer can deliver to it, and no more. A trace may keep the last one's marks, if its answers are those of a trace from scratch.
@@ -16,14 +16,19 @@ None.
 10. Waiting for a time never keeps a task alive, and never wins it extra steps.
 11. A move of the clock costs about as much as what falls due, and waiting for all costs in proportion to the list. Times that were changed or are no longer needed don't pile up in memory.
 12. A program that uses no times and doesn't wait for all pays almost nothing for them, and they don't change the order of its steps.
+13. A task that sleeps until it's woken gets no step until `wake` is called for it, and isn't left asleep once it has been.
+14. A program that never calls `wake` gets the same steps in the same order as if there were no such call, with about the same speed and memory.
 
 ## Other rules
 - A round is 255 ticks, and a task that stays at priority p is due on p of them, evenly spaced. Tasks that are due on the same tick run in the order that they were queued, so the same calls always give the same run.
-- A new or woken task waits for the next tick that its priority earns, and doesn't jump the queue.
+- A new task, or one that a link or the clock wakes, waits for the next tick that its priority earns, and doesn't jump the queue.
+- A sleeping task saves up to two steps, at the lowest priority that it has had since its last. `wake` spends one, and the task is due at once. If it has less, it's due on the tick when it will have one. Either way it goes first on its tick, after those that `wake` woke earlier and are due too. So one that has to wait holds up no other.
+- A task falls asleep with a step saved if it has only had one, since it began or since `wake` found it with two. Otherwise it has one from the next tick on. But if it was lowered, or `wake` found it with less than two, it only has what it has earned toward its next step, until a longer sleep makes that up.
+- Whenever no task is runnable, every sleeper has two steps saved.
 - A change of priority alters how fast a task earns its next step, and not what it has earned so far.
 - A queued task that's raised may move earlier. One that's lowered keeps the step that it was due, and is slowed from then on. If it hadn't earned that step, it earns the next from nothing.
 - A task that's due on the present tick, and is lowered before its turn, is treated as if it had had its turn first. So it keeps the step after that one too.
-- A sleeping task that's lowered below the priority that it fell asleep with, even for a while, earns its next step from nothing when it wakes. One that's raised only earns faster once it wakes.
+- A sleeping task that's lowered below the priority that it fell asleep with, even for a while, earns its next step from nothing when a link or the clock wakes it. One that's raised only earns faster once it wakes.
 - Something that's linked again before the next collection is kept, even if nothing reached it for a while.
 - If another search links to a customer's search, that search outlives the customer, like any object.
 - A task that finishes in the same step that makes it unwanted counts as finished, and gets no cleanup.
