@@ -5,7 +5,7 @@
 // keeps its order and `catch_up` is called before any of these:
 // - The wheel turns.
 // - A link is removed.
-// - A task wakes for its time.
+// - A task wakes for its time, or the caller wakes it.
 // - A trace marks or frees a task that may be asleep or in the backlog.
 
 part of wanted
@@ -127,10 +127,10 @@ fn Collector.wake_if_awaited(edit self, link: LinkIndex) {
     return @graph.unflag(link)
   }
 
-  @wake(owner)
+  @wake_in_turn(owner)
 }
 
-inline fn Collector.wake(edit self, task: NodeIndex) {
+inline fn Collector.wake_in_turn(edit self, task: NodeIndex) {
   proved require @graph.is_marked(task)
   claim @alarms.has_cleared(task, old @alarms)
 

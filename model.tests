@@ -13,7 +13,7 @@ type Subject = Collector<Job, Int>
 // A thing is `canceled` from when it should be until its cleanup has run.
 type State = search | value | runnable | waiting(Wait, until: Int?) | canceled | gone
 
-type Wait = any(List<Int>) | all(List<Int>) | only_time
+type Wait = any(List<Int>) | all(List<Int>) | no_links
 
 // Thing 0 is the outside world, which has no Id. Each customer is a link from it.
 data Thing { id: Id?, state: State }
@@ -72,7 +72,7 @@ fn Model.change(edit self, edit subject: Subject, owner: Int) {
   live_ties = @ties.map(tie => tie.is_live)
   picked = @pick(live_ties.size, at => live_ties[at])
   edit tie = @ties[picked]
-  match @rng.below(16) {
+  match @rng.below(18) {
     0 => {
       was_live = match tie.handle {
         :customer(customer) => subject.set_priority(customer, cap)
@@ -111,6 +111,7 @@ fn Model.change(edit self, edit subject: Subject, owner: Int) {
       expect was_live == tie.is_live
       tie.deadline = none
     }
+    12 | 13 => @wake(edit subject, @pick_thing())
     else => {
       target = @pick_thing()
       made = subject.link(@id(owner), @id(target), cap)
@@ -123,6 +124,12 @@ fn Model.change(edit self, edit subject: Subject, owner: Int) {
 
   @wake_waiters()
   expect subject.now() == @now and subject.next_due() == @next_due()
+}
+
+fn Model.wake(edit self, edit subject: Subject, thing: Int) {
+  is_asleep = @things[thing].state is :waiting(_, _)
+  expect subject.wake(@id(thing)) == is_asleep
+  if is_asleep { @things[thing].state = :runnable }
 }
 
 // Some of these have come already, and many are tied.
@@ -179,7 +186,7 @@ fn Model.is_over(self, wait: Wait) -> Bool {
   match wait {
     :any(ties) => ties.is_empty() or ties.any(at => @is_settled(at))
     :all(ties) => ties.all(at => @is_settled(at))
-    :only_time => false
+    :no_links => false
   }
 }
 
@@ -254,9 +261,9 @@ fn Model.step(edit self, edit subject: Subject, id: Id, edit job: Job) -> Outcom
 
       if links.is_empty() { :done(task) } else { :done_keeping(task, links) }
     }
-    6 if until is some(time) => {
-      @things[task].state = :waiting(:only_time, time)
-      :sleep_until(time)
+    6 => {
+      @things[task].state = :waiting(:no_links, until)
+      if until is some(time) { :sleep_until(time) } else { :sleep_until_woken }
     }
     else => :again
   }

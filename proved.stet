@@ -17,6 +17,7 @@ pub type Call =
   | link(Id, Id, Priority)
   | set_cap(Link, Priority)
   | unlink(Link)
+  | wake(Id)
   | move_clock(Time)
   | set_deadline(Customer, Time)
   | clear_deadline(Customer)
@@ -81,6 +82,7 @@ pub fn make(edit subject: Subject, call: Call) {
     :link(owner, target, cap) => _ = subject.link(owner, target, cap)
     :set_cap(link, cap) => subject.set_cap(link, cap)
     :unlink(link) => subject.unlink(link)
+    :wake(task) => subject.wake(task)
     :move_clock(time) => _ = subject.move_clock(time) catch _ { [] }
     :set_deadline(customer, time) => subject.set_deadline(customer, time)
     :clear_deadline(customer) => subject.clear_deadline(customer)

@@ -16,6 +16,8 @@ pub type Outcome<Value: Owned> =
   | wait_for_all_until(List<Link>, Time)
   // It sleeps until the clock reaches a time, unless it has already.
   | sleep_until(Time)
+  // It sleeps until `wake` is called for it.
+  | sleep_until_woken
   // It has its result, and lets go of all its links.
   | done(Value)
   // It has its result, which refers to these links' targets. It lets go of its other links.
@@ -57,6 +59,19 @@ pub fn Collector.run<Work: Owned, Value: Owned, World: Any, E>(
   }
 
   max_steps
+}
+
+// Ends a sleeping task's wait, of whatever kind, and clears its time. Returns false for anything
+// else, and then nothing is changed or remembered.
+pub fn Collector.wake(edit self, task: Id) -> ignorable Bool {
+  if not @has(task) { return false }
+
+  // A result that's in the backlog may have ended the wait already.
+  @catch_up()
+  item = @graph.item(task.index)
+  if item.content is not :work(_) or item.turn.is_queued() { return false }
+  @wake_in_turn(task.index)
+  true
 }
 
 fn Collector.next_task(edit self) -> NodeIndex? {
@@ -134,7 +149,8 @@ fn Collector.end_step(edit self, task: NodeIndex, take work: Work, take outcome:
     :wait_for_all(links) => @wait(task, work, :all(links), none)
     :wait_for_any_until(links, time) => @wait(task, work, :any(links), time)
     :wait_for_all_until(links, time) => @wait(task, work, :all(links), time)
-    :sleep_until(time) => @wait(task, work, :only_time, time)
+    :sleep_until(time) => @wait(task, work, :no_links, time)
+    :sleep_until_woken => @wait(task, work, :no_links, none)
     :done(result) => @finish(task, result, [])
     :done_keeping(result, links) => @finish(task, result, links)
   }
@@ -149,7 +165,7 @@ inline fn Collector.put_back(edit self, task: NodeIndex, take work: Work) {
   @running = graph.root
 }
 
-type Awaited = any([Link]) | all([Link]) | only_time
+type Awaited = any([Link]) | all([Link]) | no_links
 
 // A sleeping task's links are flagged, so that a task that finishes can tell which owners to wake.
 fn Collector.wait(edit self, task: NodeIndex, take work: Work, awaited: Awaited, until: Time?) {
@@ -161,7 +177,7 @@ fn Collector.wait(edit self, task: NodeIndex, take work: Work, awaited: Awaited,
   must_sleep = match awaited {
     :any(links) => @await_any(task, links)
     :all(links) => @await_all(task, links)
-    :only_time => true
+    :no_links => true
   }
 
   if not must_sleep or until is some(time) and @has_come(time) {

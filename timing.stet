@@ -60,7 +60,7 @@ pub fn Collector.move_clock(edit self, time: Time) -> ignorable List<Customer> f
     decreases @alarms.count() + @graph.deadlines.count()
 
     if timer == @alarms.first() {
-      @wake(timer.slot)
+      @wake_in_turn(timer.slot)
       continue
     }
 

@@ -1,0 +1,120 @@
+// Tasks that the caller wakes, as the caller sees them.
+
+import ./wanted { Collector, Customer, Id, Link, Outcome, Priority }
+
+// A task's state is its name, and its result is a fare.
+type Named = Collector<Text, Int>
+
+// Bo (200) has tasks that always have more to do, and Ann (20) has the quotes.
+type Airline { collector: Named, ann: Customer, bos_tasks: List<Id>, cleanups: List<Text> = [] }
+
+fn Airline.new(bos_task_count: Size = 10) -> Airline {
+  var collector = Named.new()
+  bo = collector.add_customer(200)
+  bos_tasks = List.filled_by(bos_task_count, _ => collector.spawn(bo.search, "bo").target)
+  ann = collector.add_customer(20)
+  Airline { collector, ann, bos_tasks }
+}
+
+fn Airline.ask(edit self, name: Str = "quote", cap: Priority = 255) -> Id {
+  @collector.spawn(@ann.search, name, cap).target
+}
+
+// Returns who got the steps. `step` is only given those that aren't Bo's.
+fn Airline.run(
+  edit self,
+  max_steps: Size,
+  step: fn(edit Named, Id, Str) -> Outcome<Int>,
+) -> ignorable List<Text> {
+  var names = List<Text>()
+  @collector.run(
+    max_steps,
+    edit @cleanups,
+    (_, edit inner, task, edit name) => {
+      names.push(name)
+      if name == "bo" { :again } else { step(edit inner, task, name) }
+    },
+    (edit cleanups, name) => cleanups.push(name),
+  )
+
+  names
+}
+
+// Every quote has its first step, and goes to sleep.
+fn Airline.start(edit self) -> ignorable List<Text> {
+  @run(10_005, (_, _, _) => :sleep_until_woken)
+}
+
+fn Airline.finish(edit self, max_steps: Size) -> ignorable List<Text> {
+  @run(max_steps, (_, _, _) => :done(420))
+}
+
+test "a quote sleeps with no time pending until it's woken, and is only woken once" {
+  var airline = Airline.new()
+  quote = airline.ask()
+  expect airline.start().count(name => name == "quote") == 1
+  expect airline.collector.next_due() is none
+
+  expect airline.collector.wake(quote)
+  expect airline.finish(200).has("quote") and airline.collector.value(quote) == 420
+  expect not airline.collector.wake(quote)
+}
+
+test "waking anything but a sleeping task does nothing, and isn't remembered" {
+  runs = [false, true].map(makes_calls => {
+    var airline = Airline.new()
+    _ = airline.ask()
+    object = airline.collector.add_object(airline.ann.search, 1).target
+    airline.run(10_005, (edit inner, task, _) => {
+      expect not (makes_calls and inner.wake(task))
+      :sleep_until_woken
+    })
+
+    for id in airline.bos_tasks + [airline.ann.search, object] {
+      expect not (makes_calls and airline.collector.wake(id))
+    }
+
+    airline.finish(1000)
+  })
+
+  expect runs[0] == runs[1] and not runs[1].has("quote")
+}
+
+test "waking a reclaimed quote doesn't wake the one that has its slot" {
+  var airline = Airline.new()
+  old_quote = airline.ask()
+  airline.start()
+  airline.collector.abandon(airline.ann)
+  airline.finish(0)
+  expect airline.cleanups == ["quote"]
+
+  cy = airline.collector.add_customer(20)
+
+  // If Cy has two quotes, one has the old quote's slot, whichever order the slots are reused in.
+  for _ in 0..each(1, 2) { airline.collector.spawn(cy.search, "cy") }
+  airline.start()
+  expect not airline.collector.wake(old_quote)
+  expect not airline.finish(1000).has("cy") and airline.cleanups == ["quote"]
+}
+
+test "a task whose result has just come is awake already" {
+  var airline = Airline.new(bos_task_count: 0)
+  route = airline.ask("route")
+  quote = airline.collector.spawn(route, "quote")
+  airline.run(2, (_, task, _) => if task == route { :wait_for_any([quote]) } else { :done(420) })
+  expect not airline.collector.wake(route)
+  expect airline.run(9, (_, _, _) => :sleep_until_woken) == ["route"]
+}
+
+test "the links of a wait that was ended don't end the next one" {
+  var airline = Airline.new(bos_task_count: 0)
+  route = airline.ask("route")
+  links: List<Link> = [try airline.collector.link(route, route)]
+  outcome: Outcome<Int> = each(:wait_for_any(links), :wait_for_all_until(links, 5))
+  airline.run(9, (_, _, _) => outcome)
+  expect airline.collector.wake(route) and airline.start() == ["route"]
+
+  airline.collector.unlink(links[0])
+  airline.collector.move_clock(5)
+  expect airline.start() == []
+}
