@@ -135,5 +135,7 @@ inline fn Collector.wake_in_turn(edit self, task: NodeIndex) {
   claim @alarms.has_cleared(task, old @alarms)
 
   @end_wait(task)
+  priority = @priority_at(task)
+  @scheduler.wake_in_turn(edit @graph.item(task).turn, priority)
   @queue(task)
 }

@@ -6,26 +6,28 @@
 part of scheduler
 
 // A task's `ticks_left` is none while it sleeps.
-type Task { turn: Turn, priority: Priority, phase: Phase, ticks_left: u8? }
+type Task { turn: Turn, priority: Priority, now: Tick, ticks_left: u8? }
 
 type Event = step | step_and_sleep | wake | change_priority(Priority)
 
 // Any task that the scheduler could have.
 spec fn Task.is_valid(self) -> Bool {
-  Turn { pace, must_start_over, .. } = @turn
-  ticks_left = @ticks_left else return must_start_over or pace.priority <= @priority
+  Turn { pace, standing, .. } = @turn
+  if @turn.is_asleep() != (@ticks_left is none) { return false }
+  ticks_left = @ticks_left else return pace.priority <= @priority
   if ticks_left == 0 { return pace.priority >= @priority }
   pace.priority == @priority
     and @credit() + (ticks_left - 1) * @priority < round
-    and must_start_over == (@credit() + ticks_left * @priority < round)
+    and (standing == :must_start_over) == (@credit() + ticks_left * @priority < round)
 }
 
 spec fn Task.is_due(self) -> Bool { @ticks_left == 0 }
 
 // What a task has earned toward its next step, beyond any that's due.
 spec fn Task.credit(self) -> Int {
-  is_waiting = @ticks_left is some(ticks_left) and ticks_left > 0
-  if @turn.must_start_over and not is_waiting { 0 } else { @turn.pace.credit_at(@phase) }
+  starts_over =
+    @turn.standing == :lowered_in_its_sleep or @turn.standing == :must_start_over and @is_due()
+  if starts_over { 0 } else { @turn.pace.credit_at(@now.phase) }
 }
 
 // How many ticks away that step is. For a sleeper, that's if it woke now.
@@ -44,12 +46,12 @@ spec fn Task.is_behind(self, other: Task) -> Bool {
   @credit() <= other.credit() and @wait() >= other.wait()
 }
 
-fn Task.new(priority: Priority, phase: Phase) -> Task {
+fn Task.new(priority: Priority, now: Tick) -> Task {
   claim result.is_valid()
 
   var turn = Turn.new(priority)
-  ticks_left = turn.start_wait(priority, phase)
-  Task { turn, priority, phase, ticks_left }
+  ticks_left = turn.start_wait(priority, now.phase)
+  Task { turn, priority, now, ticks_left }
 }
 
 // The wheel doesn't turn while a task is due.
@@ -64,8 +66,8 @@ fn Task.tick(edit self) {
     none => @ticks_left is none and @credit() <= earned
   }
 
-  proof credit_grows(@turn.pace, @phase)
-  @phase = (@phase + 1) % round
+  proof credit_grows(@turn.pace, @now.phase)
+  @now.advance(1)
   if edit @ticks_left is some(ticks_left) { ticks_left -= 1 }
 }
 
@@ -91,17 +93,17 @@ fn Task.meet(edit self, event: Event) -> Int {
 
   match (event, @ticks_left) {
     (:step | :step_and_sleep, some(0)) => {
-      @turn.start_over_if_needed(@turn.pace.priority, @phase)
+      @turn.begin_step(@now.phase)
       if event == :step {
-        @ticks_left = @turn.start_wait(@priority, @phase)
+        @ticks_left = @turn.start_wait(@priority, @now.phase)
       } else {
-        @turn.note_sleeper(@priority)
+        @turn.fall_asleep(@priority, @now)
         @ticks_left = none
       }
 
       return 1
     }
-    (:wake, none) => @ticks_left = @turn.start_wait(@priority, @phase)
+    (:wake, none) => @wake_in_turn()
     (:change_priority(priority), _) => @change_priority(priority)
     else => {}
   }
@@ -109,11 +111,16 @@ fn Task.meet(edit self, event: Event) -> Int {
   0
 }
 
+inline fn Task.wake_in_turn(edit self) {
+  @turn.wake_in_turn(@priority, @now)
+  @ticks_left = @turn.start_wait(@priority, @now.phase)
+}
+
 inline fn Task.change_priority(edit self, priority: Priority) {
   @priority = priority
   ticks_left = @ticks_left else return @turn.note_sleeper(priority)
-  if @turn.moves_earlier(priority, @phase, ticks_left) {
-    @ticks_left = @turn.start_wait(priority, @phase)
+  if @turn.moves_earlier(priority, @now.phase, ticks_left) {
+    @ticks_left = @turn.start_wait(priority, @now.phase)
   }
 }
 
@@ -176,6 +183,7 @@ proof fn less_is_slower(credit: Int, priority: Priority, more_credit: Int, highe
 
 inline fn Task.ticks_until_due(edit self, pause: Size) -> Int {
   if @ticks_left is some(ticks_left) { return ticks_left }
-  @phase = (@phase + pause) % round
-  pause + @turn.start_wait(@priority, @phase)
+  @now.advance(pause)
+  @turn.wake_in_turn(@priority, @now)
+  pause + @turn.start_wait(@priority, @now.phase)
 }

@@ -6,8 +6,9 @@
 //
 // A trace never looks here, so being runnable keeps nothing alive.
 
-part fairness
+part fairness, savings
 
+import ./counters { increment }
 import ./graph { NodeIndex, Priority }
 import ./wheel { Move, Place, Wheel, block_size, nowhere }
 
@@ -15,6 +16,9 @@ const round = 255
 
 // A tick's place in its round.
 type Phase = Int where 0 <= it < round
+
+// The number only times sleeps, and the phase isn't worked out from it.
+type Tick { number: Int = 0, phase: Phase = 0 }
 
 // What a task has earned toward its next step.
 type Credit = u8 where it < round
@@ -25,23 +29,22 @@ type Pace { priority: Priority, offset: Credit = 0 }
 
 // What the scheduler knows of one task. The caller keeps it, beside the task's state.
 pub type Turn {
-  // The task's place on the wheel, in two parts so that a Turn takes eight bytes.
+  // The task's place on the wheel, in two parts so that a Turn takes eight bytes. While it's
+  // asleep, these hold the tick when it fell asleep, and what it had saved then.
   block: u32 = 0,
   offset: u8 = 0,
   // While a task is due, this has the highest priority that it has had on this tick.
   pace: Pace = Pace { priority: 1 },
-  // A task that was lowered may have to start again from no credit. If it's queued, that's at the
-  // step that it kept but won't have earned. If it's asleep, that's when it wakes.
-  must_start_over: Bool = false,
+  standing: Standing = :rested,
 }
 
 // The wheel has one spoke more than the longest wait, so nothing joins the queue that's being
 // served.
-pub type Scheduler { wheel: Wheel = Wheel.new(), phase: Phase = 0 }
+pub type Scheduler { wheel: Wheel = Wheel.new(), now: Tick = Tick {} }
   claim @wheel.is_valid()
 
 // Whether a task's place is one of the wheel's.
-pub spec fn Scheduler.knows(self, turn: Turn) -> Bool { turn.place() < @room() }
+pub spec fn Scheduler.knows(self, turn: Turn) -> Bool { turn.is_asleep() or turn.place() < @room() }
 
 pub spec fn Scheduler.room(self) -> Int { @wheel.room() }
 pub spec fn Scheduler.highest_task(self) -> NodeIndex { @wheel.highest_task }
@@ -58,7 +61,7 @@ pub fn Scheduler.new() -> Scheduler {
 // The turn of a new task, which isn't queued yet.
 pub fn Turn.new(priority: Priority) -> Turn { Turn { pace: Pace { priority } } }
 
-pub fn Turn.is_queued(self) -> Bool { @block != 0 }
+pub fn Turn.is_queued(self) -> Bool { @block != 0 and not @is_asleep() }
 
 // Queues a task for the tick when it will have earned a step. A new priority changes how fast it
 // earns, and not what it has earned so far.
@@ -70,37 +73,40 @@ pub inline fn Scheduler.enqueue(edit self, task: NodeIndex, edit turn: Turn, pri
   // The task is on the spoke for the end of its wait, and has taken no other's place.
   claim @wheel.task_at(turn.place()) == task and (old @wheel).task_at(turn.place()) == graph.root
   claim @wheel.spoke_of(turn.place()) -% @wheel.spoke
-    == if old turn.must_start_over {
-      ticks_to_earn(0, priority)
-    } else {
-      ticks_to_earn((old turn).pace.credit_at(@phase), max(old turn.pace.priority, priority))
-    }
+    == ticks_to_earn((old turn).pace.credit_at(@now.phase), max(old turn.pace.priority, priority))
 
   claim @wheel.has_tasks_but(turn.place(), old @wheel)
 
-  wait = turn.start_wait(priority, @phase)
+  wait = turn.start_wait(priority, @now.phase)
   turn.move_to(@wheel.push(task, @wheel.spoke +% wait))
 }
 
 // Changes the priority of a task that's queued, which only ever moves it earlier. If it does, this
 // takes it off the wheel and returns true, and it has to be queued again on the same tick.
 internal fn Scheduler.change_priority(edit self, edit turn: Turn, priority: Priority) -> Bool {
-  proved require @knows(turn)
+  proved require @knows(turn) and turn.is_queued()
   claim @knows(turn) and @room() == (old self).room()
 
   ticks_left = @wheel.spoke_at(turn.place()) -% @wheel.spoke
-  if not turn.moves_earlier(priority, @phase, ticks_left) { return false }
+  if not turn.moves_earlier(priority, @now.phase, ticks_left) { return false }
   @remove(edit turn)
   true
 }
 
-// A sleeping task that's lowered loses its credit. At its old rate it would gain on work that now
-// matters more. At the new one it might wake just short of a step that it would have slept through,
-// and so run sooner for being lowered.
-//
-// Call this when a task falls asleep too, since it may have been lowered while it was due.
-pub fn Turn.note_sleeper(edit self, priority: Priority) {
-  if priority < @pace.priority { @must_start_over = true }
+// Call this after a task's step, if it isn't to be queued until it wakes.
+pub fn Scheduler.put_to_sleep(self, edit turn: Turn, priority: Priority) {
+  turn.fall_asleep(priority, @now)
+}
+
+// Call this before you queue a task that was asleep.
+pub fn Scheduler.wake_in_turn(self, edit turn: Turn, priority: Priority) {
+  claim if (old turn).standing == :lowered_in_its_sleep {
+    turn.pace.priority == priority and turn.pace.credit_at(@now.phase) == 0
+  } else {
+    turn.pace == old turn.pace
+  }
+
+  turn.wake_in_turn(priority, @now)
 }
 
 // Takes a task off the wheel, if it's there.
@@ -111,7 +117,7 @@ internal fn Scheduler.remove(edit self, edit turn: Turn) {
   if not turn.is_queued() { return }
   @wheel.remove(turn.place())
   turn.move_to(nowhere)
-  turn.must_start_over = false
+  if turn.standing == :must_start_over { turn.standing = :spent }
 }
 
 // Whether removed tasks have left much room, which `tidy` would free.
@@ -140,17 +146,17 @@ internal fn Scheduler.advance(edit self) -> Bool {
     @is_batch_new() and @places_left() < (old self).places_left()
   }
 
-  claim @phase == (old @phase + Int(@wheel.spoke -% (old @wheel).spoke)) % round
+  claim @now.phase == (old @now.phase + Int(@wheel.spoke -% (old @wheel).spoke)) % round
 
   ticks = @wheel.advance() else return false
-  if ticks > 0 { @phase = (@phase + Int(ticks)) % round }
+  if ticks > 0 { @now.advance(ticks) }
   true
 }
 
 // Call this when a task has been popped, before its step.
 pub fn Scheduler.begin(self, edit turn: Turn) {
   turn.move_to(nowhere)
-  turn.start_over_if_needed(turn.pace.priority, @phase)
+  turn.begin_step(@now.phase)
 }
 
 // A guess at a later batch, which is only good for prefetching.
@@ -169,9 +175,18 @@ pub fn Turn.move_to(edit self, place: Place) {
 
 fn Turn.place(self) -> Place { Int(@block) * block_size + @offset }
 
+fn Tick.advance(edit self, ticks: Size) {
+  increment(edit @number, ticks)
+  @phase = (@phase + ticks) % round
+}
+
+inline fn Turn.begin_step(edit self, phase: Phase) {
+  if @standing == :must_start_over { @pace = Pace.starting_from(0, phase, @pace.priority) }
+  @standing = after_a_step(@standing)
+}
+
 // Returns how many ticks the task has to wait.
 inline fn Turn.start_wait(edit self, priority: Priority, phase: Phase) -> u8 {
-  @start_over_if_needed(priority, phase)
   if priority != @pace.priority { return @start_wait_with_change(priority, phase) }
   @pace.ticks_to_wait(phase)
 }
@@ -191,16 +206,11 @@ inline fn Turn.moves_earlier(edit self, priority: Priority, phase: Phase, ticks_
     return false
   }
 
+  if priority < @pace.priority or @standing == :must_start_over { @standing = :spent }
   if priority != @pace.priority { @pace.change(priority, phase) }
   wait = @pace.ticks_to_wait(phase)
-  @must_start_over = ticks_left < wait
+  if ticks_left < wait { @standing = :must_start_over }
   ticks_left > wait
-}
-
-fn Turn.start_over_if_needed(edit self, priority: Priority, phase: Phase) {
-  if not @must_start_over { return }
-  @must_start_over = false
-  @pace = Pace.starting_from(0, phase, priority)
 }
 
 fn Pace.starting_from(credit: Credit, phase: Phase, priority: Priority) -> Pace {

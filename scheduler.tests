@@ -7,6 +7,7 @@ fn Tasks.add(edit self, task: NodeIndex, priority: Priority) {
 }
 
 fn Tasks.schedule(edit self, task: NodeIndex, priority: Priority) {
+  if @turns[task].is_asleep() { @scheduler.wake_in_turn(edit @turns[task], priority) }
   if not @turns[task].is_queued() or @scheduler.change_priority(edit @turns[task], priority) {
     @scheduler.enqueue(task, edit @turns[task], priority)
   }
@@ -16,6 +17,7 @@ fn Tasks.schedule(edit self, task: NodeIndex, priority: Priority) {
 }
 
 fn Tasks.note_sleeper(edit self, task: NodeIndex, priority: Priority) {
+  if not @turns[task].is_asleep() { @scheduler.put_to_sleep(edit @turns[task], priority) }
   @turns[task].note_sleeper(priority)
 }
 
@@ -174,4 +176,25 @@ test "it agrees with a list that's sorted by tick" (steps: List<Step>) {
 
   for due in model.queue { expect scheduler.pop() == due.task }
   expect scheduler.pop() is none
+}
+
+// Task 1 has some steps and then sleeps, while task 2 has one on each of some later ticks.
+fn savings_after(steps: Int, ticks: Int, lowered_to: Priority = 85) -> Int {
+  var scheduler = Tasks {}
+  scheduler.add(1, 85)
+  for step in 0..steps {
+    if step > 0 { scheduler.schedule(1, 85) }
+    expect scheduler.pop() == 1
+  }
+
+  scheduler.note_sleeper(1, lowered_to)
+  scheduler.add(2, 255)
+  for _ in 0..ticks { scheduler.schedule(scheduler.next_task(), 255) }
+  scheduler.turns[1].savings(scheduler.scheduler.now)
+}
+
+test "a sleeper saves up to two steps, at its lowest priority" {
+  expect [0, 1, 3, 1000].map(ticks => savings_after(steps: 1, ticks)) == [255, 340, 510, 510]
+  expect [0, 1, 4].map(ticks => savings_after(steps: each(2, 9), ticks)) == [171, 256, 510]
+  expect savings_after(steps: 1, ticks: 10, lowered_to: 2) == 275
 }

@@ -68,8 +68,7 @@ pub fn Collector.wake(edit self, task: Id) -> ignorable Bool {
 
   // A result that's in the backlog may have ended the wait already.
   @catch_up()
-  item = @graph.item(task.index)
-  if item.content is not :work(_) or item.turn.is_queued() { return false }
+  if not @graph.item(task.index).turn.is_asleep() { return false }
   @wake_in_turn(task.index)
   true
 }
@@ -186,7 +185,7 @@ fn Collector.wait(edit self, task: NodeIndex, take work: Work, awaited: Awaited,
   }
 
   priority = @priority_at(task)
-  @graph.item(task).turn.note_sleeper(priority)
+  @scheduler.put_to_sleep(edit @graph.item(task).turn, priority)
   if until is some(time) { @alarms.set(@new_timer(task, time)) }
 }
 
