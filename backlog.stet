@@ -1,8 +1,8 @@
 // Puts off queuing tasks, and waking those that waited for a result, to do many at once.
 //
 // Waking takes two cache misses in a row, for the link and for its owner, and those only overlap in
-// a batch. Nothing is due on the tick that queues it, so no caller can tell, as long as the backlog
-// keeps its order and `catch_up` is called before any of these:
+// a batch. Nothing here is due on the tick that queues it, so no caller can tell, as long as the
+// backlog keeps its order and `catch_up` is called before any of these:
 // - The wheel turns.
 // - A link is removed.
 // - A task wakes for its time, or the caller wakes it.
@@ -11,7 +11,8 @@
 part of wanted
 
 // So many tasks are still in the cache when they're queued. Steps add no more than a block's worth
-// before the wheel may turn, so only spawning has to watch the limit.
+// before the wheel may turn, so only spawning and steps that are out of turn have to watch the
+// limit.
 const backlog_limit = 256
 
 // The root is never a task, so it can mark where a finished task's waiters come in the order.

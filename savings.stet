@@ -77,3 +77,15 @@ fn Turn.wake_in_turn(edit self, priority: Priority, now: Tick) {
   is_steady = savings >= @pace.credit_at(now.phase) + steady_savings(@pace.priority)
   self = Turn { pace: @pace, standing: if is_steady { :steady } else { :spent } }
 }
+
+// The task pays for a step from its savings, or earns the rest of one. Returns how many ticks it
+// has to wait.
+fn Turn.wake_early(edit self, priority: Priority, now: Tick) -> u8 {
+  savings = @savings(now)
+  self = Turn {
+    pace: Pace.starting_from(Credit(savings % round), now.phase, priority),
+    standing: if savings == most_savings { :rested } else { :spent },
+  }
+
+  if savings >= round { 0 } else { @pace.ticks_to_wait(now.phase) }
+}

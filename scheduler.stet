@@ -4,12 +4,15 @@
 // credit, and a step costs 255. So a task that stays at priority p is due on p ticks of each round,
 // evenly spaced. It waits on a wheel, in the queue for the next of those ticks.
 //
+// A task that's woken early is due as soon as its savings allow, and goes first on that tick.
+//
 // A trace never looks here, so being runnable keeps nothing alive.
 
 part fairness, savings
 
 import ./counters { increment }
 import ./graph { NodeIndex, Priority }
+import ./timers { Timer, Timers }
 import ./wheel { Move, Place, Wheel, block_size, nowhere }
 
 const round = 255
@@ -17,7 +20,7 @@ const round = 255
 // A tick's place in its round.
 type Phase = Int where 0 <= it < round
 
-// The number only times sleeps, and the phase isn't worked out from it.
+// The phase is kept so that it needn't be worked out for each step.
 type Tick { number: Int = 0, phase: Phase = 0 }
 
 // What a task has earned toward its next step.
@@ -38,9 +41,15 @@ pub type Turn {
   standing: Standing = :rested,
 }
 
-// The wheel has one spoke more than the longest wait, so nothing joins the queue that's being
-// served.
-pub type Scheduler { wheel: Wheel = Wheel.new(), now: Tick = Tick {} }
+// The wheel has one spoke more than the longest wait, so only a task that's due at once joins the
+// queue that's being served.
+pub type Scheduler {
+  wheel: Wheel = Wheel.new(),
+  now: Tick = Tick {},
+  // When the tasks that were woken early are due. They're on the wheel too, so it stops for them.
+  woken: Timers = Timers.new(),
+  early_wakes: Int = 0,
+}
   claim @wheel.is_valid()
 
 // Whether a task's place is one of the wheel's.
@@ -83,13 +92,22 @@ pub inline fn Scheduler.enqueue(edit self, task: NodeIndex, edit turn: Turn, pri
 
 // Changes the priority of a task that's queued, which only ever moves it earlier. If it does, this
 // takes it off the wheel and returns true, and it has to be queued again on the same tick.
-internal fn Scheduler.change_priority(edit self, edit turn: Turn, priority: Priority) -> Bool {
+internal fn Scheduler.change_priority(
+  edit self,
+  task: NodeIndex,
+  edit turn: Turn,
+  priority: Priority,
+) -> Bool {
   proved require @knows(turn) and turn.is_queued()
   claim @knows(turn) and @room() == (old self).room()
 
   ticks_left = @wheel.spoke_at(turn.place()) -% @wheel.spoke
   if not turn.moves_earlier(priority, @now.phase, ticks_left) { return false }
-  @remove(edit turn)
+  @leave_wheel(edit turn)
+  if not @woken.is_empty() {
+    @woken.move(task, @now.after(turn.pace.ticks_to_wait(@now.phase)))
+  }
+
   true
 }
 
@@ -109,15 +127,42 @@ pub fn Scheduler.wake_in_turn(self, edit turn: Turn, priority: Priority) {
   turn.wake_in_turn(priority, @now)
 }
 
-// Takes a task off the wheel, if it's there.
-internal fn Scheduler.remove(edit self, edit turn: Turn) {
+// Queues a task that was asleep, ahead of all but those that were woken early before it.
+pub fn Scheduler.wake_early(edit self, task: NodeIndex, edit turn: Turn, priority: Priority) {
+  wait = turn.wake_early(priority, @now)
+  turn.move_to(@wheel.push(task, @wheel.spoke +% wait))
+  increment(edit @early_wakes)
+  @woken.set(Timer { slot: task, time: @now.after(wait), order: @early_wakes })
+}
+
+// A task that was woken early and is due. Ask before each `pop`, and take it instead.
+pub fn Scheduler.first_woken(self) -> NodeIndex? {
+  first = try @woken.first()
+  if first.time <= @now.number { first.slot } else { none }
+}
+
+// Takes a task off the wheel, if it's there, wherever it is in its queue.
+internal fn Scheduler.take_out(edit self, task: NodeIndex, edit turn: Turn) {
   proved require @knows(turn)
   claim @knows(turn) and @room() == (old self).room()
 
   if not turn.is_queued() { return }
+  @leave_wheel(edit turn)
+  @woken.clear(task)
+}
+
+// The same, for a task that gives up the step that it was due.
+internal fn Scheduler.remove(edit self, task: NodeIndex, edit turn: Turn) {
+  proved require @knows(turn)
+  claim @knows(turn) and @room() == (old self).room()
+
+  @take_out(task, edit turn)
+  if turn.standing == :must_start_over { turn.standing = :spent }
+}
+
+inline fn Scheduler.leave_wheel(edit self, edit turn: Turn) {
   @wheel.remove(turn.place())
   turn.move_to(nowhere)
-  if turn.standing == :must_start_over { turn.standing = :spent }
 }
 
 // Whether removed tasks have left much room, which `tidy` would free.
@@ -175,8 +220,15 @@ pub fn Turn.move_to(edit self, place: Place) {
 
 fn Turn.place(self) -> Place { Int(@block) * block_size + @offset }
 
+// The number of a later tick.
+fn Tick.after(self, ticks: Size) -> Int {
+  var number = @number
+  increment(edit number, ticks)
+  number
+}
+
 fn Tick.advance(edit self, ticks: Size) {
-  increment(edit @number, ticks)
+  @number = @after(ticks)
   @phase = (@phase + ticks) % round
 }
 

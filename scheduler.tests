@@ -8,7 +8,7 @@ fn Tasks.add(edit self, task: NodeIndex, priority: Priority) {
 
 fn Tasks.schedule(edit self, task: NodeIndex, priority: Priority) {
   if @turns[task].is_asleep() { @scheduler.wake_in_turn(edit @turns[task], priority) }
-  if not @turns[task].is_queued() or @scheduler.change_priority(edit @turns[task], priority) {
+  if not @turns[task].is_queued() or @scheduler.change_priority(task, edit @turns[task], priority) {
     @scheduler.enqueue(task, edit @turns[task], priority)
   }
 
@@ -21,7 +21,7 @@ fn Tasks.note_sleeper(edit self, task: NodeIndex, priority: Priority) {
   @turns[task].note_sleeper(priority)
 }
 
-fn Tasks.remove(edit self, task: NodeIndex) { @scheduler.remove(edit @turns[task]) }
+fn Tasks.remove(edit self, task: NodeIndex) { @scheduler.remove(task, edit @turns[task]) }
 
 fn Tasks.pop(edit self) -> NodeIndex? {
   loop {

@@ -63,13 +63,19 @@ pub fn Collector.run<Work: Owned, Value: Owned, World: Any, E>(
 
 // Ends a sleeping task's wait, of whatever kind, and clears its time. Returns false for anything
 // else, and then nothing is changed or remembered.
+//
+// The task gets the next step, after those that this woke earlier. But if it has had its share of
+// steps lately, it waits until it has earned one, so that it can't crowd out other work.
 pub fn Collector.wake(edit self, task: Id) -> ignorable Bool {
   if not @has(task) { return false }
 
   // A result that's in the backlog may have ended the wait already.
   @catch_up()
   if not @graph.item(task.index).turn.is_asleep() { return false }
-  @wake_in_turn(task.index)
+  @end_wait(task.index)
+  priority = @priority_at(task.index)
+  @scheduler.wake_early(task.index, edit @graph.item(task.index).turn, priority)
+  @tidy_wheel()
   true
 }
 
@@ -82,9 +88,16 @@ fn Collector.next_task(edit self) -> NodeIndex? {
   loop {
     decreases (@backlog.tasks.size, @scheduler.places_left())
 
+    if @scheduler.first_woken() is some(task) { return @take_woken(task) }
     if @scheduler.pop(later => @graph.nodes.prefetch(later)) is some(task) { return task }
     if not @start_batch() { return none }
   }
+}
+
+fn Collector.take_woken(edit self, task: NodeIndex) -> NodeIndex {
+  if @backlog.tasks.size > backlog_limit { @catch_up() }
+  @scheduler.take_out(task, edit @graph.item(task).turn)
+  task
 }
 
 // The scouts start on tasks that were fetched two batches ago, and finish before those run.

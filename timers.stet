@@ -76,6 +76,13 @@ pub fn Timers.set(edit self, timer: Timer) {
   @tree.settle(@tree.timers.size - 1)
 }
 
+// Changes the time of a slot's timer, if it has one, and keeps its order.
+pub fn Timers.move(edit self, slot: u32, time: Int) {
+  if @tree.places.get(slot) is some(place) and place > 0 {
+    @set(Timer { ..@tree.timers[place - 1], time })
+  }
+}
+
 // This is inline so that a slot with no timer costs its caller almost nothing.
 pub inline fn Timers.clear(edit self, slot: u32) {
   claim @has_cleared(slot, old self)

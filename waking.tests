@@ -56,8 +56,78 @@ test "a quote sleeps with no time pending until it's woken, and is only woken on
   expect airline.collector.next_due() is none
 
   expect airline.collector.wake(quote)
-  expect airline.finish(200).has("quote") and airline.collector.value(quote) == 420
+  expect airline.finish(1) == ["quote"] and airline.collector.value(quote) == 420
   expect not airline.collector.wake(quote)
+}
+
+test "waking a quote clears the time that it slept until" {
+  var airline = Airline.new()
+  quote = airline.ask()
+  airline.run(10_005, (_, _, _) => :sleep_until(500))
+  expect airline.collector.wake(quote) and airline.collector.next_due() is none
+  expect airline.collector.now() == 0 and airline.finish(1) == ["quote"]
+}
+
+test "waking a quote leaves its links and their deadlines" {
+  var airline = Airline.new(), links = List<Link>()
+  quote = airline.ask()
+  airline.run(10_005, (edit inner, task, name) => {
+    if name == "helper" { return :sleep_until_woken }
+    links.push(inner.spawn(task, "helper"))
+    inner.set_link_deadline(links[0], 900)
+    :wait_for_all_until(links, 500)
+  })
+
+  expect airline.collector.wake(quote)
+  expect airline.collector.has_link(links[0]) and airline.collector.next_due() == 900
+  expect airline.finish(1) == ["quote"] and airline.collector.value(quote) == 420
+  expect airline.cleanups == ["helper"] and airline.collector.next_due() is none
+}
+
+test "quotes go in the order that they were woken" {
+  var airline = Airline.new()
+  (a, b, c) = (airline.ask("A", 20), airline.ask("B", 10), airline.ask("C", 5))
+  airline.start()
+  expect [c, a, c, b].map(quote => airline.collector.wake(quote)) == [true, true, false, true]
+  expect airline.finish(3) == ["C", "A", "B"]
+}
+
+test "a quote that a step wakes gets the next one" {
+  var airline = Airline.new(), names = List<Text>()
+  quote = airline.ask()
+  airline.start()
+  airline.collector.run(
+    10,
+    edit names,
+    (edit log, edit inner, task, edit name) => {
+      if log.is_empty() { expect inner.wake(quote) }
+      log.push(name)
+      if task == quote { :done(420) } else { :again }
+    },
+    (_, _) => {},
+  )
+
+  expect names[..3] == ["bo", "quote", "bo"]
+}
+
+test "after the step that it was woken for, a quote takes its turns as usual" {
+  var airline = Airline.new(bos_task_count: 1)
+  quote = airline.ask()
+  airline.start()
+  airline.collector.wake(quote)
+  steps = airline.run(2200, (_, _, _) => :again)
+  expect steps[0] == "quote" and 198 <= steps.count(name => name == "quote") <= 203
+}
+
+test "a quote that's woken and then abandoned gets no step, and nor does one that takes its slot" {
+  var airline = Airline.new()
+  quote = airline.ask()
+  airline.start()
+  expect airline.collector.wake(quote) and airline.collector.abandon(airline.ann)
+  airline.finish(0)
+  cy = airline.collector.add_customer(1)
+  for _ in 0..2 { airline.collector.spawn(cy.search, "cy") }
+  expect airline.finish(9).all(name => name == "bo") and airline.cleanups == ["quote"]
 }
 
 test "waking anything but a sleeping task does nothing, and isn't remembered" {

@@ -268,7 +268,7 @@ fn Collector.trace(edit self) {
     edit turn = @graph.item(node).turn
     if not turn.is_queued() {
       turn.note_sleeper(priority)
-    } else if @scheduler.change_priority(edit turn, priority) {
+    } else if @scheduler.change_priority(node, edit turn, priority) {
       has_moved_a_task = true
 
       // It has to be queued after whatever is still in the backlog.
@@ -310,7 +310,7 @@ fn Collector.trace(edit self) {
     @alarms.clear(node)
     edit item = @graph.item(node)
     if replace(edit item.content, :nothing) is :work(work) {
-      @scheduler.remove(edit item.turn)
+      @scheduler.remove(node, edit item.turn)
       @to_clean_up.push_back(work)
       increment(edit @canceled)
     }
@@ -321,8 +321,8 @@ fn Collector.trace(edit self) {
   if has_moved_a_task { @tidy_wheel() }
 }
 
-// Only new and raised tasks make the wheel grow, so those are what pay for this. It can take as
-// long as there are tasks, which abandoning one search mustn't.
+// Only new, raised and woken tasks make the wheel grow, so those are what pay for this. It can take
+// as long as there are tasks, which abandoning one search mustn't.
 fn Collector.tidy_wheel(edit self) {
   claim @is_like(old self) and @graph.needs_trace() == (old @graph).needs_trace()
 

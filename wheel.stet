@@ -69,7 +69,7 @@ pub fn Wheel.new() -> Wheel {
   Wheel {}
 }
 
-// The spoke can't be the one that's being served.
+// A task that's put on the spoke that's being served comes off before the wheel turns.
 internal fn Wheel.push(edit self, task: NodeIndex, spoke: u8) -> Place {
   proved require @is_valid() or @is_sound()
   claim @is_sound() and @has_tasks_but(result, old self) and @has_closing_blocks_of(old self)
