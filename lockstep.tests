@@ -17,10 +17,13 @@ type Pair {
   // How many steps in a hundred do more than ask for another.
   busyness: Int,
   uses_time: Bool,
+  uses_waking: Bool,
   plain: PlainCollector = PlainCollector.new(),
   ids: List<Id?> = [none],
   ties: List<List<Tie>> = [[]],
   customers: List<(Customer, Int)> = [],
+  // The tasks that have asked to wait, with the latest last.
+  sleepers: List<Int> = [],
 }
 
 // With so few caps, ties are common.
@@ -95,7 +98,17 @@ fn Pair.move_clock(edit self, edit subject: Subject) {
   expect subject.move_clock(time) == timed_out
 }
 
+// Favors the latest sleepers, which may not have saved a step.
+fn Pair.wake_some(edit self, edit subject: Subject) {
+  for _ in 0..@rng.between(1, 3) {
+    reach = if @rng.chance(0.7) { 4 } else { @sleepers.size }
+    task = @rng.choice(@sleepers.last_items(reach)) else return
+    expect subject.wake(@id(task)) == @plain.wake(task)
+  }
+}
+
 fn Pair.change(edit self, edit subject: Subject, owner: Int) {
+  if @uses_waking and @rng.chance(0.5) { @wake_some(edit subject) }
   if @uses_time and @rng.chance(0.25) { return @change_a_time(edit subject, owner) }
   cap = @any_cap()
   (customer, customers_link) = @customers[@rng.below(@customers.size)]
@@ -136,9 +149,13 @@ fn Pair.act(edit self, edit subject: Subject, task: Int) -> Outcome<Int> {
     return if links.is_empty() { :done(task) } else { :done_keeping(task, links) }
   }
 
+  @sleepers.push(task)
   until: Int? = if @uses_time and @rng.chance(0.5) { @any_time() } else { none }
-  if until is some(time) and @rng.chance(0.3) {
-    @plain.wait(task, :only_time, time)
+  if @uses_waking and @rng.chance(0.3) {
+    @plain.wait(task, :no_links, none)
+    :sleep_until_woken
+  } else if until is some(time) and @rng.chance(0.3) {
+    @plain.wait(task, :no_links, time)
     :sleep_until(time)
   } else if @rng.chance(0.5) {
     @plain.wait(task, :any(numbers), until)
@@ -173,12 +190,14 @@ fn Pair.run(edit self, edit subject: Subject, max_steps: Size) {
 fn expect_the_same_run(
   seed: u32,
   uses_time: Bool,
+  uses_waking: Bool,
   busyness: Int,
   rounds: Int,
   crowd: Int,
   most_steps: Int,
 ) {
-  var subject = Subject.new(), pair = Pair { rng: random.new(seed), busyness, uses_time }
+  var subject = Subject.new()
+  var pair = Pair { rng: random.new(seed), busyness, uses_time, uses_waking }
   for _ in 0..rounds {
     pair.add_customer(edit subject)
     for _ in 0..crowd {
@@ -193,19 +212,48 @@ fn expect_the_same_run(
   }
 }
 
-test "a few busy tasks run as in the plain version" (seed: u32, uses_time: Bool) {
-  expect_the_same_run(seed, uses_time, busyness: 70, rounds: 20, crowd: 2, most_steps: 20)
+test "a few busy tasks run as in the plain version" (
+  seed: u32,
+  uses_time: Bool,
+  uses_waking: Bool,
+) {
+  expect_the_same_run(
+    seed,
+    uses_time,
+    uses_waking,
+    busyness: 70,
+    rounds: 20,
+    crowd: 2,
+    most_steps: 20,
+  )
 }
 
-test "hundreds of tasks on each tick run as in the plain version" (seed: u32, uses_time: Bool) {
+test "hundreds of tasks on each tick run as in the plain version" (
+  seed: u32,
+  uses_time: Bool,
+  uses_waking: Bool,
+) {
   set_time_limit(120s)
-  expect_the_same_run(seed, uses_time, busyness: 15, rounds: 4, crowd: 400, most_steps: 1500)
+  expect_the_same_run(
+    seed,
+    uses_time,
+    uses_waking,
+    busyness: 15,
+    rounds: 4,
+    crowd: 400,
+    most_steps: 1500,
+  )
 }
 
 // This is large enough for a trace to prefetch, and for the wheel to close its gaps.
-test "a search of thousands changes and goes as in the plain version" (seed: u32, uses_time: Bool) {
+test "a search of thousands changes and goes as in the plain version" (
+  seed: u32,
+  uses_time: Bool,
+  uses_waking: Bool,
+) {
   set_time_limit(120s)
-  var subject = Subject.new(), pair = Pair { rng: random.new(seed), busyness: 2, uses_time }
+  var subject = Subject.new()
+  var pair = Pair { rng: random.new(seed), busyness: 2, uses_time, uses_waking }
   pair.add_customer(edit subject)
   (large, its_link) = pair.customers[0]
   for _ in 0..3000 {

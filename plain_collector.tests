@@ -4,7 +4,7 @@
 
 pub type State = search | value | runnable | waiting(Wait) | gone
 
-pub type Wait = any(List<Int>) | all(List<Int>) | only_time
+pub type Wait = any(List<Int>) | all(List<Int>) | no_links
 
 type Timed = task(Int) | link(Int)
 type Timer { timed: Timed, time: Int }
@@ -22,6 +22,14 @@ type Thing {
   offset: Int = 0,
   must_start_over: Bool = false,
   due: Int? = none,
+  // How many steps it has had since it began, or was woken early with full savings.
+  steps: Int = 0,
+  // Whether it will have saved more than its credit when it next falls asleep.
+  has_spare_savings: Bool = true,
+  // While it sleeps, what it had saved at first, and since when, and its lowest priority.
+  saved: Int = 0,
+  asleep_since: Int = 0,
+  saving_rate: Int = 0,
 }
 
 // The cap is 0 once the link is gone.
@@ -36,6 +44,8 @@ pub type PlainCollector {
   removed: List<Int> = [],
   // These are sorted by the tick when they're due.
   queue: List<Int> = [],
+  // Those of them that were woken early, in that order.
+  woken: List<Int> = [],
   now: Int = 0,
   pub readonly clock: Int = 0,
   // These are in the order that they were set.
@@ -130,9 +140,7 @@ pub fn PlainCollector.collect(edit self) {
     if @priority(thing) != priority { continue }
     for link in copy @things[thing].links_out { @offer(link, edit to_scan) }
     if @things[thing].state == :runnable { @schedule(thing) }
-    if @things[thing].state is :waiting(_) and priority < @things[thing].rate {
-      @things[thing].must_start_over = true
-    }
+    if @things[thing].state is :waiting(_) { @things[thing].note_sleeper(priority) }
   }
 
   for thing in unmarked.filter(it => @priority(it) == 0) {
@@ -191,17 +199,43 @@ fn PlainCollector.is_unfinished(self, thing: Int) -> Bool {
 
 pub fn PlainCollector.next_task(edit self) -> Int? {
   if @queue.is_empty() { return none }
-  task = @queue.remove(0)
-  @now = @things[task].due.take() else panic("a queued task is due")
+  @now = @things[@queue[0]].due else panic("a queued task is due")
+  @woken.retain(task => @things[task].state != :gone)
+  task = @woken.first_where(each => @things[each].due == @now) else @queue[0]
+  @queue.remove(@queue.find(task) else panic("a woken task is queued"))
+  @woken.retain(other => other != task)
+  @things[task].due = none
+  @things[task].steps += 1
   @things[task].start_over_if_needed(@now)
   task
 }
 
+pub fn PlainCollector.wake(edit self, task: Int) -> Bool {
+  if @things[task].state is not :waiting(_) { return false }
+  @clear_timer(:task(task))
+  edit thing = @things[task]
+  savings = thing.savings(@now)
+  thing.state = :runnable
+  thing.must_start_over = false
+  thing.has_spare_savings = savings == 510
+  if savings == 510 { thing.steps = 0 }
+  thing.rate = thing.priority
+  thing.offset = (savings - @now * thing.rate).floor_mod(255)
+  @queue_at(task, @now + max(255 - savings, 0).ceil_div(thing.rate))
+  @woken.push(task)
+  true
+}
+
 pub fn PlainCollector.make_runnable(edit self, task: Int) {
-  // If it was lowered while it was due, that takes effect once it's queued again.
-  if not @things[task].must_start_over and @things[task].rate > @priority(task) {
-    @schedule_at(task, @things[task].rate)
+  edit thing = @things[task]
+  if thing.state is :waiting(_) {
+    if thing.must_start_over { thing.rate = thing.priority }
+    thing.start_over_if_needed(@now)
+    thing.has_spare_savings = thing.savings(@now) >= thing.credit(@now) + 256 - thing.rate
   }
+
+  // If it was lowered while it was due, that takes effect once it's queued again.
+  if @things[task].rate > @priority(task) { @schedule_at(task, @things[task].rate) }
 
   @things[task].state = :runnable
   @clear_timer(:task(task))
@@ -216,13 +250,13 @@ pub fn PlainCollector.wait(edit self, task: Int, take wait: Wait, until: Int?) {
       links.retain(link => @is_pending(link))
       not links.is_empty()
     }
-    :only_time => true
+    :no_links => true
   }
 
   if must_sleep and (until.map(time => time > @clock) else true) {
     if until is some(time) { @timers.push(Timer { timed: :task(task), time }) }
     @things[task].state = :waiting(left)
-    @things[task].must_start_over = @priority(task) < @things[task].rate
+    @things[task].fall_asleep(@now)
   } else {
     @make_runnable(task)
   }
@@ -289,8 +323,8 @@ fn PlainCollector.schedule(edit self, task: Int) { @schedule_at(task, @priority(
 fn PlainCollector.schedule_at(edit self, task: Int, priority: Int) {
   edit thing = @things[task]
   if thing.due == @now and priority < thing.rate { return }
-  if thing.due is none { thing.start_over_if_needed(@now) }
-  credit = (@now * thing.rate + thing.offset) % 255
+  if priority < thing.rate { thing.has_spare_savings = false }
+  credit = thing.credit(@now)
   thing.rate = priority
   thing.offset = (credit - @now * thing.rate).floor_mod(255)
   tick = @now + (255 - credit).ceil_div(thing.rate)
@@ -300,10 +334,34 @@ fn PlainCollector.schedule_at(edit self, task: Int, priority: Int) {
     @queue.retain(other => other != task)
   }
 
-  thing.due = tick
+  @queue_at(task, tick)
+}
+
+fn PlainCollector.queue_at(edit self, task: Int, tick: Int) {
+  @things[task].due = tick
   place = @queue.partition_point(other => (@things[other].due else 0) <= tick)
   @queue.insert(place, task)
 }
+
+fn Thing.credit(self, now: Int) -> Int { (now * @rate + @offset) % 255 }
+
+fn Thing.fall_asleep(edit self, now: Int) {
+  @saved = @credit(now)
+  if @has_spare_savings {
+    @saved = if @steps == 1 { 255 } else { @saved + 256 - @rate }
+  }
+
+  @asleep_since = now
+  @saving_rate = @rate
+  @note_sleeper(@priority)
+}
+
+fn Thing.note_sleeper(edit self, priority: Int) {
+  @saving_rate = min(@saving_rate, priority)
+  @must_start_over = @saving_rate < @rate
+}
+
+fn Thing.savings(self, now: Int) -> Int { min(@saved + (now - @asleep_since) * @saving_rate, 510) }
 
 fn Thing.start_over_if_needed(edit self, now: Int) {
   if replace(edit @must_start_over, false) { @offset = (-now * @rate).floor_mod(255) }

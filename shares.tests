@@ -14,8 +14,15 @@ type Levels = [Priority; 3]
 type Way = customer | cap | link
 
 // A task that's told to sleep does so after its next step. One that's told to nap does too, but
-// only until the clock next moves.
-type Change = move(Mover, Way, Level) | sleep(Mover) | nap(Mover) | wake(Mover) | move_clock
+// only until the clock next moves. Either can be woken by what it waits for, or early, by its Id.
+type Change =
+  | move(Mover, Way, Level)
+  | sleep(Mover)
+  | nap(Mover)
+  | wake(Mover)
+  | wake_early(Mover)
+  | move_clock
+
 type Action = between_runs(Change) | in_a_step(Change) | step
 type Script = List<Action> where it.size <= 12
 
@@ -48,6 +55,10 @@ fn World.change(edit self, edit subject: Subject, change: Change) {
     :wake(task) => {
       if @tasks[task].sleeps_on.take() is some(link) { subject.unlink(link) }
       subject.move_clock(max(subject.now(), @tasks[task].naps_until))
+    }
+    :wake_early(task) => if subject.wake(@tasks[task].link.target) {
+      @tasks[task].sleeps_on = none
+      @tasks[task].naps_until = 0
     }
     :move_clock => subject.move_clock(subject.now() + 1)
   }
@@ -146,12 +157,12 @@ test "work that matters less never gains more than three steps" (levels: Levels,
 
 // Runs the script, and then wakes task 0 after a pause. Returns the priority that the script left
 // it with, and how many steps it then took to get one.
-fn wait_after(levels: Levels, script: [Action], pause: Int) -> (Priority, Int) {
+fn wait_after(levels: Levels, script: [Action], pause: Int, waking: Change) -> (Priority, Int) {
   var trial = Trial.new(levels), waited = 0
   for action in script { trial.act(action) }
   priority = trial.priority(0)
   loop {
-    if waited == pause { trial.act(:between_runs(:wake(0))) }
+    if waited == pause { trial.act(:between_runs(waking)) }
     if trial.act(:step) == 0 { return (priority, waited) }
     waited += 1
     expect waited <= pause + 256 * task_count
@@ -163,14 +174,15 @@ test "lowering a task never brings its next step sooner" (
   script: Script,
   pause: u8,
 ) {
+  waking: Change = each(:wake(0), :wake_early(0))
   past = script.flat_map(action => [action, :step, :step])
-  (priority, wait) = wait_after(levels, past + [:step], pause)
+  (priority, wait) = wait_after(levels, past + [:step], pause, waking)
   for way in Way.all {
     for level in 0..levels.size {
       change: Change = :move(0, way, level)
       endings: List<List<Action>> = [[:in_a_step(change)], [:step, :between_runs(change)]]
       for ending in endings {
-        (new_priority, new_wait) = wait_after(levels, past + ending, pause)
+        (new_priority, new_wait) = wait_after(levels, past + ending, pause, waking)
         if new_priority < priority { expect new_wait >= wait }
       }
     }
@@ -183,6 +195,7 @@ type Turn {
   cap: Priority,
   gap: u8 = 1,
   wakes: Bool = false,
+  wakes_early: Bool = false,
   sleeps: Bool = false,
   naps: Bool = false,
 }
@@ -199,6 +212,7 @@ fn expect_to_stay_behind(turns: [Turn], crowd: Priority = 255, order: [Int] = [0
         trial.subject.set_cap(trial.world.tasks[task].link, caps[task])
       }
 
+      if turn.wakes_early { trial.act(:between_runs(:wake_early(0))) }
       if turn.wakes { trial.act(:between_runs(:wake(0))) }
       trial.world.tasks[0].is_sleepy = turn.sleeps
       trial.world.tasks[0].will_nap = turn.naps
@@ -219,6 +233,11 @@ test "a task that's never above another stays behind, whoever goes first in a ti
   crowd: Priority,
 ) {
   for order in [[0, 1], [1, 0]] { expect_to_stay_behind(turns.first_items(12), crowd, order) }
+}
+
+test "a task that's woken after each of its steps stays behind" (cap: Priority, crowd: Priority) {
+  turn = Turn { cap, gap: each(0, 1), wakes_early: true, sleeps: true }
+  for order in [[0, 1], [1, 0]] { expect_to_stay_behind([turn], crowd, order) }
 }
 
 test "a task gains nothing by the step that it keeps when it's lowered" {

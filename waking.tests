@@ -188,3 +188,60 @@ test "the links of a wait that was ended don't end the next one" {
   airline.collector.move_clock(5)
   expect airline.start() == []
 }
+
+// Wakes the quotes before each step.
+fn Airline.pester(edit self, quotes: [Id], steps: Size) -> List<Text> {
+  List.filled_by(steps, _ => {
+    for quote in quotes { @collector.wake(quote) }
+    @run(1, (_, _, _) => :sleep_until_woken).join("")
+  })
+}
+
+test "a quote that's woken after every step gets two at once, and then just its share" {
+  var airline = Airline.new(bos_task_count: 1)
+  quote = airline.ask()
+  airline.start()
+  steps = airline.pester([quote], 2202)
+  expect steps[..3] == ["quote", "quote", "bo"] and steps.count(name => name == "quote") == 202
+}
+
+test "tasks that keep waking each other don't starve work that matters less" {
+  var airline = Airline.new(bos_task_count: 1)
+  airline.collector.set_priority(airline.ann, 255)
+  pair = [airline.ask("ping"), airline.ask("pong")]
+  steps = airline.run(7100, (edit inner, task, _) => {
+    inner.wake(if task == pair[0] { pair[1] } else { pair[0] })
+    :sleep_until_woken
+  })
+
+  expect 1997 <= steps.count(name => name == "bo") <= 2000
+}
+
+test "a reply that comes at once is read at once, or first on the next tick after a longer start" {
+  var airline = Airline.new(), steps_had = 0
+  quote = airline.ask()
+  (steps_to_start, wait) = each((1, 0), (2, 10), (50, 10))
+  while steps_had < steps_to_start {
+    airline.run(1, (_, _, _) => {
+      steps_had += 1
+      if steps_had < steps_to_start { :again } else { :sleep_until_woken }
+    })
+  }
+
+  // The quote was first on its tick, so Bo's ten tasks are still due.
+  expect airline.collector.wake(quote) and airline.finish(20).find("quote") == wait
+}
+
+test "a quote that has to wait holds up no other, and goes first once it has earned its step" {
+  var airline = Airline.new()
+  (chatty, quiet) = (airline.ask("chatty"), airline.ask("quiet"))
+  airline.start()
+  expect airline.pester([chatty], 2) == ["chatty", "chatty"]
+  expect airline.collector.wake(chatty) and airline.collector.wake(quiet)
+
+  // At 200 it takes two ticks to earn a step. Bo has seven steps left on this one, and ten on the
+  // next.
+  airline.collector.set_priority(airline.ann, 200)
+  steps = airline.finish(99)
+  expect steps[0] == "quiet" and steps.find("chatty") == 1 + 7 + 10
+}
