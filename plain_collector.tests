@@ -198,6 +198,7 @@ fn PlainCollector.is_unfinished(self, thing: Int) -> Bool {
 }
 
 pub fn PlainCollector.next_task(edit self) -> Int? {
+  @rest_if_idle()
   if @queue.is_empty() { return none }
   @now = @things[@queue[0]].due else panic("a queued task is due")
   @woken.retain(task => @things[task].state != :gone)
@@ -210,8 +211,14 @@ pub fn PlainCollector.next_task(edit self) -> Int? {
   task
 }
 
+fn PlainCollector.rest_if_idle(edit self) {
+  if @things.any(thing => thing.state == :runnable) { return }
+  for edit thing in @things { thing.saved = 510 }
+}
+
 pub fn PlainCollector.wake(edit self, task: Int) -> Bool {
   if @things[task].state is not :waiting(_) { return false }
+  @rest_if_idle()
   @clear_timer(:task(task))
   edit thing = @things[task]
   savings = thing.savings(@now)

@@ -165,6 +165,12 @@ inline fn Scheduler.leave_wheel(edit self, edit turn: Turn) {
   turn.move_to(nowhere)
 }
 
+pub fn Scheduler.is_empty(self) -> Bool { @wheel.is_empty() }
+
+// Lets two rounds go by, which fills every sleeper's savings and leaves the phase as it was. That's
+// only fair if no task is runnable, so that there's nobody to be ahead of.
+pub fn Scheduler.rest(edit self) { @now.advance(2 * round) }
+
 // Whether removed tasks have left much room, which `tidy` would free.
 pub fn Scheduler.is_untidy(self) -> Bool { @wheel.is_untidy() }
 

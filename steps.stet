@@ -72,6 +72,7 @@ pub fn Collector.wake(edit self, task: Id) -> ignorable Bool {
   // A result that's in the backlog may have ended the wait already.
   @catch_up()
   if not @graph.item(task.index).turn.is_asleep() { return false }
+  if not @is_in_step() and @scheduler.is_empty() { @scheduler.rest() }
   @end_wait(task.index)
   priority = @priority_at(task.index)
   @scheduler.wake_early(task.index, edit @graph.item(task.index).turn, priority)
@@ -90,8 +91,11 @@ fn Collector.next_task(edit self) -> NodeIndex? {
 
     if @scheduler.first_woken() is some(task) { return @take_woken(task) }
     if @scheduler.pop(later => @graph.nodes.prefetch(later)) is some(task) { return task }
-    if not @start_batch() { return none }
+    if not @start_batch() { break }
   }
+
+  @scheduler.rest()
+  none
 }
 
 fn Collector.take_woken(edit self, task: NodeIndex) -> NodeIndex {

@@ -245,3 +245,30 @@ test "a quote that has to wait holds up no other, and goes first once it has ear
   steps = airline.finish(99)
   expect steps[0] == "quiet" and steps.find("chatty") == 1 + 7 + 10
 }
+
+test "when nothing else is runnable, quotes always go in the order that they were woken" {
+  var airline = Airline.new(bos_task_count: 0)
+  quotes = [airline.ask("C", 1), airline.ask("A", 20), airline.ask("B", 10)]
+  airline.start()
+  max_steps = each(3, 100)
+  for _ in 0..9 {
+    for quote in quotes { expect airline.collector.wake(quote) }
+    expect airline.run(max_steps, (_, _, _) => :sleep_until_woken) == ["C", "A", "B"]
+  }
+}
+
+test "so they do if a task that the clock woke then wakes them" {
+  var airline = Airline.new(bos_task_count: 0)
+  quotes = [airline.ask("C", 1), airline.ask("A", 20), airline.ask("B", 10)]
+  airline.start()
+  _ = airline.ask("poll")
+  for time in 1..=9 {
+    expect airline.run(100, (edit inner, _, name) => {
+      if name != "poll" { return :sleep_until_woken }
+      for quote in quotes { inner.wake(quote) }
+      :sleep_until(time)
+    }) == ["poll", "C", "A", "B"]
+
+    airline.collector.move_clock(time)
+  }
+}

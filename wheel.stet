@@ -184,6 +184,13 @@ fn Wheel.start_of_batch(self, batches: Int) -> Int? {
   if @next_start == nowhere { none } else { @next_start + start - @block_end }
 }
 
+// Whether there are only gaps. This looks at every spoke, to save each step from keeping a count.
+pub fn Wheel.is_empty(self) -> Bool {
+  queued_blocks = @blocks.size - 1 - @vacant_blocks.size - Int(@serving != no_block)
+  unfilled = @ends.sum(end => (-end).floor_mod(block_size))
+  @gap_count == queued_blocks * block_size - unfilled + @block_end - @head
+}
+
 // Whether gaps take up half of the wheel.
 pub fn Wheel.is_untidy(self) -> Bool { @gap_count > @slots.size / 2 }
 

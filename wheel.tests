@@ -35,6 +35,7 @@ test "it agrees with a list that's sorted by tick, over many blocks" (seed: u32)
 
     for move in wheel.tidy() { places[move.task] = move.place }
     for _ in 0..rng.below(300) {
+      expect wheel.is_empty() == model.is_empty()
       expected = if model.is_empty() { none } else { some(model.remove(0)) }
       expect wheel.next_task() == expected?.task
       now = expected?.tick else now
