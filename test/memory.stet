@@ -67,6 +67,15 @@ fn Trial.waste_times(edit self, rounds: Int) {
   }
 }
 
+// Each wake leaves a gap in a queue that's never served, since nothing else is runnable.
+fn Trial.wake_often(edit self, rounds: Int) {
+  task = @collector.spawn(@collector.add_customer(255).search, 0).target
+  for _ in 0..rounds {
+    @step(:sleep_until_woken)
+    @collector.wake(task)
+  }
+}
+
 fn Trial.step(edit self, outcome: Outcome<Int>) {
   var steps = 0
   @collector.run(1, edit steps, (_, _, _, _) => outcome, (_, _) => {})
@@ -93,6 +102,7 @@ fn main() -> u8 {
   }
 
   trial.waste_times(1_000_000)
+  trial.wake_often(5_000_000)
   last = peak_in_kb() else return skip()
   Console.print("The peak was {early} KB after one change of each kind, and {last} KB in the end.")
   if last <= early * 3 / 2 { return 0 }
