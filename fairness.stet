@@ -8,14 +8,17 @@ part of scheduler
 // A task's `ticks_left` is none while it sleeps.
 type Task { turn: Turn, priority: Priority, now: Tick, ticks_left: u8? }
 
-type Event = step | step_and_sleep | wake | change_priority(Priority)
+type Event = step | step_and_sleep | wake_in_turn | wake_early | change_priority(Priority)
 
 // Any task that the scheduler could have.
 spec fn Task.is_valid(self) -> Bool {
   Turn { pace, standing, .. } = @turn
   if @turn.is_asleep() != (@ticks_left is none) { return false }
   ticks_left = @ticks_left else return pace.priority <= @priority
-  if ticks_left == 0 { return pace.priority >= @priority }
+  if ticks_left == 0 {
+    return pace.priority >= @priority and (standing == :spent or @credit() < pace.priority)
+  }
+
   pace.priority == @priority
     and @credit() + (ticks_left - 1) * @priority < round
     and (standing == :must_start_over) == (@credit() + ticks_left * @priority < round)
@@ -30,7 +33,23 @@ spec fn Task.credit(self) -> Int {
   if starts_over { 0 } else { @turn.pace.credit_at(@now.phase) }
 }
 
-// How many ticks away that step is. For a sleeper, that's if it woke now.
+// The same, with any that's due.
+spec fn Task.earnings(self) -> Int { round * Int(@is_due()) + @credit() }
+
+// What a task's Standing says that it has saved, if that's more than its earnings.
+spec fn Task.savings(self) -> Int {
+  if_steady = @earnings() + steady_savings(@turn.pace.priority)
+  match @turn.standing {
+    :rested => most_savings
+    :had_one_step => max(round, if_steady)
+    :steady => if_steady
+    :spent | :must_start_over => 0
+    :asleep | :lowered_in_its_sleep => @turn.savings(@now)
+  }
+}
+
+// How many ticks away its next step is, beyond any that's due. For a sleeper, that's if it woke
+// now.
 spec fn Task.wait(self) -> Int {
   match @ticks_left {
     some(0) => ticks_to_earn(@credit(), @turn.pace.priority)
@@ -60,26 +79,34 @@ fn Task.tick(edit self) {
   proved require @is_valid()
   spec earned = (old self).credit() + old @priority
   claim @is_valid() and @priority == old @priority
+  claim @savings() <= (old self).savings() + @priority
   claim match old @ticks_left {
     some(1) => @is_due() and @credit() == max(earned - round, 0) and @wait() == @time_to_earn()
     some(ticks_left) => @ticks_left == ticks_left - 1 and @credit() == earned
     none => @ticks_left is none and @credit() <= earned
   }
 
-  proof credit_grows(@turn.pace, @now.phase)
+  proof credit_grows(@turn.pace, @now.phase, 1)
   @now.advance(1)
   if edit @ticks_left is some(ticks_left) { ticks_left -= 1 }
 }
 
-proof fn credit_grows(pace: Pace, phase: Phase) {
-  claim pace.credit_at(Phase((phase + 1) % round))
-    == (pace.credit_at(phase) + pace.priority) % round
+proof fn credit_grows(pace: Pace, phase: Phase, ticks: Size) {
+  claim pace.credit_at(Phase((phase + ticks) % round))
+    == (pace.credit_at(phase) + ticks * pace.priority) % round
 }
 
 // Returns how many steps the task got. An event that can't happen to it now does nothing.
 fn Task.meet(edit self, event: Event) -> Int {
   proved require @is_valid()
-  claim @is_valid() and result == Int((old self).is_due()) - Int(@is_due()) and result >= 0
+  spec wakes_early = event == :wake_early and old @ticks_left is none
+  claim @is_valid() and result >= 0
+  claim result == if wakes_early { 0 } else { Int((old self).is_due()) - Int(@is_due()) }
+
+  // A step is paid for, and nothing but a tick adds to what a task has.
+  claim max(@savings(), @earnings()) + result * round
+    <= max((old self).savings(), (old self).earnings())
+  claim if wakes_early { @earnings() <= (old self).savings() }
 
   // Nothing but its own step puts off the tick when a task is due, so it can't be starved.
   claim if old @ticks_left is some(was) and result == 0 { @ticks_left is some(now) and now <= was }
@@ -87,6 +114,8 @@ fn Task.meet(edit self, event: Event) -> Int {
   // It makes no difference to a runnable task whether a change comes before its step or after.
   claim if @ticks_left is not none and old @ticks_left is not none {
     @credit() == (old self).credit() and @wait() == min((old self).wait(), @time_to_earn())
+  } else if wakes_early {
+    @wait() == @time_to_earn()
   } else {
     @credit() <= (old self).credit() and @wait() == @time_to_earn()
   }
@@ -103,7 +132,8 @@ fn Task.meet(edit self, event: Event) -> Int {
 
       return 1
     }
-    (:wake, none) => @wake_in_turn()
+    (:wake_in_turn, none) => @wake_in_turn()
+    (:wake_early, none) => @ticks_left = @turn.wake_early(@priority, @now)
     (:change_priority(priority), _) => @change_priority(priority)
     else => {}
   }
@@ -142,6 +172,9 @@ fn lead(edit lesser: Task, edit greater: Task, happenings: [Happening]) -> Int {
     invariant steps + Int(lesser.is_due()) - Int(greater.is_due())
       <= 1 + Int(lesser.is_behind(greater))
 
+    // It would be no further ahead than that if it spent all that it has saved.
+    invariant steps * round + lesser.savings() - greater.earnings() <= 2 * round
+
     match happening {
       :tick => if lesser.ticks_left != 0 and greater.ticks_left != 0 {
         lesser.tick()
@@ -161,6 +194,57 @@ fn is_race_on(lesser: Task, greater: Task) -> Bool {
   lesser.priority <= greater.priority and greater.ticks_left is not none
 }
 
+// Returns how many steps a task gets before the next tick. So waking can't hold up the wheel.
+fn burst(edit task: Task, events: [Event]) -> Int {
+  proved require task.is_valid()
+  claim result <= 2
+
+  var steps = 0
+  for event in events {
+    invariant task.is_valid()
+    invariant steps * round + max(task.savings(), task.earnings()) <= 2 * round
+
+    steps += task.meet(event)
+  }
+
+  steps
+}
+
+// Returns how many ticks a task waits if it has its step, sleeps, and is woken early. Its priority
+// may change once in its sleep.
+fn wait_after_reply(edit task: Task, priority: Priority, ticks_asleep: u32) -> Int {
+  proved require task.is_valid() and task.is_due()
+  spec lowest = min(old task.priority, priority)
+
+  // It's due at once if it has slept as long as a step takes to earn, or has only had one step.
+  claim if ticks_asleep * lowest >= round or old task.turn.standing == :rested { result == 0 }
+
+  task.sleep_through(priority, ticks_asleep)
+  task.turn.wake_early(priority, task.now)
+}
+
+// Returns how many ticks sooner that is than if a link had woken it.
+fn gain(edit task: Task, priority: Priority, ticks_asleep: u32) -> Int {
+  proved require task.is_valid() and task.is_due()
+  claim result >= 0
+
+  task.sleep_through(priority, ticks_asleep)
+  var in_turn = copy task
+  in_turn.ticks_until_due(0) - task.turn.wake_early(task.priority, task.now)
+}
+
+fn Task.sleep_through(edit self, priority: Priority, ticks: u32) {
+  proved require @is_valid() and @is_due()
+  claim @is_valid() and @ticks_left is none and @savings() >= @credit()
+
+  @turn.begin_step(@now.phase)
+  @turn.fall_asleep(@priority, @now)
+  @ticks_left = none
+  @change_priority(priority)
+  proof credit_grows(@turn.pace, @now.phase, ticks)
+  @now.advance(ticks)
+}
+
 // Returns how many ticks later a task is next due for having been lowered. If it's asleep, it's
 // woken after a pause.
 fn delay(edit task: Task, lower: Priority, pause: Size) -> Int {
@@ -171,6 +255,17 @@ fn delay(edit task: Task, lower: Priority, pause: Size) -> Int {
   lowered.change_priority(lower)
   (later, sooner) = (lowered.ticks_until_due(pause), task.ticks_until_due(pause))
   later - sooner
+}
+
+// The same, for a sleeper that's woken early on any tick.
+fn delay_if_woken_early(edit task: Task, lower: Priority, now: Tick) -> Int {
+  proved require task.is_valid() and task.ticks_left is none and lower < task.priority
+  claim result >= 0
+
+  var lowered = copy task
+  lowered.change_priority(lower)
+  prove lowered.turn.savings(now) <= task.turn.savings(now)
+  Int(lowered.turn.wake_early(lower, now)) - task.turn.wake_early(task.priority, now)
 }
 
 proof fn less_is_slower(credit: Int, priority: Priority, more_credit: Int, higher: Priority) {

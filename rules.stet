@@ -145,6 +145,12 @@ spec fn Collector.has_finished(
     and every link in kept { @has_link(link) == before.has_link(link) }
 }
 
+spec fn Collector.has_sleepers_of(self, before: Collector<Work, Value>) -> Bool {
+  @graph.nodes.size == before.graph.nodes.size and every at, node in @graph.nodes {
+    node.item.turn.is_asleep() == before.graph.nodes[at].item.turn.is_asleep()
+  }
+}
+
 spec fn Collector.holds_work(self, task: Int, work: Work) -> Bool {
   @graph.nodes.get(task) is some(node)
     and node.item.content is :work(held)

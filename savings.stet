@@ -81,6 +81,9 @@ fn Turn.wake_in_turn(edit self, priority: Priority, now: Tick) {
 // The task pays for a step from its savings, or earns the rest of one. Returns how many ticks it
 // has to wait.
 fn Turn.wake_early(edit self, priority: Priority, now: Tick) -> u8 {
+  spec saved = (old self).savings(now)
+  claim result == if saved >= round { 0 } else { ticks_to_earn(saved, priority) }
+
   savings = @savings(now)
   self = Turn {
     pace: Pace.starting_from(Credit(savings % round), now.phase, priority),

@@ -51,6 +51,7 @@ pub type Scheduler {
   early_wakes: Int = 0,
 }
   claim @wheel.is_valid()
+  claim every task: u32 { @woken.get(task) is none or task <= @wheel.highest_task }
 
 // Whether a task's place is one of the wheel's.
 pub spec fn Scheduler.knows(self, turn: Turn) -> Bool { turn.is_asleep() or turn.place() < @room() }
@@ -129,6 +130,19 @@ pub fn Scheduler.wake_in_turn(self, edit turn: Turn, priority: Priority) {
 
 // Queues a task that was asleep, ahead of all but those that were woken early before it.
 pub fn Scheduler.wake_early(edit self, task: NodeIndex, edit turn: Turn, priority: Priority) {
+  claim @knows(turn) and @room() >= (old self).room() and not turn.is_asleep()
+  claim @highest_task() == max((old self).highest_task(), task)
+
+  // The task is on the wheel, and has taken no other's place.
+  claim @wheel.task_at(turn.place()) == task and (old @wheel).task_at(turn.place()) == graph.root
+  claim @wheel.has_tasks_but(turn.place(), old @wheel)
+
+  // It's due on the same tick in both places, and at once if it has a step saved.
+  claim @woken.has_timers_but(task, old @woken)
+    and @woken.get(task) is some(timer)
+    and timer.time == @now.number + (@wheel.spoke_of(turn.place()) -% @wheel.spoke)
+    and (timer.time == @now.number) == ((old turn).savings(@now) >= round)
+
   wait = turn.wake_early(priority, @now)
   turn.move_to(@wheel.push(task, @wheel.spoke +% wait))
   increment(edit @early_wakes)
@@ -137,6 +151,8 @@ pub fn Scheduler.wake_early(edit self, task: NodeIndex, edit turn: Turn, priorit
 
 // A task that was woken early and is due. Ask before each `pop`, and take it instead.
 pub fn Scheduler.first_woken(self) -> NodeIndex? {
+  claim if result is some(task) { task <= @highest_task() }
+
   first = try @woken.first()
   if first.time <= @now.number { first.slot } else { none }
 }
@@ -161,6 +177,8 @@ internal fn Scheduler.remove(edit self, task: NodeIndex, edit turn: Turn) {
 }
 
 inline fn Scheduler.leave_wheel(edit self, edit turn: Turn) {
+  proved require turn.place() < @room()
+
   @wheel.remove(turn.place())
   turn.move_to(nowhere)
 }

@@ -67,24 +67,38 @@ pub fn Collector.run<Work: Owned, Value: Owned, World: Any, E>(
 // The task gets the next step, after those that this woke earlier. But if it has had its share of
 // steps lately, it waits until it has earned one, so that it can't crowd out other work.
 pub fn Collector.wake(edit self, task: Id) -> ignorable Bool {
-  if not @has(task) { return false }
+  claim @is_like(old self) and not @is_asleep(task)
+  claim if result { @alarms.get(task.index) is none }
+  claim if not (old self).is_asleep(task) { not result and identical(self, old self) }
+  claim if (old self).is_asleep(task) and (old @backlog).tasks.is_empty() { result }
+
+  if not @is_asleep(task) { return false }
 
   // A result that's in the backlog may have ended the wait already.
   @catch_up()
-  if not @graph.item(task.index).turn.is_asleep() { return false }
-  if not @is_in_step() and @scheduler.is_empty() { @scheduler.rest() }
-  @end_wait(task.index)
-  priority = @priority_at(task.index)
-  @scheduler.wake_early(task.index, edit @graph.item(task.index).turn, priority)
-  @tidy_wheel()
+  if not @is_asleep(task) { return false }
+  @wake_early(task.index)
   true
+}
+
+fn Collector.is_asleep(self, id: Id) -> Bool { @has(id) and @graph.item(id.index).turn.is_asleep() }
+
+fn Collector.wake_early(edit self, task: NodeIndex) {
+  proved require @graph.is_marked(task)
+  claim @is_like(old self) and @alarms.get(task) is none and not @graph.item(task).turn.is_asleep()
+
+  if not @is_in_step() and @scheduler.is_empty() { @scheduler.rest() }
+  @end_wait(task)
+  priority = @priority_at(task)
+  @scheduler.wake_early(task, edit @graph.item(task).turn, priority)
+  @tidy_wheel()
 }
 
 fn Collector.next_task(edit self) -> NodeIndex? {
   claim @is_like(old self)
   claim if result is some(task) { task < @graph.nodes.size }
   claim terminates
-  claim never panics except [counters.subtract, graph.out_of_slots]
+  claim never panics except [increment, counters.subtract, graph.out_of_slots]
 
   loop {
     decreases (@backlog.tasks.size, @scheduler.places_left())
@@ -99,6 +113,9 @@ fn Collector.next_task(edit self) -> NodeIndex? {
 }
 
 fn Collector.take_woken(edit self, task: NodeIndex) -> NodeIndex {
+  proved require task < @graph.nodes.size
+  claim @is_like(old self) and result == task
+
   if @backlog.tasks.size > backlog_limit { @catch_up() }
   @scheduler.take_out(task, edit @graph.item(task).turn)
   task

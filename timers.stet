@@ -78,6 +78,13 @@ pub fn Timers.set(edit self, timer: Timer) {
 
 // Changes the time of a slot's timer, if it has one, and keeps its order.
 pub fn Timers.move(edit self, slot: u32, time: Int) {
+  claim @has_timers_but(slot, old self)
+  claim if (old self).get(slot) is some(was) {
+    @get(slot) == Timer { ..was, time }
+  } else {
+    @get(slot) is none
+  }
+
   if @tree.places.get(slot) is some(place) and place > 0 {
     @set(Timer { ..@tree.timers[place - 1], time })
   }

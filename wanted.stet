@@ -325,11 +325,12 @@ fn Collector.trace(edit self) {
 // as long as there are tasks, which abandoning one search mustn't.
 fn Collector.tidy_wheel(edit self) {
   claim @is_like(old self) and @graph.needs_trace() == (old @graph).needs_trace()
+  claim @has_sleepers_of(old self)
 
   if not @scheduler.is_untidy() { return }
   for Move { task, place } in @scheduler.tidy() {
     invariant @graph.has_all_but_items_of(old @graph) and @has_things_of(old self)
-    invariant fits(@scheduler, @graph.nodes)
+    invariant fits(@scheduler, @graph.nodes) and @has_sleepers_of(old self)
 
     @graph.item(task).turn.move_to(place)
   }
