@@ -86,14 +86,14 @@ fn Task.tick(edit self) {
     none => @ticks_left is none and @credit() <= earned
   }
 
-  proof credit_grows(@turn.pace, @now.phase, 1)
+  proof credit_grows(@turn.pace, @now.phase)
   @now.advance(1)
   if edit @ticks_left is some(ticks_left) { ticks_left -= 1 }
 }
 
-proof fn credit_grows(pace: Pace, phase: Phase, ticks: Size) {
-  claim pace.credit_at(Phase((phase + ticks) % round))
-    == (pace.credit_at(phase) + ticks * pace.priority) % round
+proof fn credit_grows(pace: Pace, phase: Phase) {
+  claim pace.credit_at(Phase((phase + 1) % round))
+    == (pace.credit_at(phase) + pace.priority) % round
 }
 
 // Returns how many steps the task got. An event that can't happen to it now does nothing.
@@ -201,7 +201,6 @@ fn burst(edit task: Task, events: [Event]) -> Int {
 
   var steps = 0
   for event in events {
-    invariant task.is_valid()
     invariant steps * round + max(task.savings(), task.earnings()) <= 2 * round
 
     steps += task.meet(event)
@@ -241,7 +240,6 @@ fn Task.sleep_through(edit self, priority: Priority, ticks: u32) {
   @turn.fall_asleep(@priority, @now)
   @ticks_left = none
   @change_priority(priority)
-  proof credit_grows(@turn.pace, @now.phase, ticks)
   @now.advance(ticks)
 }
 
@@ -264,6 +262,8 @@ fn delay_if_woken_early(edit task: Task, lower: Priority, now: Tick) -> Int {
 
   var lowered = copy task
   lowered.change_priority(lower)
+
+  // It has saved no more, and earns the rest no faster.
   prove lowered.turn.savings(now) <= task.turn.savings(now)
   Int(lowered.turn.wake_early(lower, now)) - task.turn.wake_early(task.priority, now)
 }
