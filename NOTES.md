@@ -24,7 +24,7 @@
 - A new task, or one that a link or the clock wakes, waits for the next tick that its priority earns, and doesn't jump the queue.
 - A sleeping task saves up to two steps, at the lowest priority that it has had since its last. `wake` spends one, and the task is due at once. If it has less, it's due on the tick when it will have one. Either way it goes first on its tick, after those that `wake` woke earlier and are due too. So one that has to wait holds up no other.
 - A task falls asleep with a step saved if it has only had one, since it began or since `wake` found it with two. Otherwise it has one from the next tick on. But if it was lowered, or `wake` found it with less than two, it only has what it has earned toward its next step, until a longer sleep makes that up.
-- Whenever no task is runnable, every sleeper has two steps saved.
+- Whenever `run` or `wake` finds that no task is runnable, every sleeper has two steps saved.
 - A change of priority alters how fast a task earns its next step, and not what it has earned so far.
 - A queued task that's raised may move earlier. One that's lowered keeps the step that it was due, and is slowed from then on. If it hadn't earned that step, it earns the next from nothing.
 - A task that's due on the present tick, and is lowered before its turn, is treated as if it had had its turn first. So it keeps the step after that one too.

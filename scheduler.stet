@@ -1,4 +1,5 @@
-// Decides which runnable task gets the next step. Every call takes constant time, on average.
+// Decides which runnable task gets the next step. Every call takes constant time, on average, or
+// logarithmic time for a task that was woken early.
 //
 // Time passes in ticks, and a round is 255 of them. On each tick a task earns its priority in
 // credit, and a step costs 255. So a task that stays at priority p is due on p ticks of each round,
