@@ -275,3 +275,30 @@ test "a task gains nothing by being tied now and then with work that matters mor
 
   expect steps[0] <= steps[1] + 3
 }
+
+test "work that's only urgent between steps gets no more of them" {
+  var subject = Subject.new(), steps = [0, 0, 0]
+  (bos, shared, cys) = (0, 1, 2)
+  bo = subject.add_customer(200)
+  for _ in 0..10 { subject.spawn(bo.search, bos) }
+  object = subject.add_object(subject.add_customer(1).search, 0).target
+  subject.spawn(object, shared)
+  subject.spawn(subject.add_customer(1).search, cys)
+  for _ in 0..10_000 {
+    urgent = subject.add_customer(200)
+    _ = subject.link(urgent.search, object)
+    subject.collect(_ => {})
+    subject.abandon(urgent)
+    subject.run(
+      10,
+      edit steps,
+      (edit counts, _, _, edit task) => {
+        counts[task] += 1
+        :again
+      },
+      (_, _) => {},
+    )
+  }
+
+  expect (steps[shared] - steps[cys]).abs() <= 3
+}
