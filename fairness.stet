@@ -157,16 +157,16 @@ inline fn Task.change_priority(edit self, priority: Priority) {
 type Happening = tick | to_lesser(Event) | to_greater(Event)
 
 // Returns how many more steps `lesser` gets than `greater`, for as long as the second is runnable
-// and the first is never above it. A trace that changes both is two events, with the second's first
-// if it rises, and last if it falls.
+// and the first isn't above it when the wheel turns. That only happens as a step begins, so their
+// priorities between steps can be anything.
 fn lead(edit lesser: Task, edit greater: Task, happenings: [Happening]) -> Int {
   proved require lesser.is_valid() and greater.is_valid()
   claim result <= 3
 
-  if not is_race_on(lesser, greater) { return 0 }
+  if greater.ticks_left is none { return 0 }
   var steps = 0
   for happening in happenings {
-    invariant lesser.is_valid() and greater.is_valid() and is_race_on(lesser, greater)
+    invariant lesser.is_valid() and greater.is_valid() and greater.ticks_left is not none
 
     // Counting the steps that are due, `lesser` is only two ahead while it's behind for the next.
     invariant steps + Int(lesser.is_due()) - Int(greater.is_due())
@@ -177,6 +177,7 @@ fn lead(edit lesser: Task, edit greater: Task, happenings: [Happening]) -> Int {
 
     match happening {
       :tick => if lesser.ticks_left != 0 and greater.ticks_left != 0 {
+        if lesser.priority > greater.priority { break }
         lesser.tick()
         greater.tick()
       }
@@ -184,14 +185,10 @@ fn lead(edit lesser: Task, edit greater: Task, happenings: [Happening]) -> Int {
       :to_greater(event) => steps -= greater.meet(event)
     }
 
-    if not is_race_on(lesser, greater) { break }
+    if greater.ticks_left is none { break }
   }
 
   steps
-}
-
-fn is_race_on(lesser: Task, greater: Task) -> Bool {
-  lesser.priority <= greater.priority and greater.ticks_left is not none
 }
 
 // Returns how many steps a task gets before the next tick. So waking can't hold up the wheel.

@@ -115,11 +115,11 @@ fn Trial.priority(self, task: Int) -> Priority {
 }
 
 // `lead` is the most steps that `lesser` has gained on `greater`, over any stretch that ends now in
-// which the first was never above the level, and the second was runnable and never below it.
-type Race { lesser: Int, greater: Int, level: Priority, lead: Int = 0 }
+// which the second stayed runnable, and was never below the first during a step.
+type Race { lesser: Int, greater: Int, lead: Int = 0 }
 
-fn Race.is_on(self, trial: Trial) -> Bool {
-  trial.priority(@lesser) <= @level <= trial.priority(@greater)
+fn Race.is_on(self, trial: Trial, action: Action) -> Bool {
+  (action is :between_runs(_) or trial.priority(@lesser) <= trial.priority(@greater))
     and trial.world.tasks[@greater].sleeps_on is none
     and trial.world.tasks[@greater].naps_until <= trial.subject.now()
 }
@@ -129,18 +129,17 @@ fn expect_fair_shares(levels: Levels, script: [Action]) {
   var trial = Trial.new(levels), races = List<Race>()
   for lesser in 0..task_count {
     for greater in 0..task_count {
-      if lesser == greater { continue }
-      for level in levels { races.push(Race { lesser, greater, level }) }
+      if lesser != greater { races.push(Race { lesser, greater }) }
     }
   }
 
   while trial.world.steps.size < 500 {
     for action in script + [:step] {
       for edit race in races {
-        if not race.is_on(trial) { race.lead = 0 }
+        if not race.is_on(trial, action) { race.lead = 0 }
       }
 
-      were_on = races.map(race => race.is_on(trial))
+      were_on = races.map(race => race.is_on(trial, action))
       ran = trial.act(action) else continue
       for at, edit race in races {
         if were_on[at] and ran == race.lesser { race.lead += 1 }
@@ -190,23 +189,33 @@ test "lowering a task never brings its next step sooner" (
 }
 
 // Before a step, task 0 is capped at `cap`, and task 1 is `gap` above it, as far as there's room.
-// Task 0 may also be woken, and may be told to sleep or to nap.
+// Task 0 may also be woken, and may be told to sleep or to nap. Both may first have any caps, for
+// just one collection.
 type Turn {
   cap: Priority,
   gap: u8 = 1,
+  passing_caps: [Priority; 2]? = none,
   wakes: Bool = false,
   wakes_early: Bool = false,
   sleeps: Bool = false,
   naps: Bool = false,
 }
 
-// No one level need lie between the two for long, so the races above wouldn't notice a gain. The
+// The two move together through many priorities, where the races above have only three. The
 // other tasks stay at `crowd`. Which cap is set first decides the order of a tie.
 fn expect_to_stay_behind(turns: [Turn], crowd: Priority = 255, order: [Int] = [0, 1]) {
   var trial = Trial.new([255, 255, 255]), lead = 0
   for task in trial.world.tasks[2..] { trial.subject.set_cap(task.link, crowd) }
   for _ in 0..100 {
     for turn in turns {
+      if turn.passing_caps is some(passing) {
+        for task in order {
+          trial.subject.set_cap(trial.world.tasks[task].link, passing[task])
+        }
+
+        trial.subject.collect(_ => {})
+      }
+
       caps = [turn.cap, Priority(min(Int(turn.cap) + turn.gap, 255))]
       for task in order {
         trial.subject.set_cap(trial.world.tasks[task].link, caps[task])
