@@ -1,14 +1,14 @@
 # Notes
 
 ## Open questions about the spec
-- **May a task that you keep waking get more than its share?** If every `wake` gave the next step, a quote with a chatty supplier could take them all, against rule 5. We kept the rule, so a task that's woken more often than its priority earns a step has to wait. It's judged by its own steps, as if another task just as urgent were always runnable, so it may also wait where all the other work matters less. The alternative is to leave those steps out of rule 5.
+- **Is it enough to read a task's priority as each tick begins?** Its share then follows its average priority, unless the changes keep time with the ticks. Beside ten busy tasks at 255, every tick has ten or eleven steps. A task that's at 255 for one step in eleven, and otherwise at 1, can then get 255's share, and one that's at 255 for every other step can get 1's. Rule 5 holds either way. The alternative is to weigh every step of a tick, but a task would then be paid late for part of it, and rule 5 would have to allow four steps.
 
 ## Rules that must always hold
 1. Each task gets the highest priority that any chain of links from a waiting customer can deliver to it, and no more. A trace may keep the last one's marks, if its answers are those of a trace from scratch.
 2. Work that somebody can still read is never canceled. A task that two searches share continues while either wants it.
 3. Work that nobody can read is canceled and reclaimed before it gets another step. Being runnable doesn't keep it alive, and nor does a cycle.
 4. A canceled task's cleanup runs exactly once, and a finished task's never runs.
-5. Work that matters less never outruns work that matters more, and is never starved. Over any stretch of a run, however priorities change, a task gets at most three steps more than one that stays runnable and is never below it. That holds even if the first sleeps and wakes, or the two are tied.
+5. Work that matters less never outruns work that matters more, and is never starved. Over any stretch of a run, however priorities change, a task gets at most three steps more than one that stays runnable and is never below it while a step is being run. Their priorities between steps don't excuse more. That holds even if the first sleeps and wakes, or the two are tied, so waking never wins a task more than its share.
 6. Abandoning a search only traces what that search could reach, and never takes more than a few passes over it and the links that lead into it. So a trace never looks further to save work, and handing a large structure to an owner that's no nearer the customer costs a pass over it.
 7. Lowering a task's priority never brings its next step sooner, which means on an earlier tick. Fewer steps may come before that tick if other work was lowered or canceled with it.
 8. Nothing times out or wakes for a time before the clock reaches it, and nothing still waits for a time that the clock has reached.
@@ -26,8 +26,8 @@
 - A task falls asleep with a step saved if it has only had one, since it began or since `wake` found it with two. Otherwise it has one from the next tick on. But if it was lowered, or `wake` found it with less than two, it only has what it has earned toward its next step, until a longer sleep makes that up.
 - Whenever `run` or `wake` finds that no task is runnable, every sleeper has two steps saved.
 - A change of priority alters how fast a task earns its next step, and not what it has earned so far.
-- A queued task that's raised may move earlier. One that's lowered keeps the step that it was due, and is slowed from then on. If it hadn't earned that step, it earns the next from nothing.
-- A task that's due on the present tick, and is lowered before its turn, is treated as if it had had its turn first. So it keeps the step after that one too.
+- A queued task that's raised may move earlier, and one that's lowered may move later. It then goes last on its new tick.
+- A task that's due on the present tick keeps that step if it's lowered before its turn, and earns the next at its new priority.
 - A sleeping task that's lowered below the priority that it fell asleep with, even for a while, earns its next step from nothing when a link or the clock wakes it. One that's raised only earns faster once it wakes.
 - Something that's linked again before the next collection is kept, even if nothing reached it for a while.
 - If another search links to a customer's search, that search outlives the customer, like any object.

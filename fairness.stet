@@ -20,17 +20,14 @@ spec fn Task.is_valid(self) -> Bool {
   }
 
   pace.priority == @priority
-    and @credit() + (ticks_left - 1) * @priority < round
-    and (standing == :must_start_over) == (@credit() + ticks_left * @priority < round)
+    and @credit() + (ticks_left - 1) * @priority < round <= @credit() + ticks_left * @priority
 }
 
 spec fn Task.is_due(self) -> Bool { @ticks_left == 0 }
 
 // What a task has earned toward its next step, beyond any that's due.
 spec fn Task.credit(self) -> Int {
-  starts_over =
-    @turn.standing == :lowered_in_its_sleep or @turn.standing == :must_start_over and @is_due()
-  if starts_over { 0 } else { @turn.pace.credit_at(@now.phase) }
+  if @turn.standing == :lowered_in_its_sleep { 0 } else { @turn.pace.credit_at(@now.phase) }
 }
 
 // The same, with any that's due.
@@ -43,26 +40,9 @@ spec fn Task.savings(self) -> Int {
     :rested => most_savings
     :had_one_step => max(round, if_steady)
     :steady => if_steady
-    :spent | :must_start_over => 0
+    :spent => 0
     :asleep | :lowered_in_its_sleep => @turn.savings(@now)
   }
-}
-
-// How many ticks away its next step is, beyond any that's due. For a sleeper, that's if it woke
-// now.
-spec fn Task.wait(self) -> Int {
-  match @ticks_left {
-    some(0) => ticks_to_earn(@credit(), @turn.pace.priority)
-    some(ticks_left) => ticks_left
-    none => @time_to_earn()
-  }
-}
-
-spec fn Task.time_to_earn(self) -> Int { ticks_to_earn(@credit(), @priority) }
-
-// Whether a task is no nearer to its next step than another, which is runnable.
-spec fn Task.is_behind(self, other: Task) -> Bool {
-  @credit() <= other.credit() and @wait() >= other.wait()
 }
 
 fn Task.new(priority: Priority, now: Tick) -> Task {
@@ -77,14 +57,11 @@ fn Task.new(priority: Priority, now: Tick) -> Task {
 fn Task.tick(edit self) {
   require @ticks_left != 0
   proved require @is_valid()
-  spec earned = (old self).credit() + old @priority
   claim @is_valid() and @priority == old @priority
+  claim (@ticks_left is none) == (old @ticks_left is none)
   claim @savings() <= (old self).savings() + @priority
-  claim match old @ticks_left {
-    some(1) => @is_due() and @credit() == max(earned - round, 0) and @wait() == @time_to_earn()
-    some(ticks_left) => @ticks_left == ticks_left - 1 and @credit() == earned
-    none => @ticks_left is none and @credit() <= earned
-  }
+  claim @earnings() <= (old self).earnings() + @priority
+  claim if @ticks_left is not none { @earnings() == (old self).earnings() + @priority }
 
   proof credit_grows(@turn.pace, @now.phase)
   @now.advance(1)
@@ -108,21 +85,14 @@ fn Task.meet(edit self, event: Event) -> Int {
     <= max((old self).savings(), (old self).earnings())
   claim if wakes_early { @earnings() <= (old self).savings() }
 
-  // Nothing but its own step puts off the tick when a task is due, so it can't be starved.
-  claim if old @ticks_left is some(was) and result == 0 { @ticks_left is some(now) and now <= was }
-
-  // It makes no difference to a runnable task whether a change comes before its step or after.
+  // A runnable task keeps all that it has earned, whatever happens to its priority.
   claim if @ticks_left is not none and old @ticks_left is not none {
-    @credit() == (old self).credit() and @wait() == min((old self).wait(), @time_to_earn())
-  } else if wakes_early {
-    @wait() == @time_to_earn()
-  } else {
-    @credit() <= (old self).credit() and @wait() == @time_to_earn()
+    @earnings() + result * round == (old self).earnings()
   }
 
   match (event, @ticks_left) {
     (:step | :step_and_sleep, some(0)) => {
-      @turn.begin_step(@now.phase)
+      @turn.begin_step()
       if event == :step {
         @ticks_left = @turn.start_wait(@priority, @now.phase)
       } else {
@@ -149,7 +119,7 @@ inline fn Task.wake_in_turn(edit self) {
 inline fn Task.change_priority(edit self, priority: Priority) {
   @priority = priority
   ticks_left = @ticks_left else return @turn.note_sleeper(priority)
-  if @turn.moves_earlier(priority, @now.phase, ticks_left) {
+  if @turn.has_to_move(priority, @now.phase, ticks_left) {
     @ticks_left = @turn.start_wait(priority, @now.phase)
   }
 }
@@ -168,12 +138,9 @@ fn lead(edit lesser: Task, edit greater: Task, happenings: [Happening]) -> Int {
   for happening in happenings {
     invariant lesser.is_valid() and greater.is_valid() and greater.ticks_left is not none
 
-    // Counting the steps that are due, `lesser` is only two ahead while it's behind for the next.
-    invariant steps + Int(lesser.is_due()) - Int(greater.is_due())
-      <= 1 + Int(lesser.is_behind(greater))
-
-    // It would be no further ahead than that if it spent all that it has saved.
-    invariant steps * round + lesser.savings() - greater.earnings() <= 2 * round
+    // If it spent all that it has, `lesser` would be two steps ahead of what `greater` has earned.
+    invariant steps * round + max(lesser.savings(), lesser.earnings()) - greater.earnings()
+      <= 2 * round
 
     match happening {
       :tick => if lesser.ticks_left != 0 and greater.ticks_left != 0 {
@@ -189,6 +156,28 @@ fn lead(edit lesser: Task, edit greater: Task, happenings: [Happening]) -> Int {
   }
 
   steps
+}
+
+// Returns how many ticks go by before a runnable task's next step, whatever else happens to it.
+// The wheel turns wherever there's no event.
+fn ticks_without_a_step(edit task: Task, events: [Event?]) -> Int {
+  proved require task.is_valid() and task.ticks_left is not none
+  claim result <= round
+
+  var ticks = 0
+  for event in events {
+    invariant task.is_valid() and task.ticks_left is not none
+    invariant ticks <= min(task.earnings(), round)
+
+    if event is some(it) {
+      if task.meet(it) > 0 { break }
+    } else if task.ticks_left != 0 {
+      task.tick()
+      ticks += 1
+    }
+  }
+
+  ticks
 }
 
 // Returns how many steps a task gets before the next tick. So waking can't hold up the wheel.
@@ -233,7 +222,7 @@ fn Task.sleep_through(edit self, priority: Priority, ticks: u32) {
   proved require @is_valid() and @is_due()
   claim @is_valid() and @ticks_left is none and @savings() >= @credit()
 
-  @turn.begin_step(@now.phase)
+  @turn.begin_step()
   @turn.fall_asleep(@priority, @now)
   @ticks_left = none
   @change_priority(priority)

@@ -20,7 +20,7 @@ type Thing {
   // Its credit on a tick is (tick * rate + offset) % 255.
   rate: Int,
   offset: Int = 0,
-  must_start_over: Bool = false,
+  was_lowered_asleep: Bool = false,
   due: Int? = none,
   // How many steps it has had since it began, or was woken early with full savings.
   steps: Int = 0,
@@ -207,7 +207,6 @@ pub fn PlainCollector.next_task(edit self) -> Int? {
   @woken.retain(other => other != task)
   @things[task].due = none
   @things[task].steps += 1
-  @things[task].start_over_if_needed(@now)
   task
 }
 
@@ -223,7 +222,7 @@ pub fn PlainCollector.wake(edit self, task: Int) -> Bool {
   edit thing = @things[task]
   savings = thing.savings(@now)
   thing.state = :runnable
-  thing.must_start_over = false
+  thing.was_lowered_asleep = false
   thing.has_spare_savings = savings == 510
   if savings == 510 { thing.steps = 0 }
   thing.rate = thing.priority
@@ -236,13 +235,13 @@ pub fn PlainCollector.wake(edit self, task: Int) -> Bool {
 pub fn PlainCollector.make_runnable(edit self, task: Int) {
   edit thing = @things[task]
   if thing.state is :waiting(_) {
-    if thing.must_start_over { thing.rate = thing.priority }
-    thing.start_over_if_needed(@now)
+    if replace(edit thing.was_lowered_asleep, false) {
+      thing.rate = thing.priority
+      thing.offset = (-@now * thing.rate).floor_mod(255)
+    }
+
     thing.has_spare_savings = thing.savings(@now) >= thing.credit(@now) + 256 - thing.rate
   }
-
-  // If it was lowered while it was due, that takes effect once it's queued again.
-  if @things[task].rate > @priority(task) { @schedule_at(task, @things[task].rate) }
 
   @things[task].state = :runnable
   @clear_timer(:task(task))
@@ -325,10 +324,9 @@ fn PlainCollector.wake_if_awaited(edit self, link: Int) {
   if is_over { @make_runnable(owner) }
 }
 
-fn PlainCollector.schedule(edit self, task: Int) { @schedule_at(task, @priority(task)) }
-
-fn PlainCollector.schedule_at(edit self, task: Int, priority: Int) {
+fn PlainCollector.schedule(edit self, task: Int) {
   edit thing = @things[task]
+  priority = thing.priority
   if thing.due == @now and priority < thing.rate { return }
   if priority < thing.rate { thing.has_spare_savings = false }
   credit = thing.credit(@now)
@@ -336,8 +334,7 @@ fn PlainCollector.schedule_at(edit self, task: Int, priority: Int) {
   thing.offset = (credit - @now * thing.rate).floor_mod(255)
   tick = @now + (255 - credit).ceil_div(thing.rate)
   if thing.due is some(due) {
-    if due > @now { thing.must_start_over = due < tick }
-    if due <= tick { return }
+    if due == @now or due == tick { return }
     @queue.retain(other => other != task)
   }
 
@@ -365,11 +362,7 @@ fn Thing.fall_asleep(edit self, now: Int) {
 
 fn Thing.note_sleeper(edit self, priority: Int) {
   @saving_rate = min(@saving_rate, priority)
-  @must_start_over = @saving_rate < @rate
+  @was_lowered_asleep = @saving_rate < @rate
 }
 
 fn Thing.savings(self, now: Int) -> Int { min(@saved + (now - @asleep_since) * @saving_rate, 510) }
-
-fn Thing.start_over_if_needed(edit self, now: Int) {
-  if replace(edit @must_start_over, false) { @offset = (-now * @rate).floor_mod(255) }
-}

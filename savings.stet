@@ -23,8 +23,6 @@ type Standing =
   | steady
   // It has nothing but its credit, since it was lowered or has spent its savings.
   | spent
-  // It was lowered, and won't have earned the step that it kept. It then starts from no credit.
-  | must_start_over
   | asleep
   // It starts from no credit when it wakes.
   | lowered_in_its_sleep

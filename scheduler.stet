@@ -3,7 +3,8 @@
 //
 // Time passes in ticks, and a round is 255 of them. On each tick a task earns its priority in
 // credit, and a step costs 255. So a task that stays at priority p is due on p ticks of each round,
-// evenly spaced. It waits on a wheel, in the queue for the next of those ticks.
+// evenly spaced. It waits on a wheel, in the queue for the next of those ticks. The wheel only
+// turns as a step begins, so a priority that comes and goes between steps earns nothing.
 //
 // A task that's woken early is due as soon as its savings allow, and goes first on that tick.
 //
@@ -84,7 +85,7 @@ pub inline fn Scheduler.enqueue(edit self, task: NodeIndex, edit turn: Turn, pri
   // The task is on the spoke for the end of its wait, and has taken no other's place.
   claim @wheel.task_at(turn.place()) == task and (old @wheel).task_at(turn.place()) == graph.root
   claim @wheel.spoke_of(turn.place()) -% @wheel.spoke
-    == ticks_to_earn((old turn).pace.credit_at(@now.phase), max(old turn.pace.priority, priority))
+    == ticks_to_earn((old turn).pace.credit_at(@now.phase), priority)
 
   claim @wheel.has_tasks_but(turn.place(), old @wheel)
 
@@ -92,8 +93,8 @@ pub inline fn Scheduler.enqueue(edit self, task: NodeIndex, edit turn: Turn, pri
   turn.move_to(@wheel.push(task, @wheel.spoke +% wait))
 }
 
-// Changes the priority of a task that's queued, which only ever moves it earlier. If it does, this
-// takes it off the wheel and returns true, and it has to be queued again on the same tick.
+// Changes the priority of a task that's queued. If it's then due on another tick, this takes it off
+// the wheel and returns true, and it has to be queued again before the wheel turns.
 internal fn Scheduler.change_priority(
   edit self,
   task: NodeIndex,
@@ -104,7 +105,7 @@ internal fn Scheduler.change_priority(
   claim @knows(turn) and @room() == (old self).room()
 
   ticks_left = @wheel.spoke_at(turn.place()) -% @wheel.spoke
-  if not turn.moves_earlier(priority, @now.phase, ticks_left) { return false }
+  if not turn.has_to_move(priority, @now.phase, ticks_left) { return false }
   @leave_wheel(edit turn)
   if not @woken.is_empty() {
     @woken.move(task, @now.after(turn.pace.ticks_to_wait(@now.phase)))
@@ -159,22 +160,13 @@ pub fn Scheduler.first_woken(self) -> NodeIndex? {
 }
 
 // Takes a task off the wheel, if it's there, wherever it is in its queue.
-internal fn Scheduler.take_out(edit self, task: NodeIndex, edit turn: Turn) {
+internal fn Scheduler.remove(edit self, task: NodeIndex, edit turn: Turn) {
   proved require @knows(turn)
   claim @knows(turn) and @room() == (old self).room()
 
   if not turn.is_queued() { return }
   @leave_wheel(edit turn)
   @woken.clear(task)
-}
-
-// The same, for a task that gives up the step that it was due.
-internal fn Scheduler.remove(edit self, task: NodeIndex, edit turn: Turn) {
-  proved require @knows(turn)
-  claim @knows(turn) and @room() == (old self).room()
-
-  @take_out(task, edit turn)
-  if turn.standing == :must_start_over { turn.standing = :spent }
 }
 
 inline fn Scheduler.leave_wheel(edit self, edit turn: Turn) {
@@ -201,7 +193,7 @@ pub fn Scheduler.tidy(edit self) -> List<Move> {
   @wheel.close_gaps()
 }
 
-// Takes the task that's due next off the wheel. Pass its turn to `begin`. Tasks come in batches,
+// Takes the task that's due next off the wheel. Then call its `begin_step`. Tasks come in batches,
 // and if this one is over, call `advance`. `fetch` is told of tasks that will probably run soon.
 pub inline fn Scheduler.pop(edit self, fetch: fn(NodeIndex)) -> NodeIndex? { @wheel.pop(fetch) }
 
@@ -221,12 +213,6 @@ internal fn Scheduler.advance(edit self) -> Bool {
   ticks = @wheel.advance() else return false
   if ticks > 0 { @now.advance(ticks) }
   true
-}
-
-// Call this when a task has been popped, before its step.
-pub fn Scheduler.begin(self, edit turn: Turn) {
-  turn.move_to(nowhere)
-  turn.begin_step(@now.phase)
 }
 
 // A guess at a later batch, which is only good for prefetching.
@@ -257,37 +243,33 @@ fn Tick.advance(edit self, ticks: Size) {
   @phase = (@phase + ticks) % round
 }
 
-inline fn Turn.begin_step(edit self, phase: Phase) {
-  if @standing == :must_start_over { @pace = Pace.starting_from(0, phase, @pace.priority) }
+// Call this when a task has left the wheel for its step.
+pub inline fn Turn.begin_step(edit self) {
+  @move_to(nowhere)
   @standing = after_a_step(@standing)
 }
 
 // Returns how many ticks the task has to wait.
 inline fn Turn.start_wait(edit self, priority: Priority, phase: Phase) -> u8 {
-  if priority != @pace.priority { return @start_wait_with_change(priority, phase) }
+  if priority != @pace.priority { @change_pace(priority, phase) }
   @pace.ticks_to_wait(phase)
 }
 
-// The wait starts at the old pace, so a task that was lowered while it was due has a step to keep.
-fn Turn.start_wait_with_change(edit self, priority: Priority, phase: Phase) -> u8 {
-  old_wait = @pace.ticks_to_wait(phase)
-  if @moves_earlier(priority, phase, old_wait) { @pace.ticks_to_wait(phase) } else { old_wait }
-}
-
-// Gives a waiting task a priority, and returns whether it now earns a step before it's due.
-inline fn Turn.moves_earlier(edit self, priority: Priority, phase: Phase, ticks_left: u8) -> Bool {
-  // A task that's due now is lowered after its step, as if it had been first on this tick.
-  // Otherwise one that did come before it would keep a faster step, and gain each time.
+// Gives a waiting task a priority, and returns whether it's now due on another tick.
+inline fn Turn.has_to_move(edit self, priority: Priority, phase: Phase, ticks_left: u8) -> Bool {
+  // A task that's due has earned its step. Its Standing relies on the pace that it earned that at,
+  // so it's only lowered afterward, which is before it can earn any more.
   if ticks_left == 0 {
-    if priority > @pace.priority { @pace.change(priority, phase) }
+    if priority > @pace.priority { @change_pace(priority, phase) }
     return false
   }
 
-  if priority < @pace.priority or @standing == :must_start_over { @standing = :spent }
-  if priority != @pace.priority { @pace.change(priority, phase) }
-  wait = @pace.ticks_to_wait(phase)
-  if ticks_left < wait { @standing = :must_start_over }
-  ticks_left > wait
+  @start_wait(priority, phase) != ticks_left
+}
+
+fn Turn.change_pace(edit self, priority: Priority, phase: Phase) {
+  if priority < @pace.priority { @standing = :spent }
+  @pace.change(priority, phase)
 }
 
 fn Pace.starting_from(credit: Credit, phase: Phase, priority: Priority) -> Pace {

@@ -1,3 +1,5 @@
+import random
+
 // A scheduler and its tasks' turns, which a collector would keep in its graph.
 type Tasks { scheduler: Scheduler = Scheduler.new(), turns: [Turn; 256] = [Turn.new(1); 256] }
 
@@ -26,7 +28,7 @@ fn Tasks.remove(edit self, task: NodeIndex) { @scheduler.remove(task, edit @turn
 fn Tasks.pop(edit self) -> NodeIndex? {
   loop {
     if @scheduler.pop(_ => {}) is some(task) {
-      @scheduler.begin(edit @turns[task])
+      @turns[task].begin_step()
       return task
     }
 
@@ -58,20 +60,32 @@ test "a task that's raised doesn't sit out its old wait" {
   expect scheduler.pop() == 1 and scheduler.pop() == 2 and scheduler.pop() is none
 }
 
-test "a task whose priority keeps changing still gets steps" {
+// Task 11 is given a priority before each of 2,550 steps, among ten tasks at 255.
+fn steps_while_changing(priority_for: fn(Int) -> Priority) -> Int {
   var scheduler = Tasks {}, steps = 0
   for task in 1..=10 { scheduler.add(u32(task), 255) }
   scheduler.add(11, 1)
   for turn in 0..2550 {
-    scheduler.schedule(11, if turn % 2 == 0 { 1 } else { 255 })
+    scheduler.schedule(11, priority_for(turn))
     task = scheduler.next_task()
     if task == 11 { steps += 1 } else { scheduler.schedule(task, 255) }
   }
 
-  expect steps >= 100
+  steps
 }
 
-test "a task that gives up an early step isn't charged for it" {
+test "a task whose priority keeps changing gets the steps of its average" {
+  var rng = random.new(each(1, 2, 3))
+  expect 100 <= steps_while_changing(_ => if rng.chance(0.5) { 1 } else { 255 }) <= 140
+}
+
+// These keep time with the ticks, which have ten steps without it and eleven with it.
+test "a task earns the priority that it has as each tick begins, and isn't starved" {
+  expect steps_while_changing(turn => if turn % 2 == 0 { 1 } else { 255 }) == 1
+  expect steps_while_changing(turn => if turn % 11 == 0 { 255 } else { 1 }) == 2550 / 11
+}
+
+test "a task that gives up a step isn't charged for it" {
   var scheduler = Tasks {}
   scheduler.add(1, 2)
   scheduler.add(2, 1)
@@ -105,17 +119,12 @@ fn Model.add(edit self, task: NodeIndex, priority: Int) {
   @schedule(task, priority)
 }
 
-// A task isn't lowered while it's due, but only once it has been queued for the step after.
+// A task that's due has 255 in credit until its step, so it stays where it is.
 fn Model.schedule(edit self, task: NodeIndex, priority: Int) {
-  if priority < @accounts[task].priority {
-    if @queue.has(Due { task, tick: @now }) { return }
-    if not @queue.any(due => due.task == task) { @schedule(task, @accounts[task].priority) }
-  }
-
   @accounts[task].priority = priority
   var tick = @now
   while @accounts[task].credit + (tick - @now) * priority < 255 { tick += 1 }
-  @queue.retain(due => due.task != task or due.tick <= tick)
+  @queue.retain(due => due.task != task or due.tick == tick)
   if not @queue.any(due => due.task == task) { @queue.push(Due { task, tick }) }
   @queue.sort_by(due => due.tick)
 }
@@ -137,7 +146,7 @@ fn Model.pop(edit self) -> NodeIndex? {
   }
 
   @now = tick
-  @accounts[task].credit = max(@accounts[task].credit - 255, 0)
+  @accounts[task].credit -= 255
   @queue.remove(0).task
 }
 

@@ -117,7 +117,7 @@ fn Collector.take_woken(edit self, task: NodeIndex) -> NodeIndex {
   claim @is_like(old self) and result == task
 
   if @backlog.tasks.size > backlog_limit { @catch_up() }
-  @scheduler.take_out(task, edit @graph.item(task).turn)
+  @scheduler.remove(task, edit @graph.item(task).turn)
   task
 }
 
@@ -149,7 +149,7 @@ inline fn Collector.begin_step(edit self, task: NodeIndex) -> Work {
   claim never panics except [not_runnable]
 
   @graph.expect_reads(task, false)
-  @scheduler.begin(edit @graph.item(task).turn)
+  @graph.item(task).turn.begin_step()
   :work(work) = replace(edit @graph.item(task).content, :nothing) else not_runnable()
   @running = task
   proof @graph.needs_no_trace()

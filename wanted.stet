@@ -321,8 +321,8 @@ fn Collector.trace(edit self) {
   if has_moved_a_task { @tidy_wheel() }
 }
 
-// Only new, raised and woken tasks make the wheel grow, so those are what pay for this. It can take
-// as long as there are tasks, which abandoning one search mustn't.
+// Only new, moved and woken tasks make the wheel grow, so those are what pay for this. It can take
+// as long as there are tasks, which canceling one search's mustn't.
 fn Collector.tidy_wheel(edit self) {
   claim @is_like(old self) and @graph.needs_trace() == (old @graph).needs_trace()
   claim @has_sleepers_of(old self)

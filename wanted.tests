@@ -511,11 +511,14 @@ test "a task that keeps changing its own cap gains no steps by it, even if it sl
   expect is_sleeper or diary.steps_of("bo") >= 4975
 }
 
-test "a task that's lowered keeps the step that it was due" {
+test "a task that's lowered keeps what it has earned, and earns the rest more slowly" {
   var rivals = Rivals.new(ann: 255, bo: 3)
   rivals.run(100)
-  rivals.collector.set_priority(rivals.bo, Priority(each(3, 2)))
-  expect rivals.number_of_bos_next_step() == 171
+
+  // Bo has 42 left after 99 ticks, and needs 71 more at 3, or 107 at 2.
+  (priority, next_step) = each((3, 171), (2, 207))
+  rivals.collector.set_priority(rivals.bo, Priority(priority))
+  expect rivals.number_of_bos_next_step() == next_step
 }
 
 test "a task that's raised speeds up at once" {

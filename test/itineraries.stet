@@ -10,9 +10,9 @@ const routes_per_search = 20
 const leg_count = 200_000
 
 const expected_summary = """
-  19214740 steps, 39025 customers served, digest 58b02acfd9442c24
-  4246178 created, 1116800 finished, 3029378 canceled, 4246178 reclaimed
-  900005 alive at the peak, 20202644 links visited, 0 seats still held
+  19166893 steps, 38972 customers served, digest 157216975e9628a0
+  4241831 created, 1112232 finished, 3029599 canceled, 4241831 reclaimed
+  898789 alive at the peak, 20178150 links visited, 0 seats still held
   """
 
 type Work =
