@@ -272,3 +272,48 @@ test "so they do if a task that the clock woke then wakes them" {
     airline.collector.move_clock(time)
   }
 }
+
+// Runs a step at a time until so many quotes have had one, and gone to sleep.
+fn Airline.start_just(edit self, count: Int) {
+  var started = 0
+  while started < count {
+    started += @run(1, (_, _, _) => :sleep_until_woken).count(name => name != "bo")
+  }
+}
+
+test "a quote that was lowered before its first step goes in the order that it's woken" {
+  var airline = Airline.new()
+  airline.collector.set_priority(airline.ann, 21)
+  airline.finish(0)
+  a = airline.ask("A")
+  airline.collector.set_priority(airline.ann, 20)
+  b = airline.collector.spawn(airline.collector.add_customer(20).search, "B").target
+  airline.start_just(2)
+  expect airline.collector.wake(a) and airline.collector.wake(b)
+  expect airline.finish(2) == ["A", "B"]
+}
+
+type Lowering = before_the_spawn | by_its_cap | by_a_sharer_who_leaves
+
+test "so it does in a crowd, however it was lowered" {
+  var airline = Airline.new(bos_task_count: 0)
+  crowd = airline.collector.add_customer(255).search
+  for task in 0..3400 {
+    airline.collector.spawn(crowd, "bo", Priority(task % 255 + 1))
+  }
+
+  lowering = each(Lowering.all)
+  ann = airline.collector.add_customer(if lowering == :before_the_spawn { 21 } else { 20 })
+  airline.collector.set_priority(ann, 20)
+  quote = airline.collector.spawn(ann.search, "quote")
+  if lowering == :by_its_cap { airline.collector.set_cap(quote, 19) }
+  if lowering == :by_a_sharer_who_leaves {
+    cy = airline.collector.add_customer(200)
+    _ = airline.collector.link(cy.search, quote.target)
+    airline.finish(0)
+    airline.collector.abandon(cy)
+  }
+
+  airline.start_just(1)
+  expect airline.collector.wake(quote.target) and airline.finish(1) == ["quote"]
+}
