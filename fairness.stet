@@ -195,6 +195,39 @@ fn burst(edit task: Task, events: [Event]) -> Int {
   steps
 }
 
+// Returns how many ticks a new task waits if it has one step, sleeps, and is woken early. Its
+// priority may change at any time, and the wheel turns wherever a list has none.
+fn first_wait(priority: Priority, now: Tick, before: [Priority?], after: [Priority?]) -> Int {
+  claim result == 0
+
+  var task = Task.new(priority, now)
+  for change in before {
+    invariant task.is_valid() and task.turn.standing == :rested
+
+    task.change_or_tick(change)
+  }
+
+  while task.ticks_left != 0 {
+    invariant task.is_valid() and task.turn.standing == :rested
+    decreases task.ticks_left else 0
+
+    task.tick()
+  }
+
+  _ = task.meet(:step_and_sleep)
+  for change in after {
+    invariant task.is_valid() and task.ticks_left is none and task.turn.offset == round
+
+    task.change_or_tick(change)
+  }
+
+  task.turn.wake_early(task.priority, task.now)
+}
+
+inline fn Task.change_or_tick(edit self, change: Priority?) {
+  if change is some(priority) { @change_priority(priority) } else if @ticks_left != 0 { @tick() }
+}
+
 // Returns how many ticks a task waits if it has its step, sleeps, and is woken early. Its priority
 // may change once in its sleep.
 fn wait_after_reply(edit task: Task, priority: Priority, ticks_asleep: u32) -> Int {

@@ -188,6 +188,24 @@ test "lowering a task never brings its next step sooner" (
   }
 }
 
+test "tasks that have had one step go as they're woken, whatever their priorities have been" (
+  levels: Levels,
+  moves: List<(Mover, Way, Level, u8)>,
+) {
+  var trial = Trial.new(levels)
+  for task in 0..2 { trial.act(:between_runs(:sleep(task))) }
+  for (task, way, level, pause) in moves {
+    change: Change = :move(task, way, level)
+    trial.act(if pause % 2 == 0 { :between_runs(change) } else { :in_a_step(change) })
+    for _ in 0..pause % 8 / 2 { trial.act(:step) }
+  }
+
+  while not trial.world.steps.has(0) or not trial.world.steps.has(1) { trial.act(:step) }
+  order = each([0, 1], [1, 0])
+  for task in order { trial.act(:between_runs(:wake_early(task))) }
+  for task in order { expect trial.act(:step) == task }
+}
+
 // Before a step, task 0 is capped at `cap`, and task 1 is `gap` above it, as far as there's room.
 // Task 0 may also be woken, and may be told to sleep or to nap. Both may first have any caps, for
 // just one collection.
