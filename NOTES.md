@@ -18,12 +18,13 @@
 12. A program that uses no times and doesn't wait for all pays almost nothing for them, and they don't change the order of its steps.
 13. A task that sleeps until it's woken gets no step until `wake` is called for it, and isn't left asleep once it has been.
 14. A program that never calls `wake` gets the same steps in the same order as if there were no such call, with about the same speed and memory.
+15. A task that has had only one step goes next when it's woken, in the order of the wakes, whatever its priority has been.
 
 ## Other rules
 - A round is 255 ticks, and a task that stays at priority p is due on p of them, evenly spaced. Tasks that are due on the same tick run in the order that they were queued, so the same calls always give the same run.
 - A new task, or one that a link or the clock wakes, waits for the next tick that its priority earns, and doesn't jump the queue.
 - A sleeping task saves up to two steps, at the lowest priority that it has had since its last. `wake` spends one, and the task is due at once. If it has less, it's due on the tick when it will have one. Either way it goes first on its tick, after those that `wake` woke earlier and are due too. So one that has to wait holds up no other.
-- A task falls asleep with a step saved if it has only had one, since it began or since `wake` found it with two. Otherwise it has one from the next tick on. But if it was lowered, or `wake` found it with less than two, it only has what it has earned toward its next step, until a longer sleep makes that up.
+- A task falls asleep with a step saved if it has only had one, since it began or since `wake` found it with two, whatever its priority has been. If it has had more, it has one from the next tick on. But if it was lowered after the first of them, or `wake` found it with less than two, it only has what it has earned toward its next step, until a longer sleep makes that up.
 - Whenever `run` or `wake` finds that no task is runnable, every sleeper has two steps saved.
 - A change of priority alters how fast a task earns its next step, and not what it has earned so far.
 - A queued task that's raised may move earlier, and one that's lowered may move later. It then goes last on its new tick.

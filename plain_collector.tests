@@ -328,7 +328,7 @@ fn PlainCollector.schedule(edit self, task: Int) {
   edit thing = @things[task]
   priority = thing.priority
   if thing.due == @now and priority < thing.rate { return }
-  if priority < thing.rate { thing.has_spare_savings = false }
+  if priority < thing.rate and thing.steps > 0 { thing.has_spare_savings = false }
   credit = thing.credit(@now)
   thing.rate = priority
   thing.offset = (credit - @now * thing.rate).floor_mod(255)

@@ -15,13 +15,14 @@ type Savings = Int where 0 <= it <= most_savings
 
 type Standing =
   // It's new, or it woke with all the savings that a task can have, and has had no step since.
+  // That's two steps at any priority, so it loses nothing if it's lowered.
   | rested
   // It has had one, so it still has a whole step saved.
   | had_one_step
   // It has only had the steps that it earned. Ticks are whole, so one of those may have been early
   // by almost a tick, and it's that much short of having a step saved.
   | steady
-  // It has nothing but its credit, since it was lowered or has spent its savings.
+  // It has nothing but its credit, since it was lowered after a step or has spent its savings.
   | spent
   | asleep
   // It starts from no credit when it wakes.

@@ -268,7 +268,7 @@ inline fn Turn.has_to_move(edit self, priority: Priority, phase: Phase, ticks_le
 }
 
 fn Turn.change_pace(edit self, priority: Priority, phase: Phase) {
-  if priority < @pace.priority { @standing = :spent }
+  if priority < @pace.priority and @standing != :rested { @standing = :spent }
   @pace.change(priority, phase)
 }
 
