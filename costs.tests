@@ -33,3 +33,70 @@ test "abandoning a search doesn't trace a table that a follow-up still holds" {
   expect subject.priority(fares) == 200 and subject.counts().canceled == 2000
   expect subject.counts().links_visited <= 1_000_000
 }
+
+type Few = Int where 0 <= it <= 3
+
+type Table = flat | tree | chain
+
+// How each search takes up a follow-up that the last search's task started.
+type Relay {
+  table: Table,
+  // Whether the table's entries link back to it.
+  has_cycles: Bool,
+  // How many tasks lie between a search and the follow-up, and between that and the table.
+  above: Few,
+  below: Few,
+  // How many older searches are still waiting.
+  overlap: Few,
+  // Whether a task's link to the table is newer than its link to its follow-up.
+  links_last: Bool,
+  collects_twice: Bool,
+}
+
+// Returns the last of a chain of new tasks, or the owner if there are none.
+fn add_chain(edit subject: Subject, owner: Id, size: Few) -> Id {
+  var last = owner
+  for _ in 0..size { last = subject.spawn(last, 0).target }
+  last
+}
+
+fn Relay.add_table(self, edit subject: Subject, owner: Id, size: Size) -> Id {
+  var entries: List<Id> = [subject.add_object(owner, 0).target]
+  for at in 0..size {
+    parent = match @table {
+      :flat => 0
+      :tree => at / 3
+      :chain => at
+    }
+
+    entries.push(subject.add_object(entries[parent], at).target)
+    if @has_cycles { _ = subject.link(entries[at + 1], entries[0]) }
+  }
+
+  entries[0]
+}
+
+test "a table that goes from search to search isn't traced each time" (relay: Relay) {
+  (table_size, rounds) = (2000, 200)
+  var subject = Subject.new()
+  var customers: List<Customer> = [subject.add_customer(200)]
+  var task = subject.spawn(customers[0].search, 0).target
+  fares = relay.add_table(edit subject, task, table_size)
+  var costly_rounds = 0
+  for _ in 0..rounds {
+    customer = subject.add_customer(200)
+    customers.push(customer)
+    follow_up = subject.spawn(task, 0).target
+    if relay.links_last { _ = subject.link(task, fares) }
+    task = follow_up
+    reader = add_chain(edit subject, task, relay.below)
+    _ = subject.link(reader, fares)
+    taker = add_chain(edit subject, customer.search, relay.above)
+    _ = subject.link(taker, task)
+    if relay.collects_twice { cost_of_collecting(edit subject) }
+    if customers.size > relay.overlap + 1 { subject.abandon(customers.remove(0)) }
+    if cost_of_collecting(edit subject) > 400 { costly_rounds += 1 }
+  }
+
+  expect subject.priority(fares) == 200 and costly_rounds <= 4
+}

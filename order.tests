@@ -1,7 +1,7 @@
 // Pins the exact order of steps when no priority changes, while tasks come, go, sleep and wake.
 
 import random
-import ./wanted { Collector, Link, Priority }
+import ./wanted { Collector, Customer, Id, Link, Outcome, Priority }
 
 type Ending = again | sleep | finish
 data Task { priority: Priority, link: Link, sleeps_on: Link? = none }
@@ -76,4 +76,57 @@ test "with steady priorities, steps fall on each priority's own ticks" (seed: u3
       else => model.step(edit subject, :again)
     }
   }
+}
+
+// Tasks of one priority share each other, wait for each other and are let go, all at random.
+// Several that wait for one result wake in an order that depends on every earlier trace.
+type Tangle { rng: random.Rng, tasks: List<Id> = [], links: List<Link> = [], digest: u64 = 0 }
+
+fn Tangle.step(
+  edit self,
+  edit subject: Collector<Int, Int>,
+  id: Id,
+  edit task: Int,
+) -> Outcome<Int> {
+  @digest = (@digest ^ u64(task)) *% 0x100_0000_01b3
+  @tasks.retain(other => subject.has(other))
+  @links.retain(link => subject.has_link(link))
+  if @rng.chance(0.6) and @rng.choice(@links) is some(link) { subject.unlink(link) }
+  if @rng.chance(0.3) { return :done(0) }
+  awaited = List.filled_by(3, _ => {
+    if @rng.chance(0.7) and @rng.choice(@tasks.last_items(8)) is some(other) {
+      subject.link(id, other) else panic("both are alive")
+    } else {
+      @spawn(edit subject, id)
+    }
+  })
+
+  @links.extend(awaited)
+  :wait_for_any(awaited)
+}
+
+fn Tangle.spawn(edit self, edit subject: Collector<Int, Int>, owner: Id) -> ignorable Link {
+  link = subject.spawn(owner, subject.counts().created)
+  @tasks.push(link.target)
+  link
+}
+
+test "with steady priorities, tasks that share results keep the order that they've always had" {
+  var tangle = Tangle { rng: random.new(1) }
+  for _ in 0..100 {
+    var subject = Collector<Int, Int>.new(), customers = List<Customer>()
+    tangle.tasks.clear()
+    tangle.links.clear()
+    for _ in 0..30 {
+      customers.push(subject.add_customer(200))
+      for _ in 0..2 {
+        tangle.spawn(edit subject, customers[customers.size - 1].search)
+      }
+
+      if customers.size > 3 { subject.abandon(customers.remove(0)) }
+      subject.run(12, edit tangle, Tangle.step, (_, _) => {})
+    }
+  }
+
+  expect tangle.digest == 13919512229346729804
 }
