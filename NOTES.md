@@ -2,6 +2,7 @@
 
 ## Open questions about the spec
 - **Is it enough to read a task's priority as each tick begins?** Its share then follows its average priority, unless the changes keep time with the ticks. Beside ten busy tasks at 255, every tick has ten or eleven steps. A task that's at 255 for one step in eleven, and otherwise at 1, can then get 255's share, and one that's at 255 for every other step can get 1's. Rule 5 holds either way. The alternative is to weigh every step of a tick, but a task would then be paid late for part of it, and rule 5 would have to allow four steps.
+- **May a cheaper trace change the order in which tasks wake for one result?** That order depends on which link each earlier trace chose, and a trace that stops at a table doesn't choose again beyond it. So the two can't both be had in full. We kept the order unless that's costly, and rule 16 gives the exception. The alternative is to trace the table at each abandon.
 
 ## Rules that must always hold
 1. Each task gets the highest priority that any chain of links from a waiting customer can deliver to it, and no more. A trace may keep the last one's marks, if its answers are those of a trace from scratch.
@@ -19,6 +20,7 @@
 13. A task that sleeps until it's woken gets no step until `wake` is called for it, and isn't left asleep once it has been.
 14. A program that never calls `wake` gets the same steps in the same order as if there were no such call, with about the same speed and memory.
 15. A task that has had only one step goes next when it's woken, in the order of the wakes, whatever its priority has been.
+16. A run in which no priority changes keeps its exact order of steps from one version to the next. The exception is a run in which 64 or more links' worth of work changes owners at once, after which tasks that wait for one result may wake in another order.
 
 ## Other rules
 - A round is 255 ticks, and a task that stays at priority p is due on p of them, evenly spaced. Tasks that are due on the same tick run in the order that they were queued, so the same calls always give the same run.

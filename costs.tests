@@ -98,5 +98,5 @@ test "a table that goes from search to search isn't traced each time" (relay: Re
     if cost_of_collecting(edit subject) > 400 { costly_rounds += 1 }
   }
 
-  expect subject.priority(fares) == 200 and costly_rounds <= 4
+  expect subject.priority(fares) == 200 and costly_rounds <= 3
 }

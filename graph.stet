@@ -8,7 +8,7 @@
 // The claims use terms from soundness.stet and marks.stet. A function that has a `proved require`
 // is `internal`, since every program that adds the package would have to prove a `pub` one's again.
 
-part chains, marks, prefetch, soundness, trace
+part chains, marks, prefetch, shortcuts, soundness, trace
 
 import ./buckets { Buckets }
 import ./counters { increment }
@@ -50,7 +50,8 @@ const last_stamp: Stamp = 0xffff
 pub data Node<Item: Owned> {
   // The node's mark. It's 0 in a vacant slot, and while a trace has the node unmarked.
   priority: u8 = 0,
-  // How many links from the root the node was when it was marked. See Graph.can_sponsor.
+  // How many links from the root the node was when it was marked, unless a shortcut has changed
+  // this. See Graph.can_sponsor.
   depth: Int = 0,
   // The link that delivered the mark. It's also the way into the ring of links that lead here, so
   // if it's removed, the next in the ring stands in until the trace.
@@ -112,6 +113,9 @@ pub type Graph<Item: Owned> {
   swept: Size = 0,
   // Whether this trace has unmarked more nodes than stay in the cache.
   is_large: Bool = false,
+  // These are explained in shortcuts.stet.
+  may_reorder: Bool = false,
+  lifts_left: Int = 0,
   // The order of the owners' lists, and of the targets' rings.
   list_ranks: ProofOnly<Ranks> = proof_only(Ranks.new()),
   ring_ranks: ProofOnly<Ranks> = proof_only(Ranks.new()),

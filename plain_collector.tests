@@ -40,6 +40,7 @@ pub type PlainCollector {
   links: List<Link> = [],
   suspects: List<Int> = [],
   offers: List<Int> = [],
+  may_reorder: Bool = false,
   // The links that were removed since the last trace, and whose slots haven't been taken.
   removed: List<Int> = [],
   // These are sorted by the tick when they're due.
@@ -131,7 +132,12 @@ pub fn PlainCollector.collect(edit self) {
   for thing in unmarked {
     best = @things[thing].links_in.min_by(link => -@delivered(link)) else continue
     @links_visited += @things[thing].links_in.size - 1
+    old_depth = @things[thing].depth
+    needs_room = @may_reorder and @things[@links[best].owner].depth >= old_depth
     @offer(best, edit to_scan)
+    if needs_room and @priority(thing) > 0 {
+      @things[thing].depth = max(@things[thing].depth, old_depth + unmarked.size)
+    }
   }
 
   while @offers.pop() is some(link) { @offer(link, edit to_scan) }
@@ -143,6 +149,7 @@ pub fn PlainCollector.collect(edit self) {
     if @things[thing].state is :waiting(_) { @things[thing].note_sleeper(priority) }
   }
 
+  if unmarked.count(thing => @priority(thing) > 0) > 64 { @may_reorder = true }
   for thing in unmarked.filter(it => @priority(it) == 0) {
     for link in copy @things[thing].links_out { @drop_link(link) }
     if @is_unfinished(thing) { @cleanups.push_back(thing) }
@@ -155,11 +162,12 @@ pub fn PlainCollector.collect(edit self) {
 }
 
 fn PlainCollector.unmark(edit self) -> List<Int> {
-  var unmarked = List<Int>()
+  var unmarked = List<Int>(), done = List<Int>(), lifts_left = 4
   while not @suspects.is_empty() {
     thing = @suspects.remove(0)
+    done.push(thing)
     if @priority(thing) == 0 { continue }
-    found = @things[thing].links_in.find_where(link => @can_sponsor(link))
+    found = @find_sponsor(thing, done.last_items(64), edit lifts_left)
     @links_visited += found.map(at => at + 1) else @things[thing].links_in.size
     if found is some(at) {
       @things[thing].links_in.rotate_left(at)
@@ -175,10 +183,41 @@ fn PlainCollector.unmark(edit self) -> List<Int> {
   unmarked
 }
 
-fn PlainCollector.can_sponsor(self, link: Int) -> Bool {
+fn PlainCollector.find_sponsor(edit self, thing: Int, latest: [Int], edit lifts_left: Int) -> Int? {
+  depth = @things[thing].depth
+  for at, link in copy @things[thing].links_in {
+    if @can_sponsor(link, depth) { return at }
+    owner = @links[link].owner
+    if at >= 64 or lifts_left == 0 or depth == 0 or not latest.has(owner) { continue }
+    if @delivered(link) < @priority(thing) { continue }
+    sponsor = @things[owner].links_in.first() else continue
+    if not @can_sponsor(sponsor, depth - 1) { continue }
+    lifts_left -= 1
+    if @sponsors_much(thing) and not @sponsors_much(owner) {
+      @things[owner].depth = depth - 1
+      return at
+    }
+  }
+
+  none
+}
+
+fn PlainCollector.sponsors_much(edit self, thing: Int) -> Bool {
+  var links = copy @things[thing].links_out, count = 0
+  while count < 64 and links.pop() is some(link) {
+    count += 1
+    target = @things[@links[link].target]
+    if target.links_in[0] == link { links.extend(target.links_out) }
+  }
+
+  @links_visited += count
+  count == 64
+}
+
+fn PlainCollector.can_sponsor(self, link: Int, depth: Int) -> Bool {
   Link { owner, target, .. } = @links[link]
   @delivered(link) >= @priority(target)
-    and (@priority(owner) > @priority(target) or @things[owner].depth < @things[target].depth)
+    and (@priority(owner) > @priority(target) or @things[owner].depth < depth)
 }
 
 fn PlainCollector.offer(edit self, link: Int, edit to_scan: List<(Int, Int)>) {

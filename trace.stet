@@ -89,7 +89,9 @@ internal fn Graph.start_sweep(edit self) {
   claim @is_sweeping() and @is_retracing(old self) and @is_settled()
   claim if @may_free() { (old self).may_free() }
 
+  unmarked_count = @unmarked.size
   @unmarked.retain(node => @nodes[node].priority == 0)
+  if unmarked_count - @unmarked.size > few { @may_reorder = true }
 }
 
 // Frees a node that's unreached, and returns it with its item untouched. None ends the trace.
@@ -138,6 +140,7 @@ fn Graph.unmark_unsponsored(edit self) {
   claim if @may_free() { (old self).may_free() }
   claim @suspects.is_empty() and (@unmarked.is_empty() or @unjoined.is_empty())
 
+  @lifts_left = lifts_per_trace
   var at = 0, fetched = 0
   while @suspects.get(at) is some(node) {
     invariant @is_whole() and @is_upheld(at) and @is_covered(0) and @is_retracing(old self)
@@ -153,7 +156,7 @@ fn Graph.unmark_unsponsored(edit self) {
     }
 
     at += 1
-    if @nodes[node].priority == 0 or @find_sponsor(node) { continue }
+    if @nodes[node].priority == 0 or @find_sponsor(node, at) { continue }
     @unmark(node)
   }
 
@@ -196,16 +199,21 @@ inline fn Graph.unmark(edit self, node: NodeIndex) {
 //
 // A new sponsor may itself be unmarked later, and the node is then a suspect again. Each search
 // carries on around the ring from where the last one stopped, so all of a node's searches in one
-// trace go around at most twice.
-fn Graph.find_sponsor(edit self, node: NodeIndex) -> Bool {
+// trace go around at most twice, apart from lifts.
+fn Graph.find_sponsor(edit self, node: NodeIndex, suspects_done: Size) -> Bool {
   proved require @is_whole() and @unjoined.is_empty() and @is_marked(node)
-  claim @is_whole() and @has_links_of(old self) and @has_marks_of(old self)
-  claim every at, other in @nodes { at == node or other.sponsor == (old @nodes)[at].sponsor }
+  proved require suspects_done <= @suspects.size
+  claim @is_whole() and @has_links_of(old self) and @has_nodes_of(old self)
+  claim every at, other in @nodes {
+    other.priority == (old @nodes)[at].priority
+      and if (old self).is_sponsored(at) { @is_sponsored(at) }
+  }
+
   claim if result { @is_sponsored(node) }
 
   first = @nodes[node].sponsor
   if first == no_link { return false }
-  var link = first, from_the_back = first
+  var link = first, from_the_back = first, passed = 0
   loop {
     invariant @leads_to(link, node) and from_the_back < @links.size
     decreases @ring_left(link, first)
@@ -213,9 +221,16 @@ fn Graph.find_sponsor(edit self, node: NodeIndex) -> Bool {
     increment(edit @links_visited)
     if @can_sponsor(link) { break }
 
+    // A node that's kept by a long search would need another each time, and never be given room.
+    if passed < few and @should_lift_owner(link, suspects_done) {
+      @nodes[@links[link].owner].depth = @nodes[node].depth - 1
+      break
+    }
+
     // This only fetches the far half of a long ring, while the search waits for the near half.
     from_the_back = @links[from_the_back].previous_in
     @nodes.prefetch(@links[from_the_back].owner)
+    increment(edit passed)
     link = @links[link].next_in
     if link == first { return false }
   }
@@ -229,10 +244,15 @@ fn Graph.find_sponsor(edit self, node: NodeIndex) -> Bool {
 fn Graph.can_sponsor(self, link: LinkIndex) -> Bool {
   proved require @is_in_range() and link < @links.size
 
+  @can_sponsor_at(link, @nodes[@links[link].target].depth)
+}
+
+fn Graph.can_sponsor_at(self, link: LinkIndex, depth: Int) -> Bool {
+  proved require @is_in_range() and link < @links.size
+
   owner = @nodes[@links[link].owner]
   target = @nodes[@links[link].target]
-  @delivered(link) >= target.priority
-    and (owner.priority > target.priority or owner.depth < target.depth)
+  @delivered(link) >= target.priority and (owner.priority > target.priority or owner.depth < depth)
 }
 
 fn Graph.offer_best_link(edit self, node: NodeIndex) {
@@ -260,7 +280,7 @@ fn Graph.offer_best_link(edit self, node: NodeIndex) {
     link = @links[link].next_in
   }
 
-  @offer(best)
+  @offer(best, least_depth: @depth_with_room(best))
 }
 
 fn Graph.scan(edit self, node: NodeIndex) {
@@ -287,7 +307,7 @@ fn Graph.scan(edit self, node: NodeIndex) {
 }
 
 // Makes a link its target's sponsor, if it delivers more than the target has.
-fn Graph.offer(edit self, link: LinkIndex) {
+fn Graph.offer(edit self, link: LinkIndex, least_depth: Int = 0) {
   proved require @is_whole() and @is_upheld(0) and link < @links.size
   claim @is_whole() and @is_upheld(0) and @has_only_raised(old self)
   claim @nodes[@links[link].target].priority >= (old self).delivers(link)
@@ -298,7 +318,7 @@ fn Graph.offer(edit self, link: LinkIndex) {
   Edge { owner, target, .. } = @links[link]
   if priority <= @nodes[target].priority { return }
   @nodes[target].priority = priority
-  @nodes[target].depth = @nodes[owner].depth_below()
+  @nodes[target].depth = max(@nodes[owner].depth_below(), least_depth)
   @nodes[target].sponsor = link
   @to_scan.push(target, priority)
 }
