@@ -100,3 +100,25 @@ test "a table that goes from search to search isn't traced each time" (relay: Re
 
   expect subject.priority(fares) == 200 and costly_rounds <= 3
 }
+
+test "serving a line of customers who share a quote takes time in proportion to the line" {
+  size = 80_000
+  var subject = Subject.new()
+  line = List.filled_by(size, _ => subject.add_customer(20))
+  quote = subject.spawn(line[0].search, 0).target
+  for customer in line[1..] { _ = subject.link(customer.search, quote) }
+  cost_of_collecting(edit subject)
+
+  // Oldest first, newest first and scattered.
+  (first, stride) = each((0, 1), (size - 1, size - 1), (0, 7919))
+  var last: Customer? = none, cost = 0
+  for turn in 0..size {
+    customer = line[(first + turn * stride) % size]
+    subject.set_priority(customer, 200)
+    cost += cost_of_collecting(edit subject)
+    expect subject.priority(quote) == 200
+    if replace(edit last, customer) is some(served) { subject.abandon(served) }
+    cost += cost_of_collecting(edit subject)
+    expect subject.priority(quote) == 200 and cost <= 2_000_000
+  }
+}
