@@ -1,6 +1,7 @@
 // Counts the links that traces visit while shared work changes hands, and keeps its priority.
 
-import ./wanted { Collector, Customer, Id }
+import random
+import ./wanted { Collector, Customer, Id, Link }
 
 type Subject = Collector<Int, Int>
 
@@ -121,4 +122,62 @@ test "serving a line of customers who share a quote takes time in proportion to 
     cost += cost_of_collecting(edit subject)
     expect subject.priority(quote) == 200 and cost <= 2_000_000
   }
+}
+
+// How a customer's want for the quote goes from 20 to 200.
+type Raise = their_priority | their_cap | new_link
+
+// How a line of customers is served, in a random order.
+type Service {
+  raise: Raise,
+  // How many tasks lie between a search and the quote.
+  between: Few,
+  // How many are raised ahead of their turn. Any of them may be the next to leave.
+  ahead: Few,
+  // Whether a customer who has been served goes back to 20, and doesn't leave.
+  stays: Bool,
+  // How many more join the line in each turn.
+  arrivals: Few,
+  collects_twice: Bool,
+}
+
+data Place { customer: Customer, owner: Id, link: Link }
+
+fn Service.join(self, edit subject: Subject, quote: Id) -> Place {
+  by_priority = @raise == :their_priority
+  customer = subject.add_customer(if by_priority { 20 } else { 200 })
+  owner = add_chain(edit subject, customer.search, @between)
+  link = subject.link(owner, quote, if by_priority { 255 } else { 20 }) else panic("both are alive")
+  Place { customer, owner, link }
+}
+
+test "a quote whose priority stays the same costs little, however its line is served" (
+  service: Service,
+  seed: u32,
+) {
+  size = 1000
+  var subject = Subject.new(), rng = random.new(seed), raised = List<Customer>(), cost = 0
+  quote = subject.spawn(subject.add_customer(20).search, 0).target
+  var line = List.filled_by(size, _ => service.join(edit subject, quote))
+  for _ in 0..size {
+    Place { customer, owner, link } = line.swap_remove(rng.below(line.size))
+    match service.raise {
+      :their_priority => subject.set_priority(customer, 200)
+      :their_cap => subject.set_cap(link, 255)
+      :new_link => _ = subject.link(owner, quote)
+    }
+
+    if service.collects_twice { cost += cost_of_collecting(edit subject) }
+    for _ in 0..service.arrivals { line.push(service.join(edit subject, quote)) }
+    if raised.size > service.ahead {
+      served = raised.swap_remove(rng.below(raised.size))
+      if service.stays { subject.set_priority(served, 20) } else { subject.abandon(served) }
+    }
+
+    raised.push(customer)
+    cost += cost_of_collecting(edit subject)
+    expect subject.priority(quote) == 200
+  }
+
+  expect cost <= 50 * size
 }
