@@ -4,7 +4,7 @@
 // a batch. Nothing here is due on the tick that queues it, so no caller can tell, as long as the
 // backlog keeps its order and `catch_up` is called before any of these:
 // - The wheel turns.
-// - A link is removed.
+// - A link is removed, or its cap is changed.
 // - A task wakes for its time, or the caller wakes it.
 // - A trace marks or frees a task that may be asleep or in the backlog.
 

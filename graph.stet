@@ -116,6 +116,7 @@ pub type Graph<Item: Owned> {
   // These are explained in shortcuts.stet.
   may_reorder: Bool = false,
   lifts_left: Int = 0,
+  crowded: List<Bool> = [],
   // The order of the owners' lists, and of the targets' rings.
   list_ranks: ProofOnly<Ranks> = proof_only(Ranks.new()),
   ring_ranks: ProofOnly<Ranks> = proof_only(Ranks.new()),
@@ -210,6 +211,7 @@ internal fn Graph.set_cap(edit self, link: LinkIndex, cap: Priority) {
   claim @is_ready() and @has_marks_of(old self) and @has_links_but(link, old self)
   claim @links[link].is_like(Edge { ..(old @links)[link], cap })
 
+  if cap > @links[link].cap and @leads_to_a_crowd(link) { @bring_forward(link) }
   if cap < @links[link].cap { @note_loss(link) }
   @links[link].cap = cap
   @note_offer(link)
@@ -315,10 +317,16 @@ fn Graph.delivered(self, link: LinkIndex) -> u8 {
   min(@nodes[edge.owner].priority, edge.cap)
 }
 
+fn Graph.would_raise(self, link: LinkIndex) -> Bool {
+  proved require @is_in_range() and link < @links.size
+
+  @delivered(link) > @nodes[@links[link].target].priority
+}
+
 fn Graph.note_offer(edit self, link: LinkIndex) {
   proved require @is_in_range() and link < @links.size
 
-  if @delivered(link) > @nodes[@links[link].target].priority { @offers.push(link) }
+  if @would_raise(link) { @offers.push(link) }
 }
 
 // Only the loss of its sponsor can lower a node.
@@ -358,6 +366,7 @@ fn Graph.free_node(edit self, node: NodeIndex) {
     prove @nodes[node].first_out == no_link or @leads_from(@nodes[node].first_out, node)
   }
 
+  if edit @crowded.get(node) is some(is_crowded) { is_crowded = false }
   @nodes[node].generation += 1
   if @nodes[node].generation < last_generation { @nodes[node].depth = @vacant_nodes.push(node) }
 }

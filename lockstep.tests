@@ -49,20 +49,28 @@ fn Pair.any_thing(edit self) -> Int? {
   none
 }
 
-fn Pair.note_thing(edit self, id: Id) {
+fn Pair.note_thing(edit self, id: Id) -> Int {
   @ids.push(id)
   @ties.push([])
+  @ids.size - 1
 }
 
-fn Pair.add_customer(edit self, edit subject: Subject) {
-  priority = @any_cap()
+// Returns the search's number. A priority that's left out is random.
+fn Pair.add_customer(edit self, edit subject: Subject, wanted: Priority? = none) -> ignorable Int {
+  priority = wanted else @any_cap()
   customer = subject.add_customer(priority)
   @customers.push((customer, @plain.add(0, priority, :search)))
   @note_thing(customer.search)
 }
 
-fn Pair.add(edit self, edit subject: Subject, owner: Int, is_task: Bool) {
-  cap = @any_cap()
+fn Pair.add(
+  edit self,
+  edit subject: Subject,
+  owner: Int,
+  is_task: Bool,
+  capped: Priority? = none,
+) -> ignorable Int {
+  cap = capped else @any_cap()
   link = if is_task {
     subject.spawn(@id(owner), @ids.size, cap)
   } else {
@@ -72,6 +80,11 @@ fn Pair.add(edit self, edit subject: Subject, owner: Int, is_task: Bool) {
   number = @plain.add(owner, cap, if is_task { :runnable } else { :value })
   @ties[owner].push(Tie { link, number })
   @note_thing(link.target)
+}
+
+fn Pair.link(edit self, edit subject: Subject, owner: Int, target: Int, cap: Priority) {
+  link = subject.link(@id(owner), @id(target), cap) else panic("both ends are alive")
+  @ties[owner].push(Tie { link, number: @plain.link(owner, target, cap) })
 }
 
 fn Pair.change_a_time(edit self, edit subject: Subject, owner: Int) {
@@ -119,10 +132,7 @@ fn Pair.change(edit self, edit subject: Subject, owner: Int) {
     (3 | 4, some(tie), _) => expect subject.unlink(tie.link) == @plain.unlink(tie.number)
     (5, some(tie), _) => expect subject.set_cap(tie.link, cap) == @plain.set_cap(tie.number, cap)
     (6, _, _) => @add(edit subject, owner, is_task: false)
-    (7..=13, _, some(target)) => {
-      link = subject.link(@id(owner), @id(target), cap) else panic("both ends are alive")
-      @ties[owner].push(Tie { link, number: @plain.link(owner, target, cap) })
-    }
+    (7..=13, _, some(target)) => @link(edit subject, owner, target, cap)
     else => @add(edit subject, owner, is_task: true)
   }
 }
@@ -273,5 +283,58 @@ test "a search of thousands changes and goes as in the plain version" (
   for _ in 0..20 {
     if pair.any_thing() is some(owner) { pair.change(edit subject, owner) }
     pair.run(edit subject, 20)
+  }
+}
+
+// Every search's task links to one quote, so its ring is long enough to be reordered.
+test "a line of customers who share work is served as in the plain version" (seed: u32) {
+  var subject = Subject.new()
+  var pair = Pair { rng: random.new(seed), busyness: 10, uses_time: false, uses_waking: false }
+  pair.add_customer(edit subject)
+  quote = pair.add(edit subject, 1, is_task: true)
+  for _ in 0..40 {
+    search = pair.add_customer(edit subject)
+    task = pair.add(edit subject, search, is_task: true)
+    pair.link(edit subject, task, quote, pair.any_cap())
+  }
+
+  for _ in 0..100 {
+    for _ in 0..3 {
+      (customer, its_link) = pair.customers[pair.rng.below(pair.customers.size)]
+      priority = pair.any_cap()
+      expect subject.set_priority(customer, priority) == pair.plain.set_cap(its_link, priority)
+    }
+
+    owner = pair.rng.between(1, pair.ids.size - 1)
+    if pair.plain.priority(owner) > 0 { pair.change(edit subject, owner) }
+    pair.run(edit subject, pair.rng.below(4))
+  }
+}
+
+// Each search takes up a follow-up that the last search's task started, and they share a table.
+test "a table is handed on as in the plain version" (seed: u32) {
+  var subject = Subject.new()
+  var pair = Pair { rng: random.new(seed), busyness: 0, uses_time: false, uses_waking: false }
+  pair.add_customer(edit subject, 200)
+  var task = pair.add(edit subject, 1, is_task: true, capped: 255)
+  fares = pair.add(edit subject, task, is_task: false, capped: 255)
+  for _ in 0..pair.rng.between(60, 70) {
+    pair.add(edit subject, fares, is_task: false, capped: 255)
+  }
+
+  for round in 0..20 {
+    search = pair.add_customer(edit subject, 200)
+    task = pair.add(edit subject, task, is_task: true, capped: 255)
+    reader = if pair.rng.chance(0.8) {
+      task
+    } else {
+      pair.add(edit subject, task, is_task: true, capped: 255)
+    }
+
+    pair.link(edit subject, reader, fares, 255)
+    pair.link(edit subject, search, task, 255)
+    (customer, its_link) = pair.customers[round]
+    expect subject.abandon(customer) == pair.plain.unlink(its_link)
+    pair.run(edit subject, 2)
   }
 }

@@ -15,6 +15,7 @@ type Thing {
   depth: Int,
   // The sponsor is first.
   links_in: List<Int> = [],
+  is_crowded: Bool = false,
   // The newest is first.
   links_out: List<Int> = [],
   // Its credit on a tick is (tick * rate + offset) % 255.
@@ -41,6 +42,7 @@ pub type PlainCollector {
   suspects: List<Int> = [],
   offers: List<Int> = [],
   may_reorder: Bool = false,
+  has_had_a_crowd: Bool = false,
   // The links that were removed since the last trace, and whose slots haven't been taken.
   removed: List<Int> = [],
   // These are sorted by the tick when they're due.
@@ -91,6 +93,7 @@ pub fn PlainCollector.link(edit self, owner: Int, target: Int, cap: Int) -> Int 
 
 pub fn PlainCollector.set_cap(edit self, link: Int, cap: Int) -> Bool {
   if not @has_link(link) { return false }
+  if cap > @links[link].cap { @bring_forward(link) }
   if cap < @links[link].cap { @note_loss(link) }
   @links[link].cap = cap
   @note_offer(link)
@@ -127,8 +130,14 @@ fn PlainCollector.note_loss(edit self, link: Int) {
 }
 
 pub fn PlainCollector.collect(edit self) {
+  var to_scan = List<(Int, Int)>(), raised = List<(Int, Int)>()
+  if not @suspects.is_empty() and @has_had_a_crowd {
+    for link in @offers.filter(it => @links[it].owner == 0) { @offer(link, edit to_scan) }
+    while @scan_next(edit to_scan) is some(entry) { raised.push(entry) }
+  }
+
   unmarked = @unmark()
-  var to_scan = List<(Int, Int)>()
+  to_scan = raised
   for thing in unmarked {
     best = @things[thing].links_in.min_by(link => -@delivered(link)) else continue
     @links_visited += @things[thing].links_in.size - 1
@@ -140,11 +149,16 @@ pub fn PlainCollector.collect(edit self) {
     }
   }
 
-  while @offers.pop() is some(link) { @offer(link, edit to_scan) }
-  while to_scan.find_min_by(entry => -entry.1) is some(at) {
-    (thing, priority) = to_scan.remove(at)
-    if @priority(thing) != priority { continue }
-    for link in copy @things[thing].links_out { @offer(link, edit to_scan) }
+  while @offers.pop() is some(link) {
+    Link { owner, target, .. } = @links[link]
+    if @delivered(link) > @priority(target) and (unmarked.is_empty() or owner == 0) {
+      @may_reorder = true
+    }
+
+    @offer(link, edit to_scan)
+  }
+
+  while @scan_next(edit to_scan) is some((thing, priority)) {
     if @things[thing].state == :runnable { @schedule(thing) }
     if @things[thing].state is :waiting(_) { @things[thing].note_sleeper(priority) }
   }
@@ -161,6 +175,24 @@ pub fn PlainCollector.collect(edit self) {
   @removed.clear()
 }
 
+fn PlainCollector.scan_next(edit self, edit to_scan: List<(Int, Int)>) -> (Int, Int)? {
+  to_scan.retain(((thing, priority)) => @priority(thing) == priority)
+  entry = to_scan.remove(try to_scan.find_min_by(it => -it.1))
+  for link in copy @things[entry.0].links_out {
+    @offer(link, edit to_scan)
+    if @can_sponsor(link, @things[@links[link].target].depth) { @bring_forward(link) }
+  }
+
+  entry
+}
+
+fn PlainCollector.bring_forward(edit self, link: Int) {
+  edit target = @things[@links[link].target]
+  if not target.is_crowded or target.links_in[0] == link { return }
+  target.links_in.retain(other => other != link)
+  target.links_in.insert(1, link)
+}
+
 fn PlainCollector.unmark(edit self) -> List<Int> {
   var unmarked = List<Int>(), done = List<Int>(), lifts_left = 4
   while not @suspects.is_empty() {
@@ -168,6 +200,11 @@ fn PlainCollector.unmark(edit self) -> List<Int> {
     done.push(thing)
     if @priority(thing) == 0 { continue }
     found = @find_sponsor(thing, done.last_items(64), edit lifts_left)
+    if @may_reorder and (found else @things[thing].links_in.size) >= 16 {
+      @things[thing].is_crowded = true
+      @has_had_a_crowd = true
+    }
+
     @links_visited += found.map(at => at + 1) else @things[thing].links_in.size
     if found is some(at) {
       @things[thing].links_in.rotate_left(at)
@@ -188,7 +225,7 @@ fn PlainCollector.find_sponsor(edit self, thing: Int, latest: [Int], edit lifts_
   for at, link in copy @things[thing].links_in {
     if @can_sponsor(link, depth) { return at }
     owner = @links[link].owner
-    if at >= 64 or lifts_left == 0 or depth == 0 or not latest.has(owner) { continue }
+    if at >= 16 or lifts_left == 0 or depth == 0 or not latest.has(owner) { continue }
     if @delivered(link) < @priority(thing) { continue }
     sponsor = @things[owner].links_in.first() else continue
     if not @can_sponsor(sponsor, depth - 1) { continue }

@@ -31,7 +31,16 @@ internal fn Graph.start_trace(edit self) {
   claim if @may_free() { (old self).may_free() }
 
   if not @suspects.is_empty() { @close_rings() }
+
+  // A crowded node's next sponsor may have been raised since the last trace.
+  raised = if @suspects.is_empty() or @crowded.is_empty() { [] } else { @raise_from_root() }
   @unmark_unsponsored()
+  for node in raised {
+    invariant @is_whole() and @is_upheld(0) and @is_covered(0) and @is_retracing(old self)
+
+    if @nodes[node].priority > 0 { @to_scan.push(node, @nodes[node].priority) }
+  }
+
   @is_large = @unmarked.size > nodes_in_cache
   for at in 0..@unmarked.size {
     invariant @is_whole() and @is_upheld(0) and @is_covered(at) and @is_retracing(old self)
@@ -46,6 +55,11 @@ internal fn Graph.start_trace(edit self) {
       and @is_upheld(0)
       and @is_covered(@unmarked.size)
       and @is_retracing(old self)
+
+    // An unmarked node may only be getting back what it had.
+    if @would_raise(link) and (@unmarked.is_empty() or @links[link].owner == root) {
+      @may_reorder = true
+    }
 
     @offer(link)
   }
@@ -222,7 +236,7 @@ fn Graph.find_sponsor(edit self, node: NodeIndex, suspects_done: Size) -> Bool {
     if @can_sponsor(link) { break }
 
     // A node that's kept by a long search would need another each time, and never be given room.
-    if passed < few and @should_lift_owner(link, suspects_done) {
+    if passed < long_search and @should_lift_owner(link, suspects_done) {
       @nodes[@links[link].owner].depth = @nodes[node].depth - 1
       break
     }
@@ -231,6 +245,7 @@ fn Graph.find_sponsor(edit self, node: NodeIndex, suspects_done: Size) -> Bool {
     from_the_back = @links[from_the_back].previous_in
     @nodes.prefetch(@links[from_the_back].owner)
     increment(edit passed)
+    if passed == long_search { @note_crowd(node) }
     link = @links[link].next_in
     if link == first { return false }
   }
@@ -291,9 +306,12 @@ fn Graph.scan(edit self, node: NodeIndex) {
   }
 
   claim @nodes[node].priority == (old @nodes)[node].priority
+  claim if (old @unjoined).is_empty() { @unjoined.is_empty() }
 
   var link = @nodes[node].first_out
   while link != no_link {
+    invariant @is_whole() and @is_upheld(0) and @has_only_raised(old self)
+    invariant if (old @unjoined).is_empty() { @unjoined.is_empty() }
     invariant link == no_link or @leads_from(link, node)
     invariant every other in 0..@links.size {
       if @leads_from(other, node) { @is_listed_from(link, other) or @is_offered(other) }
@@ -302,6 +320,7 @@ fn Graph.scan(edit self, node: NodeIndex) {
     decreases @links_left(link)
 
     @offer(link)
+    if @leads_to_a_crowd(link) and @can_sponsor(link) { @bring_forward(link) }
     link = @links[link].next_out
   }
 }

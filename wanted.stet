@@ -206,6 +206,7 @@ pub fn Collector.set_cap(edit self, link: Link, cap: Priority) -> ignorable Bool
   claim result == (old self).has_link(link) and @has_new_cap(link, cap, old self)
 
   if not @has_link(link) { return false }
+  @catch_up()
   @graph.set_cap(link.index, cap)
   true
 }

@@ -12,7 +12,7 @@ const leg_count = 200_000
 const expected_summary = """
   19166893 steps, 38972 customers served, digest 157216975e9628a0
   4241831 created, 1112232 finished, 3029599 canceled, 4241831 reclaimed
-  898789 alive at the peak, 20178150 links visited, 0 seats still held
+  898789 alive at the peak, 20178098 links visited, 0 seats still held
   """
 
 type Work =
