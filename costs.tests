@@ -35,6 +35,24 @@ test "abandoning a search doesn't trace a table that a follow-up still holds" {
   expect subject.counts().links_visited <= 1_000_000
 }
 
+// These are README.md's two ways around tracing a table whenever its top is raised.
+test "urgent searches come and go cheaply if a kept table's own priority stays the same" {
+  var subject = Subject.new()
+  keeper = subject.add_customer(1).search
+  top = subject.add_object(keeper, 0).target
+  raises_top = each(false, true)
+  fares = if raises_top { subject.add_object(top, 0, cap: 1).target } else { top }
+  _ = subject.link(keeper, fares)
+  for fare in 0..1000 { _ = subject.add_object(fares, fare, cap: 1) }
+  for _ in 0..10 {
+    urgent = subject.add_customer(200)
+    _ = subject.link(urgent.search, top, if raises_top { 255 } else { 1 })
+    expect cost_of_collecting(edit subject) <= 10
+    subject.abandon(urgent)
+    expect cost_of_collecting(edit subject) <= 10
+  }
+}
+
 type Few = Int where 0 <= it <= 3
 
 type Table = flat | tree | chain
