@@ -1,5 +1,6 @@
-// Runs a million tasks in several shapes, checks what became of them, and prints how long it took.
-// The checks on cost count the links that were visited, so they don't depend on the machine.
+// Runs a million tasks, fares or customers in several shapes, checks what became of them, and
+// prints how long it took. The checks on cost count the links that were visited, so they don't
+// depend on the machine.
 
 import random
 import wanted { Collector, Customer, Id, Priority }
@@ -157,8 +158,52 @@ fn Trial.change_everything(edit self, customer: Customer) {
   @check_all_canceled()
 }
 
+// Each search takes up a follow-up that the last search's task started.
+fn one_table_handed_on() {
+  Console.print("One table of 1,000,000 fares, which 100,000 searches take up in turn")
+  var trial = Trial { link_count: 1_000_000 }
+  var customer = trial.collector.add_customer(200)
+  trial.spawn(customer.search, 255)
+  fares = trial.collector.add_object(trial.tasks[0], 0).target
+  for fare in 0..1_000_000 { _ = trial.collector.add_object(fares, fare) }
+  timed("take it up and abandon", 100_000, () => {
+    for round in 0..100_000 {
+      next = trial.collector.add_customer(200)
+      trial.spawn(trial.tasks[round], 255)
+      trial.link(trial.tasks[round + 1], fares, 255)
+      trial.link(next.search, trial.tasks[round + 1], 255)
+      trial.collector.abandon(replace(edit customer, next))
+      _ = trial.collect()
+      check(trial.collector.counts().links_visited <= 100 * (round + 1), "no abandon traces it")
+    }
+  })
+
+  check(trial.collector.priority(fares) == 200, "the table keeps its priority")
+}
+
+fn one_long_line() {
+  Console.print("One task, which a line of 1,000,000 customers share")
+  var trial = Trial {}, visited = 0
+  line = List.filled_by(1_000_000, _ => trial.collector.add_customer(20))
+  trial.spawn(line[0].search, 255)
+  for customer in line[1..] { trial.link(customer.search, trial.tasks[0], 255) }
+  timed("serve them, oldest first", line.size, () => {
+    for turn, customer in line {
+      trial.collector.set_priority(customer, 200)
+      visited += trial.collect()
+      if turn > 0 { trial.collector.abandon(line[turn - 1]) }
+      visited += trial.collect()
+      check(visited <= 10 * line.size, "a line costs in proportion to its length")
+    }
+  })
+
+  check(trial.collector.priority(trial.tasks[0]) == 200, "the task keeps its priority")
+}
+
 fn main() {
   many_searches()
   one_tangled_search()
   one_long_chain()
+  one_table_handed_on()
+  one_long_line()
 }
