@@ -96,6 +96,7 @@ fn Graph.bring_forward(edit self, link: LinkIndex) {
   @links[link].next_in = no_link
   @join_target(link)
   @close_rings()
+  proof @stays_ready_in_any_order(old self)
 }
 
 // Marks all that the root's links have raised, before anything is unmarked, so that those nodes can
