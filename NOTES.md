@@ -10,7 +10,7 @@
 3. Work that nobody can read is canceled and reclaimed before it gets another step. Being runnable doesn't keep it alive, and nor does a cycle.
 4. A canceled task's cleanup runs exactly once, and a finished task's never runs.
 5. Work that matters less never outruns work that matters more, and is never starved. Over any stretch of a run, however priorities change, a task gets at most three steps more than one that stays runnable and is never below it while a step is being run. Their priorities between steps don't excuse more. That holds even if the first sleeps and wakes, or the two are tied, so waking never wins a task more than its share.
-6. Abandoning a search only traces what that search could reach, and never takes more than a few passes over it and the links that lead into it. So a trace never looks further to save work, and handing a large structure to an owner that's no nearer the customer costs a pass over it.
+6. Abandoning a search only traces what that search could reach, and never takes more than a few passes over it and the links that lead into it. So a trace never looks further to save work, and handing a large structure to an owner that's no nearer the customer can cost a pass over it.
 7. Lowering a task's priority never brings its next step sooner, which means on an earlier tick. Fewer steps may come before that tick if other work was lowered or canceled with it.
 8. Nothing times out or wakes for a time before the clock reaches it, and nothing still waits for a time that the clock has reached.
 9. One long move of the clock does just what several short ones would, with nothing between them.

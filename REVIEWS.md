@@ -1,4 +1,5 @@
 # Reviews
+Both bugs below have been fixed, and the owner has settled the gaps. README.md and NOTES.md say what holds now.
 
 ## 2027-01-09, of bc56862
 One bug, and two gaps for the owner to decide.

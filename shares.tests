@@ -267,7 +267,7 @@ test "a task that's woken after each of its steps stays behind" (cap: Priority, 
   for order in [[0, 1], [1, 0]] { expect_to_stay_behind([turn], crowd, order) }
 }
 
-test "a task gains nothing by the step that it keeps when it's lowered" {
+test "a task gains nothing by being lowered soon after it's raised" {
   expect_to_stay_behind([Turn { cap: 254 }, Turn { cap: 4 }, Turn { cap: 9 }])
 }
 

@@ -194,14 +194,14 @@ test "the room that canceled tasks leave in the queues is freed by a spawn, and 
   expect diary.steps == ["first", "second", "first", "second"]
 }
 
-test "the room that raised tasks leave in the queues is used again" {
+test "the room that raised or lowered tasks leave in the queues is used again" {
   var collector = Named.new()
   ann = collector.add_customer(1)
   for _ in 0..2000 { collector.spawn(ann.search, "ann") }
 
-  // Thirty of these shorten the wait, and so move every task.
-  for priority in 2..=255 {
-    collector.set_priority(ann, Priority(priority))
+  // Thirty of these shorten the wait and thirty lengthen it, and so move every task.
+  for turn in -253..=254 {
+    collector.set_priority(ann, Priority(255 - turn.abs()))
     expect cleaned_up(edit collector) == [] and scheduler.room_of(collector.scheduler) <= 4 * 2000
   }
 }
