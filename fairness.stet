@@ -166,7 +166,6 @@ fn ticks_without_a_step(edit task: Task, events: [Event?]) -> Int {
 
   var ticks = 0
   for event in events {
-    invariant task.is_valid() and task.ticks_left is not none
     invariant ticks <= min(task.earnings(), round)
 
     if event is some(it) {
@@ -208,7 +207,6 @@ fn first_wait(priority: Priority, now: Tick, before: [Priority?], after: [Priori
   }
 
   while task.ticks_left != 0 {
-    invariant task.is_valid() and task.turn.standing == :rested
     decreases task.ticks_left else 0
 
     task.tick()

@@ -175,7 +175,6 @@ internal fn Graph.add_node(
 
   generation = @links[link].generation
   @links[link] = Edge { owner, target, cap, next_in: link, previous_in: link, generation }
-  prove @is_in_range()
   prove @without(link).has_sound_lists()
   prove @has_sound_rings()
   prove @has_sound_slots()

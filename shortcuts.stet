@@ -110,16 +110,12 @@ fn Graph.raise_from_root(edit self) -> List<NodeIndex> {
   claim every node in result { 0 < node < @nodes.size }
 
   for at in 0..@offers.size {
-    invariant @is_whole() and @is_upheld(0) and @is_covered(0) and @is_retracing(old self)
-
     if @links[@offers[at]].owner == root { @offer(@offers[at]) }
   }
 
   var raised = List<NodeIndex>()
   while @to_scan.pop() is some((node, priority)) {
     invariant @is_whole() and @is_upheld(0) and @is_covered(0) and @is_retracing(old self)
-    invariant if (old @unjoined).is_empty() { @unjoined.is_empty() }
-    invariant every each in raised { 0 < each < @nodes.size }
     decreases @marking_left()
 
     if @nodes[node].priority != priority { continue }

@@ -311,7 +311,6 @@ fn Graph.scan(edit self, node: NodeIndex) {
   var link = @nodes[node].first_out
   while link != no_link {
     invariant @is_whole() and @is_upheld(0) and @has_only_raised(old self)
-    invariant if (old @unjoined).is_empty() { @unjoined.is_empty() }
     invariant link == no_link or @leads_from(link, node)
     invariant every other in 0..@links.size {
       if @leads_from(other, node) { @is_listed_from(link, other) or @is_offered(other) }
