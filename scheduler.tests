@@ -119,8 +119,9 @@ fn Model.add(edit self, task: NodeIndex, priority: Int) {
   @schedule(task, priority)
 }
 
-// A task that's due has 255 in credit until its step, so it stays where it is.
+// A task isn't lowered while it's due, but only when it's next queued or put to sleep.
 fn Model.schedule(edit self, task: NodeIndex, priority: Int) {
+  if priority < @accounts[task].priority and @queue.has(Due { task, tick: @now }) { return }
   @accounts[task].priority = priority
   var tick = @now
   while @accounts[task].credit + (tick - @now) * priority < 255 { tick += 1 }
