@@ -71,10 +71,13 @@ internal proof fn Graph.stays_ready(self, before: Graph<Item>) {
 proof fn Graph.stays_ready_in_any_order(self, before: Graph<Item>) {
   require @is_sound(), @has_links_of(before), @has_marks_of(before), @has_stamps_of(before)
   require every at, node in @nodes { node.sponsor == before.nodes[at].sponsor }
-  require identical(
-    self,
-    Graph { ..before, nodes: @nodes, links: @links, unjoined: @unjoined, ring_ranks: @ring_ranks },
-  )
+  require identical(self, Graph {
+    ..before,
+    nodes: @nodes,
+    links: @links,
+    unjoined: @unjoined,
+    ring_ranks: @ring_ranks,
+  })
 
   claim if before.is_ready() { @is_ready() }
 }
