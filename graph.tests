@@ -1,5 +1,5 @@
 import random
-import ./plain { PlainLink, plain_priorities }
+import ./tests/plain { PlainLink, plain_priorities }
 
 fn Graph.links_from(self, owner: NodeIndex) -> List<LinkIndex> {
   var found = List<LinkIndex>(), link = @nodes[owner].first_out

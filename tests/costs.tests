@@ -1,7 +1,7 @@
 // Counts the links that traces visit while shared work changes hands, and keeps its priority.
 
 import random
-import ./wanted { Collector, Customer, Id, Link }
+import wanted { Collector, Customer, Id, Link }
 
 type Subject = Collector<Int, Int>
 

@@ -1,6 +1,6 @@
 // The clock, deadlines and timed waits, as a caller sees them.
 
-import ./wanted { Collector, Id, Link, MovedBackward, Outcome, Time }
+import wanted { Collector, Id, Link, MovedBackward, Outcome, Time }
 
 // A task's state is its name, and its result is a fare.
 type Named = Collector<Text, Int>

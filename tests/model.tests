@@ -2,8 +2,8 @@
 // model that traces from scratch and never reuses anything.
 
 import random
+import wanted { Collector, Customer, Id, Link, MovedBackward, Outcome, Priority }
 import ./plain { PlainLink, plain_priorities }
-import ./wanted { Collector, Customer, Id, Link, MovedBackward, Outcome, Priority }
 
 // A task's state is its number in the model. It's unique to show that nothing copies it.
 unique type Job { number: Int }

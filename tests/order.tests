@@ -1,7 +1,7 @@
 // Pins the exact order of steps when no priority changes, while tasks come, go, sleep and wake.
 
 import random
-import ./wanted { Collector, Customer, Id, Link, Outcome, Priority }
+import wanted { Collector, Customer, Id, Link, Outcome, Priority }
 
 type Ending = again | sleep | finish
 data Task { priority: Priority, link: Link, sleeps_on: Link? = none }

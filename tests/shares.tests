@@ -1,7 +1,7 @@
 // Checks how steps are shared while priorities change, in every way that a caller can change them.
 // It only looks at who ran and at what priority, and knows nothing of ticks.
 
-import ./wanted { Collector, Customer, Id, Link, Outcome, Priority }
+import wanted { Collector, Customer, Id, Link, Outcome, Priority }
 
 // Tasks 0 and 1 are the movers. The other three stay runnable, one at each of a run's levels.
 const task_count = 5

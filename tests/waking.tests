@@ -1,6 +1,6 @@
 // Tasks that the caller wakes, as the caller sees them.
 
-import ./wanted { Collector, Customer, Id, Link, Outcome, Priority }
+import wanted { Collector, Customer, Id, Link, Outcome, Priority }
 
 // A task's state is its name, and its result is a fare.
 type Named = Collector<Text, Int>

@@ -2,8 +2,8 @@
 // inside steps. They have to agree on everything, down to the order of steps and of cleanups.
 
 import random
+import wanted { Collector, Customer, Id, Link, Outcome, Priority }
 import ./plain_collector { PlainCollector }
-import ./wanted { Collector, Customer, Id, Link, Outcome, Priority }
 
 // A task's state is its number in the plain version, and so is every value.
 type Subject = Collector<Int, Int>
