@@ -1,8 +1,6 @@
 import sim
 import tasks
-
-// In these tests a task's state is its name.
-type Named = Collector<Text, Int>
+import ./tests/diary { Diary, Named }
 
 // Collects, and returns the names of the tasks that were cleaned up.
 fn cleaned_up(edit collector: Named) -> List<Text> {
@@ -141,28 +139,6 @@ test "a cleanup that fails isn't repeated, and the others aren't lost" {
 
   expect (tried + cleaned_up(edit collector)).sorted() == ["a", "b", "c"]
 }
-
-// Logs the steps and cleanups by the tasks' names.
-data Diary { steps: List<Text> = [], cleanups: List<Text> = [] }
-
-fn Diary.run<E>(
-  edit self,
-  edit collector: Named,
-  max_steps: Size,
-  step: fn(edit Named, Id, edit Text) -> Outcome<Int> fails E,
-) -> ignorable Size fails E {
-  collector.run(
-    max_steps,
-    edit self,
-    (edit diary, edit inner, task, edit name) => {
-      diary.steps.push(name)
-      step(edit inner, task, edit name)
-    },
-    (edit diary, name) => diary.cleanups.push(name),
-  )
-}
-
-fn Diary.steps_of(self, name: Str) -> Int { @steps.count(step => step == name) }
 
 test "work that matters less is slowed, and speeds up when somebody wants it more" {
   var collector = Named.new(), diary = Diary {}

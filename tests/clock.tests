@@ -1,31 +1,7 @@
 // The clock, deadlines and timed waits, as a caller sees them.
 
-import wanted { Collector, Id, Link, MovedBackward, Outcome, Time }
-
-// A task's state is its name, and its result is a fare.
-type Named = Collector<Text, Int>
-
-// Logs the steps and cleanups by the tasks' names.
-data Diary { steps: List<Text> = [], cleanups: List<Text> = [] }
-
-// `step` is told the task's name, and how many steps it has had before this one.
-fn Diary.run<E>(
-  edit self,
-  edit collector: Named,
-  max_steps: Size,
-  step: fn(edit Named, Id, Str, Int) -> Outcome<Int> fails E,
-) -> ignorable Size fails E {
-  collector.run(
-    max_steps,
-    edit self,
-    (edit diary, edit inner, task, edit name) => {
-      steps_before = diary.steps.count(each => each == name)
-      diary.steps.push(name)
-      step(edit inner, task, name, steps_before)
-    },
-    (edit diary, name) => diary.cleanups.push(name),
-  )
-}
+import wanted { Collector, Link, MovedBackward, Outcome, Time }
+import ./diary { Diary, Named }
 
 data Report { moves: List<Time>, runs: List<Int>, fare: Int?, cleanups: List<Text> }
 
@@ -34,15 +10,16 @@ fn search(third_reply: Time, waits_for_all: Bool) -> Report {
   replies =
     Map.of_pairs([("first", (40, 550)), ("second", (90, 420)), ("third", (third_reply, 300))])
   var collector = Named.new(), diary = Diary {}, quotes = List<Link>()
-  var moves = List<Time>(), runs = List<Int>()
+  var moves = List<Time>(), runs = List<Int>(), started = Set<Text>()
   task = collector.spawn(collector.add_customer(255).search, "ann").target
   loop {
-    runs.push(diary.run(edit collector, 100, (edit inner, _, name, steps_before) => {
+    runs.push(diary.run(edit collector, 100, (edit inner, _, edit name) => {
+      is_first_step = started.add(name)
       if replies.get(name) is some((time, fare)) {
-        return if steps_before == 0 { :sleep_until(time) } else { :done(fare) }
+        return if is_first_step { :sleep_until(time) } else { :done(fare) }
       }
 
-      if steps_before > 0 {
+      if not is_first_step {
         return :done(quotes.filter_map(link => inner.value(link.target)).min() else 0)
       }
 
@@ -79,7 +56,7 @@ test "the time of a wait is gone as soon as the step that ended it is" {
   route = collector.spawn(collector.add_customer(255).search, "route").target
   quote = collector.spawn(route, "quote")
   waits_for_all = each(false, true)
-  diary.run(edit collector, 2, (_, task, _, _) => {
+  diary.run(edit collector, 2, (_, task, _) => {
     if task != route { return :done(1) }
     if waits_for_all { :wait_for_all_until([quote], 9) } else { :wait_for_any_until([quote], 9) }
   })
@@ -94,7 +71,7 @@ test "sleepers wake in order of time, and then of falling asleep, however the cl
   ann = collector.add_customer(255)
   times = Map.of_pairs([("A", 30), ("B", 10), ("C", 30), ("D", 20)])
   for name, _ in times { collector.spawn(ann.search, name) }
-  expect diary.run(edit collector, 100, (_, _, name, _) => :sleep_until(times[name])) == 4
+  expect diary.run(edit collector, 100, (_, _, edit name) => :sleep_until(times[name])) == 4
 
   match each(Moves.all) {
     :one_long => _ = collector.move_clock(100)
@@ -102,7 +79,7 @@ test "sleepers wake in order of time, and then of falling asleep, however the cl
     :inside_a_step => _ = collector.spawn(ann.search, "fifth")
   }
 
-  diary.run(edit collector, 100, (edit inner, _, name, _) => {
+  diary.run(edit collector, 100, (edit inner, _, edit name) => {
     if name == "fifth" { inner.move_clock(100) }
     :done(0)
   })
@@ -147,7 +124,7 @@ test "a task stays runnable if its time has come, its wait is over, or its list 
   ]
 
   for outcome in outcomes {
-    expect diary.run(edit collector, 3, (_, _, _, _) => outcome) == 3
+    expect diary.run(edit collector, 3, (_, _, _) => outcome) == 3
     expect collector.next_due() is none
   }
 }
@@ -156,30 +133,26 @@ test "the clock goes as far as an Int does, and never backward" {
   var collector = Named.new(), diary = Diary {}
   end = Int.max_value()
   collector.spawn(collector.add_customer(9).search, "sleeper")
-  expect diary.run(edit collector, 9, (_, _, _, _) => :sleep_until(end)) == 1
+  expect diary.run(edit collector, 9, (_, _, _) => :sleep_until(end)) == 1
   expect collector.move_clock(-1) fails MovedBackward { now: 0, asked_for: -1 }
   for _ in 0..2 { collector.move_clock(end - 1) }
   expect collector.now() == end - 1 and collector.next_due() == end
-  expect diary.run(edit collector, 9, (_, _, _, _) => :again) == 0
+  expect diary.run(edit collector, 9, (_, _, _) => :again) == 0
 
   collector.move_clock(end)
   expect collector.next_due() is none
-  expect diary.run(edit collector, 9, (_, _, _, _) => :again) == 9
+  expect diary.run(edit collector, 9, (_, _, _) => :again) == 9
 }
 
 test "a sleeper that nobody wants is canceled, and its time goes too" {
   var collector = Named.new(), diary = Diary {}
   ann = collector.add_customer(9)
   collector.spawn(ann.search, "sleeper")
-  diary.run(edit collector, 9, (_, _, _, _) => :sleep_until(5))
+  diary.run(edit collector, 9, (_, _, _) => :sleep_until(5))
   collector.abandon(ann)
   if each(false, true) { collector.move_clock(5) }
-  expect diary.run(edit collector, 9, (_, _, _, _) => :again) == 0
+  expect diary.run(edit collector, 9, (_, _, _) => :again) == 0
   expect diary.cleanups == ["sleeper"] and collector.next_due() is none
-}
-
-fn Diary.collect(edit self, edit collector: Named) {
-  collector.collect(name => @cleanups.push(name))
 }
 
 test "customers time out in order, and what they wanted lasts until the next collection" {
@@ -203,7 +176,7 @@ test "customers time out in order, and what they wanted lasts until the next col
 
   expect collector.move_clock(50) fails MovedBackward { now: 100, asked_for: 50 }
   expect collector.now() == 100 and collector.move_clock(1000) == [bo]
-  expect diary.run(edit collector, 100, (_, _, _, _) => :again) == 0
+  expect diary.run(edit collector, 100, (_, _, _) => :again) == 0
   expect diary.cleanups == ["shared"]
 }
 
@@ -212,7 +185,7 @@ type Ending = clock_reaches_it | set_to_now | cleared
 test "a link's deadline can be changed or cleared, and wakes the task that waits for the link" {
   var collector = Named.new(), diary = Diary {}, quotes = List<Link>()
   task = collector.spawn(collector.add_customer(255).search, "ann").target
-  diary.run(edit collector, 100, (edit inner, _, name, _) => {
+  diary.run(edit collector, 100, (edit inner, _, edit name) => {
     if name == "quote" { return :again }
     quotes.push(inner.spawn(task, "quote"))
     inner.set_link_deadline(quotes[0], 10)
@@ -222,7 +195,7 @@ test "a link's deadline can be changed or cleared, and wakes the task that waits
   quote = quotes[0]
   expect collector.set_link_deadline(quote, 30) == :pending and collector.move_clock(29) == []
   diary.steps.clear()
-  diary.run(edit collector, 100, (_, _, _, _) => :again)
+  diary.run(edit collector, 100, (_, _, _) => :again)
   expect diary.steps == List.filled(100, Text("quote"))
 
   match each(Ending.all) {
@@ -237,7 +210,7 @@ test "a link's deadline can be changed or cleared, and wakes the task that waits
 
   expect not collector.has_link(quote) and not collector.clear_link_deadline(quote)
   expect collector.set_link_deadline(quote, 99) == :already_gone
-  diary.run(edit collector, 1, (_, _, _, _) => :again)
+  diary.run(edit collector, 1, (_, _, _) => :again)
   expect diary.cleanups == ["quote"] and diary.steps[100..] == ["ann"]
 }
 
@@ -250,7 +223,7 @@ test "a time doesn't outlive its link, its wait or its task, or pass to what tak
   diary.collect(edit collector)
   second = collector.add_object(ann.search, 2)
   task = collector.spawn(ann.search, "ann").target
-  diary.run(edit collector, 100, (edit inner, _, name, _) => {
+  diary.run(edit collector, 100, (edit inner, _, edit name) => {
     if name == "quote" { return :sleep_until(500) }
     quotes.push(inner.spawn(task, "quote"))
     :wait_for_any_until(quotes, 50)
@@ -258,11 +231,11 @@ test "a time doesn't outlive its link, its wait or its task, or pass to what tak
 
   collector.move_clock(10)
   collector.unlink(quotes[0])
-  expect diary.run(edit collector, 100, (_, _, _, _) => :sleep_until(80)) == 1
+  expect diary.run(edit collector, 100, (_, _, _) => :sleep_until(80)) == 1
   expect collector.next_due() == 80
 
   collector.move_clock(50)
-  expect diary.run(edit collector, 100, (_, _, _, _) => :again) == 0
+  expect diary.run(edit collector, 100, (_, _, _) => :again) == 0
   expect collector.has_link(second) and collector.value(second.target) == 2
 
   collector.abandon(ann)
@@ -278,7 +251,7 @@ test "a deadline goes when its link's owner finishes without it, or is reclaimed
   collector.set_deadline(ann, 5)
   collector.set_link_deadline(dropped, 3)
   collector.set_link_deadline(kept, 7)
-  diary.run(edit collector, 1, (_, _, _, _) => :done_keeping(0, [kept]))
+  diary.run(edit collector, 1, (_, _, _) => :done_keeping(0, [kept]))
   expect collector.next_due() == 5
 
   collector.abandon_all()
@@ -300,7 +273,7 @@ test "a step that times out its own customer is its search's last" {
   ann = collector.add_customer(9)
   collector.spawn(ann.search, "ann")
   collector.set_deadline(ann, 5)
-  expect diary.run(edit collector, 9, (edit inner, _, _, _) => {
+  expect diary.run(edit collector, 9, (edit inner, _, _) => {
     expect inner.move_clock(5) == [ann]
     :sleep_until(6)
   }) == 1

@@ -1,12 +1,10 @@
 // Tasks that the caller wakes, as the caller sees them.
 
-import wanted { Collector, Customer, Id, Link, Outcome, Priority }
-
-// A task's state is its name, and its result is a fare.
-type Named = Collector<Text, Int>
+import wanted { Customer, Id, Link, Outcome, Priority }
+import ./diary { Diary, Named }
 
 // Bo (200) has tasks that always have more to do, and Ann (20) has the quotes.
-type Airline { collector: Named, ann: Customer, bos_tasks: List<Id>, cleanups: List<Text> = [] }
+type Airline { collector: Named, ann: Customer, bos_tasks: List<Id>, diary: Diary = Diary {} }
 
 fn Airline.new(bos_task_count: Size = 10) -> Airline {
   var collector = Named.new()
@@ -26,18 +24,11 @@ fn Airline.run(
   max_steps: Size,
   step: fn(edit Named, Id, Str) -> Outcome<Int>,
 ) -> ignorable List<Text> {
-  var names = List<Text>()
-  @collector.run(
-    max_steps,
-    edit @cleanups,
-    (_, edit inner, task, edit name) => {
-      names.push(name)
-      if name == "bo" { :again } else { step(edit inner, task, name) }
-    },
-    (edit cleanups, name) => cleanups.push(name),
-  )
+  @diary.run(edit @collector, max_steps, (edit inner, task, edit name) => {
+    if name == "bo" { :again } else { step(edit inner, task, name) }
+  })
 
-  names
+  replace(edit @diary.steps, [])
 }
 
 // Every quote has its first step, and goes to sleep.
@@ -81,7 +72,7 @@ test "waking a quote leaves its links and their deadlines" {
   expect airline.collector.wake(quote)
   expect airline.collector.has_link(links[0]) and airline.collector.next_due() == 900
   expect airline.finish(1) == ["quote"] and airline.collector.value(quote) == 420
-  expect airline.cleanups == ["helper"] and airline.collector.next_due() is none
+  expect airline.diary.cleanups == ["helper"] and airline.collector.next_due() is none
 }
 
 test "quotes go in the order that they were woken" {
@@ -93,21 +84,15 @@ test "quotes go in the order that they were woken" {
 }
 
 test "a quote that a step wakes gets the next one" {
-  var airline = Airline.new(), names = List<Text>()
+  var airline = Airline.new(), diary = Diary {}, is_first_step = true
   quote = airline.ask()
   airline.start()
-  airline.collector.run(
-    10,
-    edit names,
-    (edit log, edit inner, task, edit name) => {
-      if log.is_empty() { expect inner.wake(quote) }
-      log.push(name)
-      if task == quote { :done(420) } else { :again }
-    },
-    (_, _) => {},
-  )
+  diary.run(edit airline.collector, 10, (edit inner, task, _) => {
+    if replace(edit is_first_step, false) { expect inner.wake(quote) }
+    if task == quote { :done(420) } else { :again }
+  })
 
-  expect names[..3] == ["bo", "quote", "bo"]
+  expect diary.steps[..3] == ["bo", "quote", "bo"]
 }
 
 test "after the step that it was woken for, a quote takes its turns as usual" {
@@ -127,7 +112,7 @@ test "a quote that's woken and then abandoned gets no step, and nor does one tha
   airline.finish(0)
   cy = airline.collector.add_customer(1)
   for _ in 0..2 { airline.collector.spawn(cy.search, "cy") }
-  expect airline.finish(9).all(name => name == "bo") and airline.cleanups == ["quote"]
+  expect airline.finish(9).all(name => name == "bo") and airline.diary.cleanups == ["quote"]
 }
 
 test "waking anything but a sleeping task does nothing, and isn't remembered" {
@@ -156,7 +141,7 @@ test "waking a reclaimed quote doesn't wake the one that has its slot" {
   airline.start()
   airline.collector.abandon(airline.ann)
   airline.finish(0)
-  expect airline.cleanups == ["quote"]
+  expect airline.diary.cleanups == ["quote"]
 
   cy = airline.collector.add_customer(20)
 
@@ -164,7 +149,7 @@ test "waking a reclaimed quote doesn't wake the one that has its slot" {
   for _ in 0..each(1, 2) { airline.collector.spawn(cy.search, "cy") }
   airline.start()
   expect not airline.collector.wake(old_quote)
-  expect not airline.finish(1000).has("cy") and airline.cleanups == ["quote"]
+  expect not airline.finish(1000).has("cy") and airline.diary.cleanups == ["quote"]
 }
 
 test "a task whose result has just come is awake already" {
