@@ -1,7 +1,9 @@
 // In a busy system, urgent searches take up a task that's kept at priority 1, and then leave. Its
 // share of 5,000,000 steps has to follow its average priority.
 
-import wanted { Collector, Priority }
+import wanted { Collector }
+import ./helpers/busy { Tally, add_crowd }
+import ./helpers/checks { check }
 
 type Role = crowd | shared | at_100 | at_1
 
@@ -9,12 +11,8 @@ type Role = crowd | shared | at_100 | at_1
 fn shared_steps(urgent_steps: Int) -> Int {
   require 0 <= urgent_steps <= 1000
 
-  var collector = Collector<Role, Int>.new(), steps = List.filled(Role.all.size, 0)
-  crowd = collector.add_customer(255)
-  for task in 0..3400 {
-    collector.spawn(crowd.search, :crowd, Priority(task % 255 + 1))
-  }
-
+  var collector = Collector<Role, Int>.new(), tally = Tally<Role>.new()
+  add_crowd(edit collector, 3400, :crowd)
   object = collector.add_object(collector.add_customer(1).search, 0).target
   collector.spawn(object, :shared)
   collector.spawn(collector.add_customer(100).search, :at_100)
@@ -22,31 +20,17 @@ fn shared_steps(urgent_steps: Int) -> Int {
   for _ in 0..5000 {
     urgent = collector.add_customer(200)
     _ = collector.link(urgent.search, object)
-    run(edit collector, urgent_steps, edit steps)
+    tally.run(edit collector, urgent_steps)
     collector.abandon(urgent)
-    run(edit collector, 1000 - urgent_steps, edit steps)
+    tally.run(edit collector, 1000 - urgent_steps)
   }
 
-  shares = Role.all.map(role => "{role.name} {steps[Int(role)]}")
+  shares = Role.all.map(role => "{role.name} {tally.steps_of(role)}")
   Console.print("urgent for {urgent_steps} steps in 1,000: {shares.join(", ")}")
-  steps[Int(Role.shared)]
+  tally.steps_of(:shared)
 }
 
-fn run(edit collector: Collector<Role, Int>, max_steps: Size, edit steps: List<Int>) {
-  collector.run(
-    max_steps,
-    edit steps,
-    (edit counts, _, _, edit role) => {
-      counts[Int(role)] += 1
-      :again
-    },
-    (_, _) => {},
-  )
-}
-
-fn main() -> u8 {
-  (seldom, half_the_time) = (shared_steps(10), shared_steps(500))
-  if 15 <= seldom <= 70 and 1050 <= half_the_time <= 1300 { return 0 }
-  Log.line("failed: the shared task's steps don't follow its average priority")
-  1
+fn main() {
+  check(15 <= shared_steps(10) <= 70, "a task that's seldom urgent gets few steps")
+  check(1050 <= shared_steps(500) <= 1300, "one that's urgent half the time gets half that share")
 }

@@ -3,6 +3,7 @@
 
 import random
 import wanted { Collector, Counts, Customer, Id, Link, Outcome, Priority }
+import ./helpers/checks { check }
 
 const search_count = 50_000
 const waiting_at_once = 10_000
@@ -112,7 +113,7 @@ fn Airline.change_a_mind(edit self, edit tasks: Tasks) {
   }
 }
 
-fn main() -> u8 {
+fn main() {
   start = Clock.monotonic()
   var tasks = Tasks.new(), airline = Airline {}, steps = 0, peak = 0
   loop {
@@ -137,7 +138,5 @@ fn main() -> u8 {
 
   Console.print(summary)
   Log.line("took {elapsed.ms()} ms")
-  if summary == expected_summary { return 0 }
-  Log.line("failed: the run has changed")
-  1
+  check(summary == expected_summary, "the run is as it was")
 }

@@ -4,6 +4,7 @@
 
 import random
 import wanted { Collector, Customer, Id, Priority }
+import ./helpers/checks { check, timed, timed_each }
 
 const task_count = 1_000_000
 const search_count = 10_000
@@ -15,21 +16,6 @@ type Trial {
   tasks: List<Id> = [],
   is_cleaned_up: List<Bool> = List.filled(task_count, false),
   link_count: Int = 0,
-}
-
-fn check(holds: Bool, what: Str) {
-  if not holds {
-    Log.line("failed: {what}")
-    panic("a check failed")
-  }
-}
-
-fn timed(label: Str, count: Int, work: fn()) {
-  start = Clock.monotonic()
-  work()
-  elapsed = Clock.monotonic() - start
-  each = if count > 1 { ", {elapsed.micros() * 1000 / count} ns each" } else { "" }
-  Console.print("  {label}: {elapsed.ms()} ms{each}")
 }
 
 fn Trial.any_priority(edit self) -> Priority { Priority(@rng.between(1, 255)) }
@@ -68,7 +54,7 @@ fn many_searches() {
   Console.print("10,000 searches of 50 tasks, which share 500,000 more")
   var trial = Trial {}, customers = List<Customer>()
   shared_count = task_count / 2
-  timed("build", 1, () => {
+  timed("build", () => {
     for _ in 0..search_count {
       customers.push(trial.collector.add_customer(trial.any_priority()))
     }
@@ -91,7 +77,7 @@ fn many_searches() {
   })
 
   var steps = 0
-  timed("run 10,000,000 steps", 10_000_000, () => {
+  timed_each("run 10,000,000 steps", 10_000_000, () => {
     trial.collector.run(
       10_000_000,
       edit steps,
@@ -106,7 +92,7 @@ fn many_searches() {
   check(steps == 10_000_000, "there is always a task to run")
   trial.rng.shuffle(edit customers)
   var visited = 0, times = List<Duration>()
-  timed("abandon each search and collect", search_count, () => {
+  timed_each("abandon each search and collect", search_count, () => {
     for customer in customers {
       check(trial.collector.has(trial.tasks[0]), "shared work lasts as long as any search")
       start = Clock.monotonic()
@@ -149,12 +135,12 @@ fn one_long_chain() {
 fn Trial.change_everything(edit self, customer: Customer) {
   for (label, priority) in [("raise them all", Priority(200)), ("lower them all", Priority(100))] {
     @collector.set_priority(customer, priority)
-    timed(label, 1, () => _ = @collect())
+    timed(label, () => _ = @collect())
     check(@tasks.all(task => @collector.priority(task) == priority), "every task is marked")
   }
 
   @collector.abandon(customer)
-  timed("cancel them all", 1, () => _ = @collect())
+  timed("cancel them all", () => _ = @collect())
   @check_all_canceled()
 }
 
@@ -166,7 +152,7 @@ fn one_table_handed_on() {
   trial.spawn(customer.search, 255)
   fares = trial.collector.add_object(trial.tasks[0], 0).target
   for fare in 0..1_000_000 { _ = trial.collector.add_object(fares, fare) }
-  timed("take it up and abandon", 100_000, () => {
+  timed_each("take it up and abandon", 100_000, () => {
     for round in 0..100_000 {
       next = trial.collector.add_customer(200)
       trial.spawn(trial.tasks[round], 255)
@@ -187,7 +173,7 @@ fn one_long_line() {
   line = List.filled_by(1_000_000, _ => trial.collector.add_customer(20))
   trial.spawn(line[0].search, 255)
   for customer in line[1..] { trial.link(customer.search, trial.tasks[0], 255) }
-  timed("serve them, oldest first", line.size, () => {
+  timed_each("serve them, oldest first", line.size, () => {
     for turn, customer in line {
       trial.collector.set_priority(customer, 200)
       visited += trial.collect()

@@ -3,6 +3,7 @@
 
 import random
 import wanted { Collector, Customer, Outcome, Time }
+import ./helpers/checks { check, timed }
 
 const count = 1_000_000
 const billion = 1_000_000_000
@@ -10,19 +11,6 @@ const billion = 1_000_000_000
 type Work = start | take_results | ask(Time) | reply
 
 type Tasks = Collector<Work, Int>
-
-fn check(holds: Bool, what: Str) {
-  if not holds {
-    Log.line("failed: {what}")
-    panic("a check failed")
-  }
-}
-
-fn timed(label: Str, work: fn()) {
-  start = Clock.monotonic()
-  work()
-  Console.print("  {label}: {(Clock.monotonic() - start).ms()} ms")
-}
 
 fn move_clock(edit tasks: Tasks, time: Time) -> ignorable List<Customer> {
   tasks.move_clock(time) catch _ { panic("the clock only goes forward") }

@@ -4,6 +4,7 @@
 import io
 import random
 import wanted { Collector, Customer, Link, Outcome, Priority }
+import ./helpers/checks { check }
 
 const task_count = 100_000
 
@@ -88,7 +89,7 @@ fn peak_in_kb() -> Int? {
   (try line.words().get(1)).to_int()
 }
 
-fn main() -> u8 {
+fn main() {
   var collector = Collector<Int, Int>.new(), rng = random.new(1)
   search = start_search(edit collector, 1)
   var trial = Trial { collector, search }
@@ -105,15 +106,11 @@ fn main() -> u8 {
   trial.wake_often(5_000_000)
   last = peak_in_kb() else return skip()
   Console.print("The peak was {early} KB after one change of each kind, and {last} KB in the end.")
-  if last <= early * 3 / 2 { return 0 }
-  Log.line("failed: memory grows with the length of the run")
-  1
+  check(last <= early * 3 / 2, "memory doesn't grow with the length of the run")
 }
 
-fn skip() -> u8 {
+fn skip() {
   if Env.get("SKIP_FILE") is some(path) {
     io.save("{path}", "the system doesn't report peak memory")
   }
-
-  0
 }

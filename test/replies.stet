@@ -1,25 +1,14 @@
 // Wakes quotes in a busy collector, and a million at once, and checks how soon each gets its step.
 
 import random
-import wanted { Collector, Id, Outcome, Priority }
+import wanted { Collector, Id, Outcome }
+import ./helpers/busy { add_crowd }
+import ./helpers/checks { check, timed }
 
 const count = 1_000_000
 
 // A task's state is its number, if it's a quote.
 type Tasks = Collector<Int?, Int>
-
-fn check(holds: Bool, what: Str) {
-  if not holds {
-    Log.line("failed: {what}")
-    panic("a check failed")
-  }
-}
-
-fn timed(label: Str, work: fn()) {
-  start = Clock.monotonic()
-  work()
-  Console.print("  {label}: {(Clock.monotonic() - start).ms()} ms")
-}
 
 // Returns the quotes that had steps, each of which ended in the same way.
 fn run(edit tasks: Tasks, max_steps: Size, outcome: Outcome<Int>) -> ignorable List<Int> {
@@ -38,16 +27,10 @@ fn run(edit tasks: Tasks, max_steps: Size, outcome: Outcome<Int>) -> ignorable L
   quotes
 }
 
-// A task at priority 20 gets one step in about 22,000 of these.
-fn add_crowd(edit tasks: Tasks) {
-  crowd = tasks.add_customer(255)
-  for task in 0..3400 { tasks.spawn(crowd.search, none, Priority(task % 255 + 1)) }
-}
-
 fn busy_trial() {
   Console.print("1,000 quotes at priority 20 among 3,400 busy tasks, with replies at any time")
   var tasks = Tasks.new(), rng = random.new(1)
-  add_crowd(edit tasks)
+  add_crowd(edit tasks, 3400, none)
   search = tasks.add_customer(20).search
   for quote in 0..1000 {
     task = tasks.spawn(search, quote).target
@@ -64,7 +47,7 @@ fn many_replies() {
   search = tasks.add_customer(255).search
   quotes: List<Id> = order.map(quote => tasks.spawn(search, quote).target)
   check(run(edit tasks, count, :sleep_until_woken).size == count, "each takes one step")
-  add_crowd(edit tasks)
+  add_crowd(edit tasks, 3400, none)
   run(edit tasks, 10_000, :again)
 
   rng.shuffle(edit order)

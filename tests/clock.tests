@@ -1,6 +1,6 @@
 // The clock, deadlines and timed waits, as a caller sees them.
 
-import wanted { Collector, Link, MovedBackward, Outcome, Time }
+import wanted { Link, MovedBackward, Outcome, Time }
 import ./diary { Diary, Named }
 
 data Report { moves: List<Time>, runs: List<Int>, fare: Int?, cleanups: List<Text> }
@@ -88,22 +88,16 @@ test "sleepers wake in order of time, and then of falling asleep, however the cl
 }
 
 test "a task that sleeps in every step gets the same share as one that doesn't" {
-  var collector = Collector<Int, Int>.new(), steps = [0, 0]
-  for task in 0..2 { collector.spawn(collector.add_customer(128).search, task) }
+  var collector = Named.new(), diary = Diary {}
+  for name in ["busy", "sleeper"] { collector.spawn(collector.add_customer(128).search, name) }
   for time in 1..=10_000 {
     collector.move_clock(time)
-    collector.run(
-      1,
-      edit steps,
-      (edit counts, edit inner, _, edit task) => {
-        counts[task] += 1
-        if task == 0 { :again } else { :sleep_until(inner.now() + 1) }
-      },
-      (_, _) => {},
-    )
+    diary.run(edit collector, 1, (edit inner, _, edit name) => {
+      if name == "busy" { :again } else { :sleep_until(inner.now() + 1) }
+    })
   }
 
-  expect steps == [5000, 5000]
+  expect diary.steps_of("busy") == 5000 and diary.steps_of("sleeper") == 5000
 }
 
 test "a task stays runnable if its time has come, its wait is over, or its list is empty" {

@@ -2,6 +2,7 @@
 // It only looks at who ran and at what priority, and knows nothing of ticks.
 
 import wanted { Collector, Customer, Id, Link, Outcome, Priority }
+import ../test/helpers/busy { Tally }
 
 // Tasks 0 and 1 are the movers. The other three stay runnable, one at each of a run's levels.
 const task_count = 5
@@ -282,29 +283,21 @@ test "a task gains nothing by sleeping through the time that it's lowered" {
 }
 
 test "a task gains nothing by being tied now and then with work that matters more" {
-  var subject = Subject.new(), steps = [0, 0]
+  var subject = Subject.new(), tally = Tally<Int>.new()
   (lesser, greater) = (subject.add_customer(1), subject.add_customer(2))
   subject.spawn(lesser.search, 0)
   subject.spawn(greater.search, 1)
   for turn in 0..9000 {
     subject.set_priority(greater, if turn % 3 == 0 { 255 } else { 2 })
     subject.set_priority(lesser, if turn % 3 == 0 { 255 } else { 1 })
-    subject.run(
-      1,
-      edit steps,
-      (edit counts, _, _, edit task) => {
-        counts[task] += 1
-        :again
-      },
-      (_, _) => {},
-    )
+    tally.run(edit subject, 1)
   }
 
-  expect steps[0] <= steps[1] + 3
+  expect tally.steps_of(0) <= tally.steps_of(1) + 3
 }
 
 test "work that's only urgent between steps gets no more of them" {
-  var subject = Subject.new(), steps = [0, 0, 0]
+  var subject = Subject.new(), tally = Tally<Int>.new()
   (bos, shared, cys) = (0, 1, 2)
   bo = subject.add_customer(200)
   for _ in 0..10 { subject.spawn(bo.search, bos) }
@@ -316,16 +309,8 @@ test "work that's only urgent between steps gets no more of them" {
     _ = subject.link(urgent.search, object)
     subject.collect(_ => {})
     subject.abandon(urgent)
-    subject.run(
-      10,
-      edit steps,
-      (edit counts, _, _, edit task) => {
-        counts[task] += 1
-        :again
-      },
-      (_, _) => {},
-    )
+    tally.run(edit subject, 10)
   }
 
-  expect (steps[shared] - steps[cys]).abs() <= 3
+  expect (tally.steps_of(shared) - tally.steps_of(cys)).abs() <= 3
 }

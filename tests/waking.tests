@@ -1,6 +1,7 @@
 // Tasks that the caller wakes, as the caller sees them.
 
 import wanted { Customer, Id, Link, Outcome, Priority }
+import ../test/helpers/busy { add_crowd }
 import ./diary { Diary, Named }
 
 // Bo (200) has tasks that always have more to do, and Ann (20) has the quotes.
@@ -282,11 +283,7 @@ type Lowering = before_the_spawn | by_its_cap | by_a_sharer_who_leaves
 
 test "so it does in a crowd, however it was lowered" {
   var airline = Airline.new(bos_task_count: 0)
-  crowd = airline.collector.add_customer(255).search
-  for task in 0..3400 {
-    airline.collector.spawn(crowd, "bo", Priority(task % 255 + 1))
-  }
-
+  add_crowd(edit airline.collector, 3400, "bo")
   lowering = each(Lowering.all)
   ann = airline.collector.add_customer(if lowering == :before_the_spawn { 21 } else { 20 })
   airline.collector.set_priority(ann, 20)
