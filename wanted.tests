@@ -1,3 +1,5 @@
+// The collector's calls, its cleanups and the room that it takes. tests/ has the other topics.
+
 import sim
 import tasks
 import ./tests/diary { Diary, Named }
@@ -138,19 +140,6 @@ test "a cleanup that fails isn't repeated, and the others aren't lost" {
   }) fails Jammed {}
 
   expect (tried + cleaned_up(edit collector)).sorted() == ["a", "b", "c"]
-}
-
-test "work that matters less is slowed, and speeds up when somebody wants it more" {
-  var collector = Named.new(), diary = Diary {}
-  ann = collector.add_customer(200)
-  collector.spawn(ann.search, "direct")
-  detour = collector.spawn(ann.search, "detour", cap: 1).target
-  expect diary.run(edit collector, 402, (_, _, _) => :again) == 402
-  expect diary.steps_of("direct") == 400 and diary.steps_of("detour") == 2
-
-  _ = collector.link(collector.add_customer(100).search, detour)
-  diary.run(edit collector, 300, (_, _, _) => :again)
-  expect diary.steps_of("direct") == 600 and diary.steps_of("detour") == 102
 }
 
 test "the room that canceled tasks leave in the queues is freed by a spawn, and not by an abandon" {
@@ -302,87 +291,6 @@ test "a result can't keep another's link" {
   }) fails tasks.StopReport { .. }
 }
 
-test "a task sleeps until the first of its rivals finishes, and the loser is canceled" {
-  var collector = Named.new(), diary = Diary {}
-  race = collector.spawn(collector.add_customer(255).search, "race").target
-  rivals: List<Link> = [collector.spawn(race, "slow", 1), collector.spawn(race, "fast", 2)]
-  collector.spawn(race, "unawaited", 3)
-  diary.run(edit collector, 99, (edit inner, task, _) => {
-    if task != race { return :done(5) }
-    if inner.value(rivals[1].target) is some(fare) { :done(fare) } else { :wait_for_any(rivals) }
-  })
-
-  expect diary.steps == ["race", "unawaited", "fast", "race"] and diary.cleanups == ["slow"]
-  expect collector.value(race) == 5
-}
-
-test "sleepers wake in the same order if their result is raised just after it comes" {
-  var collector = Named.new(), diary = Diary {}
-  search = collector.add_customer(255).search
-  a = collector.spawn(search, "a").target
-  b = collector.spawn(search, "b").target
-  from_a = collector.spawn(a, "fares", 254)
-  fares = from_a.target
-  from_b = try collector.link(b, fares, 254)
-  latecomer = collector.spawn(search, "latecomer").target
-  is_raised = each(false, true)
-  diary.run(edit collector, 7, (edit inner, task, _) => {
-    if task == fares { return :done(1) }
-    if task != latecomer {
-      return :wait_for_any([if task == a { from_a } else { from_b }])
-    }
-
-    if is_raised and inner.value(fares) is not none { _ = inner.link(task, fares) }
-    :again
-  })
-
-  expect diary.steps == ["a", "b", "latecomer", "fares", "latecomer", "a", "b"]
-}
-
-test "a task doesn't sleep for a result that has come, or never can" {
-  var collector = Named.new(), diary = Diary {}
-  ann = collector.add_customer(9)
-  task = collector.spawn(ann.search, "waiter").target
-  to_itself = try collector.link(task, task)
-  to_search = try collector.link(task, ann.search)
-  to_value = collector.add_object(task, 1)
-  removed = collector.spawn(task, "dropped")
-  collector.unlink(removed)
-  other = each(to_search, to_value, removed)
-  expect diary.run(edit collector, 3, (_, _, _) => :wait_for_any([to_itself, other])) == 3
-  expect diary.run(edit collector, 3, (_, _, _) => :wait_for_any([])) == 3
-  expect diary.run(edit collector, 3, (_, _, _) => :wait_for_any([to_itself])) == 1
-}
-
-test "a task that waits for all gets no step until the last, and each link counts once" {
-  var collector = Named.new(), diary = Diary {}
-  route = collector.spawn(collector.add_customer(255).search, "route").target
-  fast = collector.spawn(route, "fast", 100)
-  slow = collector.spawn(route, "slow", 2)
-  dropped = collector.spawn(route, "dropped", 1)
-  twin = try collector.link(route, fast.target, 100)
-  links: List<Link> = [fast, slow, fast, twin, dropped, collector.add_object(route, 1)]
-  diary.run(edit collector, 2, (_, task, _) => {
-    if task == route { :wait_for_all(links) } else { :done(5) }
-  })
-
-  for link in [fast, twin, dropped] { collector.unlink(link) }
-  diary.run(edit collector, 9, (_, _, _) => :done(5))
-  expect diary.steps == ["route", "fast", "slow", "route"] and diary.cleanups == ["dropped"]
-}
-
-test "a task doesn't wait for all if there's nothing left to wait for" {
-  var collector = Named.new(), diary = Diary {}
-  ann = collector.add_customer(9)
-  task = collector.spawn(ann.search, "waiter").target
-  removed = collector.spawn(task, "dropped")
-  collector.unlink(removed)
-  to_search = try collector.link(task, ann.search)
-  links: List<Link> = [removed, to_search, collector.add_object(task, 1)]
-  expect diary.run(edit collector, 3, (_, _, _) => :wait_for_all(links)) == 3
-  expect diary.run(edit collector, 3, (_, _, _) => :wait_for_all([])) == 3
-}
-
 test "a wait for any isn't prolonged by a canceled wait for all that had the same slot" {
   var collector = Named.new(), diary = Diary {}, slots = Set<u32>()
   for waits_for_all in [true, false] {
@@ -404,117 +312,4 @@ test "a wait for any isn't prolonged by a canceled wait for all that had the sam
   }
 
   expect slots.size == 1
-}
-
-test "a task can't wait for another's link, even one that leads to a result" {
-  sim.allow_panics(1)
-  waits_for_all = each(false, true)
-  expect tasks.isolated(() => {
-    var collector = Named.new(), diary = Diary {}
-    search = collector.add_customer(1).search
-    collector.spawn(search, "fares")
-    link = collector.add_object(search, 1)
-    diary.run(edit collector, 1, (_, _, _) => {
-      if waits_for_all { :wait_for_all([link]) } else { :wait_for_any([link]) }
-    })
-  }) fails tasks.StopReport { .. }
-}
-
-test "deadlocked tasks wake if a link is cut, and are canceled when nobody waits" {
-  var collector = Named.new(), diary = Diary {}
-  ann = collector.add_customer(9)
-  a = collector.spawn(ann.search, "a").target
-  a_to_b = collector.spawn(a, "b")
-  b_to_a = try collector.link(a_to_b.target, a)
-  expect diary.run(edit collector, 9, (_, task, _) => {
-    :wait_for_any([if task == a { a_to_b } else { b_to_a }])
-  }) == 2
-
-  collector.unlink(b_to_a)
-  diary.run(edit collector, 1, (_, _, _) => :again)
-  expect diary.steps == ["a", "b", "b"]
-  collector.abandon(ann)
-  expect cleaned_up(edit collector) == ["a", "b"]
-}
-
-// Ann and Bo have one task each. `link` leads from Bo's search to his.
-type Rivals { collector: Named, bo: Customer, link: Link, diary: Diary = Diary {} }
-
-fn Rivals.new(ann: Priority, bo: Priority) -> Rivals {
-  var collector = Named.new()
-  collector.spawn(collector.add_customer(ann).search, "ann")
-  customer = collector.add_customer(bo)
-  link = collector.spawn(customer.search, "bo")
-  Rivals { collector, bo: customer, link }
-}
-
-fn Rivals.run(edit self, steps: Size) { @diary.run(edit @collector, steps, (_, _, _) => :again) }
-
-// Counts from the start of the run, whose first step is number 1.
-fn Rivals.number_of_bos_next_step(edit self) -> Int {
-  @run(1)
-  while @diary.steps.last() != "bo" { @run(1) }
-  @diary.steps.size
-}
-
-test "a customer whose priority keeps changing gains no steps by it" {
-  var rivals = Rivals.new(ann: 128, bo: 128)
-  for turn in 0..10_000 {
-    rivals.collector.set_priority(rivals.bo, if turn % 2 == 0 { 127 } else { 128 })
-    rivals.run(1)
-  }
-
-  expect 4975 <= rivals.diary.steps_of("bo") <= 5001
-}
-
-test "a task that keeps changing its own cap gains no steps by it, even if it sleeps" {
-  Rivals { collector: taken, link, .. } = Rivals.new(ann: 128, bo: 128)
-  var collector = take taken, diary = Diary {}, cap: Priority = 128, awaited = List<Link>()
-  is_sleeper = each(false, true)
-  for _ in 0..10_000 {
-    if awaited.pop() is some(to_itself) { collector.unlink(to_itself) }
-    diary.run(edit collector, 1, (edit inner, task, _) => {
-      if task != link.target { return :again }
-      cap = if cap == 128 { 127 } else { 128 }
-      inner.set_cap(link, cap)
-      if not is_sleeper { return :again }
-      awaited.push(inner.link(task, task) else panic("a running task is alive"))
-      :wait_for_any(awaited)
-    })
-  }
-
-  expect diary.steps_of("bo") <= 5001
-  expect is_sleeper or diary.steps_of("bo") >= 4975
-}
-
-test "a task that's lowered keeps what it has earned, and earns the rest more slowly" {
-  var rivals = Rivals.new(ann: 255, bo: 3)
-  rivals.run(100)
-
-  // Bo has 42 left after 99 ticks, and needs 71 more at 3, or 107 at 2.
-  (priority, next_step) = each((3, 171), (2, 207))
-  rivals.collector.set_priority(rivals.bo, Priority(priority))
-  expect rivals.number_of_bos_next_step() == next_step
-}
-
-test "a task that's raised speeds up at once" {
-  var rivals = Rivals.new(ann: 255, bo: 1)
-  rivals.run(10)
-  rivals.collector.set_priority(rivals.bo, 255)
-  expect rivals.number_of_bos_next_step() == 12
-}
-
-test "a task that's lowered in its sleep waits a whole interval from when it wakes" {
-  var rivals = Rivals.new(ann: 255, bo: 85)
-  to_itself = try rivals.collector.link(rivals.link.target, rivals.link.target)
-  rivals.diary.run(edit rivals.collector, 6, (_, task, _) => {
-    if task == rivals.link.target { :wait_for_any([to_itself]) } else { :again }
-  })
-
-  // Ann has had five ticks. At 85 Bo is due on every third, and at 51 he needs five.
-  (priority, next_step) = each((85, 8), (51, 11))
-  rivals.collector.set_priority(rivals.bo, Priority(priority))
-  rivals.run(0)
-  rivals.collector.unlink(to_itself)
-  expect rivals.number_of_bos_next_step() == next_step
 }

@@ -87,19 +87,6 @@ test "sleepers wake in order of time, and then of falling asleep, however the cl
   expect diary.steps[4..].filter(name => name != "fifth") == ["B", "D", "A", "C"]
 }
 
-test "a task that sleeps in every step gets the same share as one that doesn't" {
-  var collector = Named.new(), diary = Diary {}
-  for name in ["busy", "sleeper"] { collector.spawn(collector.add_customer(128).search, name) }
-  for time in 1..=10_000 {
-    collector.move_clock(time)
-    diary.run(edit collector, 1, (edit inner, _, edit name) => {
-      if name == "busy" { :again } else { :sleep_until(inner.now() + 1) }
-    })
-  }
-
-  expect diary.steps_of("busy") == 5000 and diary.steps_of("sleeper") == 5000
-}
-
 test "a task stays runnable if its time has come, its wait is over, or its list is empty" {
   var collector = Named.new(), diary = Diary {}
   task = collector.spawn(collector.add_customer(9).search, "waiter").target

@@ -1,8 +1,150 @@
-// Checks how steps are shared while priorities change, in every way that a caller can change them.
-// It only looks at who ran and at what priority, and knows nothing of ticks.
+// Checks how steps are shared, while priorities change in every way that a caller can change them.
+// It only looks at who ran and at what priority. Worked cases come first, and then drawn ones.
 
 import wanted { Collector, Customer, Id, Link, Outcome, Priority }
 import ../test/helpers/busy { Tally }
+import ./diary { Diary, Named }
+
+test "work that matters less is slowed, and speeds up when somebody wants it more" {
+  var collector = Named.new(), diary = Diary {}
+  ann = collector.add_customer(200)
+  collector.spawn(ann.search, "direct")
+  detour = collector.spawn(ann.search, "detour", cap: 1).target
+  expect diary.run(edit collector, 402, (_, _, _) => :again) == 402
+  expect diary.steps_of("direct") == 400 and diary.steps_of("detour") == 2
+
+  _ = collector.link(collector.add_customer(100).search, detour)
+  diary.run(edit collector, 300, (_, _, _) => :again)
+  expect diary.steps_of("direct") == 600 and diary.steps_of("detour") == 102
+}
+
+test "a task that sleeps in every step gets the same share as one that doesn't" {
+  var collector = Named.new(), diary = Diary {}
+  for name in ["busy", "sleeper"] { collector.spawn(collector.add_customer(128).search, name) }
+  for time in 1..=10_000 {
+    collector.move_clock(time)
+    diary.run(edit collector, 1, (edit inner, _, edit name) => {
+      if name == "busy" { :again } else { :sleep_until(inner.now() + 1) }
+    })
+  }
+
+  expect diary.steps_of("busy") == 5000 and diary.steps_of("sleeper") == 5000
+}
+
+// Ann and Bo have one task each. `link` leads from Bo's search to his.
+type Rivals { collector: Named, bo: Customer, link: Link, diary: Diary = Diary {} }
+
+fn Rivals.new(ann: Priority, bo: Priority) -> Rivals {
+  var collector = Named.new()
+  collector.spawn(collector.add_customer(ann).search, "ann")
+  customer = collector.add_customer(bo)
+  link = collector.spawn(customer.search, "bo")
+  Rivals { collector, bo: customer, link }
+}
+
+fn Rivals.run(edit self, steps: Size) { @diary.run(edit @collector, steps, (_, _, _) => :again) }
+
+// Counts from the start of the run, whose first step is number 1.
+fn Rivals.number_of_bos_next_step(edit self) -> Int {
+  @run(1)
+  while @diary.steps.last() != "bo" { @run(1) }
+  @diary.steps.size
+}
+
+test "a customer whose priority keeps changing gains no steps by it" {
+  var rivals = Rivals.new(ann: 128, bo: 128)
+  for turn in 0..10_000 {
+    rivals.collector.set_priority(rivals.bo, if turn % 2 == 0 { 127 } else { 128 })
+    rivals.run(1)
+  }
+
+  expect 4975 <= rivals.diary.steps_of("bo") <= 5001
+}
+
+test "a task that keeps changing its own cap gains no steps by it, even if it sleeps" {
+  Rivals { collector: taken, link, .. } = Rivals.new(ann: 128, bo: 128)
+  var collector = take taken, diary = Diary {}, cap: Priority = 128, awaited = List<Link>()
+  is_sleeper = each(false, true)
+  for _ in 0..10_000 {
+    if awaited.pop() is some(to_itself) { collector.unlink(to_itself) }
+    diary.run(edit collector, 1, (edit inner, task, _) => {
+      if task != link.target { return :again }
+      cap = if cap == 128 { 127 } else { 128 }
+      inner.set_cap(link, cap)
+      if not is_sleeper { return :again }
+      awaited.push(inner.link(task, task) else panic("a running task is alive"))
+      :wait_for_any(awaited)
+    })
+  }
+
+  expect diary.steps_of("bo") <= 5001
+  expect is_sleeper or diary.steps_of("bo") >= 4975
+}
+
+test "a task that's lowered keeps what it has earned, and earns the rest more slowly" {
+  var rivals = Rivals.new(ann: 255, bo: 3)
+  rivals.run(100)
+
+  // Bo has 42 left after 99 ticks, and needs 71 more at 3, or 107 at 2.
+  (priority, next_step) = each((3, 171), (2, 207))
+  rivals.collector.set_priority(rivals.bo, Priority(priority))
+  expect rivals.number_of_bos_next_step() == next_step
+}
+
+test "a task that's raised speeds up at once" {
+  var rivals = Rivals.new(ann: 255, bo: 1)
+  rivals.run(10)
+  rivals.collector.set_priority(rivals.bo, 255)
+  expect rivals.number_of_bos_next_step() == 12
+}
+
+test "a task that's lowered in its sleep waits a whole interval from when it wakes" {
+  var rivals = Rivals.new(ann: 255, bo: 85)
+  to_itself = try rivals.collector.link(rivals.link.target, rivals.link.target)
+  rivals.diary.run(edit rivals.collector, 6, (_, task, _) => {
+    if task == rivals.link.target { :wait_for_any([to_itself]) } else { :again }
+  })
+
+  // Ann has had five ticks. At 85 Bo is due on every third, and at 51 he needs five.
+  (priority, next_step) = each((85, 8), (51, 11))
+  rivals.collector.set_priority(rivals.bo, Priority(priority))
+  rivals.run(0)
+  rivals.collector.unlink(to_itself)
+  expect rivals.number_of_bos_next_step() == next_step
+}
+
+test "a task gains nothing by being tied now and then with work that matters more" {
+  var collector = Collector<Int, Int>.new(), tally = Tally<Int>.new()
+  (lesser, greater) = (collector.add_customer(1), collector.add_customer(2))
+  collector.spawn(lesser.search, 0)
+  collector.spawn(greater.search, 1)
+  for turn in 0..9000 {
+    collector.set_priority(greater, if turn % 3 == 0 { 255 } else { 2 })
+    collector.set_priority(lesser, if turn % 3 == 0 { 255 } else { 1 })
+    tally.run(edit collector, 1)
+  }
+
+  expect tally.steps_of(0) <= tally.steps_of(1) + 3
+}
+
+test "work that's only urgent between steps gets no more of them" {
+  var collector = Collector<Int, Int>.new(), tally = Tally<Int>.new()
+  (bos, shared, cys) = (0, 1, 2)
+  bo = collector.add_customer(200)
+  for _ in 0..10 { collector.spawn(bo.search, bos) }
+  object = collector.add_object(collector.add_customer(1).search, 0).target
+  collector.spawn(object, shared)
+  collector.spawn(collector.add_customer(1).search, cys)
+  for _ in 0..10_000 {
+    urgent = collector.add_customer(200)
+    _ = collector.link(urgent.search, object)
+    collector.collect(_ => {})
+    collector.abandon(urgent)
+    tally.run(edit collector, 10)
+  }
+
+  expect (tally.steps_of(shared) - tally.steps_of(cys)).abs() <= 3
+}
 
 // Tasks 0 and 1 are the movers. The other three stay runnable, one at each of a run's levels.
 const task_count = 5
@@ -210,7 +352,7 @@ test "tasks that have had one step go as they're woken, whatever their prioritie
 // Before a step, task 0 is capped at `cap`, and task 1 is `gap` above it, as far as there's room.
 // Task 0 may also be woken, and may be told to sleep or to nap. Both may first have any caps, for
 // just one collection.
-type Turn {
+type Setup {
   cap: Priority,
   gap: u8 = 1,
   passing_caps: [Priority; 2]? = none,
@@ -222,12 +364,12 @@ type Turn {
 
 // The two move together through many priorities, where the races above have only three. The
 // other tasks stay at `crowd`. Which cap is set first decides the order of a tie.
-fn expect_to_stay_behind(turns: [Turn], crowd: Priority = 255, order: [Int] = [0, 1]) {
+fn expect_to_stay_behind(setups: [Setup], crowd: Priority = 255, order: [Int] = [0, 1]) {
   var trial = Trial.new([255, 255, 255]), lead = 0
   for task in trial.world.tasks[2..] { trial.subject.set_cap(task.link, crowd) }
   for _ in 0..100 {
-    for turn in turns {
-      if turn.passing_caps is some(passing) {
+    for setup in setups {
+      if setup.passing_caps is some(passing) {
         for task in order {
           trial.subject.set_cap(trial.world.tasks[task].link, passing[task])
         }
@@ -235,15 +377,15 @@ fn expect_to_stay_behind(turns: [Turn], crowd: Priority = 255, order: [Int] = [0
         trial.subject.collect(_ => {})
       }
 
-      caps = [turn.cap, Priority(min(Int(turn.cap) + turn.gap, 255))]
+      caps = [setup.cap, Priority(min(Int(setup.cap) + setup.gap, 255))]
       for task in order {
         trial.subject.set_cap(trial.world.tasks[task].link, caps[task])
       }
 
-      if turn.wakes_early { trial.act(:between_runs(:wake_early(0))) }
-      if turn.wakes { trial.act(:between_runs(:wake(0))) }
-      trial.world.tasks[0].is_sleepy = turn.sleeps
-      trial.world.tasks[0].will_nap = turn.naps
+      if setup.wakes_early { trial.act(:between_runs(:wake_early(0))) }
+      if setup.wakes { trial.act(:between_runs(:wake(0))) }
+      trial.world.tasks[0].is_sleepy = setup.sleeps
+      trial.world.tasks[0].will_nap = setup.naps
       ran = trial.act(:step)
       if ran == 0 { lead += 1 }
       if ran == 1 and lead > 0 { lead -= 1 }
@@ -252,65 +394,32 @@ fn expect_to_stay_behind(turns: [Turn], crowd: Priority = 255, order: [Int] = [0
   }
 }
 
-test "a task that's always below another stays behind as they rise and fall" (turns: List<Turn>) {
-  expect_to_stay_behind(turns.first_items(12).map(turn => Turn { ..turn, gap: 1 }))
+test "a task that's always below another stays behind as they rise and fall" (setups: List<Setup>) {
+  expect_to_stay_behind(setups.first_items(12).map(setup => Setup { ..setup, gap: 1 }))
 }
 
 test "a task that's never above another stays behind, whoever goes first in a tie" (
-  turns: List<Turn>,
+  setups: List<Setup>,
   crowd: Priority,
 ) {
-  for order in [[0, 1], [1, 0]] { expect_to_stay_behind(turns.first_items(12), crowd, order) }
+  for order in [[0, 1], [1, 0]] { expect_to_stay_behind(setups.first_items(12), crowd, order) }
 }
 
 test "a task that's woken after each of its steps stays behind" (cap: Priority, crowd: Priority) {
-  turn = Turn { cap, gap: each(0, 1), wakes_early: true, sleeps: true }
-  for order in [[0, 1], [1, 0]] { expect_to_stay_behind([turn], crowd, order) }
+  setup = Setup { cap, gap: each(0, 1), wakes_early: true, sleeps: true }
+  for order in [[0, 1], [1, 0]] { expect_to_stay_behind([setup], crowd, order) }
 }
 
 test "a task gains nothing by being lowered soon after it's raised" {
-  expect_to_stay_behind([Turn { cap: 254 }, Turn { cap: 4 }, Turn { cap: 9 }])
+  expect_to_stay_behind([Setup { cap: 254 }, Setup { cap: 4 }, Setup { cap: 9 }])
 }
 
 test "a task gains nothing by sleeping through the time that it's lowered" {
   naps = each(false, true)
   expect_to_stay_behind([
-    Turn { cap: 247, wakes: true },
-    Turn { cap: 226, sleeps: not naps, naps },
-    Turn { cap: 69 },
-    Turn { cap: 154 },
+    Setup { cap: 247, wakes: true },
+    Setup { cap: 226, sleeps: not naps, naps },
+    Setup { cap: 69 },
+    Setup { cap: 154 },
   ])
-}
-
-test "a task gains nothing by being tied now and then with work that matters more" {
-  var subject = Subject.new(), tally = Tally<Int>.new()
-  (lesser, greater) = (subject.add_customer(1), subject.add_customer(2))
-  subject.spawn(lesser.search, 0)
-  subject.spawn(greater.search, 1)
-  for turn in 0..9000 {
-    subject.set_priority(greater, if turn % 3 == 0 { 255 } else { 2 })
-    subject.set_priority(lesser, if turn % 3 == 0 { 255 } else { 1 })
-    tally.run(edit subject, 1)
-  }
-
-  expect tally.steps_of(0) <= tally.steps_of(1) + 3
-}
-
-test "work that's only urgent between steps gets no more of them" {
-  var subject = Subject.new(), tally = Tally<Int>.new()
-  (bos, shared, cys) = (0, 1, 2)
-  bo = subject.add_customer(200)
-  for _ in 0..10 { subject.spawn(bo.search, bos) }
-  object = subject.add_object(subject.add_customer(1).search, 0).target
-  subject.spawn(object, shared)
-  subject.spawn(subject.add_customer(1).search, cys)
-  for _ in 0..10_000 {
-    urgent = subject.add_customer(200)
-    _ = subject.link(urgent.search, object)
-    subject.collect(_ => {})
-    subject.abandon(urgent)
-    tally.run(edit subject, 10)
-  }
-
-  expect (tally.steps_of(shared) - tally.steps_of(cys)).abs() <= 3
 }

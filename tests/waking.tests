@@ -243,7 +243,7 @@ test "when nothing else is runnable, quotes always go in the order that they wer
   }
 }
 
-test "so they do if a task that the clock woke then wakes them" {
+test "quotes keep the order of their wakes when a task that the clock woke wakes them" {
   var airline = Airline.new(bos_task_count: 0)
   quotes = [airline.ask("C", 1), airline.ask("A", 20), airline.ask("B", 10)]
   airline.start()
@@ -281,7 +281,7 @@ test "a quote that was lowered before its first step goes in the order that it's
 
 type Lowering = before_the_spawn | by_its_cap | by_a_sharer_who_leaves
 
-test "so it does in a crowd, however it was lowered" {
+test "a quote that was lowered in any way before its first step goes next, even in a crowd" {
   var airline = Airline.new(bos_task_count: 0)
   add_crowd(edit airline.collector, 3400, "bo")
   lowering = each(Lowering.all)
