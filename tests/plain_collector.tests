@@ -1,6 +1,17 @@
-// The collector as it was before it was tuned, in plain lists. It does everything at once and in
-// order, so it shows which of several tasks has to be queued, run or cleaned up first. Things and
-// links are numbered as they're added, and thing 0 is the outside world.
+// The whole collector, with its clock, waking and shortcuts, in plain lists. It has no prefetching
+// or batches, and does everything at once and in order, so it shows which of several tasks has to
+// be queued, run or cleaned up first. Things and links are numbered as they're added, and thing 0
+// is the outside world.
+
+// These repeat the package's limits on purpose, so that a slip in one of those fails a test.
+const step_cost = 255
+const full_savings = 2 * step_cost
+const most_lifts = 4
+const most_links_asked_to_lift = 16
+const most_suspects_recalled = 64
+const links_worth_a_lift = 64
+const links_in_a_crowd = 16
+const most_remarked_in_fixed_order = 64
 
 pub type State = search | value | runnable | waiting(Wait) | gone
 
@@ -18,7 +29,7 @@ type Thing {
   is_crowded: Bool = false,
   // The newest is first.
   links_out: List<Int> = [],
-  // Its credit on a tick is (tick * rate + offset) % 255.
+  // Its credit on a tick is (tick * rate + offset) % step_cost.
   rate: Int,
   offset: Int = 0,
   was_lowered_asleep: Bool = false,
@@ -163,7 +174,10 @@ pub fn PlainCollector.collect(edit self) {
     if @things[thing].state is :waiting(_) { @things[thing].note_sleeper(priority) }
   }
 
-  if unmarked.count(thing => @priority(thing) > 0) > 64 { @may_reorder = true }
+  if unmarked.count(thing => @priority(thing) > 0) > most_remarked_in_fixed_order {
+    @may_reorder = true
+  }
+
   for thing in unmarked.filter(it => @priority(it) == 0) {
     for link in copy @things[thing].links_out { @drop_link(link) }
     if @is_unfinished(thing) { @cleanups.push_back(thing) }
@@ -194,13 +208,13 @@ fn PlainCollector.bring_forward(edit self, link: Int) {
 }
 
 fn PlainCollector.unmark(edit self) -> List<Int> {
-  var unmarked = List<Int>(), done = List<Int>(), lifts_left = 4
+  var unmarked = List<Int>(), done = List<Int>(), lifts_left = most_lifts
   while not @suspects.is_empty() {
     thing = @suspects.remove(0)
     done.push(thing)
     if @priority(thing) == 0 { continue }
-    found = @find_sponsor(thing, done.last_items(64), edit lifts_left)
-    if @may_reorder and (found else @things[thing].links_in.size) >= 16 {
+    found = @find_sponsor(thing, done.last_items(most_suspects_recalled), edit lifts_left)
+    if @may_reorder and (found else @things[thing].links_in.size) >= links_in_a_crowd {
       @things[thing].is_crowded = true
       @has_had_a_crowd = true
     }
@@ -225,8 +239,8 @@ fn PlainCollector.find_sponsor(edit self, thing: Int, latest: [Int], edit lifts_
   for at, link in copy @things[thing].links_in {
     if @can_sponsor(link, depth) { return at }
     owner = @links[link].owner
-    if at >= 16 or lifts_left == 0 or depth == 0 or not latest.has(owner) { continue }
-    if @delivered(link) < @priority(thing) { continue }
+    if at >= most_links_asked_to_lift or lifts_left == 0 or depth == 0 { continue }
+    if not latest.has(owner) or @delivered(link) < @priority(thing) { continue }
     sponsor = @things[owner].links_in.first() else continue
     if not @can_sponsor(sponsor, depth - 1) { continue }
     lifts_left -= 1
@@ -241,14 +255,14 @@ fn PlainCollector.find_sponsor(edit self, thing: Int, latest: [Int], edit lifts_
 
 fn PlainCollector.sponsors_much(edit self, thing: Int) -> Bool {
   var links = copy @things[thing].links_out, count = 0
-  while count < 64 and links.pop() is some(link) {
+  while count < links_worth_a_lift and links.pop() is some(link) {
     count += 1
     target = @things[@links[link].target]
     if target.links_in[0] == link { links.extend(target.links_out) }
   }
 
   @links_visited += count
-  count == 64
+  count == links_worth_a_lift
 }
 
 fn PlainCollector.can_sponsor(self, link: Int, depth: Int) -> Bool {
@@ -288,7 +302,7 @@ pub fn PlainCollector.next_task(edit self) -> Int? {
 
 fn PlainCollector.rest_if_idle(edit self) {
   if @things.any(thing => thing.state == :runnable) { return }
-  for edit thing in @things { thing.saved = 510 }
+  for edit thing in @things { thing.saved = full_savings }
 }
 
 pub fn PlainCollector.wake(edit self, task: Int) -> Bool {
@@ -299,11 +313,11 @@ pub fn PlainCollector.wake(edit self, task: Int) -> Bool {
   savings = thing.savings(@now)
   thing.state = :runnable
   thing.was_lowered_asleep = false
-  thing.has_spare_savings = savings == 510
-  if savings == 510 { thing.steps = 0 }
+  thing.has_spare_savings = savings == full_savings
+  if savings == full_savings { thing.steps = 0 }
   thing.rate = thing.priority
-  thing.offset = (savings - @now * thing.rate).floor_mod(255)
-  @queue_at(task, @now + max(255 - savings, 0).ceil_div(thing.rate))
+  thing.offset = (savings - @now * thing.rate).floor_mod(step_cost)
+  @queue_at(task, @now + max(step_cost - savings, 0).ceil_div(thing.rate))
   @woken.push(task)
   true
 }
@@ -313,10 +327,10 @@ pub fn PlainCollector.make_runnable(edit self, task: Int) {
   if thing.state is :waiting(_) {
     if replace(edit thing.was_lowered_asleep, false) {
       thing.rate = thing.priority
-      thing.offset = (-@now * thing.rate).floor_mod(255)
+      thing.offset = (-@now * thing.rate).floor_mod(step_cost)
     }
 
-    thing.has_spare_savings = thing.savings(@now) >= thing.credit(@now) + 256 - thing.rate
+    thing.has_spare_savings = thing.savings(@now) >= thing.credit(@now) + step_cost + 1 - thing.rate
   }
 
   @things[task].state = :runnable
@@ -407,8 +421,8 @@ fn PlainCollector.schedule(edit self, task: Int) {
   if priority < thing.rate and thing.steps > 0 { thing.has_spare_savings = false }
   credit = thing.credit(@now)
   thing.rate = priority
-  thing.offset = (credit - @now * thing.rate).floor_mod(255)
-  tick = @now + (255 - credit).ceil_div(thing.rate)
+  thing.offset = (credit - @now * thing.rate).floor_mod(step_cost)
+  tick = @now + (step_cost - credit).ceil_div(thing.rate)
   if thing.due is some(due) {
     if due == @now or due == tick { return }
     @queue.retain(other => other != task)
@@ -423,12 +437,12 @@ fn PlainCollector.queue_at(edit self, task: Int, tick: Int) {
   @queue.insert(place, task)
 }
 
-fn Thing.credit(self, now: Int) -> Int { (now * @rate + @offset) % 255 }
+fn Thing.credit(self, now: Int) -> Int { (now * @rate + @offset) % step_cost }
 
 fn Thing.fall_asleep(edit self, now: Int) {
   @saved = @credit(now)
   if @has_spare_savings {
-    @saved = if @steps == 1 { 255 } else { @saved + 256 - @rate }
+    @saved = if @steps == 1 { step_cost } else { @saved + step_cost + 1 - @rate }
   }
 
   @asleep_since = now
@@ -441,4 +455,6 @@ fn Thing.note_sleeper(edit self, priority: Int) {
   @was_lowered_asleep = @saving_rate < @rate
 }
 
-fn Thing.savings(self, now: Int) -> Int { min(@saved + (now - @asleep_since) * @saving_rate, 510) }
+fn Thing.savings(self, now: Int) -> Int {
+  min(@saved + (now - @asleep_since) * @saving_rate, full_savings)
+}
