@@ -42,6 +42,32 @@ test "a shared task lasts while either search wants it, and is cleaned up once" 
   expect not collector.abandon(last) and cleaned_up(edit collector) == []
 }
 
+test "a search that another links to outlives its customer, at the other's priority" {
+  var collector = Named.new(), diary = Diary {}
+  ann = collector.add_customer(200)
+  task = collector.spawn(ann.search, "ann").target
+  bo = collector.add_customer(60)
+  _ = collector.link(bo.search, ann.search)
+  collector.abandon(ann)
+  expect diary.run(edit collector, 1, (_, _, _) => :again) == 1 and diary.steps == ["ann"]
+  expect collector.priority(ann.search) == 60 and collector.priority(task) == 60
+  expect diary.cleanups == [] and not collector.set_priority(ann, 200)
+
+  collector.abandon(bo)
+  expect diary.run(edit collector, 1, (_, _, _) => :again) == 0
+  expect diary.cleanups == ["ann"] and not collector.has(ann.search)
+}
+
+test "priorities read as they were until a collection, and a new task's comes from its owner's" {
+  var collector = Named.new()
+  ann = collector.add_customer(200)
+  collector.set_priority(ann, 50)
+  task = collector.spawn(ann.search, "ann", cap: 120).target
+  expect collector.priority(ann.search) == 200 and collector.priority(task) == 120
+  expect cleaned_up(edit collector) == []
+  expect collector.priority(ann.search) == 50 and collector.priority(task) == 50
+}
+
 test "runnable tasks that only hold each other are canceled" {
   var collector = Named.new()
   ann = collector.add_customer(200)
@@ -140,6 +166,35 @@ test "a cleanup that fails isn't repeated, and the others aren't lost" {
   }) fails Jammed {}
 
   expect (tried + cleaned_up(edit collector)).sorted() == ["a", "b", "c"]
+}
+
+// Bo's step makes Ann abandon, and the second cleanup fails.
+fn run_until_jammed(edit collector: Named, edit diary: Diary, ann: Customer) -> Size {
+  collector.run(
+    3,
+    edit diary,
+    (edit log, edit inner, _, edit name) => {
+      log.steps.push(name)
+      if name == "bo" { inner.abandon(ann) }
+      :again
+    },
+    (edit log, name) => {
+      log.cleanups.push(name)
+      if log.cleanups.size == 2 { fail Jammed {} }
+    },
+  )
+}
+
+test "a cleanup that fails ends its run, and the next run does those that are left" {
+  var collector = Named.new(), diary = Diary {}
+  ann = collector.add_customer(200)
+  for name in ["a", "b", "c"] { collector.spawn(ann.search, name) }
+  collector.spawn(collector.add_customer(255).search, "bo")
+  expect run_until_jammed(edit collector, edit diary, ann) fails Jammed {}
+  expect diary.steps == ["bo"] and diary.cleanups.size == 2
+
+  expect run_until_jammed(edit collector, edit diary, ann) == 3
+  expect diary.steps == ["bo", "bo", "bo", "bo"] and diary.cleanups.sorted() == ["a", "b", "c"]
 }
 
 test "the room that canceled tasks leave in the queues is freed by a spawn, and not by an abandon" {

@@ -161,6 +161,16 @@ test "customers time out in order, and what they wanted lasts until the next col
   expect diary.cleanups == ["shared"]
 }
 
+test "clearing a customer's deadline succeeds for as long as they're waiting" {
+  var collector = Named.new()
+  (ann, bo) = (collector.add_customer(9), collector.add_customer(9))
+  collector.set_deadline(ann, 5)
+  collector.set_deadline(bo, 8)
+  for _ in 0..2 { expect collector.clear_deadline(ann) }
+  expect collector.next_due() == 8 and collector.move_clock(10) == [bo]
+  expect not collector.clear_deadline(bo) and collector.clear_deadline(ann)
+}
+
 type Ending = clock_reaches_it | set_to_now | cleared
 
 test "a link's deadline can be changed or cleared, and wakes the task that waits for the link" {

@@ -4,14 +4,18 @@ import wanted { Customer, Id, Link, Outcome, Priority }
 import ../test/helpers/busy { add_crowd }
 import ./diary { Diary, Named }
 
-// Bo (200) has tasks that always have more to do, and Ann (20) has the quotes.
+// Bo has tasks that always have more to do, and Ann has the quotes.
 type Airline { collector: Named, ann: Customer, bos_tasks: List<Id>, diary: Diary = Diary {} }
 
-fn Airline.new(bos_task_count: Size = 10) -> Airline {
+fn Airline.new(
+  bos_task_count: Size = 10,
+  bos_priority: Priority = 200,
+  anns_priority: Priority = 20,
+) -> Airline {
   var collector = Named.new()
-  bo = collector.add_customer(200)
+  bo = collector.add_customer(bos_priority)
   bos_tasks = List.filled_by(bos_task_count, _ => collector.spawn(bo.search, "bo").target)
-  ann = collector.add_customer(20)
+  ann = collector.add_customer(anns_priority)
   Airline { collector, ann, bos_tasks }
 }
 
@@ -218,6 +222,34 @@ test "a reply that comes at once is read at once, or first on the next tick afte
   expect airline.collector.wake(quote) and airline.finish(20).find("quote") == wait
 }
 
+// Runs a step at a time until a quote has had one, and returns how many Bo's tasks had first.
+fn Airline.run_to_a_quote(edit self, outcome: Outcome<Int>) -> ignorable Int {
+  var waited = 0
+  while @run(1, (_, _, _) => outcome) == ["bo"] { waited += 1 }
+  waited
+}
+
+test "a quote that was lowered after a step has lost its savings, however long ago that was" {
+  (anns_priority, wait) = each((Priority(21), 100), (Priority(20), 10))
+  var airline = Airline.new(anns_priority: anns_priority)
+  quote = airline.ask()
+  airline.run_to_a_quote(:again)
+  airline.collector.set_priority(airline.ann, 20)
+  for _ in 2..=51 { airline.run_to_a_quote(:again) }
+  airline.run_to_a_quote(:sleep_until_woken)
+  expect airline.collector.wake(quote) and airline.run_to_a_quote(:done(420)) == wait
+}
+
+test "a quote that has spent its savings waits for the tick to end, even behind lesser work" {
+  var airline = Airline.new(bos_task_count: 1000, bos_priority: 1, anns_priority: 255)
+  quote = airline.ask()
+  expect airline.run(1, (_, _, _) => :sleep_until_woken) == ["quote"]
+  for wait in [0, 0, 970] {
+    airline.run(10, (_, _, _) => :sleep_until_woken)
+    expect airline.collector.wake(quote) and airline.run_to_a_quote(:sleep_until_woken) == wait
+  }
+}
+
 test "a quote that has to wait holds up no other, and goes first once it has earned its step" {
   var airline = Airline.new()
   (chatty, quiet) = (airline.ask("chatty"), airline.ask("quiet"))
@@ -259,14 +291,6 @@ test "quotes keep the order of their wakes when a task that the clock woke wakes
   }
 }
 
-// Runs a step at a time until so many quotes have had one, and gone to sleep.
-fn Airline.start_just(edit self, count: Int) {
-  var started = 0
-  while started < count {
-    started += @run(1, (_, _, _) => :sleep_until_woken).count(name => name != "bo")
-  }
-}
-
 test "a quote that was lowered before its first step goes in the order that it's woken" {
   var airline = Airline.new()
   airline.collector.set_priority(airline.ann, 21)
@@ -274,7 +298,7 @@ test "a quote that was lowered before its first step goes in the order that it's
   a = airline.ask("A")
   airline.collector.set_priority(airline.ann, 20)
   b = airline.collector.spawn(airline.collector.add_customer(20).search, "B").target
-  airline.start_just(2)
+  for _ in 0..2 { airline.run_to_a_quote(:sleep_until_woken) }
   expect airline.collector.wake(a) and airline.collector.wake(b)
   expect airline.finish(2) == ["A", "B"]
 }
@@ -296,6 +320,6 @@ test "a quote that was lowered in any way before its first step goes next, even 
     airline.collector.abandon(cy)
   }
 
-  airline.start_just(1)
+  airline.run_to_a_quote(:sleep_until_woken)
   expect airline.collector.wake(quote.target) and airline.finish(1) == ["quote"]
 }
