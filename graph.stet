@@ -8,7 +8,7 @@
 // The claims use terms from soundness.stet and marks.stet. A function that has a `proved require`
 // is `internal`, since every program that adds the package would have to prove a `pub` one's again.
 
-part chains, marks, prefetch, shortcuts, soundness, trace
+part chains, lifts, marks, prefetch, shortcuts, soundness, trace
 
 import ./buckets { Buckets }
 import ./counters { increment }
@@ -115,7 +115,6 @@ pub type Graph<Item: Owned> {
   is_large: Bool = false,
   // These are explained in shortcuts.stet.
   may_reorder: Bool = false,
-  lifts_left: Int = 0,
   crowded: List<Bool> = [],
   // The order of the owners' lists, and of the targets' rings.
   list_ranks: ProofOnly<Ranks> = proof_only(Ranks.new()),

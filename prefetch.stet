@@ -105,3 +105,18 @@ inline fn Graph.walk_inward(
     }
   }
 }
+
+// A walk forward around a ring, which counts the links that it has passed.
+type RingWalk { link: LinkIndex, from_the_back: LinkIndex, passed: Int = 0 }
+
+fn RingWalk.starting_at(link: LinkIndex) -> RingWalk { RingWalk { link, from_the_back: link } }
+
+// Moves to the next link. The far half of a long ring is fetched while the near half is awaited.
+inline fn Graph.walk_on(self, edit walk: RingWalk) {
+  proved require @is_in_range() and walk.link < @links.size and walk.from_the_back < @links.size
+
+  walk.from_the_back = @links[walk.from_the_back].previous_in
+  @nodes.prefetch(@links[walk.from_the_back].owner)
+  walk.link = @links[walk.link].next_in
+  increment(edit walk.passed)
+}

@@ -154,8 +154,7 @@ fn Graph.unmark_unsponsored(edit self) {
   claim if @may_free() { (old self).may_free() }
   claim @suspects.is_empty() and (@unmarked.is_empty() or @unjoined.is_empty())
 
-  @lifts_left = lifts_per_trace
-  var at = 0, fetched = 0
+  var at = 0, fetched = 0, lifts = Lifts {}
   while @suspects.get(at) is some(node) {
     invariant @is_whole() and @is_upheld(at) and @is_covered(0) and @is_retracing(old self)
     invariant if @may_free() { (old self).may_free() }
@@ -170,7 +169,7 @@ fn Graph.unmark_unsponsored(edit self) {
     }
 
     at += 1
-    if @nodes[node].priority == 0 or @find_sponsor(node, at) { continue }
+    if @nodes[node].priority == 0 or @find_sponsor(node, at, edit lifts) { continue }
     @unmark(node)
   }
 
@@ -214,7 +213,7 @@ inline fn Graph.unmark(edit self, node: NodeIndex) {
 // A new sponsor may itself be unmarked later, and the node is then a suspect again. Each search
 // carries on around the ring from where the last one stopped, so all of a node's searches in one
 // trace go around at most twice, apart from lifts.
-fn Graph.find_sponsor(edit self, node: NodeIndex, suspects_done: Size) -> Bool {
+fn Graph.find_sponsor(edit self, node: NodeIndex, suspects_done: Size, edit lifts: Lifts) -> Bool {
   proved require @is_whole() and @unjoined.is_empty() and @is_marked(node)
   proved require suspects_done <= @suspects.size
   claim @is_whole() and @has_links_of(old self) and @has_nodes_of(old self)
@@ -227,31 +226,21 @@ fn Graph.find_sponsor(edit self, node: NodeIndex, suspects_done: Size) -> Bool {
 
   first = @nodes[node].sponsor
   if first == no_link { return false }
-  var link = first, from_the_back = first, passed = 0
+  var search = RingWalk.starting_at(first), is_found = false
   loop {
-    invariant @leads_to(link, node) and from_the_back < @links.size
-    decreases @ring_left(link, first)
+    invariant @leads_to(search.link, node) and search.from_the_back < @links.size
+    decreases @ring_left(search.link, first)
 
     increment(edit @links_visited)
-    if @can_sponsor(link) { break }
-
-    // A node that's kept by a long search would need another each time, and never be given room.
-    if passed < long_search and @should_lift_owner(link, suspects_done) {
-      @nodes[@links[link].owner].depth = @nodes[node].depth - 1
-      break
-    }
-
-    // This only fetches the far half of a long ring, while the search waits for the near half.
-    from_the_back = @links[from_the_back].previous_in
-    @nodes.prefetch(@links[from_the_back].owner)
-    increment(edit passed)
-    if passed == long_search { @note_crowd(node) }
-    link = @links[link].next_in
-    if link == first { return false }
+    is_found = @can_sponsor(search.link) or @try_to_lift_owner(search, suspects_done, edit lifts)
+    if is_found { break }
+    @walk_on(edit search)
+    if search.link == first { break }
   }
 
-  @nodes[node].sponsor = link
-  true
+  if is_found { @nodes[node].sponsor = search.link }
+  if search.passed >= long_search { @note_crowd(node) }
+  is_found
 }
 
 // A sponsor's owner has to outrank its target, by priority or else by depth. Without that, the
