@@ -8,7 +8,7 @@
 // The claims use terms from soundness.stet and marks.stet. A function that has a `proved require`
 // is `internal`, since every program that adds the package would have to prove a `pub` one's again.
 
-part chains, lifts, marks, prefetch, shortcuts, soundness, trace
+part chains, crowds, lifts, marks, prefetch, shortcuts, soundness, trace
 
 import ./buckets { Buckets }
 import ./counters { increment }
@@ -115,7 +115,7 @@ pub type Graph<Item: Owned> {
   is_large: Bool = false,
   // These are explained in shortcuts.stet.
   may_reorder: Bool = false,
-  crowded: List<Bool> = [],
+  crowds: Crowds = Crowds {},
   // The order of the owners' lists, and of the targets' rings.
   list_ranks: ProofOnly<Ranks> = proof_only(Ranks.new()),
   ring_ranks: ProofOnly<Ranks> = proof_only(Ranks.new()),
@@ -209,7 +209,7 @@ internal fn Graph.set_cap(edit self, link: LinkIndex, cap: Priority) {
   claim @is_ready() and @has_marks_of(old self) and @has_links_but(link, old self)
   claim @links[link].is_like(Edge { ..(old @links)[link], cap })
 
-  if cap > @links[link].cap and @leads_to_a_crowd(link) { @bring_forward(link) }
+  if cap > @links[link].cap { @favor_raised_link(link) }
   if cap < @links[link].cap { @note_loss(link) }
   @links[link].cap = cap
   @note_offer(link)
@@ -364,7 +364,7 @@ fn Graph.free_node(edit self, node: NodeIndex) {
     prove @nodes[node].first_out == no_link or @leads_from(@nodes[node].first_out, node)
   }
 
-  if edit @crowded.get(node) is some(is_crowded) { is_crowded = false }
+  @forget_crowd(node)
   @nodes[node].generation += 1
   if @nodes[node].generation < last_generation { @nodes[node].depth = @vacant_nodes.push(node) }
 }

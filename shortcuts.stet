@@ -25,64 +25,3 @@ fn Graph.depth_with_room(self, link: LinkIndex) -> Int {
   increment(edit depth, @unmarked.size)
   depth
 }
-
-// A node is crowded once a search for its sponsor has been long. From then on, any link that
-// becomes able to take over is brought forward. So while the node's mark stays the same, a link
-// that a search has passed isn't asked again, unless it has been brought forward since.
-//
-// The list only reaches as far as the last node that has been crowded.
-fn Graph.note_crowd(edit self, node: NodeIndex) {
-  if not @may_reorder { return }
-  @crowded.grow_to(Int(node) + 1, false)
-  @crowded[node] = true
-}
-
-fn Graph.leads_to_a_crowd(self, link: LinkIndex) -> Bool {
-  proved require link < @links.size
-
-  @crowded.get(@links[link].target) == true
-}
-
-// Moves a link to just after its target's sponsor, like a new one.
-fn Graph.bring_forward(edit self, link: LinkIndex) {
-  proved require @is_sound() and @is_live(link)
-  claim @is_sound() and @has_links_of(old self) and @has_marks_of(old self)
-  claim @has_lists_of(old self) and @has_stamps_of(old self)
-  claim @unjoined.is_empty() and if (old self).is_ready() { @is_ready() }
-  claim every at, node in @nodes { node.sponsor == (old @nodes)[at].sponsor }
-
-  @close_rings()
-  if @nodes[@links[link].target].sponsor == link { return }
-  @leave_target(link)
-  @links[link].next_in = no_link
-  @join_target(link)
-  @close_rings()
-  proof @stays_ready_in_any_order(old self)
-}
-
-// Marks all that the root's links have raised, before anything is unmarked, so that those nodes can
-// take over as sponsors. Any other link's owner may be about to lose its mark.
-//
-// Returns the nodes, which still have to be reported.
-fn Graph.raise_from_root(edit self) -> List<NodeIndex> {
-  proved require @is_ready()
-  claim @is_ready() and @is_retracing(old self)
-  claim if (old @unjoined).is_empty() { @unjoined.is_empty() }
-  claim every node in result { 0 < node < @nodes.size }
-
-  for at in 0..@offers.size {
-    if @links[@offers[at]].owner == root { @offer(@offers[at]) }
-  }
-
-  var raised = List<NodeIndex>()
-  while @to_scan.pop() is some((node, priority)) {
-    invariant @is_whole() and @is_upheld(0) and @is_covered(0) and @is_retracing(old self)
-    decreases @marking_left()
-
-    if @nodes[node].priority != priority { continue }
-    @scan(node)
-    raised.push(node)
-  }
-
-  raised
-}

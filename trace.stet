@@ -31,16 +31,7 @@ internal fn Graph.start_trace(edit self) {
   claim if @may_free() { (old self).may_free() }
 
   if not @suspects.is_empty() { @close_rings() }
-
-  // A crowded node's next sponsor may have been raised since the last trace.
-  raised = if @suspects.is_empty() or @crowded.is_empty() { [] } else { @raise_from_root() }
-  @unmark_unsponsored()
-  for node in raised {
-    invariant @is_whole() and @is_upheld(0) and @is_covered(0) and @is_retracing(old self)
-
-    if @nodes[node].priority > 0 { @to_scan.push(node, @nodes[node].priority) }
-  }
-
+  if @may_search_a_crowd() { @raise_and_unmark() } else { @unmark_unsponsored() }
   @is_large = @unmarked.size > nodes_in_cache
   for at in 0..@unmarked.size {
     invariant @is_whole() and @is_upheld(0) and @is_covered(at) and @is_retracing(old self)
@@ -239,7 +230,7 @@ fn Graph.find_sponsor(edit self, node: NodeIndex, suspects_done: Size, edit lift
   }
 
   if is_found { @nodes[node].sponsor = search.link }
-  if search.passed >= long_search { @note_crowd(node) }
+  @note_search(node, search)
   is_found
 }
 
@@ -308,7 +299,7 @@ fn Graph.scan(edit self, node: NodeIndex) {
     decreases @links_left(link)
 
     @offer(link)
-    if @leads_to_a_crowd(link) and @can_sponsor(link) { @bring_forward(link) }
+    @favor_scanned_link(link)
     link = @links[link].next_out
   }
 }
