@@ -7,24 +7,21 @@
 
 part of graph
 
-// Says which nodes are crowded. The list only reaches as far as the last that has been.
-type Crowds { is_crowded: List<Bool> = [] }
-
 fn Graph.note_search(edit self, node: NodeIndex, search: RingWalk) {
-  if search.passed < long_search or not @may_reorder { return }
-  @crowds.is_crowded.grow_to(Int(node) + 1, false)
-  @crowds.is_crowded[node] = true
+  if search.passed < long_search or not @shortcuts.may_reorder { return }
+  @shortcuts.crowded.grow_to(Int(node) + 1, false)
+  @shortcuts.crowded[node] = true
 }
 
 // The next node in a slot mustn't inherit its crowd.
 fn Graph.forget_crowd(edit self, node: NodeIndex) {
-  if edit @crowds.is_crowded.get(node) is some(is_crowded) { is_crowded = false }
+  if edit @shortcuts.crowded.get(node) is some(is_crowded) { is_crowded = false }
 }
 
 fn Graph.leads_to_a_crowd(self, link: LinkIndex) -> Bool {
   proved require link < @links.size
 
-  @crowds.is_crowded.get(@links[link].target) == true
+  @shortcuts.crowded.get(@links[link].target) == true
 }
 
 // A link may become able to take over when its cap is raised.
@@ -60,7 +57,7 @@ fn Graph.bring_forward(edit self, link: LinkIndex) {
 
 // Whether a crowded node could need a new sponsor in the trace that's starting.
 fn Graph.may_search_a_crowd(self) -> Bool {
-  not @suspects.is_empty() and not @crowds.is_crowded.is_empty()
+  not @suspects.is_empty() and not @shortcuts.crowded.is_empty()
 }
 
 // Stands in for `unmark_unsponsored`, since a crowded node's next sponsor may have been raised

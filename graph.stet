@@ -8,7 +8,7 @@
 // The claims use terms from soundness.stet and marks.stet. A function that has a `proved require`
 // is `internal`, since every program that adds the package would have to prove a `pub` one's again.
 
-part chains, crowds, lifts, marks, prefetch, shortcuts, soundness, trace
+part chains, crowds, headroom, lifts, marks, prefetch, shortcuts, soundness, trace
 
 import ./buckets { Buckets }
 import ./counters { increment }
@@ -113,9 +113,7 @@ pub type Graph<Item: Owned> {
   swept: Size = 0,
   // Whether this trace has unmarked more nodes than stay in the cache.
   is_large: Bool = false,
-  // These are explained in shortcuts.stet.
-  may_reorder: Bool = false,
-  crowds: Crowds = Crowds {},
+  shortcuts: Shortcuts = Shortcuts {},
   // The order of the owners' lists, and of the targets' rings.
   list_ranks: ProofOnly<Ranks> = proof_only(Ranks.new()),
   ring_ranks: ProofOnly<Ranks> = proof_only(Ranks.new()),

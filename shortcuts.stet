@@ -1,27 +1,41 @@
-// Spares a trace from going over shared work whose mark stays the same. The marks that it ends with
-// are the same either way.
+// What the trace's three shortcuts have in common. Each spares it from going over shared work whose
+// mark stays the same. The marks that it ends with are the same without any of these calls:
+// - lifts.stet lifts an owner so that it can take over. `find_sponsor` calls `try_to_lift_owner`.
+// - headroom.stet sets work deeper when it's handed on. `offer_best_link` calls
+//   `depth_with_headroom`.
+// - crowds.stet reorders a crowded ring. `find_sponsor`, `scan`, `set_cap` and `free_node` each
+//   tell it what has happened, and `start_trace` calls `raise_and_unmark`.
 //
 // But a shortcut can change a node's sponsor, and a result's waiters wake in the order of its ring,
-// from there. A run in which no priority changes has to keep its order of steps, so none is taken
-// until there's much to save, or a priority has risen.
+// from there. A run in which no priority changes has to keep its order of steps, unless much work
+// changes owners at once. A lift is only made for that much work. The other two wait for
+// `may_reorder`, which the two functions below set for good, one for each reason.
 
 part of graph
-
-// So many links or nodes are cheap enough to trace again.
-const few = 64
 
 // A search for a sponsor is long once it has passed so many links.
 const long_search = 16
 
-// The least depth for an unmarked node that a link marks again. One that's handed to an owner no
-// nearer than it was tends to be handed on again. So it goes as much deeper as the trace has
-// unmarked nodes, and each of those pays for one more link between it and the root.
-fn Graph.depth_with_room(self, link: LinkIndex) -> Int {
-  proved require @is_in_range() and link < @links.size
+// So many nodes are cheap enough to mark again, for the sake of the order of steps.
+const most_remarked_in_order = 64
 
-  Edge { owner, target, .. } = @links[link]
-  var depth = @nodes[target].depth
-  if not @may_reorder or @nodes[owner].depth < depth { return 0 }
-  increment(edit depth, @unmarked.size)
-  depth
+type Shortcuts {
+  may_reorder: Bool = false,
+  // The nodes that are crowded. The list only reaches as far as the last that has been.
+  crowded: List<Bool> = [],
+}
+
+// A priority is about to rise, so this is no longer a run in which none changes. Once anything is
+// unmarked, only the root's links show that, since another may just give a node back what it had.
+inline fn Graph.allow_reordering_if_raised(edit self, offer: LinkIndex) {
+  proved require @is_in_range() and offer < @links.size
+
+  if @would_raise(offer) and (@unmarked.is_empty() or @links[offer].owner == root) {
+    @shortcuts.may_reorder = true
+  }
+}
+
+// The trace has unmarked many nodes only to mark them again, so keeping the order costs too much.
+fn Graph.allow_reordering_if_costly(edit self, remarked_count: Int) {
+  if remarked_count > most_remarked_in_order { @shortcuts.may_reorder = true }
 }

@@ -8,6 +8,9 @@
 //
 // To trace, call `start_trace`, then `mark_next` until it returns none, and then `start_sweep` and
 // `free_next` in the same way.
+//
+// The calls that shortcuts.stet lists and those into prefetch.stet only save time, so you can skip
+// them as you read this.
 
 part of graph
 
@@ -47,11 +50,7 @@ internal fn Graph.start_trace(edit self) {
       and @is_covered(@unmarked.size)
       and @is_retracing(old self)
 
-    // An unmarked node may only be getting back what it had.
-    if @would_raise(link) and (@unmarked.is_empty() or @links[link].owner == root) {
-      @may_reorder = true
-    }
-
+    @allow_reordering_if_raised(link)
     @offer(link)
   }
 
@@ -96,7 +95,7 @@ internal fn Graph.start_sweep(edit self) {
 
   unmarked_count = @unmarked.size
   @unmarked.retain(node => @nodes[node].priority == 0)
-  if unmarked_count - @unmarked.size > few { @may_reorder = true }
+  @allow_reordering_if_costly(remarked_count: unmarked_count - @unmarked.size)
 }
 
 // Frees a node that's unreached, and returns it with its item untouched. None ends the trace.
@@ -220,6 +219,7 @@ fn Graph.find_sponsor(edit self, node: NodeIndex, suspects_done: Size, edit lift
   var search = RingWalk.starting_at(first), is_found = false
   loop {
     invariant @leads_to(search.link, node) and search.from_the_back < @links.size
+    invariant search.link == first or not @can_sponsor(first)  // So a node never lifts itself.
     decreases @ring_left(search.link, first)
 
     increment(edit @links_visited)
@@ -275,7 +275,7 @@ fn Graph.offer_best_link(edit self, node: NodeIndex) {
     link = @links[link].next_in
   }
 
-  @offer(best, least_depth: @depth_with_room(best))
+  @offer(best, least_depth: @depth_with_headroom(best))
 }
 
 fn Graph.scan(edit self, node: NodeIndex) {
