@@ -119,7 +119,7 @@ inline fn Task.wake_in_turn(edit self) {
 inline fn Task.change_priority(edit self, priority: Priority) {
   @priority = priority
   ticks_left = @ticks_left else return @turn.note_sleeper(priority)
-  if @turn.has_to_move(priority, @now.phase, ticks_left) {
+  if @turn.revise_wait(priority, @now.phase, ticks_left) != ticks_left {
     @ticks_left = @turn.start_wait(priority, @now.phase)
   }
 }
@@ -214,7 +214,7 @@ fn first_wait(priority: Priority, now: Tick, before: [Priority?], after: [Priori
 
   _ = task.meet(:step_and_sleep)
   for change in after {
-    invariant task.is_valid() and task.ticks_left is none and task.turn.offset == round
+    invariant task.is_valid() and task.ticks_left is none and task.turn.sleep().saved == round
 
     task.change_or_tick(change)
   }

@@ -41,14 +41,13 @@ pub fn Turn.is_asleep(self) -> Bool { @standing is :asleep | :lowered_in_its_sle
 
 fn Turn.fall_asleep(edit self, priority: Priority, now: Tick) {
   credit = @pace.credit_at(now.phase)
-  @block = u32.wrap(now.number)
-  @offset = match @standing {
+  saved: u8 = match @standing {
     :had_one_step => round
     :steady => u8(min(credit + steady_savings(@pace.priority), round))
     else => credit
   }
 
-  @standing = :asleep
+  @begin_sleep(Sleep { since: u32.wrap(now.number), saved })
 
   // It may have been lowered while it was due.
   @note_sleeper(priority)
@@ -65,8 +64,9 @@ pub fn Turn.note_sleeper(edit self, priority: Priority) {
 
 // A sleep of 2^32 ticks looks like none at all, which can only make this too low.
 fn Turn.savings(self, now: Tick) -> Savings {
-  ticks_asleep = u32.wrap(now.number) -% @block
-  min(@offset + Int(ticks_asleep) * @pace.priority, most_savings)
+  Sleep { since, saved } = @sleep()
+  ticks_asleep = u32.wrap(now.number) -% since
+  min(saved + Int(ticks_asleep) * @pace.priority, most_savings)
 }
 
 // The task keeps its savings, as far as a Standing can tell of them.

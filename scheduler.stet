@@ -29,18 +29,44 @@ type Tick { number: Int = 0, phase: Phase = 0 }
 type Credit = u8 where it < round
 
 // Gives a task's credit at any tick, so that nothing has to be done to it while it waits or sleeps.
-// The offset is 0 until its priority changes, so tasks of one steady priority share their ticks.
-type Pace { priority: Priority, offset: Credit = 0 }
+type Pace {
+  priority: Priority,
+  // Its credit at phase 0. A new task's is 0, so new tasks of one priority share their ticks. It's
+  // set anew when the task's priority changes, and when it's woken early.
+  opening_credit: Credit = 0,
+}
 
 // What the scheduler knows of one task. The caller keeps it, beside the task's state.
 pub type Turn {
-  // The task's place on the wheel, in two parts so that a Turn takes eight bytes. While it's
-  // asleep, these hold the tick when it fell asleep, and what it had saved then.
-  block: u32 = 0,
-  offset: u8 = 0,
+  // These hold a Place while the task is awake, and a Sleep while it's asleep, so that a Turn takes
+  // eight bytes. Only the five functions below use them.
+  block_or_tick: u32 = 0,
+  slot_or_savings: u8 = 0,
   // While a task is due, this has the highest priority that it has had on this tick.
   pace: Pace = Pace { priority: 1 },
   standing: Standing = :rested,
+}
+
+// When a task fell asleep, as the low bits of the tick's number, and the credit that it had saved.
+type Sleep { since: u32, saved: u8 }
+
+pub fn Turn.is_queued(self) -> Bool { @block_or_tick != 0 and not @is_asleep() }
+
+// Where a task that's awake is on the wheel, or else nowhere.
+fn Turn.place(self) -> Place { Int(@block_or_tick) * block_size + @slot_or_savings }
+
+pub fn Turn.move_to(edit self, place: Place) {
+  @block_or_tick = u32(place / block_size)
+  @slot_or_savings = u8(place % block_size)
+}
+
+// This only means something while the task is asleep.
+fn Turn.sleep(self) -> Sleep { Sleep { since: @block_or_tick, saved: @slot_or_savings } }
+
+fn Turn.begin_sleep(edit self, sleep: Sleep) {
+  @block_or_tick = sleep.since
+  @slot_or_savings = sleep.saved
+  @standing = :asleep
 }
 
 // The wheel has one spoke more than the longest wait, so only a task that's due at once joins the
@@ -73,8 +99,6 @@ pub fn Scheduler.new() -> Scheduler {
 // The turn of a new task, which isn't queued yet.
 pub fn Turn.new(priority: Priority) -> Turn { Turn { pace: Pace { priority } } }
 
-pub fn Turn.is_queued(self) -> Bool { @block != 0 and not @is_asleep() }
-
 // Queues a task for the tick when it will have earned a step. A new priority changes how fast it
 // earns, and not what it has earned so far.
 pub inline fn Scheduler.enqueue(edit self, task: NodeIndex, edit turn: Turn, priority: Priority) {
@@ -105,12 +129,10 @@ internal fn Scheduler.change_priority(
   claim @knows(turn) and @room() == (old self).room()
 
   ticks_left = @wheel.spoke_at(turn.place()) -% @wheel.spoke
-  if not turn.has_to_move(priority, @now.phase, ticks_left) { return false }
+  wait = turn.revise_wait(priority, @now.phase, ticks_left)
+  if wait == ticks_left { return false }
   @leave_wheel(edit turn)
-  if not @woken.is_empty() {
-    @woken.move(task, @now.after(turn.pace.ticks_to_wait(@now.phase)))
-  }
-
+  if not @woken.is_empty() { @woken.move(task, @now.after(wait)) }
   true
 }
 
@@ -224,13 +246,6 @@ internal fn Scheduler.upcoming(self, batches: Int) -> [NodeIndex] {
   @wheel.upcoming(batches)
 }
 
-pub fn Turn.move_to(edit self, place: Place) {
-  @block = u32(place / block_size)
-  @offset = u8(place % block_size)
-}
-
-fn Turn.place(self) -> Place { Int(@block) * block_size + @offset }
-
 // The number of a later tick.
 fn Tick.after(self, ticks: Size) -> Int {
   var number = @number
@@ -255,16 +270,16 @@ inline fn Turn.start_wait(edit self, priority: Priority, phase: Phase) -> u8 {
   @pace.ticks_to_wait(phase)
 }
 
-// Gives a waiting task a priority, and returns whether it's now due on another tick.
-inline fn Turn.has_to_move(edit self, priority: Priority, phase: Phase, ticks_left: u8) -> Bool {
+// Gives a waiting task a priority, and returns how many ticks it now has to wait.
+inline fn Turn.revise_wait(edit self, priority: Priority, phase: Phase, ticks_left: u8) -> u8 {
   // A task that's due has earned its step. Its Standing relies on the pace that it earned that at,
   // so it's only lowered afterward, which is before it can earn any more.
   if ticks_left == 0 {
     if priority > @pace.priority { @change_pace(priority, phase) }
-    return false
+    return 0
   }
 
-  @start_wait(priority, phase) != ticks_left
+  @start_wait(priority, phase)
 }
 
 fn Turn.change_pace(edit self, priority: Priority, phase: Phase) {
@@ -273,7 +288,7 @@ fn Turn.change_pace(edit self, priority: Priority, phase: Phase) {
 }
 
 fn Pace.starting_from(credit: Credit, phase: Phase, priority: Priority) -> Pace {
-  Pace { priority, offset: Credit((Int(credit) - phase * Int(priority)).floor_mod(round)) }
+  Pace { priority, opening_credit: Credit((Int(credit) - phase * Int(priority)).floor_mod(round)) }
 }
 
 // Only the rate changes. A task that took up the new priority's own ticks could gain most of a step
@@ -287,7 +302,7 @@ fn Pace.change(edit self, priority: Priority, phase: Phase) {
 
 // Whole steps are left out, since the task has either had them or slept through them.
 fn Pace.credit_at(self, phase: Phase) -> Credit {
-  Credit((u32(phase) * u32(@priority) + u32(@offset)) % round)
+  Credit((u32(phase) * u32(@priority) + u32(@opening_credit)) % round)
 }
 
 // How long it is until the task earns another step.
@@ -310,4 +325,4 @@ spec fn ticks_to_earn(credit: Int, priority: Priority) -> Int {
   (round - 1 - credit) / priority + 1
 }
 
-spec fn Pace.steps_earned(self, ticks: Int) -> Int { (ticks * @priority + @offset) / 255 }
+spec fn Pace.steps_earned(self, ticks: Int) -> Int { (ticks * @priority + @opening_credit) / 255 }
