@@ -23,39 +23,84 @@ spec fn Collector.has_priorities_from(self, before: Collector<Work, Value>) -> B
 // What's left has the state or the value that it had, and all its links and their deadlines, and
 // there are no others.
 spec fn Collector.keeps_survivors_of(self, before: Collector<Work, Value>) -> Bool {
-  @graph.nodes.size == before.graph.nodes.size
-    and (every at, node in @graph.nodes {
-      was = before.graph.nodes[at]
+  keeps_survivors(@graph, before.graph)
+}
+
+spec fn keeps_survivors<Work: Owned, Value: Owned>(
+  things: Things<Work, Value>,
+  before: Things<Work, Value>,
+) -> Bool {
+  things.nodes.size == before.nodes.size
+    and (every at, node in things.nodes {
+      was = before.nodes[at]
       node.priority == 0
         or node.generation == was.generation and identical(node.item.content, was.item.content)
     })
-    and @graph.has_lost_only_unmarked_links(before.graph)
-    and @graph.keeps_deadlines_of(before.graph)
+    and things.has_lost_only_unmarked_links(before)
+    and things.keeps_deadlines_of(before)
 }
 
 // Each task of `before` that's gone is waiting for its cleanup, after those that already were.
 spec fn Collector.will_clean_up_after(self, before: Collector<Work, Value>) -> Bool {
-  waiting = @to_clean_up.items()
-  waited = before.to_clean_up.items()
+  will_clean_up(@graph, @to_clean_up, before.graph, before.to_clean_up)
+}
+
+spec fn will_clean_up<Work: Owned, Value: Owned>(
+  things: Things<Work, Value>,
+  to_clean_up: Deque<Work>,
+  before: Things<Work, Value>,
+  to_clean_up_before: Deque<Work>,
+) -> Bool {
+  waiting = to_clean_up.items()
+  waited = to_clean_up_before.items()
   waiting.size >= waited.size
     and identical(waiting[..waited.size], waited)
-    and every at, node in before.graph.nodes {
-      if node.item.content is :work(work) and not @graph.is_in_use(at) {
+    and every at, node in before.nodes {
+      if node.item.content is :work(work) and not things.is_in_use(at) {
         any place in waited.size..waiting.size { identical(waiting[place], work) }
       }
     }
 }
 
 // While a trace marks, only priorities and turns change.
-spec fn Collector.is_retracing(self, before: Collector<Work, Value>) -> Bool {
-  @graph.has_links_of(before.graph)
-    and @graph.nodes.size == before.graph.nodes.size
-    and every at, node in @graph.nodes {
-      was = before.graph.nodes[at]
+spec fn has_only_marked<Work: Owned, Value: Owned>(
+  things: Things<Work, Value>,
+  before: Things<Work, Value>,
+) -> Bool {
+  things.has_links_of(before)
+    and things.nodes.size == before.nodes.size
+    and every at, node in things.nodes {
+      was = before.nodes[at]
       node.generation == was.generation
         and identical(node.item.content, was.item.content)
-        and @graph.is_in_use(at) == (was.priority > 0)
+        and things.is_in_use(at) == (was.priority > 0)
     }
+}
+
+// While it sweeps, no priority changes, and each task that's freed is queued for its cleanup once.
+spec fn has_swept<Work: Owned, Value: Owned>(
+  things: Things<Work, Value>,
+  to_clean_up: Deque<Work>,
+  before: Things<Work, Value>,
+  to_clean_up_before: Deque<Work>,
+) -> Bool {
+  keeps_survivors(things, before)
+    and will_clean_up(things, to_clean_up, before, to_clean_up_before)
+    and count_tasks(things.nodes) + to_clean_up.size
+      == count_tasks(before.nodes) + to_clean_up_before.size
+    and has_no_stale_tasks(things)
+    and every at, node in things.nodes {
+      was = before.nodes[at]
+      node.priority == was.priority
+        and if things.is_in_use(at) { identical(node.item.content, was.item.content) }
+    }
+}
+
+// No task is left in a slot that has been freed.
+spec fn has_no_stale_tasks<Work: Owned, Value: Owned>(things: Things<Work, Value>) -> Bool {
+  every at, node in things.nodes {
+    if node.item.content is :work(_) { things.is_in_use(at) }
+  }
 }
 
 // The scheduler names only nodes that exist, and their turns name only its places.

@@ -11,7 +11,7 @@
 
 pub module
 
-part backlog, rules, steps, timing
+part backlog, collecting, rules, steps, timing
 
 import ./counters { increment }
 import ./graph { Graph, LinkIndex, NodeIndex, top_priority }
@@ -50,10 +50,12 @@ type Content<Work: Owned, Value: Owned> = nothing | value(Value) | work(Work)
 // What the graph carries for each search, object or task. Only a task uses its turn.
 type Item<Work: Owned, Value: Owned> { turn: Turn = Turn.new(1), content: Content<Work, Value> }
 
+type Things<Work: Owned, Value: Owned> = Graph<Item<Work, Value>>
+
 // Work is the state of an unfinished task, and Value is what an object or a finished task holds.
 // The type is unique because a copy would run every cleanup a second time.
 pub unique type Collector<Work: Owned, Value: Owned> {
-  graph: Graph<Item<Work, Value>>,
+  graph: Things<Work, Value>,
   scheduler: Scheduler = Scheduler.new(),
   backlog: Backlog = Backlog {},
   scouts: Scouts = Scouts.new(),
@@ -246,80 +248,6 @@ pub fn Collector.collect<Work: Owned, Value: Owned, E>(edit self, clean_up: fn(t
     @history = proof_only(History { ..@history, cleaned_up: @history.cleaned_up + 1 })
     clean_up(work)
   }
-}
-
-fn Collector.trace(edit self) {
-  proved require @running == graph.root
-  claim @graph.has_best_marks((old @graph).links) and not @graph.needs_trace()
-  claim @keeps_survivors_of(old self) and @will_clean_up_after(old self)
-  claim terminates
-  claim never panics except [increment, counters.subtract, graph.out_of_slots]
-
-  @catch_up_for_trace()
-  spec caught_up = self
-  var has_moved_a_task = false
-  @graph.start_trace()
-  while @graph.mark_next() is some((node, priority)) {
-    invariant @graph.is_marking() and @is_retracing(caught_up) and @backlog.fits(@graph)
-    invariant @backlog.tasks.is_empty() or not @graph.may_free()
-    invariant fits(@scheduler, @graph.nodes)
-    decreases @graph.marking_left()
-
-    spec marked = @graph
-    edit turn = @graph.item(node).turn
-    if not turn.is_queued() {
-      turn.note_sleeper(priority)
-    } else if @scheduler.change_priority(node, edit turn, priority) {
-      has_moved_a_task = true
-
-      // It has to be queued after whatever is still in the backlog.
-      if @backlog.tasks.is_empty() {
-        @scheduler.enqueue(node, edit turn, priority)
-      } else {
-        @backlog.tasks.push(node)
-      }
-    }
-
-    proof @graph.stays_marking(marked)
-  }
-
-  @graph.start_sweep()
-  proof @graph.settled_marks_are_best(old @graph)
-  spec settled = @graph
-  while @graph.free_next() is some(node) {
-    invariant @graph.is_sweeping() and @backlog.fits(@graph)
-    invariant @backlog.tasks.is_empty() or not @graph.may_free()
-    invariant fits(@scheduler, @graph.nodes)
-    invariant @keeps_survivors_of(old self) and @will_clean_up_after(old self)
-    invariant every at, each in @graph.nodes {
-      each.priority == settled.nodes[at].priority
-        and if @graph.is_in_use(at) {
-          identical(each.item.content, (old @graph).nodes[at].item.content)
-        } else {
-          each.item.content is not :work(_)
-        }
-    }
-
-    invariant @alarms.are_after(@clock) and @graph.deadlines.are_after(@clock)
-    invariant has_no_stale_times(@alarms, @graph)
-    invariant @history.spawned == @count_unfinished() + @finished + @canceled
-    decreases @graph.sweeping_left()
-
-    spec freed = @graph
-    prove @history.spawned == count_tasks(freed.nodes) + @finished + @canceled
-    increment(edit @reclaimed)
-    @alarms.clear(node)
-    edit item = @graph.item(node)
-    if replace(edit item.content, :nothing) is :work(work) {
-      @scheduler.remove(node, edit item.turn)
-      @to_clean_up.push_back(work)
-      increment(edit @canceled)
-    }
-
-    proof @graph.stays_sweeping(freed)
-  }
-
-  if has_moved_a_task { @tidy_wheel() }
 }
 
 // Only new, moved and woken tasks make the wheel grow, so those are what pay for this. It can take
