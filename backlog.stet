@@ -123,12 +123,7 @@ fn Collector.wake_if_awaited(edit self, link: LinkIndex) {
 
   if not @graph.is_flagged(link) { return }
   owner = @graph.links[link].owner
-  if edit @awaited_counts.get(owner) is some(count) and count > 1 {
-    count -= 1
-    return @graph.unflag(link)
-  }
-
-  @wake_in_turn(owner)
+  if @countdowns.count_down(owner) { @wake_in_turn(owner) } else { @graph.unflag(link) }
 }
 
 inline fn Collector.wake_in_turn(edit self, task: NodeIndex) {

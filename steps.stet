@@ -233,8 +233,7 @@ fn Collector.await_any(edit self, task: NodeIndex, links: [Link]) -> Bool {
     must_sleep &= is_flagged and @leads_to_work(link.index)
   }
 
-  // An earlier wait may have left a count, and so may an earlier task in this slot.
-  if edit @awaited_counts.get(task) is some(count) { count = 0 }
+  @countdowns.start(task, 1)
   must_sleep
 }
 
@@ -251,8 +250,7 @@ fn Collector.await_all(edit self, task: NodeIndex, links: [Link]) -> Bool {
     count += 1
   }
 
-  @awaited_counts.grow_to(Int(task) + 1, 0)
-  @awaited_counts[task] = count
+  @countdowns.start(task, count)
   count > 0
 }
 
@@ -288,9 +286,10 @@ fn Collector.finish(edit self, task: NodeIndex, take result: Value, kept: [Link]
   if not @alarms.is_empty() { @catch_up() }
 }
 
-fn Collector.let_go(edit self, task: NodeIndex, kept: [Link]) {
-  proved require @graph.is_marked(task)
-  claim @has_things_of(old self) and @graph.has_lost_only_links_from(task, old @graph)
+// Removes the links of a task that has finished, or of the root, apart from those that are kept.
+fn Collector.let_go(edit self, owner: NodeIndex, kept: [Link]) {
+  proved require @graph.is_marked(owner)
+  claim @has_things_of(old self) and @graph.has_lost_only_links_from(owner, old @graph)
   claim every link in kept { @has_link(link) == (old self).has_link(link) }
 
   @catch_up()
@@ -299,14 +298,14 @@ fn Collector.let_go(edit self, task: NodeIndex, kept: [Link]) {
       if @has_link(done) { @graph.has_flag(done.index) }
     }
 
-    _ = @flag(task, link)
+    _ = @flag(owner, link)
   }
 
-  @graph.remove_unflagged_links(task)
+  @graph.remove_unflagged_links(owner)
 }
 
 // Returns false if the link is gone.
-inline fn Collector.flag(edit self, task: NodeIndex, link: Link) -> Bool {
+inline fn Collector.flag(edit self, owner: NodeIndex, link: Link) -> Bool {
   claim @is_like(old self) and result == @has_link(link)
   claim if result {
     @graph.has_flagged(link.index, old @graph)
@@ -314,15 +313,15 @@ inline fn Collector.flag(edit self, task: NodeIndex, link: Link) -> Bool {
     identical(@graph, old @graph)
   }
 
-  if not @owns(task, link) { return false }
+  if not @owns(owner, link) { return false }
   @graph.flag(link.index)
   true
 }
 
 // Returns false if the link is gone, and panics if it's another's.
-inline fn Collector.owns(self, task: NodeIndex, link: Link) -> Bool {
+inline fn Collector.owns(self, owner: NodeIndex, link: Link) -> Bool {
   if not @has_link(link) { return false }
-  if @graph.links[link.index].owner != task { wrong_link() }
+  if @graph.links[link.index].owner != owner { wrong_link() }
   true
 }
 

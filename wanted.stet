@@ -13,6 +13,7 @@ pub module
 
 part backlog, collecting, rules, steps, timing
 
+import ./countdowns { Countdowns }
 import ./counters { increment }
 import ./graph { Graph, LinkIndex, NodeIndex, top_priority }
 import ./scheduler { Scheduler, Turn }
@@ -59,9 +60,7 @@ pub unique type Collector<Work: Owned, Value: Owned> {
   scheduler: Scheduler = Scheduler.new(),
   backlog: Backlog = Backlog {},
   scouts: Scouts = Scouts.new(),
-  // For each task that waits for all of its flagged links, how many there are. A node has no room
-  // for this, and the list only reaches as far as the last task that has needed it.
-  awaited_counts: List<Size> = [],
+  countdowns: Countdowns = Countdowns.new(),
   clock: Time = 0,
   // When sleeping tasks have to wake, by their nodes.
   alarms: Timers = Timers.new(),
