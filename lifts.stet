@@ -30,7 +30,7 @@ inline fn Graph.try_to_lift_owner(
   proved require @is_in_range() and search.link < @links.size and suspects_done <= @suspects.size
 
   // A node that's kept by a long search would need another each time, and never be given headroom.
-  if lifts.tries_left == 0 or search.passed >= long_search { return false }
+  if search.passed >= long_search or lifts.tries_left == 0 { return false }
   if not @can_lift_owner(search.link, suspects_done) { return false }
   lifts.tries_left -= 1
   Edge { owner, target, .. } = @links[search.link]
@@ -46,8 +46,8 @@ fn Graph.can_lift_owner(self, link: LinkIndex, suspects_done: Size) -> Bool {
 
   Edge { owner, target, .. } = @links[link]
   Node { priority, depth, .. } = @nodes[target]
-  depth > 0
-    and @delivered(link) >= priority
+  @delivered(link) >= priority
+    and depth > 0
     and @suspects[..suspects_done].last_items(latest_suspects).has(owner)
     and @can_sponsor_at(@nodes[owner].sponsor, depth - 1)
 }

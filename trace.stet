@@ -203,7 +203,12 @@ inline fn Graph.unmark(edit self, node: NodeIndex) {
 // A new sponsor may itself be unmarked later, and the node is then a suspect again. Each search
 // carries on around the ring from where the last one stopped, so all of a node's searches in one
 // trace go around at most twice, apart from lifts.
-fn Graph.find_sponsor(edit self, node: NodeIndex, suspects_done: Size, edit lifts: Lifts) -> Bool {
+inline fn Graph.find_sponsor(
+  edit self,
+  node: NodeIndex,
+  suspects_done: Size,
+  edit lifts: Lifts,
+) -> Bool {
   proved require @is_whole() and @unjoined.is_empty() and @is_marked(node)
   proved require suspects_done <= @suspects.size
   claim @is_whole() and @has_links_of(old self) and @has_nodes_of(old self)
@@ -216,22 +221,24 @@ fn Graph.find_sponsor(edit self, node: NodeIndex, suspects_done: Size, edit lift
 
   first = @nodes[node].sponsor
   if first == no_link { return false }
-  var search = RingWalk.starting_at(first), is_found = false
+  var search = RingWalk.starting_at(first)
   loop {
     invariant @leads_to(search.link, node) and search.from_the_back < @links.size
     invariant search.link == first or not @can_sponsor(first)  // So a node never lifts itself.
     decreases @ring_left(search.link, first)
 
     increment(edit @links_visited)
-    is_found = @can_sponsor(search.link) or @try_to_lift_owner(search, suspects_done, edit lifts)
-    if is_found { break }
+    if @can_sponsor(search.link) or @try_to_lift_owner(search, suspects_done, edit lifts) { break }
     @walk_on(edit search)
-    if search.link == first { break }
+    if search.link == first {
+      @note_search(node, search)
+      return false
+    }
   }
 
-  if is_found { @nodes[node].sponsor = search.link }
   @note_search(node, search)
-  is_found
+  @nodes[node].sponsor = search.link
+  true
 }
 
 // A sponsor's owner has to outrank its target, by priority or else by depth. Without that, the
