@@ -6,7 +6,10 @@ import random
 import wanted { Collector, Customer, Link, Outcome, Priority }
 import ./helpers/checks { check }
 
-const task_count = 100_000
+// The 100,000 tasks are split among collectors so that no list is large enough for huge pages.
+// Whether a list gets those is a matter of chance, and would add up to 3 MB to either reading.
+const collector_count = 4
+const task_count = 25_000
 
 type Change = set_priority | set_cap | share_and_leave | start_again
 
@@ -20,6 +23,16 @@ fn start_search(edit collector: Collector<Int, Int>, priority: Priority) -> Sear
   link = collector.add_object(customer.search, 0)
   for task in 0..task_count { collector.spawn(link.target, task) }
   Search { customer, link }
+}
+
+fn Trial.new() -> Trial {
+  var collector = Collector<Int, Int>.new()
+  search = start_search(edit collector, 1)
+  Trial { collector, search }
+}
+
+fn change_all(edit trials: [Trial], change: Change, priority: Priority) {
+  for edit trial in trials { trial.change(change, priority) }
 }
 
 fn Trial.run(edit self) {
@@ -90,23 +103,21 @@ fn peak_in_kb() -> Int? {
 }
 
 fn main() {
-  var collector = Collector<Int, Int>.new(), rng = random.new(1)
-  search = start_search(edit collector, 1)
-  var trial = Trial { collector, search }
-  for change in Change.all { trial.change(change, 2) }
+  var trials = List.filled_by(collector_count, _ => Trial.new()), rng = random.new(1)
+  for change in Change.all { change_all(edit trials, change, 2) }
   early = peak_in_kb() else return skip()
 
   // The customer's priority rises as they wait, and then anything can happen.
-  for priority in 3..=255 { trial.change(:set_priority, Priority(priority)) }
+  for priority in 3..=255 { change_all(edit trials, :set_priority, Priority(priority)) }
   for _ in 0..500 {
-    trial.change(Change.all[rng.below(Change.all.size)], Priority(rng.between(1, 255)))
+    change_all(edit trials, Change.all[rng.below(Change.all.size)], Priority(rng.between(1, 255)))
   }
 
-  trial.waste_times(1_000_000)
-  trial.wake_often(5_000_000)
+  trials[0].waste_times(1_000_000)
+  trials[0].wake_often(5_000_000)
   last = peak_in_kb() else return skip()
   Console.print("The peak was {early} KB after one change of each kind, and {last} KB in the end.")
-  check(last <= early * 3 / 2, "memory doesn't grow with the length of the run")
+  check(last <= early * 5 / 4, "memory doesn't grow with the length of the run")
 }
 
 fn skip() {
