@@ -30,7 +30,7 @@ README.md says what a tick is, and when a task is due.
 Savings decide how soon a task runs after `wake`.
 - A task falls asleep with one step saved if it has had only one step, whatever its priority has been.
 - A task that has had more steps falls asleep with nearly one saved, and has a whole one by the next tick.
-- The exception is a task that has *lost its savings*, which falls asleep with only what it has earned toward its next step. A task loses them if it's lowered after a step and stays awake, or if it wakes with too little. That's less than two steps for `wake`, and less than about one for a link or the clock. It has them back once it wakes with enough.
+- The exception is a task that has *lost its savings*, which falls asleep with only what it has earned toward its next step. A task loses them if, after its first step, it's lowered and goes on running. It also loses them if `wake` finds it with less than two steps saved, or a link or the clock wakes it with less than about one. It has them back once it wakes with enough.
 - A task that `wake` finds with two steps saved starts afresh, so its next step counts as its first.
 - A sleeper adds to its savings on each tick, at the lowest priority that it has had since its last step, until it has two steps.
 - Whenever `run` or `wake` finds that no task is runnable, every sleeper has two steps saved.

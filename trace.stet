@@ -311,7 +311,8 @@ fn Graph.scan(edit self, node: NodeIndex) {
   }
 }
 
-// Makes a link its target's sponsor, if it delivers more than the target has.
+// Makes a link its target's sponsor, if it delivers more than the target has. The target is then
+// one deeper than the link's owner, or at `least_depth` if that's more.
 fn Graph.offer(edit self, link: LinkIndex, least_depth: Int = 0) {
   proved require @is_whole() and @is_upheld(0) and link < @links.size
   claim @is_whole() and @is_upheld(0) and @has_only_raised(old self)

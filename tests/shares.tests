@@ -1,5 +1,5 @@
 // Checks how steps are shared, while priorities change in every way that a caller can change them.
-// It only looks at who ran and at what priority. Worked cases come first, and then drawn ones.
+// It only looks at who ran and at what priority.
 
 import wanted { Collector, Customer, Id, Link, Outcome, Priority }
 import ../test/helpers/busy { Tally }
