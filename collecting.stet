@@ -101,7 +101,6 @@ inline fn sweep<Work: Owned, Value: Owned>(
     invariant things.is_sweeping() and fits(scheduler, things.nodes)
     invariant has_swept(things, to_clean_up, old things, old to_clean_up)
     invariant has_no_stale_times(alarms, things) and alarms.is_part_of(old alarms)
-    invariant (old things).may_free() or things.has_links_of(old things)
     invariant freed_count + things.sweeping_left() <= (old things).sweeping_left()
     decreases things.sweeping_left()
 

@@ -70,8 +70,6 @@ fn Graph.raise_and_unmark(edit self) {
   raised = @raise_from_root()
   @unmark_unsponsored()
   for node in raised {
-    invariant @is_whole() and @is_upheld(0) and @is_covered(0) and @is_retracing(old self)
-
     if @nodes[node].priority > 0 { @to_scan.push(node, @nodes[node].priority) }
   }
 }

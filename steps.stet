@@ -43,6 +43,7 @@ pub fn Collector.run<Work: Owned, Value: Owned, World: Any, E>(
 
   @collect(canceled => clean_up(edit world, canceled))
   for steps_run in 0..max_steps {
+    // Each step begins just as a collection leaves things.
     invariant @running == graph.root and @to_clean_up.is_empty() and not @graph.needs_trace()
 
     task = @next_task() else return steps_run
